@@ -1,10 +1,15 @@
 // The routes for the rail of sample garments.
 import json { Json }
-import server/http { Request, Response, SignedIn }
+import server/http { Request, Response }
 import server/verbs { Verbs }
+import ./access { InHouse }
+import ./paging { Listing, PageWanted }
 import ./state { database, Garment, GarmentCode, Name, SteamMinutes }
 
-pub fn add_routes(edit router: http.Router<Text>) { router.write("PUT /garments/:code", save) }
+pub fn add_routes(edit router: http.Router<Text>) {
+  router.read("GET /garments", list)
+  router.write("PUT /garments/:code", save)
+}
 
 data GarmentForm is Json { name: Name, steam_minutes: SteamMinutes }
 data GarmentView is Json { code: Text, name: Text, steam_minutes: Int }
@@ -13,13 +18,16 @@ fn view(code: Str, garment: Garment) -> GarmentView {
   GarmentView { code, name: garment.name, steam_minutes: garment.steam_minutes }
 }
 
-fn save(
-  caller: SignedIn<Text>,
-  request: Request,
-  code: GarmentCode,
-  form: GarmentForm,
-) -> Response {
-  database.write(request, caller, (state, _) => {
+fn list(_: InHouse, request: Request, wanted: PageWanted) -> Listing<GarmentView> {
+  database.read(request, state => {
+    paging.listing(
+      state.garments.all().page(wanted.from, wanted.limit, (code, garment) => view(code, garment))
+    )
+  })
+}
+
+fn save(staff: InHouse, request: Request, code: GarmentCode, form: GarmentForm) -> Response {
+  database.write(request, staff.caller, (state, _) => {
     garment = Garment { name: form.name, steam_minutes: form.steam_minutes }
     is_new = not state.garments.has(code)
     state.garments.put(code, garment)

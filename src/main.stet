@@ -9,6 +9,7 @@ import server/config
 import server/http
 import server/members
 import server/saved_state
+import ./access
 import ./accounts
 import ./garments
 import ./state { database }
@@ -23,16 +24,16 @@ fn sign_in(request: http.SignInRequest) -> auth.SignIn<Text> {
   members.identify_caller(request, database.members())
 }
 
-fn main() {
+pub fn main() {
   system.private_file_modes()  // so that this machine's other users can't read what it saves
   host = settings.host("HOST") else "127.0.0.1"
   port = settings.port("PORT") else 8080
-  http_config = http.Config { max_body: 65_536, logged_params: ["code"] }
+  http_config = http.Config { max_body: 65_536, logged_params: ["code", "id"] }
 
   // Check the settings first, since opening the data may upgrade it, and that can't be undone.
   http_config.validate(host)
   with saved_state.Store = database.open() {
-    members.add_admin_from_env("PRODUCER_NAME", "PRODUCER_PASSWORD", database)
+    members.add_admin_from_env("PRODUCER_NAME", "PRODUCER_PASSWORD", database, access.producer_rank)
     cores.each(config.core_count(port), _ => {
       http.serve(
         host,
