@@ -4,14 +4,15 @@ import server/http { Request, Response }
 import server/verbs { Verbs }
 import ./access { InHouse }
 import ./paging { Listing, PageWanted }
-import ./state { database, Garment, GarmentCode, Name, SteamMinutes }
+import ./state { database, Garment, GarmentCode, Name }
+import ./timetable { Minutes }
 
 pub fn add_routes(edit router: http.Router<Text>) {
   router.read("GET /garments", list)
   router.write("PUT /garments/:code", save)
 }
 
-data GarmentForm is Json { name: Name, steam_minutes: SteamMinutes }
+data GarmentForm is Json { name: Name, steam_minutes: Minutes }
 data GarmentView is Json { code: Text, name: Text, steam_minutes: Int }
 
 fn view(code: Str, garment: Garment) -> GarmentView {

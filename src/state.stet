@@ -1,6 +1,7 @@
 // The stored data, and the rules that every change to it has to pass.
 import server/saved_state { Tx }
 import server/store
+import ./timetable { Minutes }
 
 pub type Name = Text
   where not it.is_blank() and it.size <= 200, "must be 1 to 200 bytes, and not blank"
@@ -10,10 +11,8 @@ pub type GarmentCode = Text
   where 1 <= it.size <= 40 and it.bytes.all(b => b is 'A'..='Z' | '0'..='9' | '-'),
     "must be 1 to 40 capital letters, digits or hyphens"
 
-pub type SteamMinutes = Int where 0 <= it <= 1_440
-
 // One physical sample. A second copy of the same design has a code of its own.
-pub data Garment { name: Name, steam_minutes: SteamMinutes }
+pub data Garment { name: Name, steam_minutes: Minutes }
 
 pub type State { pub garments: store.Table<Text, Garment> = store.Table() }
 pub State is store.Tables

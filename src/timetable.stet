@@ -1,0 +1,123 @@
+// A day's shots, and the rules that keep them out of each other's way. A time is a count of minutes
+// since midnight, and a span includes its first minute but not its last.
+import server/store
+
+pub const minutes_per_day = 1_440
+pub const max_shots = 200
+
+pub type Minute = Int where 0 <= it <= minutes_per_day
+pub type Minutes = Int where 0 <= it <= minutes_per_day
+pub type ShotMinutes = Int where 1 <= it <= minutes_per_day
+pub type HourlyCents = Int where 0 <= it <= 1_000_000_000
+
+pub data Window { from: Minute, until: Minute } where from < until
+
+// A garment in a look. After a shot, nobody can wear it until it has been steamed.
+pub data Piece { code: Text, steam_minutes: Minutes }
+
+// All that scheduling needs to know about an outfit.
+pub data Look {
+  outfit: Text,
+  model: Text,
+  hourly_cents: HourlyCents,
+  dress_minutes: Minutes,
+  shot_minutes: ShotMinutes,
+  pieces: List<Piece>,
+}
+
+pub data Shot { look: Look, start: Minute }
+
+pub fn Shot.dress_start(self) -> Int { @start - @look.dress_minutes }
+pub fn Shot.end(self) -> Int { @start + @look.shot_minutes }
+
+pub fn Shot.fits(self, window: Window) -> Bool {
+  window.from <= @dress_start() and @end() <= window.until
+}
+
+pub fn Look.has_garment(self, code: Str) -> Bool { @pieces.any(piece => piece.code == code) }
+
+fn can_follow(earlier: Shot, later: Shot) -> Bool {
+  is_set_free = earlier.end() <= later.start
+  is_model_free = earlier.look.model != later.look.model or earlier.end() <= later.dress_start()
+  are_garments_ready = earlier.look.pieces.all(piece => {
+    earlier.end() + piece.steam_minutes <= later.dress_start()
+      or not later.look.has_garment(piece.code)
+  })
+
+  has_one_rate =
+    earlier.look.model != later.look.model or earlier.look.hourly_cents == later.look.hourly_cents
+
+  is_set_free
+    and is_model_free
+    and are_garments_ready
+    and has_one_rate
+    and earlier.look.outfit != later.look.outfit
+}
+
+// Shots in the order that they're taken, which can all be worked.
+pub type Timetable { pub readonly shots: List<Shot> = [] }
+  claim @shots.size <= max_shots
+  // allow(slow-guard): a day has few shots.
+  claim every j, later in @shots {
+    every i in 0..j { can_follow(@shots[i], later) }
+  }
+
+pub Timetable is store.Row
+
+pub fn Timetable.empty() -> Timetable { Timetable {} }
+
+// Returns none if there are too many shots, or any two of them clash.
+pub fn Timetable.of(take shots: List<Shot>) -> Timetable? {
+  claim if result is some(timetable) { timetable.shots == old shots }
+
+  if shots.size > max_shots { return none }
+
+  for j, later in shots {
+    for i in 0..j {
+      if not can_follow(shots[i], later) { return none }
+    }
+  }
+
+  Timetable { shots }
+}
+
+// The other shots keep their times.
+pub fn Timetable.remove(edit self, outfit: Str) {
+  claim @shots == (old @shots).filter(shot => shot.look.outfit != outfit)
+
+  @shots.retain(shot => shot.look.outfit != outfit)
+}
+
+// The harms that a timetable rules out, minute by minute, and without the help of `can_follow`.
+
+spec fn is_on_set(shot: Shot, minute: Int) -> Bool {
+  shot.start <= minute < shot.start + shot.look.shot_minutes
+}
+
+spec fn is_dressing(shot: Shot, minute: Int) -> Bool {
+  shot.start - shot.look.dress_minutes <= minute < shot.start
+}
+
+spec fn is_steaming(shot: Shot, piece: Piece, minute: Int) -> Bool {
+  0 <= minute - (shot.start + shot.look.shot_minutes) < piece.steam_minutes
+}
+
+pub proof fn nothing_is_needed_twice(timetable: Timetable, i: Size, j: Size, minute: Int) {
+  require i < timetable.shots.size and j < timetable.shots.size and i != j
+
+  spec one = timetable.shots[i]
+  spec other = timetable.shots[j]
+  spec is_one_busy = is_dressing(one, minute) or is_on_set(one, minute)
+  spec is_other_busy = is_dressing(other, minute) or is_on_set(other, minute)
+
+  claim one.look.outfit != other.look.outfit
+  claim not (is_on_set(one, minute) and is_on_set(other, minute))
+  claim if is_one_busy and is_other_busy { one.look.model != other.look.model }
+
+  // While a garment is being put on, worn or steamed, no other shot needs it.
+  claim every piece in one.look.pieces {
+    if (is_one_busy or is_steaming(one, piece, minute)) and is_other_busy {
+      every wanted in other.look.pieces { wanted.code != piece.code }
+    }
+  }
+}
