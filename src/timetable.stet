@@ -81,6 +81,10 @@ pub fn Timetable.of(take shots: List<Shot>) -> Timetable? {
   Timetable { shots }
 }
 
+pub fn Timetable.looks(self) -> List<Look> { @shots.map(shot => shot.look) }
+
+pub fn Timetable.has(self, look: Look) -> Bool { @shots.any(shot => shot.look == look) }
+
 // The other shots keep their times.
 pub fn Timetable.remove(edit self, outfit: Str) {
   claim @shots == (old @shots).filter(shot => shot.look.outfit != outfit)

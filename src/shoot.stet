@@ -1,0 +1,142 @@
+// One day in the studio. Its timetable changes only through this module, which keeps it within the
+// studio's hours and the arrival times that were confirmed.
+import server/store
+import ./calls
+import ./timetable { Look, Shot, Timetable, Window }
+
+// What the producer last confirmed.
+pub data Confirmation { revision: Int, at: Moment, timetable: Timetable }
+
+pub type Status = draft | confirmed | changed
+
+// `arrivals` has the latest time that was confirmed for each model. It keeps a model who has been
+// dropped since, because they may be booked again.
+pub type Shoot {
+  pub readonly hours: Window,
+  pub readonly timetable: Timetable,
+  pub readonly arrivals: Map<Text, Int> = Map(),
+  pub readonly confirmation: Confirmation? = none,
+}
+  claim is_allowed(@timetable, @hours, @arrivals)
+  // allow(slow-guard): a day has few shots.
+  claim if @confirmation is some(confirmation) {
+    has_arrivals_of(confirmation.timetable, @arrivals)
+  }
+  claim every method { is_nobody_earlier(old @arrivals, @arrivals) }
+
+pub Shoot is store.Row
+pub Shoot is Equal
+
+pub fn is_nobody_earlier(before: Map<Text, Int>, after: Map<Text, Int>) -> Bool {
+  before.all((model, arrival) => after.get(model) is some(now) and now >= arrival)
+}
+
+fn is_allowed(day: Timetable, hours: Window, arrivals: Map<Text, Int>) -> Bool {
+  day.shots.all(shot => {
+    is_too_early = arrivals.get(shot.look.model) is some(arrival) and shot.dress_start() < arrival
+    shot.fits(hours) and not is_too_early
+  })
+}
+
+// Each model of the day has an arrival, which is when they first dress.
+fn has_arrivals_of(day: Timetable, arrivals: Map<Text, Int>) -> Bool {
+  day.shots.all(shot => {
+    arrivals.get(shot.look.model) is some(arrival)
+      and arrival <= shot.dress_start()
+      and day.shots.any(
+        first => first.look.model == shot.look.model and first.dress_start() == arrival
+      )
+  })
+}
+
+pub fn Shoot.new(hours: Window) -> Shoot { Shoot { hours, timetable: Timetable.empty() } }
+
+pub fn Shoot.status(self) -> Status {
+  confirmation = @confirmation else return :draft
+  if confirmation.timetable == @timetable { :confirmed } else { :changed }
+}
+
+// Returns false if a shot wouldn't fit.
+pub fn Shoot.set_hours(edit self, hours: Window) -> Bool {
+  claim result == @timetable.shots.all(shot => shot.fits(hours))
+  claim identical(self, Shoot { ..old self, hours: @hours })
+  claim @hours == if result { hours } else { old @hours }
+
+  if not @timetable.shots.all(shot => shot.fits(hours)) { return false }
+  @hours = hours
+  true
+}
+
+pub fn Shoot.remove(edit self, outfit: Str) { @timetable.remove(outfit) }
+
+// Why a proposed timetable is refused. Each of these is a mistake in whatever proposed it.
+pub type Fault = outside_hours_or_too_early | nothing_added | reordered | other_outfits
+
+// Adopts a timetable that has more outfits. Those that were booked already may move, but have to
+// stay in order, or this would be a way to reorder them without lowering the cost.
+pub fn Shoot.book(edit self, fuller: Timetable) {
+  claim @timetable == if succeeds { fuller } else { old @timetable }
+  claim if succeeds {
+    fuller.looks().filter(look => (old @timetable).has(look)) == (old @timetable).looks()
+  }
+
+  if not is_allowed(fuller, @hours, @arrivals) { fail Fault.outside_hours_or_too_early }
+  if fuller.shots.size <= @timetable.shots.size { fail Fault.nothing_added }
+  if fuller.looks().filter(look => @timetable.has(look)) != @timetable.looks() {
+    fail Fault.reordered
+  }
+
+  @timetable = fuller
+}
+
+// Adopts another timetable of the same outfits if it's cheaper, and returns whether it was.
+pub fn Shoot.reorder(edit self, proposed: Timetable) -> Bool {
+  claim if succeeds {
+    result == (calls.cost(proposed) < calls.cost(old @timetable))
+  }
+
+  claim @timetable == if succeeds and result { proposed } else { old @timetable }
+  claim every shot in old @timetable.shots {
+    any kept in @timetable.shots { kept.look == shot.look }
+  }
+
+  claim every shot in @timetable.shots {
+    any was in old @timetable.shots { was.look == shot.look }
+  }
+
+  if not is_allowed(proposed, @hours, @arrivals) { fail Fault.outside_hours_or_too_early }
+  has_same_outfits = proposed.shots.all(shot => @timetable.has(shot.look))
+    and @timetable.shots.all(shot => proposed.has(shot.look))
+  if not has_same_outfits { fail Fault.other_outfits }
+
+  if calls.cost(proposed) >= calls.cost(@timetable) { return false }
+  @timetable = proposed
+  true
+}
+
+// Confirming a day that hasn't changed does nothing.
+pub fn Shoot.confirm(edit self, now: Moment) {
+  claim @timetable == old @timetable and @confirmation?.timetable == @timetable
+
+  if @status() is :confirmed { return }
+
+  var arrivals = copy @arrivals
+  for call in calls.of(@timetable) { arrivals[call.model] = call.arrives }
+  @arrivals = arrivals
+  revision = (@confirmation?.revision else 0) + 1
+  @confirmation = Confirmation { revision, at: now, timetable: @timetable }
+}
+
+// Whatever happens between two confirmations, the second asks nobody to come earlier than the
+// first.
+pub proof fn nobody_is_called_earlier(before: Shoot, after: Shoot) {
+  require is_nobody_earlier(before.arrivals, after.arrivals)
+
+  claim if before.confirmation is some(first) and after.confirmation is some(second) {
+    every told in calls.of(first.timetable) {
+      every asked in calls.of(second.timetable) {
+        if asked.model == told.model { asked.arrives >= told.arrives }
+      }
+    }
+  }
+}
