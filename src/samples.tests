@@ -1,5 +1,5 @@
 // Looks and shots for the tests of scheduling.
-import ./timetable { Look, Piece, Shot, Timetable }
+import ./timetable { Look, Piece, Shot, Timetable, Window }
 
 // It takes 10 minutes to put on and 20 to shoot, and each garment takes 15 to steam. The model
 // earns a euro a minute.
@@ -14,4 +14,46 @@ pub fn shot(start: Int, outfit: Str, model: Str, garments: [Str] = []) -> Shot {
 
 pub fn timetable_of(take shots: List<Shot>) -> Timetable {
   Timetable.of(shots) else panic("the shots clash")
+}
+
+// Generated days have few models and garments, and short times, so that shots get in each other's
+// way.
+pub type Few = Int where 0 <= it <= 2
+pub type Short = Int where 0 <= it <= 12
+
+pub data Sketch { model: Few, dress: Short, extra: Short, garments: [Bool; 3] }
+
+pub fn look_from(outfit: Str, sketch: Sketch) -> Look {
+  var pieces = List<Piece>()
+  for number, is_worn in sketch.garments {
+    if is_worn {
+      pieces.push(Piece { code: "G{number}", steam_minutes: 7 * number })
+    }
+  }
+
+  Look {
+    outfit,
+    model: "m{sketch.model}",
+    hourly_cents: [10, 9_999, 25_000][sketch.model],
+    dress_minutes: sketch.dress,
+    shot_minutes: 1 + sketch.extra,
+    pieces,
+  }
+}
+
+pub fn looks_from(sketches: [Sketch]) -> List<Look> {
+  List.filled_by(sketches.size, i => look_from("o{i}", sketches[i]))
+}
+
+// A model's two windows, which lie between minutes 0 and 170.
+pub data Diary { late: Short, morning: Short, pause: Short, afternoon: Short }
+
+pub fn windows_from(diary: Diary) -> List<Window> {
+  morning = Window { from: 3 * diary.late, until: 3 * diary.late + 49 - 4 * diary.morning }
+  from = morning.until + 1 + diary.pause
+  [morning, Window { from, until: from + 72 - 5 * diary.afternoon }]
+}
+
+pub fn availability_from(diaries: [Diary]) -> Map<Text, List<Window>> {
+  Map.of_pairs(List.filled_by(diaries.size, i => ("m{i}", windows_from(diaries[i]))))
 }

@@ -1,0 +1,134 @@
+// Gives times to shots in a given order. The planner tries many orders, so models and garments are
+// numbered once, and an order is timed in two passes over it.
+import ./calls
+import ./timetable { HourlyCents, Look, Shot, Timetable, Window }
+
+// When each model can work, in order. A shot and its dressing have to fit in one window.
+pub type Availability = Map<Text, List<Window>>
+
+data Model { hourly_cents: HourlyCents, windows: List<Window> }
+
+// A model or a garment that a shot needs from the start of its dressing until `rest` minutes after
+// its end. A model's resource has the model's own number.
+data Need { resource: Size, rest: Int }
+
+data Job { model: Size, dress_minutes: Int, shot_minutes: Int, needs: List<Need> }
+
+// An order is a list of positions in `looks`.
+pub type Timer { looks: List<Look>, jobs: List<Job>, models: List<Model>, resource_count: Size }
+
+// The start of each shot of an order, when the last one ends, and what they cost in cents.
+pub data Timing { starts: List<Int>, end: Int, cost: Int }
+
+pub fn Timer.new(take looks: List<Look>, availability: Availability) -> Timer {
+  var model_numbers = Map<Text, Size>(), models = List<Model>()
+  for look in looks {
+    if model_numbers.has(look.model) { continue }
+    model_numbers[look.model] = models.size
+    models.push(Model {
+      hourly_cents: look.hourly_cents,
+      windows: availability.get(look.model) else [],
+    })
+  }
+
+  var garment_numbers = Map<Text, Size>(), jobs = List<Job>()
+  for look in looks {
+    model = model_numbers[look.model]
+    var needs: List<Need> = [Need { resource: model, rest: 0 }]
+    for piece in look.pieces {
+      unused = models.size + garment_numbers.size
+      resource = garment_numbers.get_or_insert(piece.code, unused)
+      needs.push(Need { resource, rest: piece.steam_minutes })
+    }
+
+    jobs.push(Job {
+      model,
+      dress_minutes: look.dress_minutes,
+      shot_minutes: look.shot_minutes,
+      needs,
+    })
+  }
+
+  resource_count = models.size + garment_numbers.size
+  Timer { looks, jobs, models, resource_count }
+}
+
+// Returns none if the shots can't be taken in this order, whatever their times.
+pub fn Timer.time(self, order: [Size]) -> Timing? {
+  var starts = try @earliest_starts(order)
+  @close_gaps(order, edit starts)
+  end = if order.last() is some(last) {
+    starts[order.size - 1] + @jobs[last].shot_minutes
+  } else {
+    0
+  }
+
+  cost = @cost(order, starts)
+  Timing { starts, end, cost }
+}
+
+// The timetable checks the times by its own rules, which share no code with this module.
+pub fn Timer.timetable(self, order: [Size], timing: Timing) -> Timetable {
+  shots =
+    List.filled_by(order.size, at => Shot { look: @looks[order[at]], start: timing.starts[at] })
+  Timetable.of(shots) else panic("shots that were timed don't clash")
+}
+
+fn Timer.earliest_starts(self, order: [Size]) -> List<Int>? {
+  var starts = List.filled(order.size, 0)
+  var free_at = List.filled(@resource_count, 0)
+  var set_free_at = 0
+  for at, index in order {
+    job = @jobs[index]
+    var ready = set_free_at - job.dress_minutes
+    for need in job.needs { ready = max(ready, free_at[need.resource]) }
+
+    length = job.dress_minutes + job.shot_minutes
+    window =
+      try @models[job.model].windows.first_where(it => max(ready, it.from) + length <= it.until)
+    starts[at] = max(ready, window.from) + job.dress_minutes
+    set_free_at = starts[at] + job.shot_minutes
+    for need in job.needs { free_at[need.resource] = set_free_at + need.rest }
+  }
+
+  starts
+}
+
+// A model who starts as early as they can may then have to wait. So this moves each shot as late as
+// it can go, except for those that end the day, or a model's run of several. No fee can rise.
+fn Timer.close_gaps(self, order: [Size], edit starts: List<Int>) {
+  var shot_counts = List.filled(@models.size, 0)
+  for index in order { shot_counts[@jobs[index].model] += 1 }
+
+  unneeded = Int.max_value()
+  var needed_at = List.filled(@resource_count, unneeded), set_needed_at = unneeded
+  for at, index in reverse order {
+    job = @jobs[index]
+    ends_a_run = needed_at[job.model] == unneeded and shot_counts[job.model] > 1
+    if not ends_a_run and at < order.size - 1 {
+      var due = set_needed_at
+      for need in job.needs { due = min(due, needed_at[need.resource] - need.rest) }
+
+      length = job.dress_minutes + job.shot_minutes
+      window = @models[job.model].windows.last_where(it => it.from + length <= min(due, it.until))
+        else panic("the shot fits where it is")
+      starts[at] = min(due, window.until) - job.shot_minutes
+    }
+
+    set_needed_at = starts[at]
+    for need in job.needs { needed_at[need.resource] = starts[at] - job.dress_minutes }
+  }
+}
+
+fn Timer.cost(self, order: [Size], starts: [Int]) -> Int {
+  var first_starts = List.filled(@models.size, 0), paid_minutes = List.filled(@models.size, 0)
+  for at, index in order {
+    job = @jobs[index]
+    if paid_minutes[job.model] == 0 { first_starts[job.model] = starts[at] }
+    paid_minutes[job.model] = starts[at] + job.shot_minutes - first_starts[job.model]
+  }
+
+  var cost = 0
+  for number, model in @models { cost += calls.fee(model.hourly_cents, paid_minutes[number]) }
+  cost
+}
