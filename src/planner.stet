@@ -1,0 +1,76 @@
+// Places outfits in a shoot. The planner only proposes timetables, and the shoot decides whether to
+// adopt them.
+import ./shoot { Shoot }
+import ./timetable { Look, Window }
+import ./timing { Availability, Timer, Timing }
+
+pub type Obstacle = model_unavailable | no_room
+
+pub data LeftOut { outfit: Text, reason: Obstacle }
+
+// Books as many of the candidates as it can, in the order given, and returns the others. The shots
+// that are booked already have to fit `availability`.
+pub fn place(edit day: Shoot, candidates: [Look], availability: Availability) -> List<LeftOut> {
+  usable = usable_windows(day, availability)
+  var looks = day.timetable.looks(), left_out = List<LeftOut>()
+  for candidate in candidates {
+    look = at_booked_rate(candidate, looks)
+    if Timer([look], usable).time([0]) is none {
+      left_out.push(LeftOut { outfit: look.outfit, reason: :model_unavailable })
+    } else if best_position(looks, look, usable) is some(position) {
+      looks.insert(position, look)
+    } else {
+      left_out.push(LeftOut { outfit: look.outfit, reason: :no_room })
+    }
+  }
+
+  if looks.size > day.timetable.shots.size {
+    (order, timer) = (in_order(looks.size), Timer(looks, usable))
+    timing = timer.time(order) else panic("each outfit was placed where it fits")
+    day.book(timer.timetable(order, timing)) catch fault { panic("a placing was refused: {fault}") }
+  }
+
+  left_out
+}
+
+// Cuts each model's windows to the studio's hours, and to after their confirmed arrival.
+fn usable_windows(day: Shoot, availability: Availability) -> Availability {
+  var usable = Map<Text, List<Window>>()
+  for model, windows in availability {
+    earliest = max(day.hours.from, day.arrivals.get(model) else 0)
+    usable[model] = windows.filter_map(window => {
+      (from, until) = (max(window.from, earliest), min(window.until, day.hours.until))
+      if from < until { Window { from, until } } else { none }
+    })
+  }
+
+  usable
+}
+
+// A model keeps the rate at which they were booked for the day.
+fn at_booked_rate(look: Look, booked: [Look]) -> Look {
+  earlier = booked.first_where(it => it.model == look.model) else return look
+  Look { ..look, hourly_cents: earlier.hourly_cents }
+}
+
+// Prefers the position that ends the day soonest, which leaves room for other outfits. Among those
+// it takes the cheapest, and then the last.
+fn best_position(booked: [Look], look: Look, usable: Availability) -> Size? {
+  if booked.size >= timetable.max_shots { return none }
+
+  timer = Timer(booked + [look], usable)
+  var order = in_order(booked.size + 1), best: (Size, Timing)? = none
+  for position in reverse 0..order.size {
+    if timer.time(order) is some(timing) {
+      is_better =
+        best is not some((_, other)) or (timing.end, timing.cost) < (other.end, other.cost)
+      if is_better { best = (position, timing) }
+    }
+
+    if position > 0 { order.swap(position - 1, position) }
+  }
+
+  (try best).0
+}
+
+fn in_order(size: Size) -> List<Size> { List.filled_by(size, i => Size(i)) }
