@@ -1,5 +1,7 @@
-// Places outfits in a shoot. The planner only proposes timetables, and the shoot decides whether to
-// adopt them.
+// Places outfits in a shoot, and improves their order. The planner only proposes timetables, and
+// the shoot decides whether to adopt them.
+import ./calls
+import ./exchanges
 import ./shoot { Shoot }
 import ./timetable { Look, Window }
 import ./timing { Availability, Timer, Timing }
@@ -31,6 +33,28 @@ pub fn place(edit day: Shoot, candidates: [Look], availability: Availability) ->
   }
 
   left_out
+}
+
+// It's settled unless the search was cut short, in which case another may save more.
+pub data Improvement { exchanges: Int, saved_cents: Int, is_settled: Bool }
+
+// The shots have to fit `availability`.
+pub fn improve(edit day: Shoot, availability: Availability) -> Improvement {
+  claim result.saved_cents == calls.cost(old day.timetable) - calls.cost(day.timetable)
+  claim result.saved_cents > 0 or day.timetable == old day.timetable
+
+  cost_before = calls.cost(day.timetable)
+  timer = Timer(day.timetable.looks(), usable_windows(day, availability))
+  best = exchanges.search(timer, in_order(day.timetable.shots.size))
+  is_adopted = day.reorder(timer.timetable(best.order, best.timing)) catch fault {
+    panic("a reordering was refused: {fault}")
+  }
+
+  Improvement {
+    exchanges: if is_adopted { best.exchanges } else { 0 },
+    saved_cents: cost_before - calls.cost(day.timetable),
+    is_settled: best.is_settled,
+  }
 }
 
 // Cuts each model's windows to the studio's hours, and to after their confirmed arrival.

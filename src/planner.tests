@@ -1,4 +1,4 @@
-import ./samples { Diary, Sketch, look }
+import ./samples { Diary, Short, Sketch, look }
 
 fn new_day(from: Int, until: Int) -> Shoot { Shoot(Window { from, until }) }
 
@@ -64,4 +64,39 @@ test "each candidate is booked within availability, or is left out" (
   expect day.timetable.shots.all(
     shot => availability[shot.look.model].any(window => shot.fits(window))
   )
+}
+
+test "with time to spare, models stop waiting for each other" {
+  var day = new_day(540, 1_080)
+  looks = [look("a1", "ada"), look("a2", "ada"), look("b1", "bea"), look("b2", "bea")]
+  _ = place(edit day, looks, all_day(["ada", "bea"]))
+  expect improve(edit day, all_day(["ada", "bea"]))
+    == Improvement { exchanges: 1, saved_cents: 2_000, is_settled: true }
+  expect summary(day) == "a2@550 a1@580 b1@600 b2@630"
+}
+
+type Step = add(Sketch) | remove(Short) | improve | confirm
+
+test "whatever is done to a day, nobody is called earlier than they were told" (
+  steps: List<Step>,
+  diaries: [Diary; 3],
+) {
+  availability = samples.availability_from(diaries)
+  var day = new_day(5, 150), told = List<calls.Call>()
+  for number, step in steps {
+    match step {
+      :add(sketch) => _ = place(edit day, [samples.look_from("o{number}", sketch)], availability)
+      :remove(outfit) => day.remove("o{outfit}")
+      :improve => _ = improve(edit day, availability)
+      :confirm => {
+        day.confirm(Moment.epoch())
+        told += calls.of(day.timetable)
+      }
+    }
+
+    for shot in day.timetable.shots {
+      expect told.all(call => call.model != shot.look.model or call.arrives <= shot.dress_start())
+      expect availability[shot.look.model].any(window => shot.fits(window))
+    }
+  }
 }

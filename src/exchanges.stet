@@ -1,0 +1,59 @@
+// Improves an order of shots by local exchanges.
+import ./timing { Timer, Timing }
+
+// The search stops after timing this many shots, which bounds the work for the very largest days.
+pub const usual_effort = 100_000_000
+
+const longest_run = 3
+
+// The cheapest order so far. It's settled if no single exchange would make it cheaper.
+pub data Search { order: List<Size>, timing: Timing, exchanges: Int = 0, is_settled: Bool = false }
+
+// Swaps two shots, or moves a short run of them elsewhere, for as long as that lowers the cost.
+pub fn search(timer: Timer, take order: List<Size>, effort: Int = usual_effort) -> Search {
+  timing = timer.time(order) else panic("the order that's being improved can be worked")
+  size = order.size
+  var best = Search { order, timing }, shots_timed = 0
+  while not best.is_settled {
+    before = best.exchanges
+    for from in 0..size {
+      if shots_timed >= effort { return best }
+
+      for to in 0..size {
+        if to == from { continue }
+        for length in 1..=min(longest_run, size - max(from, to)) {
+          best.consider(timer, moved(best.order, from, length, to))
+          shots_timed += size
+        }
+
+        if to > from + 1 {
+          best.consider(timer, swapped(best.order, from, to))
+          shots_timed += size
+        }
+      }
+    }
+
+    best.is_settled = best.exchanges == before
+  }
+
+  best
+}
+
+fn Search.consider(edit self, timer: Timer, take order: List<Size>) {
+  claim @timing.cost < old @timing.cost or identical(self, old self)
+
+  timing = timer.time(order) else return
+  if timing.cost < @timing.cost { self = Search { order, timing, exchanges: @exchanges + 1 } }
+}
+
+// Moves the run that begins at `from` so that it begins at `to`.
+fn moved(order: [Size], from: Size, length: Size, to: Size) -> List<Size> {
+  others = order[..from] + order[from + length..]
+  others[..to] + order[from..from + length] + others[to..]
+}
+
+fn swapped(order: [Size], one: Size, other: Size) -> List<Size> {
+  var changed = copy order
+  changed.swap(one, other)
+  changed
+}
