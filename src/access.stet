@@ -16,3 +16,8 @@ pub type Producer = verbs.HasRole<Text, producer_rank>
 pub type InHouse = verbs.HasRole<Text, merchandiser_rank>
 
 pub fn role_of(rank: Int) -> Role { Role.all[rank] }
+
+// Whether someone may see a model's pay and times, and enter their availability.
+pub fn speaks_for(user_id: Str, rank: Int, models_agent: Str) -> Bool {
+  rank >= producer_rank or user_id == models_agent
+}

@@ -12,11 +12,13 @@ import server/saved_state
 import ./access
 import ./accounts
 import ./garments
+import ./models
 import ./state { database }
 
 fn add_routes(edit router: http.Router<Text>) {
   accounts.add_routes(edit router)
   garments.add_routes(edit router)
+  models.add_routes(edit router)
   router.health("/healthz", () => true)
 }
 

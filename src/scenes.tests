@@ -27,3 +27,32 @@ pub fn add_person(producer: TestClient, name: Str, role: Str) -> Person {
 pub fn is_refused(reply: Reply, status: Int, code: Str) -> Bool {
   reply.status() == status and reply.text_at("error") == code
 }
+
+pub fn model_body(name: Str, agent_id: Str, hourly_cents: Int) -> Text {
+  json.object().put("name", name).put("agent", agent_id).put("hourly_cents", hourly_cents).finish()
+}
+
+// One person in each role, and the ids of the agent's two models, who each earn a euro a minute.
+pub data House {
+  producer: TestClient,
+  merchandiser: TestClient,
+  agent: Person,
+  ada: Text,
+  bea: Text,
+}
+
+pub fn new_house() -> House {
+  producer = signed_in("paola")
+  agent = add_person(producer, "aldo", "agent")
+  ada = producer.post("/models", model_body("Ada", agent.id, 6_000)).text_at("id")
+  bea = producer.post("/models", model_body("Bea", agent.id, 6_000)).text_at("id")
+  House {
+    producer,
+    merchandiser: add_person(producer, "marta", "merchandiser").client,
+    agent,
+    ada,
+    bea,
+  }
+}
+
+pub fn with_house(scene: fn(House)) { with_server(() => scene(new_house())) }

@@ -1,7 +1,10 @@
 // The stored data, and the rules that every change to it has to pass.
 import server/saved_state { Tx }
 import server/store
-import ./timetable { Minutes }
+import ./access
+import ./timetable { HourlyCents, Minutes }
+
+const max_rows = 100_000
 
 pub type Name = Text
   where not it.is_blank() and it.size <= 200, "must be 1 to 200 bytes, and not blank"
@@ -14,7 +17,20 @@ pub type GarmentCode = Text
 // One physical sample. A second copy of the same design has a code of its own.
 pub data Garment { name: Name, steam_minutes: Minutes }
 
-pub type State { pub garments: store.Table<Text, Garment> = store.Table() }
+// `agent` is the id of the account that enters the model's availability.
+pub data Model { name: Name, agent: Text, hourly_cents: HourlyCents }
+
+pub data ModelIndexes { agent: store.Index<Text> }
+
+pub ModelIndexes is store.Indexes<Text, Model> {
+  fn add_keys(edit self, _id: Text, model: Model) { @agent.add(model.agent) }
+}
+
+pub type State {
+  pub garments: store.Table<Text, Garment> = store.Table(),
+  pub models: store.Table<Text, Model, store.InMemory, ModelIndexes> = store.Table(),
+}
+
 pub State is store.Tables
 
 pub const database = saved_state.Database<State>.new()
@@ -24,9 +40,26 @@ pub State is saved_state.Stored {
 
   fn rules(before: State, after: State, edit tx: Tx) {
     // A new table won't compile until it's listed here.
-    State { garments } = after
+    State { garments, models } = after
 
-    garments_stay = garments.all_changes(before.garments, (_, _, garment) => garment is not none)
-    tx.guard_rule("a garment is never removed", garments_stay)
+    // Outfits refer to garments and models, so those are never removed.
+    staff_keep_garments = garments.all_changes(before.garments, (_, _, garment) => {
+      garment is not none and tx.role >= access.merchandiser_rank
+    })
+
+    tx.guard_rule("only the house edits garments, and none is removed", staff_keep_garments)
+
+    producers_keep_models = models.all_changes(before.models, (_, _, model) => {
+      model is not none and tx.role >= access.producer_rank
+    })
+
+    tx.guard_rule("only a producer edits models, and none is removed", producers_keep_models)
+
+    is_within_quota = garments.size() <= max_rows and models.size() <= max_rows
+    tx.guard_rule(
+      "the tables are within their quotas",
+      is_within_quota,
+      message: "The service has no room for more of these.",
+    )
   }
 }

@@ -1,0 +1,49 @@
+// These tests break each rule in `State.rules` on purpose. The routes never do, so nothing else
+// would notice if a rule were weakened or removed.
+import ./access { Role }
+
+const coat = Garment { name: "Coat", steam_minutes: 15 }
+const ada = Model { name: "Ada", agent: "aldo", hourly_cents: 6_000 }
+
+fn sample_state() -> State {
+  var state = State {}
+  state.garments.put("COAT", coat)
+  state.models.put("ada", ada)
+  state
+}
+
+// Returns the rule that stops this edit of the sample, or "" if it's allowed.
+fn broken_rule(user_id: Str, role: Role, make_edit: fn(edit State)) -> Text {
+  before = sample_state()
+  var after = copy before, tx = saved_state.fake_tx(user_id, Moment.epoch(), Int(role))
+  make_edit(edit after)
+  saved_state.run_rules(before, after, edit tx)
+  if tx.broken_rule is some(broken) { "{broken.text()}" } else { "" }
+}
+
+test "only the house edits garments, and none is removed" {
+  rule = "only the house edits garments, and none is removed"
+  expect broken_rule("marta", :merchandiser, state => state.garments.put("HAT", coat)) == ""
+  expect broken_rule("aldo", :agent, state => state.garments.put("HAT", coat)) == rule
+  expect broken_rule("paola", :producer, state => state.garments.remove("COAT")) == rule
+}
+
+test "only a producer edits models, and none is removed" {
+  (rule, dearer) =
+    ("only a producer edits models, and none is removed", Model { ..ada, hourly_cents: 9_000 })
+  expect broken_rule("paola", :producer, state => state.models.put("ada", dearer)) == ""
+  expect broken_rule("aldo", :agent, state => state.models.put("ada", dearer)) == rule
+  expect broken_rule("paola", :producer, state => state.models.remove("ada")) == rule
+}
+
+test "there are at most 100,000 garments, and as many models" {
+  (count, is_garments) = (each(100_000, 100_001), each(true, false))
+  rule = broken_rule(
+    "paola",
+    :producer,
+    state => for i in 1..count {
+      if is_garments { state.garments.put("{i}", coat) } else { state.models.put("{i}", ada) }
+    },
+  )
+  expect rule == if count == 100_000 { "" } else { "The service has no room for more of these." }
+}
