@@ -11,6 +11,7 @@ import server/members
 import server/saved_state
 import ./access
 import ./accounts
+import ./availability
 import ./garments
 import ./models
 import ./state { database }
@@ -19,6 +20,7 @@ fn add_routes(edit router: http.Router<Text>) {
   accounts.add_routes(edit router)
   garments.add_routes(edit router)
   models.add_routes(edit router)
+  availability.add_routes(edit router)
   router.health("/healthz", () => true)
 }
 
@@ -30,7 +32,7 @@ pub fn main() {
   system.private_file_modes()  // so that this machine's other users can't read what it saves
   host = settings.host("HOST") else "127.0.0.1"
   port = settings.port("PORT") else 8080
-  http_config = http.Config { max_body: 65_536, logged_params: ["code", "id"] }
+  http_config = http.Config { max_body: 65_536, logged_params: ["code", "date", "id"] }
 
   // Check the settings first, since opening the data may upgrade it, and that can't be undone.
   http_config.validate(host)

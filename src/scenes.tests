@@ -56,3 +56,11 @@ pub fn new_house() -> House {
 }
 
 pub fn with_house(scene: fn(House)) { with_server(() => scene(new_house())) }
+
+pub fn span(from: Str, until: Str) -> Text {
+  json.object().put("from", from).put("until", until).finish()
+}
+
+pub fn House.set_free(self, model: Str, date: Str, spans: [Text]) -> Reply {
+  @agent.client.put("/models/{model}/availability/{date}", `{"windows":[` + spans.join(",") + "]}")
+}

@@ -1,10 +1,13 @@
 // The stored data, and the rules that every change to it has to pass.
+import error
+import time { Date }
 import server/saved_state { Tx }
 import server/store
 import ./access
-import ./timetable { HourlyCents, Minutes }
+import ./timetable { HourlyCents, Minutes, Window }
 
 const max_rows = 100_000
+const max_days_per_model = 10_000
 
 pub type Name = Text
   where not it.is_blank() and it.size <= 200, "must be 1 to 200 bytes, and not blank"
@@ -29,18 +32,30 @@ pub ModelIndexes is store.Indexes<Text, Model> {
 pub type State {
   pub garments: store.Table<Text, Garment> = store.Table(),
   pub models: store.Table<Text, Model, store.InMemory, ModelIndexes> = store.Table(),
+  pub availability: store.Table<(Text, Date), List<Window>> = store.Table(),  // by model and date
 }
 
 pub State is store.Tables
 
 pub const database = saved_state.Database<State>.new()
 
+// Fails with 404 unless the user speaks for this model, so that agents can't find each other's.
+pub fn State.own_model(self, user_id: Str, rank: Int, id: Str) -> Model {
+  claim if succeeds {
+    rank >= access.producer_rank or @models.row(id)?.agent == user_id
+  }
+
+  model = error.found(@models.get(id))
+  if not access.speaks_for(user_id, rank, model.agent) { fail error.not_found() }
+  model
+}
+
 pub State is saved_state.Stored {
   keeps_members = true
 
   fn rules(before: State, after: State, edit tx: Tx) {
     // A new table won't compile until it's listed here.
-    State { garments, models } = after
+    State { garments, models, availability } = after
 
     // Outfits refer to garments and models, so those are never removed.
     staff_keep_garments = garments.all_changes(before.garments, (_, _, garment) => {
@@ -55,7 +70,21 @@ pub State is saved_state.Stored {
 
     tx.guard_rule("only a producer edits models, and none is removed", producers_keep_models)
 
-    is_within_quota = garments.size() <= max_rows and models.size() <= max_rows
+    agents_keep_availability = availability.all_changes(before.availability, ((id, _), _, _) => {
+      models.get(id) is some(model) and access.speaks_for(tx.user_id, tx.role, model.agent)
+    })
+
+    tx.guard_rule(
+      "only their agent or a producer says when a model is free",
+      agents_keep_availability,
+    )
+
+    is_within_quota = garments.size() <= max_rows
+      and models.size() <= max_rows
+      and availability.all_changes(
+        before.availability,
+        ((id, _), _, _) => availability.count_under(id) <= max_days_per_model,
+      )
     tx.guard_rule(
       "the tables are within their quotas",
       is_within_quota,

@@ -4,6 +4,8 @@ import ./access { Role }
 
 const coat = Garment { name: "Coat", steam_minutes: 15 }
 const ada = Model { name: "Ada", agent: "aldo", hourly_cents: 6_000 }
+const day = Date { year: 2027, month: 3, day: 8 }
+const hours = Window { from: 540, until: 1_080 }
 
 fn sample_state() -> State {
   var state = State {}
@@ -46,4 +48,22 @@ test "there are at most 100,000 garments, and as many models" {
     },
   )
   expect rule == if count == 100_000 { "" } else { "The service has no room for more of these." }
+}
+
+test "only their agent or a producer says when a model is free" {
+  rule = "only their agent or a producer says when a model is free"
+  expect broken_rule("aldo", :agent, state => state.availability.put(("ada", day), [hours])) == ""
+  expect broken_rule("rita", :agent, state => state.availability.put(("ada", day), [hours])) == rule
+}
+
+test "a model has availability on at most 10,000 days" {
+  count = each(10_000, 10_001)
+  rule = broken_rule(
+    "aldo",
+    :agent,
+    state => for i in 0..count {
+      state.availability.put(("ada", day.plus_days(i) else panic("that's a date")), [hours])
+    },
+  )
+  expect rule == if count == 10_000 { "" } else { "The service has no room for more of these." }
 }

@@ -1,0 +1,47 @@
+// The routes with which agents say when their models can work.
+import error
+import json { Json }
+import time { Date }
+import server/http { Request, Response, SignedIn }
+import server/verbs { Verbs }
+import ./paging { Listing, PageWanted }
+import ./state { database }
+import ./studio_time { Span }
+
+pub fn add_routes(edit router: http.Router<Text>) {
+  router.read("GET /models/:id/availability", list)
+  router.write("PUT /models/:id/availability/:date", save)
+}
+
+data DayView is Json { date: Date, windows: List<Span> }
+
+fn list(caller: SignedIn<Text>, request: Request, id: Str, wanted: PageWanted) -> Listing<DayView> {
+  today = studio_time.today(Clock.now())
+  database.read(request, state => {
+    _ = state.own_model(caller.id, caller.role, id)
+    days = state.availability.all().under(id).from((id, today))
+    paging.listing(days.page(wanted.from, wanted.limit, ((_, date), windows) => {
+      DayView { date, windows: windows.map(Span.of) }
+    }))
+  })
+}
+
+type Spans = List<Span> where it.size <= 24, "can't have more than 24 windows"
+data DayForm is Json { windows: Spans }
+
+// Replaces the model's windows on that date.
+fn save(caller: SignedIn<Text>, request: Request, id: Str, date: Date, form: DayForm) -> Response {
+  windows = studio_time.merged(form.windows.map(span => span.window()))
+  database.write(request, caller, (state, tx) => {
+    _ = state.own_model(tx.user_id, tx.role, id)
+    if date < studio_time.today(tx.now) { fail error.conflict("that day has begun", code: "begun") }
+
+    if windows.is_empty() {
+      state.availability.remove((id, date))
+    } else {
+      state.availability.put((id, date), windows)
+    }
+
+    http.json_of(200, DayView { date, windows: windows.map(Span.of) })
+  })
+}
