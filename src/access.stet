@@ -21,3 +21,7 @@ pub fn role_of(rank: Int) -> Role { Role.all[rank] }
 pub fn speaks_for(user_id: Str, rank: Int, models_agent: Str) -> Bool {
   rank >= producer_rank or user_id == models_agent
 }
+
+pub fn may_withdraw(user_id: Str, rank: Int, requested_by: Str) -> Bool {
+  rank >= producer_rank or user_id == requested_by
+}

@@ -14,6 +14,7 @@ import ./accounts
 import ./availability
 import ./garments
 import ./models
+import ./outfits
 import ./state { database }
 
 fn add_routes(edit router: http.Router<Text>) {
@@ -21,6 +22,7 @@ fn add_routes(edit router: http.Router<Text>) {
   garments.add_routes(edit router)
   models.add_routes(edit router)
   availability.add_routes(edit router)
+  outfits.add_routes(edit router)
   router.health("/healthz", () => true)
 }
 

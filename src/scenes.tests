@@ -33,6 +33,7 @@ pub fn model_body(name: Str, agent_id: Str, hourly_cents: Int) -> Text {
 }
 
 // One person in each role, and the ids of the agent's two models, who each earn a euro a minute.
+// There is a COAT, a HAT and a SKIRT, which each take 15 minutes to steam.
 pub data House {
   producer: TestClient,
   merchandiser: TestClient,
@@ -44,6 +45,10 @@ pub data House {
 pub fn new_house() -> House {
   producer = signed_in("paola")
   agent = add_person(producer, "aldo", "agent")
+  for code in ["COAT", "HAT", "SKIRT"] {
+    _ = producer.put("/garments/{code}", `{"name":"A sample","steam_minutes":15}`)
+  }
+
   ada = producer.post("/models", model_body("Ada", agent.id, 6_000)).text_at("id")
   bea = producer.post("/models", model_body("Bea", agent.id, 6_000)).text_at("id")
   House {
@@ -63,4 +68,31 @@ pub fn span(from: Str, until: Str) -> Text {
 
 pub fn House.set_free(self, model: Str, date: Str, spans: [Text]) -> Reply {
   @agent.client.put("/models/{model}/availability/{date}", `{"windows":[` + spans.join(",") + "]}")
+}
+
+// It takes 10 minutes to put on, and 20 to shoot.
+pub fn outfit_body(
+  name: Str,
+  model: Str,
+  garments: List<Text>,
+  launch: Str = "2027-04-01",
+) -> Text {
+  json.object()
+    .put("name", name)
+    .put("model", model)
+    .put("garments", garments)
+    .put("launch", launch)
+    .put("shot_minutes", 20)
+    .finish()
+}
+
+// Returns the outfit's id.
+pub fn House.request(
+  self,
+  name: Str,
+  model: Str,
+  garments: List<Text>,
+  launch: Str = "2027-04-01",
+) -> Text {
+  @merchandiser.post("/outfits", outfit_body(name, model, garments, launch)).text_at("id")
 }

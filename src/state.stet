@@ -4,10 +4,12 @@ import time { Date }
 import server/saved_state { Tx }
 import server/store
 import ./access
-import ./timetable { HourlyCents, Minutes, Window }
+import ./studio_time
+import ./timetable { HourlyCents, Minutes, ShotMinutes, Window }
 
 const max_rows = 100_000
 const max_days_per_model = 10_000
+const max_upcoming_outfits = 10_000
 
 pub type Name = Text
   where not it.is_blank() and it.size <= 200, "must be 1 to 200 bytes, and not blank"
@@ -29,10 +31,30 @@ pub ModelIndexes is store.Indexes<Text, Model> {
   fn add_keys(edit self, _id: Text, model: Model) { @agent.add(model.agent) }
 }
 
+pub type GarmentCodes = List<GarmentCode>
+  where 1 <= it.size <= 12 and Set.of(it).size == it.size, "must be 1 to 12 different garments"
+
+pub data Outfit {
+  name: Name,
+  model: Text,
+  garments: GarmentCodes,
+  launch: Date,
+  dress_minutes: Minutes,
+  shot_minutes: ShotMinutes,
+  requested_by: Text,
+}
+
+pub data OutfitIndexes { launch: store.Index<Date> }
+
+pub OutfitIndexes is store.Indexes<Text, Outfit> {
+  fn add_keys(edit self, _id: Text, outfit: Outfit) { @launch.add(outfit.launch) }
+}
+
 pub type State {
   pub garments: store.Table<Text, Garment> = store.Table(),
   pub models: store.Table<Text, Model, store.InMemory, ModelIndexes> = store.Table(),
   pub availability: store.Table<(Text, Date), List<Window>> = store.Table(),  // by model and date
+  pub outfits: store.Table<Text, Outfit, store.InMemory, OutfitIndexes> = store.Table(),
 }
 
 pub State is store.Tables
@@ -55,7 +77,7 @@ pub State is saved_state.Stored {
 
   fn rules(before: State, after: State, edit tx: Tx) {
     // A new table won't compile until it's listed here.
-    State { garments, models, availability } = after
+    State { garments, models, availability, outfits } = after
 
     // Outfits refer to garments and models, so those are never removed.
     staff_keep_garments = garments.all_changes(before.garments, (_, _, garment) => {
@@ -79,7 +101,23 @@ pub State is saved_state.Stored {
       agents_keep_availability,
     )
 
-    is_within_quota = garments.size() <= max_rows
+    requests_are_fixed = outfits.all_changes(before.outfits, (_, was, now) => match (was, now) {
+      (none, some(outfit)) =>
+        models.has(outfit.model) and outfit.garments.all(code => garments.has(code))
+      (some(outfit), none) => access.may_withdraw(tx.user_id, tx.role, outfit.requested_by)
+      else => was == now
+    })
+
+    tx.guard_rule(
+      "an outfit is requested from what exists, and then only withdrawn",
+      requests_are_fixed,
+    )
+
+    has_room_for_outfits = outfits.size() <= before.outfits.size()
+      or outfits.all_by(it => it.launch).after(studio_time.today(tx.now)).count()
+        <= max_upcoming_outfits
+    is_within_quota = has_room_for_outfits
+      and garments.size() <= max_rows
       and models.size() <= max_rows
       and availability.all_changes(
         before.availability,

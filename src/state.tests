@@ -7,10 +7,21 @@ const ada = Model { name: "Ada", agent: "aldo", hourly_cents: 6_000 }
 const day = Date { year: 2027, month: 3, day: 8 }
 const hours = Window { from: 540, until: 1_080 }
 
+const winter = Outfit {
+  name: "Winter",
+  model: "ada",
+  garments: ["COAT"],
+  launch: Date { year: 2027, month: 3, day: 10 },
+  dress_minutes: 10,
+  shot_minutes: 20,
+  requested_by: "marta",
+}
+
 fn sample_state() -> State {
   var state = State {}
   state.garments.put("COAT", coat)
   state.models.put("ada", ada)
+  state.outfits.put("winter", winter)
   state
 }
 
@@ -64,6 +75,30 @@ test "a model has availability on at most 10,000 days" {
     state => for i in 0..count {
       state.availability.put(("ada", day.plus_days(i) else panic("that's a date")), [hours])
     },
+  )
+  expect rule == if count == 10_000 { "" } else { "The service has no room for more of these." }
+}
+
+test "an outfit is requested from what exists, and then only withdrawn" {
+  rule = "an outfit is requested from what exists, and then only withdrawn"
+  expect broken_rule("marta", :merchandiser, state => state.outfits.put("new", winter)) == ""
+  expect broken_rule("marta", :merchandiser, state => state.outfits.remove("winter")) == ""
+  expect broken_rule("mia", :merchandiser, state => state.outfits.remove("winter")) == rule
+
+  (id, outfit) = each(
+    ("new", Outfit { ..winter, model: "bea" }),
+    ("new", Outfit { ..winter, garments: ["HAT"] }),
+    ("winter", Outfit { ..winter, dress_minutes: 30 }),
+  )
+  expect broken_rule("marta", :merchandiser, state => state.outfits.put(id, outfit)) == rule
+}
+
+test "at most 10,000 outfits are waiting to launch" {
+  count = each(10_000, 10_001)
+  rule = broken_rule(
+    "marta",
+    :merchandiser,
+    state => for i in 1..count { state.outfits.put("{i}", winter) },
   )
   expect rule == if count == 10_000 { "" } else { "The service has no room for more of these." }
 }

@@ -1,0 +1,109 @@
+// The routes with which merchandisers request outfits. A request can't be edited, but it can be
+// withdrawn and made again.
+import error
+import json { Json }
+import time { Date }
+import server/http { Request, Response }
+import server/verbs { Verbs }
+import ./access { InHouse }
+import ./paging { Listing, PageWanted }
+import ./state { database, GarmentCodes, Name, Outfit }
+import ./studio_time
+import ./timetable { Minutes, ShotMinutes }
+
+pub fn add_routes(edit router: http.Router<Text>) {
+  router.read("GET /outfits", list)
+  router.read("GET /outfits/:id", show)
+  router.write("POST /outfits", add)
+  router.write("DELETE /outfits/:id", withdraw)
+}
+
+data OutfitView is Json {
+  id: Text,
+  name: Text,
+  model: Text,
+  garments: List<Text>,
+  launch: Date,
+  dress_minutes: Int,
+  shot_minutes: Int,
+  requested_by: Text,
+}
+
+fn view(id: Str, outfit: Outfit) -> OutfitView {
+  Outfit { name, model, garments, launch, dress_minutes, shot_minutes, requested_by } = outfit
+  OutfitView { id, name, model, garments, launch, dress_minutes, shot_minutes, requested_by }
+}
+
+// Lists the outfits that haven't launched, soonest first.
+fn list(_: InHouse, request: Request, wanted: PageWanted) -> Listing<OutfitView> {
+  today = studio_time.today(Clock.now())
+  database.read(request, state => {
+    upcoming = state.outfits.all_by(it => it.launch).after(today)
+    paging.listing(upcoming.page(wanted.from, wanted.limit, (id, outfit) => view(id, outfit)))
+  })
+}
+
+fn show(_: InHouse, request: Request, id: Str) -> OutfitView {
+  database.read(request, state => view(id, error.found(state.outfits.get(id))))
+}
+
+data OutfitForm is Json {
+  name: Name,
+  model: Text,
+  garments: GarmentCodes,
+  launch: Date,
+  dress_minutes: Minutes = 10,
+  shot_minutes: ShotMinutes = 15,
+}
+
+fn add(staff: InHouse, request: Request, form: OutfitForm) -> Response {
+  OutfitForm { name, model, garments, launch, dress_minutes, shot_minutes } = form
+  database.write(request, staff.caller, (state, tx) => {
+    if not state.models.has(model) {
+      fail error.with_field(
+        error.bad_request("there is no such model", code: "unknown_model"),
+        "model",
+      )
+    }
+
+    if garments.find_where(code => not state.garments.has(code)) is some(at) {
+      fail error.with_field(
+        error.bad_request("there is no such garment", code: "unknown_garment"),
+        "garments[{at}]",
+      )
+    }
+
+    if launch <= studio_time.today(tx.now) {
+      fail error.with_field(
+        error.bad_request("the launch has to be after today", code: "launched"),
+        "launch",
+      )
+    }
+
+    id = tx.new_id()
+    outfit = Outfit {
+      name,
+      model,
+      garments,
+      launch,
+      dress_minutes,
+      shot_minutes,
+      requested_by: tx.user_id,
+    }
+
+    state.outfits.insert(id, outfit)
+    http.json_of(201, view(id, outfit))
+  })
+}
+
+fn withdraw(staff: InHouse, request: Request, id: Str) -> Response {
+  database.write(request, staff.caller, (state, tx) => {
+    outfit = error.found(state.outfits.get(id))
+    if not access.may_withdraw(tx.user_id, tx.role, outfit.requested_by) {
+      fail error.forbidden("someone else requested this outfit", code: "not_yours")
+    }
+
+    state.outfits.remove(id)
+    http.empty(204)
+  })
+}
