@@ -1,5 +1,4 @@
 // The routes with which agents say when their models can work.
-import error
 import json { Json }
 import time { Date }
 import server/http { Request, Response, SignedIn }
@@ -34,7 +33,7 @@ fn save(caller: SignedIn<Text>, request: Request, id: Str, date: Date, form: Day
   windows = studio_time.merged(form.windows.map(span => span.window()))
   database.write(request, caller, (state, tx) => {
     _ = state.own_model(tx.user_id, tx.role, id)
-    if date < studio_time.today(tx.now) { fail error.conflict("that day has begun", code: "begun") }
+    state.check_not_begun(date, tx.now)
 
     if windows.is_empty() {
       state.availability.remove((id, date))

@@ -15,6 +15,7 @@ import ./availability
 import ./garments
 import ./models
 import ./outfits
+import ./shoots
 import ./state { database }
 
 fn add_routes(edit router: http.Router<Text>) {
@@ -23,6 +24,7 @@ fn add_routes(edit router: http.Router<Text>) {
   models.add_routes(edit router)
   availability.add_routes(edit router)
   outfits.add_routes(edit router)
+  shoots.add_routes(edit router)
   router.health("/healthz", () => true)
 }
 

@@ -4,6 +4,7 @@ import time { Date }
 import server/saved_state { Tx }
 import server/store
 import ./access
+import ./shoot { Shoot }
 import ./studio_time
 import ./timetable { HourlyCents, Minutes, ShotMinutes, Window }
 
@@ -55,6 +56,7 @@ pub type State {
   pub models: store.Table<Text, Model, store.InMemory, ModelIndexes> = store.Table(),
   pub availability: store.Table<(Text, Date), List<Window>> = store.Table(),  // by model and date
   pub outfits: store.Table<Text, Outfit, store.InMemory, OutfitIndexes> = store.Table(),
+  pub shoots: store.Table<Date, Shoot> = store.Table(),
 }
 
 pub State is store.Tables
@@ -72,12 +74,21 @@ pub fn State.own_model(self, user_id: Str, rank: Int, id: Str) -> Model {
   model
 }
 
+// A day begins when its shoot opens. Without a shoot, it can be arranged until it's over.
+pub fn State.has_begun(self, date: Date, now: Moment) -> Bool {
+  studio_time.has_come(date, @shoots.get(date)?.hours.from else timetable.minutes_per_day, now)
+}
+
+pub fn State.check_not_begun(self, date: Date, now: Moment) {
+  if @has_begun(date, now) { fail error.conflict("that day has begun", code: "begun") }
+}
+
 pub State is saved_state.Stored {
   keeps_members = true
 
   fn rules(before: State, after: State, edit tx: Tx) {
     // A new table won't compile until it's listed here.
-    State { garments, models, availability, outfits } = after
+    State { garments, models, availability, outfits, shoots } = after
 
     // Outfits refer to garments and models, so those are never removed.
     staff_keep_garments = garments.all_changes(before.garments, (_, _, garment) => {
@@ -113,12 +124,23 @@ pub State is saved_state.Stored {
       requests_are_fixed,
     )
 
+    // A shoot keeps its own arrivals. This stops it from being removed, or replaced by another.
+    arrivals_stand = shoots.all_changes(before.shoots, (_, was, now) => match (was, now) {
+      (none, _) => true
+      (some(earlier), some(later)) => shoot.is_nobody_earlier(earlier.arrivals, later.arrivals)
+      (some(removed), none) => removed.arrivals.is_empty()
+    })
+
+    kept_arrivals = tx.keeps_rule("a confirmed arrival is never made earlier", arrivals_stand)
+    proved require kept_arrivals
+
     has_room_for_outfits = outfits.size() <= before.outfits.size()
       or outfits.all_by(it => it.launch).after(studio_time.today(tx.now)).count()
         <= max_upcoming_outfits
     is_within_quota = has_room_for_outfits
       and garments.size() <= max_rows
       and models.size() <= max_rows
+      and shoots.size() <= max_rows
       and availability.all_changes(
         before.availability,
         ((id, _), _, _) => availability.count_under(id) <= max_days_per_model,

@@ -1,10 +1,12 @@
 // These tests break each rule in `State.rules` on purpose. The routes never do, so nothing else
 // would notice if a rule were weakened or removed.
 import ./access { Role }
+import ./samples
 
 const coat = Garment { name: "Coat", steam_minutes: 15 }
 const ada = Model { name: "Ada", agent: "aldo", hourly_cents: 6_000 }
 const day = Date { year: 2027, month: 3, day: 8 }
+const longer = Window { from: 480, until: 1_200 }
 const hours = Window { from: 540, until: 1_080 }
 
 const winter = Outfit {
@@ -17,11 +19,21 @@ const winter = Outfit {
   requested_by: "marta",
 }
 
+fn confirmed_at(start: Int) -> Shoot {
+  var confirmed = Shoot(hours)
+  confirmed.book(samples.timetable_of([samples.shot(start, "winter", "ada", ["COAT"])]))
+  confirmed.confirm(Moment.epoch())
+  confirmed
+}
+
+// Ada is free all day, and has been told to come at 09:50 for the winter outfit.
 fn sample_state() -> State {
   var state = State {}
   state.garments.put("COAT", coat)
   state.models.put("ada", ada)
   state.outfits.put("winter", winter)
+  state.availability.put(("ada", day), [hours])
+  state.shoots.put(day, confirmed_at(600))
   state
 }
 
@@ -63,8 +75,9 @@ test "there are at most 100,000 garments, and as many models" {
 
 test "only their agent or a producer says when a model is free" {
   rule = "only their agent or a producer says when a model is free"
-  expect broken_rule("aldo", :agent, state => state.availability.put(("ada", day), [hours])) == ""
-  expect broken_rule("rita", :agent, state => state.availability.put(("ada", day), [hours])) == rule
+  expect broken_rule("aldo", :agent, state => state.availability.put(("ada", day), [longer])) == ""
+  expect broken_rule("rita", :agent, state => state.availability.put(("ada", day), [longer]))
+    == rule
 }
 
 test "a model has availability on at most 10,000 days" {
@@ -101,4 +114,12 @@ test "at most 10,000 outfits are waiting to launch" {
     state => for i in 1..count { state.outfits.put("{i}", winter) },
   )
   expect rule == if count == 10_000 { "" } else { "The service has no room for more of these." }
+}
+
+test "a confirmed arrival is never made earlier" {
+  rule = "a confirmed arrival is never made earlier"
+  expect broken_rule("paola", :producer, state => state.shoots.put(day, confirmed_at(601))) == ""
+  expect broken_rule("paola", :producer, state => state.shoots.put(day, confirmed_at(599))) == rule
+  expect broken_rule("paola", :producer, state => state.shoots.put(day, Shoot(hours))) == rule
+  expect broken_rule("paola", :producer, state => state.shoots.remove(day)) == rule
 }

@@ -17,6 +17,14 @@ pub fn has_come(date: Date, minute: Minute, now: Moment) -> Bool {
   date < local.date or (date == local.date and minute <= 60 * local.time.hour + local.time.minute)
 }
 
+// Twice a year the hour from 02:00 is skipped or repeated, and minutes on the clock aren't minutes
+// worked.
+pub fn has_clock_change(date: Date, hours: Window) -> Bool {
+  (studio, midnight) = (italy(), italy().start_of_day(date))
+  is_changing = studio.offset_at(midnight).seconds != studio.offset_at(midnight + 12h).seconds
+  is_changing and hours.from < 180 and 120 < hours.until
+}
+
 // A time as HH:MM, from 00:00 to 24:00.
 pub data ClockTime { minute: Minute }
 
