@@ -15,6 +15,7 @@ import ./availability
 import ./garments
 import ./models
 import ./outfits
+import ./planning
 import ./shoots
 import ./state { database }
 
@@ -25,6 +26,7 @@ fn add_routes(edit router: http.Router<Text>) {
   availability.add_routes(edit router)
   outfits.add_routes(edit router)
   shoots.add_routes(edit router)
+  planning.add_routes(edit router)
   router.health("/healthz", () => true)
 }
 

@@ -1,5 +1,6 @@
 // Places outfits in a shoot, and improves their order. The planner only proposes timetables, and
 // the shoot decides whether to adopt them.
+import json { Json }
 import ./calls
 import ./exchanges
 import ./shoot { Shoot }
@@ -8,7 +9,7 @@ import ./timing { Availability, Timer, Timing }
 
 pub type Obstacle = model_unavailable | no_room
 
-pub data LeftOut { outfit: Text, reason: Obstacle }
+pub data LeftOut is Json { outfit: Text, reason: Obstacle }
 
 // Books as many of the candidates as it can, in the order given, and returns the others. The shots
 // that are booked already have to fit `availability`.
@@ -36,7 +37,7 @@ pub fn place(edit day: Shoot, candidates: [Look], availability: Availability) ->
 }
 
 // It's settled unless the search was cut short, in which case another may save more.
-pub data Improvement { exchanges: Int, saved_cents: Int, is_settled: Bool }
+pub data Improvement is Json { exchanges: Int, saved_cents: Int, is_settled: Bool }
 
 // The shots have to fit `availability`.
 pub fn improve(edit day: Shoot, availability: Availability) -> Improvement {

@@ -96,3 +96,24 @@ pub fn House.request(
 ) -> Text {
   @merchandiser.post("/outfits", outfit_body(name, model, garments, launch)).text_at("id")
 }
+
+// Opens the studio from 09:00, with both models free all day.
+pub fn House.open(self, date: Str, until: Str = "18:00") {
+  expect @producer.put("/shoots/{date}", span("09:00", until)).status() == 201
+  for model in [@ada, @bea] {
+    expect @set_free(model, date, [span("08:00", "20:00")]).status() == 200
+  }
+}
+
+pub fn House.plan(self, date: Str) -> Reply { @producer.post("/shoots/{date}/plan", `{}`) }
+
+// Returns a day's shots, as in "Winter 09:10, Spring 09:40".
+pub fn House.shots(self, date: Str) -> Text {
+  day = @producer.get("/shoots/{date}")
+  List
+    .filled_by(
+      day.int_at("shots.size"),
+      i => "{day.text_at("shots.{i}.name")} {day.text_at("shots.{i}.starts")}",
+    )
+    .join(", ")
+}

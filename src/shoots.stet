@@ -9,11 +9,13 @@ import ./access { Producer }
 import ./calls
 import ./paging { Listing, PageWanted }
 import ./shoot { Shoot, Status }
+import ./shoot_views { ShootView }
 import ./state { database }
 import ./studio_time { Span }
 
 pub fn add_routes(edit router: http.Router<Text>) {
   router.read("GET /shoots", list)
+  router.read("GET /shoots/:date", show)
   router.write("PUT /shoots/:date", set_hours)
   router.write("DELETE /shoots/:date", cancel)
 }
@@ -39,6 +41,13 @@ fn list(_: Producer, request: Request, wanted: PageWanted) -> Listing<Summary> {
         .page(wanted.from, wanted.limit, (date, day) => summary(date, day))
     )
   })
+}
+
+fn show(_: Producer, request: Request, date: Date) -> ShootView {
+  database.read(
+    request,
+    state => shoot_views.shoot_view(state, date, error.found(state.shoots.get(date))),
+  )
 }
 
 fn set_hours(producer: Producer, request: Request, date: Date, span: Span) -> Response {

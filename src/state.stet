@@ -51,12 +51,21 @@ pub OutfitIndexes is store.Indexes<Text, Outfit> {
   fn add_keys(edit self, _id: Text, outfit: Outfit) { @launch.add(outfit.launch) }
 }
 
+pub data ShootIndexes { outfit: store.Index<Text> }
+
+pub ShootIndexes is store.Indexes<Date, Shoot> {
+  // The keys are unique, so no change can book an outfit on two days.
+  fn add_keys(edit self, _date: Date, day: Shoot) {
+    for shot in day.timetable.shots { @outfit.add_unique(shot.look.outfit) }
+  }
+}
+
 pub type State {
   pub garments: store.Table<Text, Garment> = store.Table(),
   pub models: store.Table<Text, Model, store.InMemory, ModelIndexes> = store.Table(),
   pub availability: store.Table<(Text, Date), List<Window>> = store.Table(),  // by model and date
   pub outfits: store.Table<Text, Outfit, store.InMemory, OutfitIndexes> = store.Table(),
-  pub shoots: store.Table<Date, Shoot> = store.Table(),
+  pub shoots: store.Table<Date, Shoot, store.InMemory, ShootIndexes> = store.Table(),
 }
 
 pub State is store.Tables

@@ -1,0 +1,125 @@
+// The route that plans a day. A large day takes seconds, so it's planned from a snapshot while
+// other requests go on, and is saved only if it still holds.
+import error
+import json { Json }
+import time { Date }
+import server/http { Request, Response }
+import server/verbs { Verbs }
+import ./access { Producer }
+import ./bookings
+import ./planner { Improvement, LeftOut }
+import ./shoot { Shoot }
+import ./shoot_views { ShootView }
+import ./state { database, State }
+import ./timetable { Look }
+import ./timing { Availability }
+
+pub fn add_routes(edit router: http.Router<Text>) {
+  router.with(
+    http.Options { time_limit: 120s },
+    group => group.write("POST /shoots/:date/plan", plan),
+  )
+}
+
+// Without `outfits`, every waiting outfit is a candidate.
+data PlanForm is Json { outfits: List<Text>? }
+
+data PlanView is Json { shoot: ShootView, left_out: List<LeftOut>, improvement: Improvement }
+
+// What the planner works from.
+data Brief { day: Shoot, candidates: List<Look>, availability: Availability }
+
+data Plan { day: Shoot, left_out: List<LeftOut>, improvement: Improvement }
+
+fn plan(producer: Producer, request: Request, date: Date, form: PlanForm) -> Response {
+  now = Clock.now()
+  brief = database.read(request, state => brief_for(state, date, form.outfits, now))
+  Plan { day, left_out, improvement } = request.compute(() => plan_from(brief))
+
+  database.write(request, producer.caller, (state, tx) => {
+    state.check_not_begun(date, tx.now)
+    is_current = state.shoots.get(date) == some(brief.day)
+      and day.timetable.shots.all(shot => bookings.is_bookable(state, date, shot))
+      and not state.shoots.has_conflict(date, day)
+    if not is_current {
+      fail error.conflict(
+        "something changed while the day was being planned, so plan it again",
+        code: "changed_meanwhile",
+      )
+    }
+
+    state.shoots.put(date, day)
+    http.json_of(200, PlanView {
+      shoot: shoot_views.shoot_view(state, date, day),
+      left_out,
+      improvement,
+    })
+  })
+}
+
+fn plan_from(brief: Brief) -> Plan {
+  var day = copy brief.day
+  left_out = planner.place(edit day, brief.candidates, brief.availability)
+  improvement = planner.improve(edit day, brief.availability)
+  Plan { day, left_out, improvement }
+}
+
+fn brief_for(state: State, date: Date, chosen: List<Text>?, now: Moment) -> Brief {
+  day = error.found(state.shoots.get(date))
+  state.check_not_begun(date, now)
+  candidates = if chosen is some(ids) {
+    chosen_looks(state, date, ids)
+  } else {
+    waiting_looks(state, date)
+  }
+
+  var availability = Map<Text, List<timetable.Window>>()
+  for look in day.timetable.looks() + candidates {
+    if state.availability.get((look.model, date)) is some(windows) {
+      availability[look.model] = windows
+    }
+  }
+
+  Brief { day, candidates, availability }
+}
+
+// The soonest launch comes first, and then the earliest request.
+fn waiting_looks(state: State, date: Date) -> List<Look> {
+  var looks = List<Look>()
+  for (id, outfit) in state.outfits.all_by(it => it.launch).after(date).to_list() {
+    if bookings.date_of(state, id) is none { looks.push(bookings.look_of(state, id, outfit)) }
+  }
+
+  looks
+}
+
+// Skips those that are on this day already, so that a request can be repeated.
+fn chosen_looks(state: State, date: Date, ids: [Text]) -> List<Look> {
+  var looks = List<Look>(), seen = Set<Text>()
+  for at, id in ids {
+    field = "outfits[{at}]"
+    outfit = state.outfits.get(id) else fail error.with_field(
+      error.bad_request("there is no such outfit", code: "unknown_outfit"),
+      field,
+    )
+    if outfit.launch <= date {
+      fail error.with_field(
+        error.conflict("that outfit launches too soon", code: "launched"),
+        field,
+      )
+    }
+
+    booked_on = bookings.date_of(state, id)
+    if booked_on is some(other) and other != date {
+      fail error.with_field(
+        error.conflict("that outfit is booked on another day", code: "booked"),
+        field,
+      )
+    }
+
+    if booked_on is none and not seen.has(id) { looks.push(bookings.look_of(state, id, outfit)) }
+    seen.add(id)
+  }
+
+  looks
+}
