@@ -3,6 +3,7 @@ import json { Json }
 import time { Date }
 import server/http { Request, Response, SignedIn }
 import server/verbs { Verbs }
+import ./bookings
 import ./paging { Listing, PageWanted }
 import ./state { database }
 import ./studio_time { Span }
@@ -28,7 +29,9 @@ fn list(caller: SignedIn<Text>, request: Request, id: Str, wanted: PageWanted) -
 type Spans = List<Span> where it.size <= 24, "can't have more than 24 windows"
 data DayForm is Json { windows: Spans }
 
-// Replaces the model's windows on that date.
+data SavedDayView is Json { date: Date, windows: List<Span>, released_outfits: List<Text> }
+
+// Replaces the model's windows on that date. Their shots that no longer fit go back to waiting.
 fn save(caller: SignedIn<Text>, request: Request, id: Str, date: Date, form: DayForm) -> Response {
   windows = studio_time.merged(form.windows.map(span => span.window()))
   database.write(request, caller, (state, tx) => {
@@ -41,6 +44,7 @@ fn save(caller: SignedIn<Text>, request: Request, id: Str, date: Date, form: Day
       state.availability.put((id, date), windows)
     }
 
-    http.json_of(200, DayView { date, windows: windows.map(Span.of) })
+    released_outfits = bookings.release_unavailable(edit state, date)
+    http.json_of(200, SavedDayView { date, windows: windows.map(Span.of), released_outfits })
   })
 }

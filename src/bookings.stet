@@ -1,6 +1,8 @@
 // How a shoot's shots relate to the outfits, garments and availability that they were planned from.
 import time { Date }
+import server/saved_state { Tx }
 import ./state { Outfit, State }
+import ./studio_time
 import ./timetable { Look, Piece, Shot }
 
 pub fn date_of(state: State, outfit: Str) -> Date? {
@@ -39,4 +41,64 @@ pub fn is_bookable(state: State, date: Date, shot: Shot) -> Bool {
   }
 
   date < outfit.launch and shot.look == current and is_model_free(state, date, shot)
+}
+
+// Whether a day that hasn't begun was planned around this garment.
+pub fn needs_garment(state: State, code: Str, now: Moment) -> Bool {
+  for row in state.shoots.all().from(studio_time.today(now)) {
+    is_worn = row.value().timetable.shots.any(shot => shot.look.has_garment(code))
+    if is_worn and not state.has_begun(row.key(), now) { return true }
+  }
+
+  false
+}
+
+// Takes off the day's shots whose model is no longer free, and returns their outfits.
+pub fn release_unavailable(edit state: State, date: Date) -> List<Text> {
+  var day = state.shoots.get(date) else return []
+  released = day.timetable.shots
+    .filter(shot => not is_model_free(state, date, shot))
+    .map(shot => shot.look.outfit)
+  if released.is_empty() { return [] }
+
+  for outfit in released { day.remove(outfit) }
+  state.shoots.put(date, day)
+  released
+}
+
+// The store's rules for bookings. Each side of a booking can change, so each has a rule.
+pub fn guard_rules(before: State, after: State, edit tx: Tx) {
+  shots_are_bookable = after.shoots.all_changes(before.shoots, (date, was, now) => {
+    day = now else return true
+    day.timetable.shots.all(shot => {
+      is_unmoved = was is some(earlier) and earlier.timetable.shots.has(shot)
+      is_unmoved or (is_bookable(after, date, shot) and not before.has_begun(date, tx.now))
+    })
+  })
+
+  tx.guard_rule(
+    "a shot is booked ahead, before its launch, while its model is free",
+    shots_are_bookable,
+  )
+
+  models_stay_free = after.availability.all_changes(before.availability, ((_, date), _, _) => {
+    day = after.shoots.get(date) else return true
+    day.timetable.shots.all(shot => is_model_free(after, date, shot))
+  })
+
+  tx.guard_rule("a booked model stays free", models_stay_free)
+
+  outfits_stay = after.outfits.all_changes(
+    before.outfits,
+    (id, _, now) => now is not none or date_of(after, id) is none,
+  )
+  tx.guard_rule("a booked outfit isn't withdrawn", outfits_stay)
+
+  steaming_stays = after.garments.all_changes(before.garments, (code, was, now) => {
+    was is none
+      or was?.steam_minutes == now?.steam_minutes
+      or not needs_garment(after, code, tx.now)
+  })
+
+  tx.guard_rule("a booked garment keeps its steaming time", steaming_stays)
 }

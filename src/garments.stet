@@ -1,8 +1,10 @@
 // The routes for the rail of sample garments.
+import error
 import json { Json }
 import server/http { Request, Response }
 import server/verbs { Verbs }
 import ./access { InHouse }
+import ./bookings
 import ./paging { Listing, PageWanted }
 import ./state { database, Garment, GarmentCode, Name }
 import ./timetable { Minutes }
@@ -28,10 +30,15 @@ fn list(_: InHouse, request: Request, wanted: PageWanted) -> Listing<GarmentView
 }
 
 fn save(staff: InHouse, request: Request, code: GarmentCode, form: GarmentForm) -> Response {
-  database.write(request, staff.caller, (state, _) => {
+  database.write(request, staff.caller, (state, tx) => {
     garment = Garment { name: form.name, steam_minutes: form.steam_minutes }
-    is_new = not state.garments.has(code)
+    was = state.garments.get(code)
+    changes_steaming = was is some(earlier) and earlier.steam_minutes != garment.steam_minutes
+    if changes_steaming and bookings.needs_garment(state, code, tx.now) {
+      fail error.conflict("a coming shoot was planned with this steaming time", code: "booked")
+    }
+
     state.garments.put(code, garment)
-    http.json_of(if is_new { 201 } else { 200 }, view(code, garment))
+    http.json_of(if was is none { 201 } else { 200 }, view(code, garment))
   })
 }

@@ -6,8 +6,9 @@ import time { Date }
 import server/http { Request, Response }
 import server/verbs { Verbs }
 import ./access { InHouse }
+import ./bookings
 import ./paging { Listing, PageWanted }
-import ./state { database, GarmentCodes, Name, Outfit }
+import ./state { database, GarmentCodes, Name, Outfit, State }
 import ./studio_time
 import ./timetable { Minutes, ShotMinutes }
 
@@ -18,7 +19,8 @@ pub fn add_routes(edit router: http.Router<Text>) {
   router.write("DELETE /outfits/:id", withdraw)
 }
 
-data OutfitView is Json {
+// `shoot` is the date that it's booked on, and is null while it waits.
+data OutfitView {
   id: Text,
   name: Text,
   model: Text,
@@ -27,11 +29,15 @@ data OutfitView is Json {
   dress_minutes: Int,
   shot_minutes: Int,
   requested_by: Text,
+  shoot: Date?,
 }
 
-fn view(id: Str, outfit: Outfit) -> OutfitView {
+OutfitView is Json { writes_null = true }
+
+fn view(state: State, id: Str, outfit: Outfit) -> OutfitView {
   Outfit { name, model, garments, launch, dress_minutes, shot_minutes, requested_by } = outfit
-  OutfitView { id, name, model, garments, launch, dress_minutes, shot_minutes, requested_by }
+  shoot = bookings.date_of(state, id)
+  OutfitView { id, name, model, garments, launch, dress_minutes, shot_minutes, requested_by, shoot }
 }
 
 // Lists the outfits that haven't launched, soonest first.
@@ -39,12 +45,14 @@ fn list(_: InHouse, request: Request, wanted: PageWanted) -> Listing<OutfitView>
   today = studio_time.today(Clock.now())
   database.read(request, state => {
     upcoming = state.outfits.all_by(it => it.launch).after(today)
-    paging.listing(upcoming.page(wanted.from, wanted.limit, (id, outfit) => view(id, outfit)))
+    paging.listing(
+      upcoming.page(wanted.from, wanted.limit, (id, outfit) => view(state, id, outfit))
+    )
   })
 }
 
 fn show(_: InHouse, request: Request, id: Str) -> OutfitView {
-  database.read(request, state => view(id, error.found(state.outfits.get(id))))
+  database.read(request, state => view(state, id, error.found(state.outfits.get(id))))
 }
 
 data OutfitForm is Json {
@@ -92,7 +100,7 @@ fn add(staff: InHouse, request: Request, form: OutfitForm) -> Response {
     }
 
     state.outfits.insert(id, outfit)
-    http.json_of(201, view(id, outfit))
+    http.json_of(201, view(state, id, outfit))
   })
 }
 
@@ -101,6 +109,10 @@ fn withdraw(staff: InHouse, request: Request, id: Str) -> Response {
     outfit = error.found(state.outfits.get(id))
     if not access.may_withdraw(tx.user_id, tx.role, outfit.requested_by) {
       fail error.forbidden("someone else requested this outfit", code: "not_yours")
+    }
+
+    if bookings.date_of(state, id) is not none {
+      fail error.conflict("a producer has to take it off its shoot first", code: "booked")
     }
 
     state.outfits.remove(id)

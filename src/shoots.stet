@@ -6,6 +6,7 @@ import time { Date }
 import server/http { Request, Response }
 import server/verbs { Verbs }
 import ./access { Producer }
+import ./bookings
 import ./calls
 import ./paging { Listing, PageWanted }
 import ./shoot { Shoot, Status }
@@ -18,6 +19,7 @@ pub fn add_routes(edit router: http.Router<Text>) {
   router.read("GET /shoots/:date", show)
   router.write("PUT /shoots/:date", set_hours)
   router.write("DELETE /shoots/:date", cancel)
+  router.write("DELETE /shoots/:date/outfits/:id", take_off)
 }
 
 data Summary is Json { date: Date, hours: Span, status: Status, shot_count: Int, cost_cents: Int }
@@ -86,5 +88,18 @@ fn cancel(producer: Producer, request: Request, date: Date) -> Response {
 
     state.shoots.remove(date)
     http.empty(204)
+  })
+}
+
+// This moves no other shot, so it's allowed after the day has begun, for an outfit that wasn't
+// shot.
+fn take_off(producer: Producer, request: Request, date: Date, id: Str) -> Response {
+  database.write(request, producer.caller, (state, _) => {
+    var day = error.found(state.shoots.get(date))
+    if bookings.date_of(state, id) != date { fail error.not_found() }
+
+    day.remove(id)
+    state.shoots.put(date, day)
+    http.json_of(200, shoot_views.shoot_view(state, date, day))
   })
 }

@@ -4,6 +4,7 @@ import time { Date }
 import server/saved_state { Tx }
 import server/store
 import ./access
+import ./bookings
 import ./shoot { Shoot }
 import ./studio_time
 import ./timetable { HourlyCents, Minutes, ShotMinutes, Window }
@@ -142,6 +143,8 @@ pub State is saved_state.Stored {
 
     kept_arrivals = tx.keeps_rule("a confirmed arrival is never made earlier", arrivals_stand)
     proved require kept_arrivals
+
+    bookings.guard_rules(before, after, edit tx)
 
     has_room_for_outfits = outfits.size() <= before.outfits.size()
       or outfits.all_by(it => it.launch).after(studio_time.today(tx.now)).count()

@@ -31,7 +31,7 @@ fn sample_state() -> State {
   var state = State {}
   state.garments.put("COAT", coat)
   state.models.put("ada", ada)
-  state.outfits.put("winter", winter)
+  for id in ["winter", "spare"] { state.outfits.put(id, winter) }
   state.availability.put(("ada", day), [hours])
   state.shoots.put(day, confirmed_at(600))
   state
@@ -95,8 +95,8 @@ test "a model has availability on at most 10,000 days" {
 test "an outfit is requested from what exists, and then only withdrawn" {
   rule = "an outfit is requested from what exists, and then only withdrawn"
   expect broken_rule("marta", :merchandiser, state => state.outfits.put("new", winter)) == ""
-  expect broken_rule("marta", :merchandiser, state => state.outfits.remove("winter")) == ""
-  expect broken_rule("mia", :merchandiser, state => state.outfits.remove("winter")) == rule
+  expect broken_rule("marta", :merchandiser, state => state.outfits.remove("spare")) == ""
+  expect broken_rule("mia", :merchandiser, state => state.outfits.remove("spare")) == rule
 
   (id, outfit) = each(
     ("new", Outfit { ..winter, model: "bea" }),
@@ -111,7 +111,7 @@ test "at most 10,000 outfits are waiting to launch" {
   rule = broken_rule(
     "marta",
     :merchandiser,
-    state => for i in 1..count { state.outfits.put("{i}", winter) },
+    state => for i in 2..count { state.outfits.put("{i}", winter) },
   )
   expect rule == if count == 10_000 { "" } else { "The service has no room for more of these." }
 }
@@ -122,4 +122,38 @@ test "a confirmed arrival is never made earlier" {
   expect broken_rule("paola", :producer, state => state.shoots.put(day, confirmed_at(599))) == rule
   expect broken_rule("paola", :producer, state => state.shoots.put(day, Shoot(hours))) == rule
   expect broken_rule("paola", :producer, state => state.shoots.remove(day)) == rule
+}
+
+fn draft(take shot: timetable.Shot) -> Shoot {
+  var planned = Shoot(longer)
+  planned.book(samples.timetable_of([shot]))
+  planned
+}
+
+test "a shot is booked ahead, before its launch, while its model is free" {
+  rule = "a shot is booked ahead, before its launch, while its model is free"
+  (tuesday, past) = (Date { ..day, day: 9 }, Date { ..day, year: 1969 })
+  (date, shot, expected) = each(
+    (tuesday, samples.shot(550, "spare", "ada", ["COAT"]), ""),
+    (tuesday, samples.shot(549, "spare", "ada", ["COAT"]), rule),
+    (tuesday, samples.shot(550, "spare", "ada", []), rule),
+    (tuesday, samples.shot(550, "unknown", "ada", ["COAT"]), rule),
+    (winter.launch, samples.shot(550, "spare", "ada", ["COAT"]), rule),
+    (past, samples.shot(550, "spare", "ada", ["COAT"]), rule),
+  )
+  expect expected == broken_rule("paola", :producer, state => {
+    state.availability.put(("ada", date), [hours])
+    state.shoots.put(date, draft(shot))
+  })
+}
+
+test "what a booking rests on can't be changed under it" {
+  expect broken_rule("aldo", :agent, state => state.availability.remove(("ada", day)))
+    == "a booked model stays free"
+  expect broken_rule("paola", :producer, state => state.outfits.remove("winter"))
+    == "a booked outfit isn't withdrawn"
+  expect broken_rule("paola", :producer, state => state.garments.put("COAT", Garment {
+    ..coat,
+    steam_minutes: 16,
+  })) == "a booked garment keeps its steaming time"
 }

@@ -1,0 +1,89 @@
+import tasks
+import server/scenarios { wait }
+import ./scenes { is_refused, span, with_house }
+
+with scenarios
+
+const monday = "2027-03-08"
+
+test "a booked outfit has to be taken off before it's withdrawn" {
+  with_house(house => {
+    house.open(monday)
+    winter = house.request("Winter", house.ada, ["COAT"])
+    _ = house.request("Spring", house.bea, ["HAT"])
+    _ = house.plan(monday)
+    expect house.merchandiser.get("/outfits/{winter}").text_at("shoot") == monday
+    expect is_refused(house.merchandiser.delete("/outfits/{winter}"), 409, "booked")
+
+    expect house.producer.delete("/shoots/{monday}/outfits/{winter}").status() == 200
+    expect house.producer.delete("/shoots/{monday}/outfits/{winter}").status() == 404
+    expect house.shots(monday) == "Spring 09:30"
+    expect house.merchandiser.delete("/outfits/{winter}").status() == 204
+  })
+}
+
+test "a model who has to leave early loses just the shots that no longer fit" {
+  with_house(house => {
+    house.open(monday)
+    _ = house.request("Winter", house.ada, ["COAT"])
+    spring = house.request("Spring", house.ada, ["HAT"])
+    _ = house.plan(monday)
+    expect house.set_free(house.ada, monday, [span("09:00", "10:00")]).json_at("released_outfits")
+      == "[]"
+    expect house.set_free(house.ada, monday, [span("09:00", "09:59")]).text_at("released_outfits.0")
+      == spring
+    expect house.shots(monday) == "Winter 09:10"
+    expect house.merchandiser.get("/outfits/{spring}").json_at("shoot") == "null"
+  })
+}
+
+test "hours and steaming times can't change under a coming shoot" {
+  with_house(house => {
+    house.open(monday)
+    winter = house.request("Winter", house.ada, ["COAT"])
+    _ = house.request("Spring", house.bea, ["COAT"])
+    _ = house.plan(monday)
+    slower = `{"name":"Coat","steam_minutes":30}`
+    expect is_refused(
+      house.producer.put("/shoots/{monday}", span("09:01", "18:00")),
+      409,
+      "shots_outside",
+    )
+    expect is_refused(house.merchandiser.put("/garments/COAT", slower), 409, "booked")
+    expect house.merchandiser.put("/garments/COAT", `{"name":"Coat","steam_minutes":15}`).status()
+      == 200
+
+    // Afterward, an outfit that wasn't shot can still be freed for another day.
+    wait(8 * 24h)
+    expect house.merchandiser.put("/garments/COAT", slower).status() == 200
+    expect house.producer.delete("/shoots/{monday}/outfits/{winter}").status() == 200
+  })
+}
+
+test "canceling a draft frees its outfits" {
+  with_house(house => {
+    house.open(monday)
+    winter = house.request("Winter", house.ada, ["COAT"])
+    _ = house.plan(monday)
+    expect house.producer.delete("/shoots/{monday}").status() == 204
+    expect house.merchandiser.get("/outfits/{winter}").json_at("shoot") == "null"
+  })
+}
+
+test "a plan isn't saved over a change that was made while it was worked out" {
+  rival_change = each(0..3)
+  with_house(house => {
+    house.open(monday)
+    winter = house.request("Winter", house.ada, ["COAT"])
+    replies = simulate(only: [], () => tasks.map_index(2, i => match (i, rival_change) {
+      (0, _) => house.plan(monday)
+      (_, 0) => house.set_free(house.ada, monday, [])
+      (_, 1) => house.merchandiser.delete("/outfits/{winter}")
+      else => house.producer.put("/shoots/{monday}", span("09:00", "09:10"))
+    }))
+
+    expect replies[0].status() == 200 or is_refused(replies[0], 409, "changed_meanwhile")
+    expect replies[1].status() is 200 | 204 | 409
+    expect house.shots(monday) == if replies[1].status() == 409 { "Winter 09:10" } else { "" }
+  })
+}
