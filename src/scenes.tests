@@ -117,3 +117,5 @@ pub fn House.shots(self, date: Str) -> Text {
     )
     .join(", ")
 }
+
+pub fn House.confirm(self, date: Str) -> Reply { @producer.post("/shoots/{date}/confirm", "") }

@@ -1,0 +1,109 @@
+// The routes that confirm a day, and show what was confirmed. A call sheet stays as it was issued
+// until the day is confirmed again.
+import error
+import json { Json }
+import time { Date }
+import server/http { Request, Response, SignedIn }
+import server/verbs { Verbs }
+import ./access { Producer }
+import ./calls
+import ./movements { Movement, Place }
+import ./paging { Listing, PageWanted }
+import ./shoot { Shoot, Status }
+import ./shoot_views { CallView, ShotView }
+import ./state { database, State }
+import ./studio_time { ClockTime }
+
+pub fn add_routes(edit router: http.Router<Text>) {
+  router.write("POST /shoots/:date/confirm", confirm)
+  router.read("GET /shoots/:date/call-sheet", show)
+  router.read("GET /models/:id/calls", list_calls)
+}
+
+data MovementView is Json {
+  at: ClockTime,
+  garment: Text,
+  from: Place,
+  to: Place,
+  outfit: Text,
+  model: Text,
+}
+
+fn movement_view(movement: Movement) -> MovementView {
+  Movement { at, garment, from, to, outfit, model } = movement
+  MovementView { at: ClockTime { minute: at }, garment, from, to, outfit, model }
+}
+
+data SheetView is Json {
+  date: Date,
+  status: Status,
+  revision: Int,
+  confirmed_at: Moment,
+  calls: List<CallView>,
+  shots: List<ShotView>,
+  movements: List<MovementView>,
+  cost_cents: Int,
+}
+
+// Returns none if the day hasn't been confirmed.
+fn sheet_view(state: State, date: Date, day: Shoot) -> SheetView? {
+  confirmation = try day.confirmation
+  confirmed = confirmation.timetable
+  SheetView {
+    date,
+    status: day.status(),
+    revision: confirmation.revision,
+    confirmed_at: confirmation.at,
+    calls: calls.of(confirmed).map(call => shoot_views.call_view(state, call)),
+    shots: confirmed.shots.map(shot => shoot_views.shot_view(state, shot)),
+    movements: movements.of(confirmed).map(movement_view),
+    cost_cents: calls.cost(confirmed),
+  }
+}
+
+fn confirm(producer: Producer, request: Request, date: Date) -> Response {
+  database.write(request, producer.caller, (state, tx) => {
+    var day = error.found(state.shoots.get(date))
+    state.check_not_begun(date, tx.now)
+    if day.status() is :draft and day.timetable.shots.is_empty() {
+      fail error.conflict("nothing is booked on that day", code: "nothing_booked")
+    }
+
+    day.confirm(tx.now)
+    state.shoots.put(date, day)
+    http.json_of(200, sheet_view(state, date, day) else panic("the day was just confirmed"))
+  })
+}
+
+fn show(_: Producer, request: Request, date: Date) -> SheetView {
+  database.read(
+    request,
+    state => error.found(sheet_view(state, date, error.found(state.shoots.get(date)))),
+  )
+}
+
+// `call` is null if the model was called, and has been dropped since.
+data ModelDayView { date: Date, revision: Int, call: CallView? }
+ModelDayView is Json { writes_null = true }
+
+// Lists a model's confirmed days, from today on. Drafts aren't shown, since their times can move
+// earlier.
+fn list_calls(
+  caller: SignedIn<Text>,
+  request: Request,
+  id: Str,
+  wanted: PageWanted,
+) -> Listing<ModelDayView> {
+  today = studio_time.today(Clock.now())
+  database.read(request, state => {
+    _ = state.own_model(caller.id, caller.role, id)
+    paging.listing(state.shoots.all().from(today).page(wanted.from, wanted.limit, (date, day) => {
+      if not day.arrivals.has(id) { return none }
+
+      confirmation = day.confirmation else panic("arrivals come from a confirmation")
+      all_calls = calls.of(confirmation.timetable)
+      call = all_calls.first_where(it => it.model == id).map(it => shoot_views.call_view(state, it))
+      ModelDayView { date, revision: confirmation.revision, call }
+    }))
+  })
+}

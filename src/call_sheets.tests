@@ -1,0 +1,117 @@
+import tasks
+import server/scenarios { kill, start, wait }
+import ./scenes { House, add_person, is_refused, model_body, span, with_house }
+
+with scenarios
+
+const monday = "2027-03-08"
+
+// Ada and then Bea wear the coat. Returns the id of Ada's outfit.
+fn House.plan_coats(self) -> Text {
+  @open(monday)
+  winter = @request("Winter", @ada, ["COAT"])
+  _ = @request("Spring", @bea, ["COAT"])
+  expect @plan(monday).status() == 200
+  winter
+}
+
+test "confirming a day gives its arrivals, garment movements and cost" {
+  with_house(house => {
+    _ = house.plan_coats()
+    expect house.producer.get("/shoots/{monday}/call-sheet").status() == 404
+    expect house.merchandiser.post("/shoots/{monday}/confirm", "").status() == 403
+
+    sheet = house.confirm(monday)
+    expect sheet.text_at("calls.0.name") == "Ada" and sheet.text_at("calls.0.arrives") == "09:00"
+    expect sheet.text_at("calls.1.arrives") == "09:45"
+      and sheet.json_at("calls.1.paid") == span("09:55", "10:15")
+    expect sheet.int_at("calls.1.fee_cents") == 2_000 and sheet.int_at("cost_cents") == 4_000
+    expect List.filled_by(
+      sheet.int_at("movements.size"),
+      i => "{sheet.text_at("movements.{i}.at")} {sheet.text_at("movements.{i}.to")}",
+    ) == ["09:00 model", "09:30 steamer", "09:45 rail", "09:45 model", "10:15 rail"]
+
+    // Neither a new rate, a restart nor a second confirmation changes it.
+    _ = house.producer.put("/models/{house.ada}", model_body("Ada", house.agent.id, 9_000))
+    kill()
+    start([])
+    expect house.confirm(monday).body == sheet.body
+    expect house.producer.get("/shoots/{monday}/call-sheet").body == sheet.body
+  })
+}
+
+test "an empty day isn't confirmed, and nor is one that has begun" {
+  with_house(house => {
+    house.open("2027-03-09")
+    expect is_refused(house.confirm("2027-03-09"), 409, "nothing_booked")
+    _ = house.plan_coats()
+    wait(7 * 24h)
+    expect is_refused(house.confirm(monday), 409, "begun")
+  })
+}
+
+test "a model isn't called earlier when the morning frees up" {
+  with_house(house => {
+    winter = house.plan_coats()
+    _ = house.confirm(monday)
+    _ = house.producer.delete("/shoots/{monday}/outfits/{winter}")
+    _ = house.merchandiser.delete("/outfits/{winter}")
+    _ = house.request("Summer", house.bea, ["HAT"])
+    _ = house.plan(monday)
+
+    stale = house.producer.get("/shoots/{monday}/call-sheet")
+    expect stale.text_at("status") == "changed" and stale.int_at("calls.size") == 2
+    sheet = house.confirm(monday)
+    expect sheet.int_at("revision") == 2 and sheet.int_at("calls.size") == 1
+    expect sheet.text_at("calls.0.arrives") == "09:45"
+    expect house.shots(monday) == "Spring 09:55, Summer 10:25"
+  })
+}
+
+test "emptying a confirmed day is no way round its arrivals" {
+  with_house(house => {
+    _ = house.plan_coats()
+    _ = house.confirm(monday)
+    for model in [house.ada, house.bea] { _ = house.set_free(model, monday, []) }
+    expect house.confirm(monday).int_at("cost_cents") == 0
+    expect is_refused(house.producer.delete("/shoots/{monday}"), 409, "confirmed")
+
+    _ = house.set_free(house.bea, monday, [span("09:00", "10:14")])
+    expect house.plan(monday).text_at("left_out.1.reason") == "model_unavailable"
+    _ = house.set_free(house.bea, monday, [span("09:00", "10:15")])
+    expect house.plan(monday).text_at("shoot.calls.0.arrives") == "09:45"
+  })
+}
+
+test "an agent sees their own models' confirmed calls, and when one is dropped" {
+  with_house(house => {
+    (agent, path) = (house.agent.client, "/models/{house.ada}/calls")
+    winter = house.plan_coats()
+    expect agent.get(path).int_at("items.size") == 0
+    _ = house.confirm(monday)
+    expect agent.get(path).text_at("items.0.call.arrives") == "09:00"
+    expect not agent.get(path).contains(house.bea)
+    expect add_person(house.producer, "rita", "agent").client.get(path).status() == 404
+    expect agent.get("/shoots/{monday}/call-sheet").status() == 403
+
+    _ = house.producer.delete("/shoots/{monday}/outfits/{winter}")
+    _ = house.confirm(monday)
+    expect agent.get(path).json_at("items.0.call") == "null"
+  })
+}
+
+test "a confirmation isn't lost to a plan that's made at the same time" {
+  with_house(house => {
+    _ = house.plan_coats()
+    _ = house.request("Summer", house.bea, ["HAT"])
+    replies = simulate(only: [], () => tasks.map_index(2, i => if i == 0 {
+      house.confirm(monday)
+    } else {
+      house.plan(monday)
+    }))
+
+    expect replies[1].status() == 200 or is_refused(replies[1], 409, "changed_meanwhile")
+    expect house.producer.get("/shoots/{monday}/call-sheet").json_at("calls")
+      == replies[0].json_at("calls")
+  })
+}
