@@ -2,7 +2,8 @@
 import ./timing { Timer, Timing }
 
 // The search stops after timing this many shots, which bounds the work for the very largest days.
-pub const usual_effort = 100_000_000
+// It has to cover one whole sweep of such a day, or searching again might never get further.
+pub const usual_effort = 40_000_000
 
 const longest_run = 3
 

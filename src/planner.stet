@@ -5,7 +5,7 @@ import ./calls
 import ./exchanges
 import ./shoot { Shoot }
 import ./timetable { Look, Window }
-import ./timing { Availability, Timer, Timing }
+import ./timing { Availability, Timer }
 
 pub type Obstacle = model_unavailable | no_room
 
@@ -84,18 +84,12 @@ fn best_position(booked: [Look], look: Look, usable: Availability) -> Size? {
   if booked.size >= timetable.max_shots { return none }
 
   timer = Timer(booked + [look], usable)
-  var order = in_order(booked.size + 1), best: (Size, Timing)? = none
-  for position in reverse 0..order.size {
-    if timer.time(order) is some(timing) {
-      is_better =
-        best is not some((_, other)) or (timing.end, timing.cost) < (other.end, other.cost)
-      if is_better { best = (position, timing) }
-    }
-
-    if position > 0 { order.swap(position - 1, position) }
-  }
-
-  (try best).0
+  order = in_order(booked.size)
+  timer.openings(order, booked.size).min_by(position => {
+    timing = timer.time(order[..position] + [booked.size] + order[position..])
+      else panic("it fits an opening")
+    (timing.end, timing.cost, -position)
+  })
 }
 
 fn in_order(size: Size) -> List<Size> { List.filled_by(size, i => Size(i)) }

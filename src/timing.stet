@@ -74,49 +74,107 @@ pub fn Timer.timetable(self, order: [Size], timing: Timing) -> Timetable {
   Timetable.of(shots) else panic("shots that were timed don't clash")
 }
 
-fn Timer.earliest_starts(self, order: [Size]) -> List<Int>? {
-  var starts = List.filled(order.size, 0)
-  var free_at = List.filled(@resource_count, 0)
-  var set_free_at = 0
-  for at, index in order {
-    job = @jobs[index]
-    var ready = set_free_at - job.dress_minutes
-    for need in job.needs { ready = max(ready, free_at[need.resource]) }
+// Returns each position of a workable order at which one more look could be inserted. It fits if
+// its earliest start after the shots before it is no later than its latest start before the others.
+pub fn Timer.openings(self, order: [Size], extra: Size) -> List<Size> {
+  var forward = @forward(), earliest = List<Int?>()
+  for position in 0..=order.size {
+    earliest.push(@earliest_start(forward, @jobs[extra]))
+    if order.get(position) is some(index) {
+      job = @jobs[index]
+      forward.add(job, @earliest_start(forward, job) else panic("the order is workable"))
+    }
+  }
 
-    length = job.dress_minutes + job.shot_minutes
-    window =
-      try @models[job.model].windows.first_where(it => max(ready, it.from) + length <= it.until)
-    starts[at] = max(ready, window.from) + job.dress_minutes
-    set_free_at = starts[at] + job.shot_minutes
-    for need in job.needs { free_at[need.resource] = set_free_at + need.rest }
+  var backward = @backward(), openings = List<Size>()
+  for position in reverse 0..=order.size {
+    if order.get(position) is some(index) {
+      job = @jobs[index]
+      backward.add(job, @latest_start(backward, job) else panic("the order is workable"))
+    }
+
+    if earliest[position] is some(first)
+        and @latest_start(backward, @jobs[extra]) is some(last)
+        and first <= last {
+      openings.push(position)
+    }
+  }
+
+  openings.reversed()
+}
+
+// A pass from the start of the day knows when the set and each resource are next free.
+data Forward { set_free_at: Int, free_at: List<Int> }
+
+fn Timer.forward(self) -> Forward {
+  Forward { set_free_at: 0, free_at: List.filled(@resource_count, 0) }
+}
+
+fn Forward.add(edit self, job: Job, start: Int) {
+  @set_free_at = start + job.shot_minutes
+  for need in job.needs { @free_at[need.resource] = @set_free_at + need.rest }
+}
+
+fn Timer.earliest_start(self, forward: Forward, job: Job) -> Int? {
+  var ready = forward.set_free_at - job.dress_minutes
+  for need in job.needs { ready = max(ready, forward.free_at[need.resource]) }
+
+  length = job.dress_minutes + job.shot_minutes
+  window =
+    try @models[job.model].windows.first_where(it => max(ready, it.from) + length <= it.until)
+  max(ready, window.from) + job.dress_minutes
+}
+
+// A pass from the end of the day knows when they're next needed.
+data Backward { set_needed_at: Int, needed_at: List<Int> }
+
+const unneeded = Int.max_value()
+
+fn Timer.backward(self) -> Backward {
+  Backward { set_needed_at: unneeded, needed_at: List.filled(@resource_count, unneeded) }
+}
+
+fn Backward.add(edit self, job: Job, start: Int) {
+  @set_needed_at = start
+  for need in job.needs { @needed_at[need.resource] = start - job.dress_minutes }
+}
+
+fn Timer.latest_start(self, backward: Backward, job: Job) -> Int? {
+  var due = backward.set_needed_at
+  for need in job.needs {
+    due = min(due, backward.needed_at[need.resource] - need.rest)
+  }
+
+  length = job.dress_minutes + job.shot_minutes
+  window = try @models[job.model].windows.last_where(it => it.from + length <= min(due, it.until))
+  min(due, window.until) - job.shot_minutes
+}
+
+fn Timer.earliest_starts(self, order: [Size]) -> List<Int>? {
+  var starts = List.filled(order.size, 0), forward = @forward()
+  for at, index in order {
+    starts[at] = try @earliest_start(forward, @jobs[index])
+    forward.add(@jobs[index], starts[at])
   }
 
   starts
 }
 
 // A model who starts as early as they can may then have to wait. So this moves each shot as late as
-// it can go, except for those that end the day, or a model's run of several. No fee can rise.
+// it can go, except for the last of the day and the last of a model's several. No fee can rise.
 fn Timer.close_gaps(self, order: [Size], edit starts: List<Int>) {
   var shot_counts = List.filled(@models.size, 0)
   for index in order { shot_counts[@jobs[index].model] += 1 }
 
-  unneeded = Int.max_value()
-  var needed_at = List.filled(@resource_count, unneeded), set_needed_at = unneeded
+  var backward = @backward()
   for at, index in reverse order {
     job = @jobs[index]
-    ends_a_run = needed_at[job.model] == unneeded and shot_counts[job.model] > 1
-    if not ends_a_run and at < order.size - 1 {
-      var due = set_needed_at
-      for need in job.needs { due = min(due, needed_at[need.resource] - need.rest) }
-
-      length = job.dress_minutes + job.shot_minutes
-      window = @models[job.model].windows.last_where(it => it.from + length <= min(due, it.until))
-        else panic("the shot fits where it is")
-      starts[at] = min(due, window.until) - job.shot_minutes
+    is_last_of_several = backward.needed_at[job.model] == unneeded and shot_counts[job.model] > 1
+    if not is_last_of_several and at < order.size - 1 {
+      starts[at] = @latest_start(backward, job) else panic("the shot fits where it is")
     }
 
-    set_needed_at = starts[at]
-    for need in job.needs { needed_at[need.resource] = starts[at] - job.dress_minutes }
+    backward.add(job, starts[at])
   }
 }
 

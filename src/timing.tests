@@ -61,3 +61,18 @@ test "an order is timed whenever it can be, and costs no more than at its earlie
   expect timing.cost == calls.cost(day) and timing.cost <= calls.cost(earliest)
   expect timing.end == (earliest.shots.last()?.end() else 0)
 }
+
+test "the openings for a look are just the positions at which it can be timed" (
+  sketches: List<Sketch>,
+  diaries: [Diary; 3],
+) {
+  timer = Timer(samples.looks_from(sketches), samples.availability_from(diaries))
+  var order = List<Size>()
+  for extra in 0..sketches.size {
+    workable = List
+      .filled_by(order.size + 1, i => Size(i))
+      .filter(at => timer.time(order[..at] + [extra] + order[at..]) is not none)
+    expect timer.openings(order, extra) == workable
+    if not workable.is_empty() { order.insert(workable[extra % workable.size], extra) }
+  }
+}
