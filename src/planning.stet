@@ -29,39 +29,50 @@ data PlanView is Json { shoot: ShootView, left_out: List<LeftOut>, improvement: 
 // What the planner works from.
 data Brief { day: Shoot, candidates: List<Look>, availability: Availability }
 
-data Plan { day: Shoot, left_out: List<LeftOut>, improvement: Improvement }
+// `day` can be saved only in place of `original`.
+type Plan { original: Shoot, day: Shoot, left_out: List<LeftOut>, improvement: Improvement }
+  claim @day.arrivals == @original.arrivals
 
 fn plan(producer: Producer, request: Request, date: Date, form: PlanForm) -> Response {
   now = Clock.now()
   brief = database.read(request, state => brief_for(state, date, form.outfits, now))
-  Plan { day, left_out, improvement } = request.compute(() => plan_from(brief))
+  proposed = request.compute(() => plan_from(brief))
 
   database.write(request, producer.caller, (state, tx) => {
     state.check_not_begun(date, tx.now)
-    is_current = state.shoots.get(date) == some(brief.day)
-      and day.timetable.shots.all(shot => bookings.is_bookable(state, date, shot))
-      and not state.shoots.has_conflict(date, day)
-    if not is_current {
+    if not still_holds(state, date, proposed) {
       fail error.conflict(
         "something changed while the day was being planned, so plan it again",
         code: "changed_meanwhile",
       )
     }
 
-    state.shoots.put(date, day)
+    state.shoots.put(date, proposed.day)
+    view = shoot_views.shoot_view(state, date, proposed.day)
     http.json_of(200, PlanView {
-      shoot: shoot_views.shoot_view(state, date, day),
-      left_out,
-      improvement,
+      shoot: view,
+      left_out: proposed.left_out,
+      improvement: proposed.improvement,
     })
   })
+}
+
+fn still_holds(state: State, date: Date, proposed: Plan) -> Bool {
+  claim if result {
+    state.shoots.row(date) is some(stored)
+      and shoot.is_nobody_earlier(stored.arrivals, proposed.day.arrivals)
+  }
+
+  state.shoots.get(date) == some(proposed.original)
+    and proposed.day.timetable.shots.all(shot => bookings.is_bookable(state, date, shot))
+    and not state.shoots.has_conflict(date, proposed.day)
 }
 
 fn plan_from(brief: Brief) -> Plan {
   var day = copy brief.day
   left_out = planner.place(edit day, brief.candidates, brief.availability)
   improvement = planner.improve(edit day, brief.availability)
-  Plan { day, left_out, improvement }
+  Plan { original: brief.day, day, left_out, improvement }
 }
 
 fn brief_for(state: State, date: Date, chosen: List<Text>?, now: Moment) -> Brief {

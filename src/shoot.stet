@@ -2,7 +2,7 @@
 // studio's hours and the arrival times that were confirmed.
 import server/store
 import ./calls
-import ./timetable { Look, Shot, Timetable, Window }
+import ./timetable { Timetable, Window }
 
 // What the producer last confirmed.
 pub data Confirmation { revision: Int, at: Moment, timetable: Timetable }
@@ -96,6 +96,9 @@ pub fn Shoot.reorder(edit self, proposed: Timetable) -> Bool {
   }
 
   claim @timetable == if succeeds and result { proposed } else { old @timetable }
+  claim @timetable == old @timetable
+    or calls.of(@timetable).sum(call => call.fee_cents)
+      < calls.of(old @timetable).sum(call => call.fee_cents)
   claim every shot in old @timetable.shots {
     any kept in @timetable.shots { kept.look == shot.look }
   }
@@ -138,5 +141,14 @@ pub proof fn nobody_is_called_earlier(before: Shoot, after: Shoot) {
         if asked.model == told.model { asked.arrives >= told.arrives }
       }
     }
+  }
+}
+
+// What `is_allowed` means for a model, without its helpers.
+pub proof fn nobody_works_outside_their_times(day: Shoot) {
+  claim every shot in day.timetable.shots {
+    day.hours.from <= shot.start - shot.look.dress_minutes
+      and shot.start + shot.look.shot_minutes <= day.hours.until
+      and (day.arrivals.get(shot.look.model) else 0) <= shot.start - shot.look.dress_minutes
   }
 }

@@ -1,4 +1,5 @@
 import ./samples { shot, timetable_of }
+import ./timetable { Shot }
 
 const now = Moment.epoch()
 
