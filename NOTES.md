@@ -16,3 +16,18 @@
 5. A model is paid from their first shot to their last, once, to the nearest cent.
 6. An outfit is booked at most once, on a day before its launch.
 7. An agent sees and changes only their own models.
+
+## Other rules
+- A day begins when its shoot opens. From then on its hours, its plan and its models' availability can't change, and it can't be confirmed. An outfit that wasn't shot can still be taken off, and a draft canceled, so that the outfits can be booked again.
+- A day that changes keeps its last call sheet, and agents go on seeing that, until it's confirmed again. Confirming an unchanged day makes no new revision, and an empty draft can't be confirmed.
+- A new confirmation may make an arrival later, and that time then binds. It still binds if the model is dropped and booked again on that day.
+- A day on which arrivals were confirmed can't be canceled. Take its outfits off and confirm it again, and each agent sees a `call` of null.
+- When a model's availability shrinks, their shots that no longer fit go back to waiting, even on a confirmed day. The reply lists them as `released_outfits`. Taking a shot off moves no other.
+- Windows that touch or overlap are joined. A shot and its dressing fit in one window, and a break between a model's shots is paid.
+- Nobody dresses before the studio opens. Its hours can't shrink past a booked shot, run past midnight, or include the hour in which the clocks change.
+- A model keeps the rate at which they were booked for a day, for as long as they have a shot on it.
+- A garment's steaming time can't change while it's booked on a day that hasn't begun. It's steamed only if it's worn again that day, and it begins and ends the day on the rail.
+- A garment's code has only capital letters, digits and hyphens. Garments and models are never removed, and a request for an outfit can't be edited.
+- Outfits with the same launch date are placed in the order they were requested. A booked outfit is never pushed out by a more urgent one.
+- A producer can't disable their own account, and a disabled account stays disabled.
+- The limits are 200 shots a day, 12 garments an outfit, 24 windows a day and 10,000 days of availability for a model, 10,000 outfits yet to launch, 100,000 each of garments, models and shoots, and a rate of 10 million euros an hour.
