@@ -1,13 +1,5 @@
 # Notes
 
-## Open questions about the spec
-- **Can an outfit have several models?** Here it has one, whom the merchandiser names. A picture of two models together can't be booked.
-- **How many sets are there?** Here there is one shoot a day, with one set, so one shot at a time. Dressing rooms and steamers never run out.
-- **Is dressing for the first shot paid?** Here it isn't: pay runs from the start of a model's first shot to the end of their last, and they arrive earlier to dress.
-- **How is pay rounded?** Here each model's fee for the day is rounded to the nearest cent, with a half going to the model, and the day's cost is the sum of those fees.
-- **Is a garment steamed if the same model wears it again?** Here it is, between any two outfits. Taking it off has no time of its own, so its steaming time has to cover that.
-- **Can a confirmed day change?** Here it can until it opens, and is then confirmed again. Nothing is owed to a model who is dropped from it.
-
 ## Rules that must always hold
 1. A sample garment is never needed by two models at once, including while they dress, and there is time to steam it between outfits.
 2. A reordering is adopted only if it lowers the cost in whole cents, and it never loses or adds an outfit.
@@ -18,6 +10,12 @@
 7. An agent sees and changes only their own models.
 
 ## Other rules
+- An outfit has one model, whom the merchandiser names. A picture of two models together can't be booked.
+- There is one shoot a day, with one set. Dressing rooms and steamers never run out.
+- Dressing for a model's first shot isn't paid. Pay runs from the start of that shot to the end of their last, and they arrive earlier to dress.
+- Each model's fee for the day is rounded to the nearest cent, with a half going to the model, and the day's cost is the sum of those fees.
+- A garment is steamed between any two outfits, even if the same model wears it again. Taking it off has no time of its own, so its steaming time has to cover that.
+- A confirmed day can change until it opens, and is then confirmed again. Nothing is owed to a model who is dropped from it.
 - A day begins when its shoot opens. From then on its hours, its plan and its models' availability can't change, and it can't be confirmed. An outfit that wasn't shot can still be taken off, and a draft canceled, so that the outfits can be booked again.
 - A day that changes keeps its last call sheet, and agents go on seeing that, until it's confirmed again. Confirming an unchanged day makes no new revision, and an empty draft can't be confirmed.
 - A new confirmation may make an arrival later, and that time then binds. It still binds if the model is dropped and booked again on that day.
