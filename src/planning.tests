@@ -1,6 +1,6 @@
 import tasks
 import server/scenarios { Reply, wait }
-import ./scenes { House, is_refused, with_house }
+import ./scenes { House, is_refused, model_body, span, with_house }
 
 with scenarios
 
@@ -80,5 +80,159 @@ test "two days that are planned at once don't both get an outfit" {
       reply => reply.status() == 200 or is_refused(reply, 409, "changed_meanwhile")
     )
     expect house.shots(monday) + house.shots(tuesday) == "Winter 09:10"
+  })
+}
+
+// The tests from here on are about days that have room for more only once they're reordered.
+
+const tight_day = "2031-03-04"
+
+// The studio opens at 09:00, Bea is free until it closes, and both models earn 2 euros a minute.
+fn House.open_tight_day(self, until: Str, ada_until: Str) {
+  expect @producer.put("/shoots/{tight_day}", span("09:00", until)).status() == 201
+  for (model, name, leaves) in [(@ada, "Ada", ada_until), (@bea, "Bea", until)] {
+    expect @producer.put("/models/{model}", model_body(name, @agent.id, 12_000)).status() == 200
+    expect @set_free(model, tight_day, [span("09:00", leaves)]).status() == 200
+  }
+}
+
+// It takes 10 minutes to put on and 15 to shoot. Unless it shares a garment, it has one of its own
+// that needs no steaming.
+fn House.request_short(
+  self,
+  name: Str,
+  model: Str,
+  launch: Str = "2031-04-01",
+  shares: Str? = none,
+) -> Text {
+  _ = @producer.put("/garments/{name}", `{"name":"A sample","steam_minutes":0}`)
+  garments: List<Text> = [shares else name]
+  body = json.object()
+    .put("name", name)
+    .put("model", model)
+    .put("garments", garments)
+    .put("launch", launch)
+  @merchandiser.post("/outfits", body.finish()).text_at("id")
+}
+
+// Requests A1, B1, B2 and A2, and returns their ids.
+fn House.request_two_each(self, a2_launch: Str = "2031-04-01") -> List<Text> {
+  [
+    @request_short("A1", @ada),
+    @request_short("B1", @bea),
+    @request_short("B2", @bea),
+    @request_short("A2", @ada, a2_launch),
+  ]
+}
+
+// Returns the names of the outfits that a plan booked, in alphabetical order.
+fn booked(planned: Reply) -> Text {
+  List
+    .filled_by(planned.int_at("shoot.shots.size"), i => planned.text_at("shoot.shots.{i}.name"))
+    .sorted()
+    .join(" ")
+}
+
+fn left_out(planned: Reply) -> List<Text> {
+  List.filled_by(
+    planned.int_at("left_out.size"),
+    i => "{planned.text_at("left_out.{i}.outfit")} {planned.text_at("left_out.{i}.reason")}",
+  )
+}
+
+fn expect_no_change(first: Reply, second: Reply) {
+  expect first.json_at("improvement.is_settled") == "true"
+  expect second.json_at("shoot") == first.json_at("shoot") and left_out(second) == left_out(first)
+  expect second.json_at("improvement") == `{"exchanges":0,"saved_cents":0,"is_settled":true}`
+}
+
+test "room that a reordering makes is used by the same plan" {
+  with_house(house => {
+    house.open_tight_day("11:00", ada_until: "09:50")
+    _ = house.request_two_each()
+    planned = house.plan(tight_day)
+    expect booked(planned) == "A1 A2 B1 B2" and left_out(planned) == []
+    for (at, starts) in [(0, "09:10"), (1, "09:35")] {
+      expect planned.text_at("shoot.shots.{at}.model") == house.ada
+      expect planned.text_at("shoot.shots.{at}.starts") == starts
+    }
+
+    expect planned.int_at("shoot.cost_cents") == 16_000
+    expect_no_change(planned, house.plan(tight_day))
+  })
+}
+
+test "room that a reordering makes is used for a chosen list" {
+  with_house(house => {
+    house.open_tight_day("11:00", ada_until: "09:50")
+    ids = house.request_two_each()
+    planned = house.plan_only(tight_day, ids)
+    expect booked(planned) == "A1 A2 B1 B2" and planned.int_at("shoot.cost_cents") == 16_000
+    expect_no_change(planned, house.plan_only(tight_day, ids))
+  })
+}
+
+test "room that a reordering makes around a shared garment is used" {
+  with_house(house => {
+    house.open_tight_day("11:05", ada_until: "11:05")
+    _ = house.request_short("B1", house.bea, shares: "COAT")
+    _ = house.request_short("B2", house.bea)
+    _ = house.request_short("B3", house.bea)
+    _ = house.request_short("A1", house.ada)
+    _ = house.request_short("B4", house.bea, shares: "COAT")
+    _ = house.request_short("A2", house.ada, shares: "COAT")
+    planned = house.plan(tight_day)
+    expect booked(planned) == "A1 A2 B1 B2 B3 B4" and planned.int_at("shoot.cost_cents") == 28_000
+  })
+}
+
+test "room that a reordering makes goes to the soonest launch" {
+  with_house(house => {
+    house.open_tight_day("11:00", ada_until: "09:50")
+    a2 = house.request_two_each(a2_launch: "2031-05-01")[3]
+    _ = house.request_short("A3", house.ada, "2031-04-15")
+    planned = house.plan(tight_day)
+    expect booked(planned) == "A1 A3 B1 B2" and planned.int_at("shoot.cost_cents") == 16_000
+    expect left_out(planned) == ["{a2} no_room"]
+  })
+}
+
+test "room that a reordering makes goes to the first of a chosen list" {
+  with_house(house => {
+    house.open_tight_day("11:00", ada_until: "09:50")
+    ids = house.request_two_each(a2_launch: "2031-05-01")
+    a3 = house.request_short("A3", house.ada, "2031-04-15")
+    planned = house.plan_only(tight_day, ids + [a3])
+    expect booked(planned) == "A1 A2 B1 B2" and left_out(planned) == ["{a3} no_room"]
+  })
+}
+
+test "an outfit that misses by a minute has no room, however often it's planned" {
+  with_house(house => {
+    house.open_tight_day("11:00", ada_until: "09:49")
+    a2 = house.request_two_each()[3]
+    cleo = house.producer.post("/models", model_body("Cleo", house.agent.id, 12_000)).text_at("id")
+    c1 = house.request_short("C1", cleo)
+    planned = house.plan(tight_day)
+    expect booked(planned) == "A1 B1 B2" and planned.int_at("shoot.cost_cents") == 11_000
+    expect left_out(planned) == ["{a2} no_room", "{c1} model_unavailable"]
+    expect_no_change(planned, house.plan(tight_day))
+  })
+}
+
+test "a confirmed day makes room by calling a model later" {
+  with_house(house => {
+    house.open_tight_day("11:00", ada_until: "09:50")
+    _ = house.plan_only(tight_day, copy house.request_two_each()[..3])
+    sheet = house.confirm(tight_day)
+    expect sheet.text_at("calls.0.arrives") == "09:00" and sheet.text_at("calls.0.name") == "Ada"
+    expect sheet.text_at("calls.1.arrives") == "09:15"
+
+    planned = house.plan(tight_day)
+    expect booked(planned) == "A1 A2 B1 B2" and planned.int_at("shoot.cost_cents") == 16_000
+    expect planned.text_at("shoot.status") == "changed"
+    expect planned.text_at("shoot.calls.0.name") == "Ada"
+    expect planned.text_at("shoot.calls.0.arrives") == "09:00"
+    expect planned.text_at("shoot.calls.1.arrives") >= "09:40"
   })
 }
