@@ -20,7 +20,7 @@ test "a dresser who follows the list finds each garment where it says" (
   diaries: [Diary; 3],
 ) {
   var day = Shoot(timetable.Window { from: 0, until: 170 })
-  _ = planner.place(edit day, samples.looks_from(sketches), samples.availability_from(diaries))
+  _ = planner.plan(edit day, samples.looks_from(sketches), samples.availability_from(diaries))
 
   movements = of(day.timetable)
   var places = Map<Text, Place>()

@@ -11,9 +11,22 @@ pub type Obstacle = model_unavailable | no_room
 
 pub data LeftOut is Json { outfit: Text, reason: Obstacle }
 
-// Books as many of the candidates as it can, in the order given, and returns the others. The shots
-// that are booked already have to fit `availability`.
-pub fn place(edit day: Shoot, candidates: [Look], availability: Availability) -> List<LeftOut> {
+pub data Outcome { left_out: List<LeftOut>, improvement: Improvement }
+
+// Books the candidates that fit, in the order given, and lowers the day's cost. The shots that are
+// booked already have to fit `availability`.
+pub fn plan(
+  edit day: Shoot,
+  candidates: [Look],
+  availability: Availability,
+  effort: Int = exchanges.usual_effort,
+) -> Outcome {
+  left_out = place(edit day, candidates, availability)
+  Outcome { left_out, improvement: improve(edit day, availability, effort) }
+}
+
+// Books as many of the candidates as it can, in the order given, and returns the others.
+fn place(edit day: Shoot, candidates: [Look], availability: Availability) -> List<LeftOut> {
   usable = usable_windows(day, availability)
   var looks = day.timetable.looks(), left_out = List<LeftOut>()
   for candidate in candidates {
@@ -39,14 +52,17 @@ pub fn place(edit day: Shoot, candidates: [Look], availability: Availability) ->
 // It's settled unless the search was cut short, in which case another may save more.
 pub data Improvement is Json { exchanges: Int, saved_cents: Int, is_settled: Bool }
 
-// The shots have to fit `availability`.
-pub fn improve(edit day: Shoot, availability: Availability) -> Improvement {
+fn improve(
+  edit day: Shoot,
+  availability: Availability,
+  effort: Int = exchanges.usual_effort,
+) -> Improvement {
   claim result.saved_cents == calls.cost(old day.timetable) - calls.cost(day.timetable)
   claim result.saved_cents > 0 or day.timetable == old day.timetable
 
   cost_before = calls.cost(day.timetable)
   timer = Timer(day.timetable.looks(), usable_windows(day, availability))
-  best = exchanges.search(timer, in_order(day.timetable.shots.size))
+  best = exchanges.search(timer, in_order(day.timetable.shots.size), effort)
   is_adopted = day.reorder(timer.timetable(best.order, best.timing)) catch fault {
     panic("a reordering was refused: {fault}")
   }

@@ -7,7 +7,7 @@ import server/http { Request, Response }
 import server/verbs { Verbs }
 import ./access { Producer }
 import ./bookings
-import ./planner { Improvement, LeftOut }
+import ./planner { Improvement, LeftOut, Outcome }
 import ./shoot { Shoot }
 import ./shoot_views { ShootView }
 import ./state { database, State }
@@ -70,8 +70,7 @@ fn still_holds(state: State, date: Date, proposed: Plan) -> Bool {
 
 fn plan_from(brief: Brief) -> Plan {
   var day = copy brief.day
-  left_out = planner.place(edit day, brief.candidates, brief.availability)
-  improvement = planner.improve(edit day, brief.availability)
+  Outcome { left_out, improvement } = planner.plan(edit day, brief.candidates, brief.availability)
   Plan { original: brief.day, day, left_out, improvement }
 }
 
