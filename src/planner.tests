@@ -1,4 +1,6 @@
+import random
 import ./samples { Diary, Short, Sketch, look }
+import ./timetable { Piece, Shot }
 
 fn new_day(from: Int, until: Int) -> Shoot { Shoot(Window { from, until }) }
 
@@ -99,4 +101,118 @@ test "whatever is done to a day, nobody is called earlier than they were told" (
       expect availability[shot.look.model].any(window => shot.fits(window))
     }
   }
+}
+
+// A day with more outfits than time. Some are booked already, and it may have been confirmed.
+data Crowded { day: Shoot, candidates: List<Look>, availability: Availability }
+
+// Outfits are often alike, and so compete for the same room.
+fn draw_look(edit rng: random.Rng, outfit: Str, earlier: [Look]) -> Look {
+  if rng.below(4) == 0 and rng.choice(earlier) is some(twin) { return Look { ..twin, outfit } }
+
+  (model, garment) = (rng.below(4), rng.below(8))
+  Look {
+    outfit,
+    model: "m{model}",
+    hourly_cents: [10, 9_999, 12_000, 25_000][model],
+    dress_minutes: rng.below(16),
+    shot_minutes: 5 + rng.below(16),
+    pieces: [Piece { code: "G{garment}", steam_minutes: 3 * garment }],
+  }
+}
+
+fn draw_crowded(seed: u64) -> Crowded {
+  var rng = random.new(seed), availability = Map<Text, List<Window>>(), looks = List<Look>()
+  for model in 0..4 {
+    from = 500 + rng.below(100)
+    morning = Window { from, until: from + 10 + rng.below(120) }
+    resumes = morning.until + 1 + rng.below(30)
+    afternoon = Window { from: resumes, until: resumes + 1 + rng.below(150) }
+    availability["m{model}"] = [morning, afternoon]
+  }
+
+  for number in 0..24 { looks.push(draw_look(edit rng, "o{number}", looks)) }
+
+  var day = new_day(540, 660 + rng.below(180))
+  _ = plan(edit day, looks[..rng.below(6)], availability)
+  if rng.below(3) == 0 { day.confirm(Moment.epoch()) }
+  if rng.below(3) == 0 { day.remove("o0") }
+  Crowded { day, candidates: unbooked(day, looks), availability }
+}
+
+fn unbooked(day: Shoot, looks: [Look]) -> List<Look> {
+  looks.filter(it => not day.timetable.has(it))
+}
+
+// Whether the day could have these shots in this order, at any times. It gives each the first
+// minute that the rules allow, without the help of the planner's timer.
+fn can_be_worked(looks: [Look], day: Shoot, availability: Availability) -> Bool {
+  var shots = List<Shot>()
+  for next in looks {
+    var shot = Shot { look: next, start: shots.last()?.end() else 0 }
+    var ready = day.arrivals.get(next.model) else 0
+    for earlier in shots {
+      if earlier.look.model == next.model { ready = max(ready, earlier.end()) }
+      for piece in earlier.look.pieces {
+        if next.has_garment(piece.code) { ready = max(ready, earlier.end() + piece.steam_minutes) }
+      }
+    }
+
+    windows = availability[next.model]
+    while not (ready <= shot.dress_start()
+        and shot.fits(day.hours)
+        and windows.any(it => shot.fits(it))) {
+      if shot.end() >= day.hours.until { return false }
+      shot.start += 1
+    }
+
+    shots.push(shot)
+  }
+
+  true
+}
+
+// The small efforts cut the search short, at different points.
+fn each_effort() -> Int { each(0, 1_000, 10_000, 30_000, exchanges.usual_effort) }
+
+test "an outfit is left out only if it fits nowhere in the day that's given" (seed: u64) {
+  Crowded { day: before, candidates, availability } = draw_crowded(seed)
+  var day = copy before
+  outcome = plan(edit day, candidates, availability, each_effort())
+  (booked, others) = (day.timetable.looks(), unbooked(day, candidates))
+  expect outcome.left_out == others.map(it => LeftOut {
+    outfit: it.outfit,
+    reason: if can_be_worked([it], day, availability) { :no_room } else { :model_unavailable },
+  })
+
+  expect can_be_worked(booked, day, availability)
+  for other in others {
+    for at in 0..=booked.size {
+      expect not can_be_worked(booked[..at] + [other] + booked[at..], day, availability)
+    }
+  }
+}
+
+test "an outfit never loses its room to one just like it that comes later" (seed: u64) {
+  Crowded { day: before, candidates, availability } = draw_crowded(seed)
+  var day = copy before
+  _ = plan(edit day, candidates, availability, each_effort())
+  for at, later in candidates {
+    if not day.timetable.has(later) { continue }
+    expect unbooked(day, candidates[..at]).all(it => Look { ..it, outfit: later.outfit } != later)
+  }
+}
+
+test "planning a settled day again changes nothing" (seed: u64) {
+  Crowded { day: before, candidates, availability } = draw_crowded(seed)
+  var day = copy before
+  effort = each_effort()
+  first = plan(edit day, candidates, availability, effort)
+  expect first.improvement.is_settled or effort < exchanges.usual_effort
+  if not first.improvement.is_settled { return }
+
+  var again = copy day
+  second = plan(edit again, unbooked(day, candidates), availability)
+  expect again == day and second.left_out == first.left_out
+  expect second.improvement == Improvement { exchanges: 0, saved_cents: 0, is_settled: true }
 }
