@@ -1,5 +1,8 @@
 # Notes
 
+## Open questions about the spec
+- **Is closing a gap a reordering?** Taking a shot off can leave a gap, which the next plan may close without changing the order. Here that counts as one: it's adopted only if it lowers the cost, and the saving is in `saved_cents`, with 0 `exchanges`.
+
 ## Rules that must always hold
 1. A sample garment is never needed by two models at once, including while they dress, and there is time to steam it between outfits.
 2. A reordering is adopted only if it lowers the cost in whole cents, and it never loses or adds an outfit.
@@ -8,6 +11,7 @@
 5. A model is paid from their first shot to their last, once, to the nearest cent.
 6. An outfit is booked at most once, on a day before its launch.
 7. An agent sees and changes only their own models.
+8. An outfit that a plan says has no room fits nowhere in the order that the plan gives.
 
 ## Other rules
 - An outfit has one model, whom the merchandiser names. A picture of two models together can't be booked.
@@ -26,6 +30,6 @@
 - A model keeps the rate at which they were booked for a day, for as long as they have a shot on it.
 - A garment's steaming time can't change while it's booked on a day that hasn't begun. It's steamed only if it's worn again that day, and it begins and ends the day on the rail.
 - A garment's code has only capital letters, digits and hyphens. Garments and models are never removed, and a request for an outfit can't be edited.
-- Outfits with the same launch date are placed in the order they were requested. A booked outfit is never pushed out by a more urgent one.
+- A booked outfit is never pushed out by a more urgent one, even if the same plan booked it.
 - A producer can't disable their own account, and a disabled account stays disabled.
 - The limits are 200 shots a day, 12 garments an outfit, 24 windows a day and 10,000 days of availability for a model, 10,000 outfits yet to launch, 100,000 each of garments, models and shoots, and a rate of 10 million euros an hour.

@@ -1,8 +1,8 @@
 // Improves an order of shots by local exchanges.
 import ./timing { Timer, Timing }
 
-// The search stops after timing this many shots, which bounds the work for the very largest days.
-// It has to cover one whole sweep of such a day, or searching again might never get further.
+// A plan stops searching after timing this many shots, which bounds the work for the largest days.
+// It has to cover one whole sweep of such a day, or planning again might never get further.
 pub const usual_effort = 40_000_000
 
 const longest_run = 3
@@ -11,25 +11,26 @@ const longest_run = 3
 pub data Search { order: List<Size>, timing: Timing, exchanges: Int = 0, is_settled: Bool = false }
 
 // Swaps two shots, or moves a short run of them elsewhere, for as long as that lowers the cost.
-pub fn search(timer: Timer, take order: List<Size>, effort: Int = usual_effort) -> Search {
+// Each shot that's timed is taken from `effort`, and the search stops early if that runs out.
+pub fn search(timer: Timer, take order: List<Size>, edit effort: Int) -> Search {
   timing = timer.time(order) else panic("the order that's being improved can be worked")
   size = order.size
-  var best = Search { order, timing }, shots_timed = 0
+  var best = Search { order, timing }
   while not best.is_settled {
     before = best.exchanges
     for from in 0..size {
-      if shots_timed >= effort { return best }
+      if effort <= 0 { return best }
 
       for to in 0..size {
         if to == from { continue }
         for length in 1..=min(longest_run, size - max(from, to)) {
           best.consider(timer, moved(best.order, from, length, to))
-          shots_timed += size
+          effort -= size
         }
 
         if to > from + 1 {
           best.consider(timer, swapped(best.order, from, to))
-          shots_timed += size
+          effort -= size
         }
       }
     }

@@ -4,6 +4,11 @@ import ./timetable { Window }
 expect moved([0, 1, 2, 3, 4], 0, 2, 3) == [2, 3, 4, 0, 1]
 expect moved([0, 1, 2, 3, 4], 3, 2, 1) == [0, 3, 4, 1, 2]
 
+fn searched(timer: Timer, take order: List<Size>, effort: Int = usual_effort) -> Search {
+  var left = effort
+  search(timer, order, edit left)
+}
+
 // Bea's long shot keeps Ada waiting between her two.
 fn wasteful_day() -> Timer {
   var long = look("b", "bea")
@@ -14,17 +19,17 @@ fn wasteful_day() -> Timer {
 
 test "a long shot is moved out from between a model's two" {
   expect wasteful_day().time([0, 1, 2])?.cost == 16_000
-  best = search(wasteful_day(), [0, 1, 2])
+  best = searched(wasteful_day(), [0, 1, 2])
   expect best.timing.cost == 11_000 and best.exchanges == 1 and best.is_settled
 }
 
 test "an order is kept when the others only match its cost" {
-  best = search(wasteful_day(), [2, 0, 1])
+  best = searched(wasteful_day(), [2, 0, 1])
   expect best.order == [2, 0, 1] and best.exchanges == 0 and best.is_settled
 }
 
 test "a search that runs out of effort says so, and keeps what it found" {
-  best = search(wasteful_day(), [0, 1, 2], effort: 1)
+  best = searched(wasteful_day(), [0, 1, 2], effort: 1)
   expect best.timing.cost == 11_000 and not best.is_settled
 }
 
@@ -34,7 +39,7 @@ test "no swap or move of a shot beats a settled order" (
 ) {
   timer = Timer(samples.looks_from(sketches), samples.availability_from(diaries))
   first = timer.time([0, 1, 2, 3, 4]) else return
-  best = search(timer, [0, 1, 2, 3, 4])
+  best = searched(timer, [0, 1, 2, 3, 4])
   expect best.is_settled and best.order.sorted() == [0, 1, 2, 3, 4]
   expect first.cost - best.timing.cost >= best.exchanges
 

@@ -13,23 +13,45 @@ pub data LeftOut is Json { outfit: Text, reason: Obstacle }
 
 pub data Outcome { left_out: List<LeftOut>, improvement: Improvement }
 
-// Books the candidates that fit, in the order given, and lowers the day's cost. The shots that are
-// booked already have to fit `availability`.
+// Trying a candidate beside one booked shot takes about as long as timing this many shots.
+const placing_effort = 10
+
+// Books the candidates that fit, in the order given, and lowers the day's cost. Those that are left
+// out fit nowhere in the day's final order. The shots that are booked already have to fit
+// `availability`.
 pub fn plan(
   edit day: Shoot,
   candidates: [Look],
   availability: Availability,
   effort: Int = exchanges.usual_effort,
 ) -> Outcome {
-  left_out = place(edit day, candidates, availability)
-  Outcome { left_out, improvement: improve(edit day, availability, effort) }
+  var left_out = place(edit day, candidates, availability)
+  var total = Improvement { exchanges: 0, saved_cents: 0, is_settled: false }, effort_left = effort
+
+  // A new order may have room for more, and a fuller day may have a cheaper order. So the two take
+  // turns until one changes nothing. The effort never stops a placing, only the search after it.
+  loop {
+    latest = improve(edit day, availability, edit effort_left)
+    total.add(latest)
+    if latest.saved_cents == 0 { break }
+
+    shot_count = day.timetable.shots.size
+    left_out = place(edit day, candidates, availability)
+    if day.timetable.shots.size == shot_count { break }
+    effort_left -= placing_effort * left_out.size * shot_count
+  }
+
+  Outcome { left_out, improvement: total }
 }
 
-// Books as many of the candidates as it can, in the order given, and returns the others.
+// Books each waiting candidate that fits, in the order given, and returns the others. A booking
+// only takes room, so one pass is enough.
 fn place(edit day: Shoot, candidates: [Look], availability: Availability) -> List<LeftOut> {
   usable = usable_windows(day, availability)
   var looks = day.timetable.looks(), left_out = List<LeftOut>()
   for candidate in candidates {
+    if looks.any(it => it.outfit == candidate.outfit) { continue }
+
     look = at_booked_rate(candidate, looks)
     if Timer([look], usable).time([0]) is none {
       left_out.push(LeftOut { outfit: look.outfit, reason: :model_unavailable })
@@ -52,17 +74,19 @@ fn place(edit day: Shoot, candidates: [Look], availability: Availability) -> Lis
 // It's settled unless the search was cut short, in which case another may save more.
 pub data Improvement is Json { exchanges: Int, saved_cents: Int, is_settled: Bool }
 
-fn improve(
-  edit day: Shoot,
-  availability: Availability,
-  effort: Int = exchanges.usual_effort,
-) -> Improvement {
+fn Improvement.add(edit self, later: Improvement) {
+  @exchanges += later.exchanges
+  @saved_cents += later.saved_cents
+  @is_settled = later.is_settled
+}
+
+fn improve(edit day: Shoot, availability: Availability, edit effort: Int) -> Improvement {
   claim result.saved_cents == calls.cost(old day.timetable) - calls.cost(day.timetable)
   claim result.saved_cents > 0 or day.timetable == old day.timetable
 
   cost_before = calls.cost(day.timetable)
   timer = Timer(day.timetable.looks(), usable_windows(day, availability))
-  best = exchanges.search(timer, in_order(day.timetable.shots.size), effort)
+  best = exchanges.search(timer, in_order(day.timetable.shots.size), edit effort)
   is_adopted = day.reorder(timer.timetable(best.order, best.timing)) catch fault {
     panic("a reordering was refused: {fault}")
   }

@@ -14,6 +14,11 @@ fn summary(day: Shoot) -> Text {
   day.timetable.shots.map(shot => "{shot.look.outfit}@{shot.start}").join(" ")
 }
 
+fn improve_fully(edit day: Shoot, availability: Availability) -> Improvement {
+  var effort = exchanges.usual_effort
+  improve(edit day, availability, edit effort)
+}
+
 test "one model dresses while another is shot" {
   var day = new_day(540, 630)
   looks = [look("a1", "ada"), look("a2", "ada"), look("b1", "bea"), look("b2", "bea")]
@@ -72,9 +77,23 @@ test "with time to spare, models stop waiting for each other" {
   var day = new_day(540, 1_080)
   looks = [look("a1", "ada"), look("a2", "ada"), look("b1", "bea"), look("b2", "bea")]
   _ = place(edit day, looks, all_day(["ada", "bea"]))
-  expect improve(edit day, all_day(["ada", "bea"]))
+  expect improve_fully(edit day, all_day(["ada", "bea"]))
     == Improvement { exchanges: 1, saved_cents: 2_000, is_settled: true }
   expect summary(day) == "a2@550 a1@580 b1@600 b2@630"
+}
+
+// Ada has to leave after an hour, so her second outfit fits only once Bea's have been moved. Her
+// rate has risen since she was booked.
+test "room is used even if the search stops early, and the saving isn't set against the new fee" {
+  var day = new_day(540, 670), availability = all_day(["bea"])
+  availability["ada"] = [Window { from: 540, until: 600 }]
+  _ = place(edit day, [look("a1", "ada")], availability)
+  looks = [look("b1", "bea"), look("b2", "bea"), Look { ..look("a2", "ada"), hourly_cents: 9_000 }]
+  effort = each(1, exchanges.usual_effort)
+  outcome = plan(edit day, looks, availability, effort)
+  expect outcome.left_out == [] and calls.cost(day.timetable) == 10_000
+  expect outcome.improvement
+    == Improvement { exchanges: 1, saved_cents: 1_000, is_settled: effort > 1 }
 }
 
 type Step = add(Sketch) | remove(Short) | improve | confirm
@@ -89,7 +108,7 @@ test "whatever is done to a day, nobody is called earlier than they were told" (
     match step {
       :add(sketch) => _ = place(edit day, [samples.look_from("o{number}", sketch)], availability)
       :remove(outfit) => day.remove("o{outfit}")
-      :improve => _ = improve(edit day, availability)
+      :improve => _ = improve_fully(edit day, availability)
       :confirm => {
         day.confirm(Moment.epoch())
         told += calls.of(day.timetable)
@@ -215,4 +234,22 @@ test "planning a settled day again changes nothing" (seed: u64) {
   second = plan(edit again, unbooked(day, candidates), availability)
   expect again == day and second.left_out == first.left_out
   expect second.improvement == Improvement { exchanges: 0, saved_cents: 0, is_settled: true }
+}
+
+test "a plan counts the reorderings that its steps would adopt one at a time" (seed: u64) {
+  Crowded { day: before, candidates, availability } = draw_crowded(seed)
+  var day = copy before, stepped = copy before, exchange_count = 0, saved_cents = 0
+  outcome = plan(edit day, candidates, availability)
+  loop {
+    was = copy stepped
+    _ = place(edit stepped, unbooked(stepped, candidates), availability)
+    placed_cost = calls.cost(stepped.timetable)
+    exchange_count += improve_fully(edit stepped, availability).exchanges
+    saved_cents += placed_cost - calls.cost(stepped.timetable)
+    if stepped == was { break }
+  }
+
+  expect day == stepped
+  expect outcome.improvement
+    == Improvement { exchanges: exchange_count, saved_cents, is_settled: true }
 }
