@@ -236,3 +236,23 @@ test "a confirmed day makes room by calling a model later" {
     expect planned.text_at("shoot.calls.1.arrives") >= "09:40"
   })
 }
+
+// Ada's second outfit misses by a minute, until her agent gives her that minute.
+test "a plan that's saved after a model has more time doesn't say that there's no room" {
+  with_house(house => {
+    house.open_tight_day("11:00", ada_until: "09:49")
+    _ = house.request_two_each()
+    replies = simulate(only: [], () => tasks.map_index(2, i => {
+      if i == 0 { return house.plan(tight_day) }
+      expect house.set_free(house.ada, tight_day, [span("09:00", "09:50")]).status() == 200
+      house.producer.get("/shoots/{tight_day}")
+    }))
+
+    (planned, was_saved_first) = (replies[0], replies[1].int_at("shots.size") > 0)
+    if planned.status() == 200 {
+      expect was_saved_first or left_out(planned) == []
+    } else {
+      expect is_refused(planned, 409, "changed_meanwhile") and house.shots(tight_day) == ""
+    }
+  })
+}
