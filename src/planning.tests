@@ -237,22 +237,37 @@ test "a confirmed day makes room by calling a model later" {
   })
 }
 
-// Ada's second outfit misses by a minute, until her agent gives her that minute.
-test "a plan that's saved after a model has more time doesn't say that there's no room" {
+// Ada has to wait for the coat that Bea wears, and misses by a minute. Each of these gives her that
+// minute. Besides these, room depends only on the shoot itself.
+type Relief = own_availability | other_availability | steaming
+
+fn House.relieve(self, relief: Relief) -> Reply {
+  match relief {
+    :own_availability => @set_free(@ada, tight_day, [span("09:00", "10:06")])
+    :other_availability => @set_free(@bea, tight_day, [span("09:00", "09:30")])
+    :steaming => @producer.put("/garments/COAT", `{"name":"A sample","steam_minutes":14}`)
+  }
+}
+
+test "whatever makes room while a day is planned, the plan doesn't say that there's none" {
+  relief = each(Relief.all)
   with_house(house => {
-    house.open_tight_day("11:00", ada_until: "09:49")
-    _ = house.request_two_each()
+    house.open_tight_day("11:00", ada_until: "10:05")
+    _ = house.set_free(house.bea, tight_day, [span("09:01", "09:30")])
+    _ = house.request_short("B1", house.bea, shares: "COAT")
+    _ = house.request_short("A1", house.ada, shares: "COAT")
     replies = simulate(only: [], () => tasks.map_index(2, i => {
       if i == 0 { return house.plan(tight_day) }
-      expect house.set_free(house.ada, tight_day, [span("09:00", "09:50")]).status() == 200
+      _ = house.relieve(relief)
       house.producer.get("/shoots/{tight_day}")
     }))
 
     (planned, was_saved_first) = (replies[0], replies[1].int_at("shots.size") > 0)
     if planned.status() == 200 {
-      expect was_saved_first or left_out(planned) == []
+      expect was_saved_first or booked(planned) == "A1 B1"
     } else {
       expect is_refused(planned, 409, "changed_meanwhile") and house.shots(tight_day) == ""
+      expect booked(house.plan(tight_day)) == "A1 B1"
     }
   })
 }
