@@ -11,7 +11,7 @@ import ./planner { Improvement, LeftOut, Outcome }
 import ./shoot { Shoot }
 import ./shoot_views { ShootView }
 import ./state { database, State }
-import ./timetable { Look }
+import ./timetable { Look, Window }
 import ./timing { Availability }
 
 pub fn add_routes(edit router: http.Router<Text>) {
@@ -40,7 +40,7 @@ fn plan(producer: Producer, request: Request, date: Date, form: PlanForm) -> Res
 
   database.write(request, producer.caller, (state, tx) => {
     state.check_not_begun(date, tx.now)
-    if not still_holds(state, date, proposed) {
+    if not still_holds(state, date, proposed, brief.availability) {
       fail error.conflict(
         "something changed while the day was being planned, so plan it again",
         code: "changed_meanwhile",
@@ -57,13 +57,18 @@ fn plan(producer: Producer, request: Request, date: Date, form: PlanForm) -> Res
   })
 }
 
-fn still_holds(state: State, date: Date, proposed: Plan) -> Bool {
+fn still_holds(state: State, date: Date, proposed: Plan, assumed: Availability) -> Bool {
   claim if result {
     state.shoots.row(date) is some(stored)
       and shoot.is_nobody_earlier(stored.arrivals, proposed.day.arrivals)
   }
 
+  // An outfit that was left out might fit, now that any of the models has other hours.
+  reasons_stand = proposed.left_out.is_empty()
+    or assumed.all((model, windows) => windows_of(state, model, date) == windows)
+
   state.shoots.get(date) == some(proposed.original)
+    and reasons_stand
     and proposed.day.timetable.shots.all(shot => bookings.is_bookable(state, date, shot))
     and not state.shoots.has_conflict(date, proposed.day)
 }
@@ -83,14 +88,16 @@ fn brief_for(state: State, date: Date, chosen: List<Text>?, now: Moment) -> Brie
     waiting_looks(state, date)
   }
 
-  var availability = Map<Text, List<timetable.Window>>()
+  var availability = Map<Text, List<Window>>()
   for look in day.timetable.looks() + candidates {
-    if state.availability.get((look.model, date)) is some(windows) {
-      availability[look.model] = windows
-    }
+    availability[look.model] = windows_of(state, look.model, date)
   }
 
   Brief { day, candidates, availability }
+}
+
+fn windows_of(state: State, model: Str, date: Date) -> List<Window> {
+  state.availability.get((model, date)) else []
 }
 
 // The soonest launch comes first, and then the earliest request.
