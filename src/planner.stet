@@ -25,6 +25,9 @@ pub fn plan(
   availability: Availability,
   effort: Int = exchanges.usual_effort,
 ) -> Outcome {
+  claim result.improvement.saved_cents >= 0
+  claim result.improvement.exchanges == 0 or result.improvement.saved_cents > 0
+
   var left_out = place(edit day, candidates, availability)
   var total = Improvement { exchanges: 0, saved_cents: 0, is_settled: false }, effort_left = effort
 
