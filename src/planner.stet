@@ -16,6 +16,19 @@ pub data Outcome { left_out: List<LeftOut>, improvement: Improvement }
 // Trying a candidate beside one booked shot takes about as long as timing this many shots.
 const placing_effort = 10
 
+// No outfit is lost. If none is added either, the day is as it was, or is cheaper by `saved_cents`.
+pub spec fn is_fair_plan(before: Shoot, after: Shoot, saved_cents: Int) -> Bool {
+  spec (was, now) = (before.timetable, after.timetable)
+  shoot.differs_only_in_shots(before, after)
+    and shoot.keeps_outfits(was, now)
+    and now.shots.size >= was.shots.size
+    and if now.shots.size == was.shots.size {
+      shoot.keeps_outfits(now, was)
+        and calls.cost(now) == calls.cost(was) - saved_cents
+        and (saved_cents > 0 or now == was)
+    }
+}
+
 // Books the candidates that fit, in the order given, and lowers the day's cost. Those that are left
 // out fit nowhere in the day's final order. The shots that are booked already have to fit
 // `availability`.
@@ -27,6 +40,7 @@ pub fn plan(
 ) -> Outcome {
   claim result.improvement.saved_cents >= 0
   claim result.improvement.exchanges == 0 or result.improvement.saved_cents > 0
+  claim is_fair_plan(old day, day, result.improvement.saved_cents)
 
   var left_out = place(edit day, candidates, availability)
   var total = Improvement { exchanges: 0, saved_cents: 0, is_settled: false }, effort_left = effort
@@ -34,6 +48,9 @@ pub fn plan(
   // A new order may have room for more, and a fuller day may have a cheaper order. So the two take
   // turns until one changes nothing. The effort never stops a placing, only the search after it.
   loop {
+    invariant total.saved_cents >= 0 and (total.exchanges == 0 or total.saved_cents > 0)
+    invariant is_fair_plan(old day, day, total.saved_cents)
+
     latest = improve(edit day, availability, edit effort_left)
     total.add(latest)
     if latest.saved_cents == 0 { break }
@@ -50,6 +67,11 @@ pub fn plan(
 // Books each waiting candidate that fits, in the order given, and returns the others. A booking
 // only takes room, so one pass is enough.
 fn place(edit day: Shoot, candidates: [Look], availability: Availability) -> List<LeftOut> {
+  claim shoot.differs_only_in_shots(old day, day)
+  claim shoot.keeps_outfits(old day.timetable, day.timetable)
+  claim day.timetable == old day.timetable
+    or day.timetable.shots.size > old day.timetable.shots.size
+
   usable = usable_windows(day, availability)
   var looks = day.timetable.looks(), left_out = List<LeftOut>()
   for candidate in candidates {
@@ -86,6 +108,11 @@ fn Improvement.add(edit self, later: Improvement) {
 fn improve(edit day: Shoot, availability: Availability, edit effort: Int) -> Improvement {
   claim result.saved_cents == calls.cost(old day.timetable) - calls.cost(day.timetable)
   claim result.saved_cents > 0 or day.timetable == old day.timetable
+  claim result.exchanges == 0 or result.saved_cents > 0
+  claim shoot.differs_only_in_shots(old day, day)
+  claim day.timetable.shots.size == old day.timetable.shots.size
+  claim shoot.keeps_outfits(old day.timetable, day.timetable)
+  claim shoot.keeps_outfits(day.timetable, old day.timetable)
 
   cost_before = calls.cost(day.timetable)
   timer = Timer(day.timetable.looks(), usable_windows(day, availability))

@@ -31,7 +31,7 @@ data Brief { day: Shoot, candidates: List<Look>, availability: Availability }
 
 // `day` can be saved only in place of `original`.
 type Plan { original: Shoot, day: Shoot, left_out: List<LeftOut>, improvement: Improvement }
-  claim @day.arrivals == @original.arrivals
+  claim planner.is_fair_plan(@original, @day, @improvement.saved_cents)
 
 fn plan(producer: Producer, request: Request, date: Date, form: PlanForm) -> Response {
   now = Clock.now()
@@ -40,26 +40,37 @@ fn plan(producer: Producer, request: Request, date: Date, form: PlanForm) -> Res
 
   database.write(request, producer.caller, (state, tx) => {
     state.check_not_begun(date, tx.now)
-    if not still_holds(state, date, proposed, brief.availability) {
-      fail error.conflict(
-        "something changed while the day was being planned, so plan it again",
-        code: "changed_meanwhile",
-      )
-    }
-
-    state.shoots.put(date, proposed.day)
-    view = shoot_views.shoot_view(state, date, proposed.day)
-    http.json_of(200, PlanView {
-      shoot: view,
-      left_out: proposed.left_out,
-      improvement: proposed.improvement,
-    })
+    http.json_of(200, save(edit state, date, proposed, brief.availability))
   })
+}
+
+// The claims compare the stored day, and not the snapshot, with the one that replaces it.
+fn save(edit state: State, date: Date, proposed: Plan, assumed: Availability) -> PlanView {
+  claim if succeeds {
+    (old state).shoots.row(date) is some(before)
+      and state.shoots.row(date) is some(after)
+      and planner.is_fair_plan(before, after, result.improvement.saved_cents)
+      and result.shoot == shoot_views.shoot_view(state, date, after)
+  }
+
+  claim state.shoots.differs_only_at(old state.shoots, date)
+
+  if not still_holds(state, date, proposed, assumed) {
+    fail error.conflict(
+      "something changed while the day was being planned, so plan it again",
+      code: "changed_meanwhile",
+    )
+  }
+
+  state.shoots.put(date, proposed.day)
+  view = shoot_views.shoot_view(state, date, proposed.day)
+  PlanView { shoot: view, left_out: proposed.left_out, improvement: proposed.improvement }
 }
 
 fn still_holds(state: State, date: Date, proposed: Plan, assumed: Availability) -> Bool {
   claim if result {
     state.shoots.row(date) is some(stored)
+      and stored == proposed.original
       and shoot.is_nobody_earlier(stored.arrivals, proposed.day.arrivals)
   }
 

@@ -31,6 +31,20 @@ pub fn is_nobody_earlier(before: Map<Text, Int>, after: Map<Text, Int>) -> Bool 
   before.all((model, arrival) => after.get(model) is some(now) and now >= arrival)
 }
 
+// Every outfit of `before` is in `after`, with the same model, garments and rate.
+pub spec fn keeps_outfits(before: Timetable, after: Timetable) -> Bool {
+  every shot in before.shots {
+    any kept in after.shots { kept.look == shot.look }
+  }
+}
+
+// The hours, the arrivals and the call sheet are the same.
+pub spec fn differs_only_in_shots(before: Shoot, after: Shoot) -> Bool {
+  after.hours == before.hours
+    and after.arrivals == before.arrivals
+    and after.confirmation == before.confirmation
+}
+
 fn is_allowed(day: Timetable, hours: Window, arrivals: Map<Text, Int>) -> Bool {
   day.shots.all(shot => {
     is_too_early = arrivals.get(shot.look.model) is some(arrival) and shot.dress_start() < arrival
@@ -80,6 +94,8 @@ pub fn Shoot.book(edit self, fuller: Timetable) {
     fuller.looks().filter(look => (old @timetable).has(look)) == (old @timetable).looks()
   }
 
+  claim keeps_outfits(old @timetable, @timetable) and differs_only_in_shots(old self, self)
+
   if not is_allowed(fuller, @hours, @arrivals) { fail Fault.outside_hours_or_too_early }
   if fuller.shots.size <= @timetable.shots.size { fail Fault.nothing_added }
   if fuller.looks().filter(look => @timetable.has(look)) != @timetable.looks() {
@@ -107,14 +123,25 @@ pub fn Shoot.reorder(edit self, proposed: Timetable) -> Bool {
     any was in old @timetable.shots { was.look == shot.look }
   }
 
+  claim @timetable.shots.size == old @timetable.shots.size and differs_only_in_shots(old self, self)
+
   if not is_allowed(proposed, @hours, @arrivals) { fail Fault.outside_hours_or_too_early }
   has_same_outfits = proposed.shots.all(shot => @timetable.has(shot.look))
     and @timetable.shots.all(shot => proposed.has(shot.look))
   if not has_same_outfits { fail Fault.other_outfits }
+  proof no_larger_if_kept(proposed, @timetable)
+  proof no_larger_if_kept(@timetable, proposed)
 
   if calls.cost(proposed) >= calls.cost(@timetable) { return false }
   @timetable = proposed
   true
+}
+
+proof fn no_larger_if_kept(before: Timetable, after: Timetable) {
+  require keeps_outfits(before, after)
+  claim before.shots.size <= after.shots.size
+
+  pigeonhole(before.shots, shot => shot.look, after.shots.map(shot => shot.look))
 }
 
 // Confirming a day that hasn't changed does nothing.
