@@ -61,7 +61,13 @@ pub fn release_unavailable(edit state: State, date: Date) -> List<Text> {
     .map(shot => shot.look.outfit)
   if released.is_empty() { return [] }
 
-  for outfit in released { day.remove(outfit) }
+  spec planned = day.timetable
+  for outfit in released {
+    invariant day.timetable == planned or day.timetable.shots.size < planned.shots.size
+
+    day.remove(outfit)
+  }
+
   state.shoots.put(date, day)
   released
 }

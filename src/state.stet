@@ -5,6 +5,7 @@ import server/saved_state { Tx }
 import server/store
 import ./access
 import ./bookings
+import ./calls
 import ./shoot { Shoot }
 import ./studio_time
 import ./timetable { HourlyCents, Minutes, ShotMinutes, Window }
@@ -143,6 +144,16 @@ pub State is saved_state.Stored {
 
     kept_arrivals = tx.keeps_rule("a confirmed arrival is never made earlier", arrivals_stand)
     proved require kept_arrivals
+
+    // Taking outfits off a day and booking them again would be a way round `Shoot.reorder`.
+    reorderings_save = shoots.all_changes(before.shoots, (_, was, now) => match (was, now) {
+      (some(earlier), some(later)) => not later.timetable.is_reordering_of(earlier.timetable)
+        or calls.cost(later.timetable) < calls.cost(earlier.timetable)
+      else => true
+    })
+
+    kept_savings = tx.keeps_rule("a reordering lowers the cost", reorderings_save)
+    proved require kept_savings
 
     bookings.guard_rules(before, after, edit tx)
 

@@ -39,7 +39,10 @@ fn sample_state() -> State {
 
 // Returns the rule that stops this edit of the sample, or "" if it's allowed.
 fn broken_rule(user_id: Str, role: Role, make_edit: fn(edit State)) -> Text {
-  before = sample_state()
+  broken_rule_from(sample_state(), user_id, role, make_edit)
+}
+
+fn broken_rule_from(before: State, user_id: Str, role: Role, make_edit: fn(edit State)) -> Text {
   var after = copy before, tx = saved_state.fake_tx(user_id, Moment.epoch(), Int(role))
   make_edit(edit after)
   saved_state.run_rules(before, after, edit tx)
@@ -124,10 +127,32 @@ test "a confirmed arrival is never made earlier" {
   expect broken_rule("paola", :producer, state => state.shoots.remove(day)) == rule
 }
 
-fn draft(take shot: timetable.Shot) -> Shoot {
+fn draft(take shots: List<timetable.Shot>) -> Shoot {
   var planned = Shoot(longer)
-  planned.book(samples.timetable_of([shot]))
+  planned.book(samples.timetable_of(shots))
   planned
+}
+
+fn ada_in(first: Str, second: Str, second_start: Int) -> Shoot {
+  draft([
+    samples.shot(600, first, "ada", ["COAT"]),
+    samples.shot(second_start, second, "ada", ["COAT"]),
+  ])
+}
+
+test "a reordering lowers the cost" {
+  rule = "a reordering lowers the cost"
+  (planned, expected) = each(
+    (ada_in("spare", "winter", 699), ""),
+    (ada_in("spare", "winter", 700), rule),
+    (ada_in("spare", "winter", 701), rule),
+    (ada_in("winter", "spare", 700), ""),
+  )
+
+  var before = sample_state()
+  before.shoots.put(day, ada_in("winter", "spare", 700))
+  expect broken_rule_from(before, "paola", :producer, state => state.shoots.put(day, planned))
+    == expected
 }
 
 test "a shot is booked ahead, before its launch, while its model is free" {
@@ -143,7 +168,7 @@ test "a shot is booked ahead, before its launch, while its model is free" {
   )
   expect expected == broken_rule("paola", :producer, state => {
     state.availability.put(("ada", date), [hours])
-    state.shoots.put(date, draft(shot))
+    state.shoots.put(date, draft([shot]))
   })
 }
 

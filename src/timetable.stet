@@ -85,6 +85,13 @@ pub fn Timetable.looks(self) -> List<Look> { @shots.map(shot => shot.look) }
 
 pub fn Timetable.has(self, look: Look) -> Bool { @shots.any(shot => shot.look == look) }
 
+// Whether it has the same outfits in another order.
+pub fn Timetable.is_reordering_of(self, other: Timetable) -> Bool {
+  @shots.size == other.shots.size
+    and @looks() != other.looks()
+    and @shots.all(shot => other.shots.any(it => it.look.outfit == shot.look.outfit))
+}
+
 // The other shots keep their times.
 pub fn Timetable.remove(edit self, outfit: Str) {
   claim @shots == (old @shots).filter(shot => shot.look.outfit != outfit)
