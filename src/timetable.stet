@@ -12,6 +12,11 @@ pub type HourlyCents = Int where 0 <= it <= 1_000_000_000
 
 pub data Window { from: Minute, until: Minute } where from < until
 
+// Each window ends before the next begins.
+pub fn are_in_order(windows: [Window]) -> Bool {
+  every i in 1..windows.size { windows[i - 1].until < windows[i].from }
+}
+
 // A garment in a look. After a shot, nobody can wear it until it has been steamed.
 pub data Piece { code: Text, steam_minutes: Minutes }
 

@@ -1,29 +1,58 @@
 // Gives times to shots in a given order. The planner tries many orders, so models and garments are
 // numbered once, and an order is timed in two passes over it.
+part proofs/timing
+
 import ./calls
-import ./timetable { HourlyCents, Look, Shot, Timetable, Window }
+import ./room { Fit }
+import ./timetable { HourlyCents, Look, Minutes, Shot, Timetable, Window }
 
 // When each model can work, in order. A shot and its dressing have to fit in one window.
 pub type Availability = Map<Text, List<Window>>
 
 data Model { hourly_cents: HourlyCents, windows: List<Window> }
+  where timetable.are_in_order(windows)
 
 // A model or a garment that a shot needs from the start of its dressing until `rest` minutes after
 // its end. A model's resource has the model's own number.
-data Need { resource: Size, rest: Int }
+data Need { resource: Size, rest: Minutes }
 
 data Job { model: Size, dress_minutes: Int, shot_minutes: Int, needs: List<Need> }
 
 // An order is a list of positions in `looks`.
-pub type Timer { looks: List<Look>, jobs: List<Job>, models: List<Model>, resource_count: Size }
+pub type Timer {
+  pub readonly looks: List<Look>,
+  pub readonly availability: ProofOnly<Availability>,
+  jobs: List<Job>,
+  models: List<Model>,
+  resource_count: Size,
+}
+  // The numbering asks no more of a shot than its look does.
+  claim @jobs.size == @looks.size
+  claim every i in 0..@jobs.size { is_job_for(@jobs[i], @looks[i], @models, @availability) }
+  claim every i in 0..@jobs.size {
+    every j in 0..@jobs.size {
+      shares_only_as_looks_do(@jobs[i], @looks[i], @jobs[j], @looks[j])
+    }
+  }
 
 // The start of each shot of an order, when the last one ends, and what they cost in cents.
 pub data Timing { starts: List<Int>, end: Int, cost: Int }
 
 pub fn Timer.new(take looks: List<Look>, availability: Availability) -> Timer {
+  claim result.looks == old looks and identical(result.availability, availability)
+
   var model_numbers = Map<Text, Size>(), models = List<Model>()
+  spec var names = List<Text>()
   for look in looks {
+    invariant names.size == models.size
+    invariant every name, number in model_numbers {
+      number < models.size
+        and names[number] == name
+        and models[number].windows == (availability.get(name) else [])
+    }
+
     if model_numbers.has(look.model) { continue }
+    spec names = names + [look.model]
     model_numbers[look.model] = models.size
     models.push(Model {
       hourly_cents: look.hourly_cents,
@@ -32,10 +61,26 @@ pub fn Timer.new(take looks: List<Look>, availability: Availability) -> Timer {
   }
 
   var garment_numbers = Map<Text, Size>(), jobs = List<Job>()
-  for look in looks {
+  spec var codes = List<Text>()
+  for at, look in looks {
+    invariant are_numbered(garment_numbers, codes, models.size)
+    invariant jobs.size == at
+    invariant every i in 0..at { is_job_for(jobs[i], looks[i], models, availability) }
+    invariant every i in 0..at {
+      every need in jobs[i].needs { is_need_of(need, looks[i], names, codes) }
+    }
+
     model = model_numbers[look.model]
     var needs: List<Need> = [Need { resource: model, rest: 0 }]
     for piece in look.pieces {
+      invariant are_numbered(garment_numbers, codes, models.size)
+      invariant every i in 0..at {
+        every need in jobs[i].needs { is_need_of(need, looks[i], names, codes) }
+      }
+
+      invariant every need in needs { is_need_of(need, look, names, codes) }
+
+      spec codes = if garment_numbers.has(piece.code) { codes } else { codes + [piece.code] }
       unused = models.size + garment_numbers.size
       resource = garment_numbers.get_or_insert(piece.code, unused)
       needs.push(Need { resource, rest: piece.steam_minutes })
@@ -50,11 +95,32 @@ pub fn Timer.new(take looks: List<Look>, availability: Availability) -> Timer {
   }
 
   resource_count = models.size + garment_numbers.size
-  Timer { looks, jobs, models, resource_count }
+  Timer { looks, availability: proof_only(availability), jobs, models, resource_count }
+}
+
+pub spec fn Timer.has_all(self, order: [Size]) -> Bool {
+  every index in order { index < @looks.size }
+}
+
+pub spec fn Timer.looks_in(self, order: [Size]) -> [Look] {
+  require @has_all(order)
+  claim result.size == order.size and every j in 0..order.size { result[j] == @looks[order[j]] }
+
+  order.map(index => @looks[index])
+}
+
+pub spec fn Timer.is_fit(self, fit: Fit, order: [Size], extra: Size) -> Bool {
+  @has_all(order)
+    and extra < @looks.size
+    and room.is_fit(fit, @looks_in(order), @looks[extra], @availability)
 }
 
 // Returns none if the shots can't be taken in this order, whatever their times.
 pub fn Timer.time(self, order: [Size]) -> Timing? {
+  claim if @has_all(order) and result is none {
+    every times: List<Int> { not room.is_workable(@looks_in(order), times, @availability) }
+  }
+
   var starts = try @earliest_starts(order)
   @close_gaps(order, edit starts)
   end = if order.last() is some(last) {
@@ -77,8 +143,29 @@ pub fn Timer.timetable(self, order: [Size], timing: Timing) -> Timetable {
 // Returns each position of a workable order at which one more look could be inserted. It fits if
 // its earliest start after the shots before it is no later than its latest start before the others.
 pub fn Timer.openings(self, order: [Size], extra: Size) -> List<Size> {
+  claim every fit: Fit {
+    if @is_fit(fit, order, extra) { result.has(fit.at) }
+  }
+
   var forward = @forward(), earliest = List<Int?>()
-  for position in 0..=order.size {
+  for position in 0..order.size + 1 {
+    invariant earliest.size == position
+    invariant every fit: Fit {
+      if @is_fit(fit, order, extra) {
+        every j in position..order.size { forward.admits(@jobs[order[j]], fit.starts[j]) }
+      }
+    }
+
+    invariant every fit: Fit {
+      if @is_fit(fit, order, extra) {
+        if fit.at < position {
+          earliest[fit.at] is some(first) and first <= fit.start
+        } else {
+          forward.admits(@jobs[extra], fit.start)
+        }
+      }
+    }
+
     earliest.push(@earliest_start(forward, @jobs[extra]))
     if order.get(position) is some(index) {
       job = @jobs[index]
@@ -87,7 +174,23 @@ pub fn Timer.openings(self, order: [Size], extra: Size) -> List<Size> {
   }
 
   var backward = @backward(), openings = List<Size>()
-  for position in reverse 0..=order.size {
+  for position in reverse 0..order.size + 1 {
+    invariant every fit: Fit {
+      if @is_fit(fit, order, extra) {
+        every j in 0..min(position, order.size) { backward.admits(@jobs[order[j]], fit.starts[j]) }
+      }
+    }
+
+    invariant every fit: Fit {
+      if @is_fit(fit, order, extra) {
+        if fit.at < position {
+          backward.admits(@jobs[extra], fit.start)
+        } else {
+          openings.has(fit.at)
+        }
+      }
+    }
+
     if order.get(position) is some(index) {
       job = @jobs[index]
       backward.add(job, @latest_start(backward, job) else panic("the order is workable"))
@@ -111,11 +214,15 @@ fn Timer.forward(self) -> Forward {
 }
 
 fn Forward.add(edit self, job: Job, start: Int) {
+  claim @follows(old self, job, start)
+
   @set_free_at = start + job.shot_minutes
   for need in job.needs { @free_at[need.resource] = @set_free_at + need.rest }
 }
 
 fn Timer.earliest_start(self, forward: Forward, job: Job) -> Int? {
+  claim @is_earliest(result, forward, job)
+
   var ready = forward.set_free_at - job.dress_minutes
   for need in job.needs { ready = max(ready, forward.free_at[need.resource]) }
 
@@ -135,11 +242,15 @@ fn Timer.backward(self) -> Backward {
 }
 
 fn Backward.add(edit self, job: Job, start: Int) {
+  claim @precedes(old self, job, start)
+
   @set_needed_at = start
   for need in job.needs { @needed_at[need.resource] = start - job.dress_minutes }
 }
 
 fn Timer.latest_start(self, backward: Backward, job: Job) -> Int? {
+  claim @is_latest(result, backward, job)
+
   var due = backward.set_needed_at
   for need in job.needs {
     due = min(due, backward.needed_at[need.resource] - need.rest)
@@ -151,8 +262,18 @@ fn Timer.latest_start(self, backward: Backward, job: Job) -> Int? {
 }
 
 fn Timer.earliest_starts(self, order: [Size]) -> List<Int>? {
+  claim if @has_all(order) and result is none {
+    every times: List<Int> { not room.is_workable(@looks_in(order), times, @availability) }
+  }
+
   var starts = List.filled(order.size, 0), forward = @forward()
   for at, index in order {
+    invariant every times: List<Int> {
+      if @has_all(order) and room.is_workable(@looks_in(order), times, @availability) {
+        every j in at..order.size { forward.admits(@jobs[order[j]], times[j]) }
+      }
+    }
+
     starts[at] = try @earliest_start(forward, @jobs[index])
     forward.add(@jobs[index], starts[at])
   }
