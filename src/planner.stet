@@ -1,8 +1,11 @@
 // Places outfits in a shoot, and improves their order. The planner only proposes timetables, and
 // the shoot decides whether to adopt them.
+part proofs/planner
+
 import json { Json }
 import ./calls
 import ./exchanges
+import ./room { Fit }
 import ./shoot { Shoot }
 import ./timetable { Look, Window }
 import ./timing { Availability, Timer }
@@ -29,6 +32,26 @@ pub spec fn is_fair_plan(before: Shoot, after: Shoot, saved_cents: Int) -> Bool 
     }
 }
 
+// Each candidate is booked or listed. One that's listed fits nowhere, and has the right reason.
+pub spec fn explains(
+  left_out: [LeftOut],
+  candidates: [Look],
+  day: Shoot,
+  availability: Availability,
+) -> Bool {
+  every candidate in candidates {
+    day.timetable.shots.any(shot => shot.look.outfit == candidate.outfit)
+      or left_out.any(left => left.outfit == candidate.outfit)
+  }
+    and every left in left_out {
+      any candidate in candidates {
+        candidate.outfit == left.outfit
+          and room.fits_nowhere(candidate, day, availability)
+          and (left.reason is :no_room) == room.fits_alone(candidate, day, availability)
+      }
+    }
+}
+
 // Books the candidates that fit, in the order given, and lowers the day's cost. Those that are left
 // out fit nowhere in the day's final order. The shots that are booked already have to fit
 // `availability`.
@@ -41,6 +64,7 @@ pub fn plan(
   claim result.improvement.saved_cents >= 0
   claim result.improvement.exchanges == 0 or result.improvement.saved_cents > 0
   claim is_fair_plan(old day, day, result.improvement.saved_cents)
+  claim explains(result.left_out, candidates, day, availability)
 
   var left_out = place(edit day, candidates, availability)
   var total = Improvement { exchanges: 0, saved_cents: 0, is_settled: false }, effort_left = effort
@@ -50,6 +74,7 @@ pub fn plan(
   loop {
     invariant total.saved_cents >= 0 and (total.exchanges == 0 or total.saved_cents > 0)
     invariant is_fair_plan(old day, day, total.saved_cents)
+    invariant explains(left_out, candidates, day, availability)
 
     latest = improve(edit day, availability, edit effort_left)
     total.add(latest)
@@ -67,6 +92,7 @@ pub fn plan(
 // Books each waiting candidate that fits, in the order given, and returns the others. A booking
 // only takes room, so one pass is enough.
 fn place(edit day: Shoot, candidates: [Look], availability: Availability) -> List<LeftOut> {
+  claim explains(result, candidates, day, availability)
   claim shoot.differs_only_in_shots(old day, day)
   claim shoot.keeps_outfits(old day.timetable, day.timetable)
   claim day.timetable == old day.timetable
@@ -74,23 +100,56 @@ fn place(edit day: Shoot, candidates: [Look], availability: Availability) -> Lis
 
   usable = usable_windows(day, availability)
   var looks = day.timetable.looks(), left_out = List<LeftOut>()
-  for candidate in candidates {
+  spec var refused = List<Look>()
+  for done, candidate in candidates {
+    invariant looks == day.timetable.looks() or looks.size > day.timetable.shots.size
+    invariant every i in 0..done {
+      looks.any(it => it.outfit == candidates[i].outfit)
+        or left_out.any(left => left.outfit == candidates[i].outfit)
+    }
+
+    invariant refused.size == left_out.size
+    invariant every i in 0..refused.size {
+      candidates.has(refused[i])
+        and refused[i].outfit == left_out[i].outfit
+        and (left_out[i].reason is :no_room) == has_a_window(refused[i], usable)
+    }
+
+    invariant every i in 0..refused.size { has_no_fit(refused[i], looks, usable) }
+
     if looks.any(it => it.outfit == candidate.outfit) { continue }
 
     look = at_booked_rate(candidate, looks)
-    if Timer([look], usable).time([0]) is none {
+    if not can_go_alone(look, usable) {
+      spec refused = refused + [candidate]
       left_out.push(LeftOut { outfit: look.outfit, reason: :model_unavailable })
     } else if best_position(looks, look, usable) is some(position) {
+      prove every i in 0..refused.size {
+        has_no_fit(refused[i], looks[..position] + [look] + looks[position..], usable)
+      } by {
+        booking_only_takes_room(refused[i], looks, position, look, usable)
+      }
+
       looks.insert(position, look)
     } else {
+      spec refused = refused + [candidate]
       left_out.push(LeftOut { outfit: look.outfit, reason: :no_room })
     }
   }
 
+  spec placed = looks
   if looks.size > day.timetable.shots.size {
     (order, timer) = (in_order(looks.size), Timer(looks, usable))
     timing = timer.time(order) else panic("each outfit was placed where it fits")
     day.book(timer.timetable(order, timing)) catch fault { panic("a placing was refused: {fault}") }
+  }
+
+  prove day.timetable.looks() == placed and are_cut_to_hours(usable, availability, day)
+  prove every i in 0..refused.size {
+    room.fits_nowhere(refused[i], day, availability)
+      and has_a_window(refused[i], usable) == room.fits_alone(refused[i], day, availability)
+  } by {
+    cutting_loses_no_room(refused[i], day, availability, usable)
   }
 
   left_out
@@ -130,6 +189,8 @@ fn improve(edit day: Shoot, availability: Availability, edit effort: Int) -> Imp
 
 // Cuts each model's windows to the studio's hours, and to after their confirmed arrival.
 fn usable_windows(day: Shoot, availability: Availability) -> Availability {
+  claim are_cut_to_hours(result, availability, day)
+
   var usable = Map<Text, List<Window>>()
   for model, windows in availability {
     earliest = max(day.hours.from, day.arrivals.get(model) else 0)
@@ -148,9 +209,25 @@ fn at_booked_rate(look: Look, booked: [Look]) -> Look {
   Look { ..look, hourly_cents: earlier.hourly_cents }
 }
 
+fn can_go_alone(look: Look, usable: Availability) -> Bool {
+  claim result == has_a_window(look, usable)
+
+  prove every start: Int {
+    room.is_workable([look], [start], usable) == room.is_free(look, start, usable)
+  }
+
+  Timer([look], usable).time([0]) is not none
+}
+
 // Prefers the position that ends the day soonest, which leaves room for other outfits. Among those
 // it takes the cheapest, and then the last.
 fn best_position(booked: [Look], look: Look, usable: Availability) -> Size? {
+  claim if result is some(position) {
+    position <= booked.size
+  } else {
+    has_no_fit(look, booked, usable)
+  }
+
   if booked.size >= timetable.max_shots { return none }
 
   timer = Timer(booked + [look], usable)

@@ -117,6 +117,12 @@ pub spec fn Timer.is_fit(self, fit: Fit, order: [Size], extra: Size) -> Bool {
 
 // Returns none if the shots can't be taken in this order, whatever their times.
 pub fn Timer.time(self, order: [Size]) -> Timing? {
+  claim if @has_all(order) and result is not none {
+    every index in order {
+      any start: Int { room.is_free(@looks[index], start, @availability) }
+    }
+  }
+
   claim if @has_all(order) and result is none {
     every times: List<Int> { not room.is_workable(@looks_in(order), times, @availability) }
   }
@@ -135,6 +141,8 @@ pub fn Timer.time(self, order: [Size]) -> Timing? {
 
 // The timetable checks the times by its own rules, which share no code with this module.
 pub fn Timer.timetable(self, order: [Size], timing: Timing) -> Timetable {
+  claim if @has_all(order) { result.looks() == @looks_in(order) }
+
   shots =
     List.filled_by(order.size, at => Shot { look: @looks[order[at]], start: timing.starts[at] })
   Timetable.of(shots) else panic("shots that were timed don't clash")
@@ -222,6 +230,7 @@ fn Forward.add(edit self, job: Job, start: Int) {
 
 fn Timer.earliest_start(self, forward: Forward, job: Job) -> Int? {
   claim @is_earliest(result, forward, job)
+  claim if result is some(start) { @is_in_window(job, start) }
 
   var ready = forward.set_free_at - job.dress_minutes
   for need in job.needs { ready = max(ready, forward.free_at[need.resource]) }
@@ -262,6 +271,11 @@ fn Timer.latest_start(self, backward: Backward, job: Job) -> Int? {
 }
 
 fn Timer.earliest_starts(self, order: [Size]) -> List<Int>? {
+  claim if @has_all(order) and result is some(times) {
+    times.size == order.size
+      and every j in 0..order.size { room.is_free(@looks[order[j]], times[j], @availability) }
+  }
+
   claim if @has_all(order) and result is none {
     every times: List<Int> { not room.is_workable(@looks_in(order), times, @availability) }
   }
