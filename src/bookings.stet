@@ -9,7 +9,22 @@ pub fn date_of(state: State, outfit: Str) -> Date? {
   (try state.shoots.find(it => it.outfit, outfit)).0
 }
 
+// It has the outfit's model and times, and each of its garments with its stored steaming time.
+pub spec fn is_look_of(state: State, look: Look, outfit: Outfit) -> Bool {
+  look.model == outfit.model
+    and look.dress_minutes == outfit.dress_minutes
+    and look.shot_minutes == outfit.shot_minutes
+    and look.pieces.size == outfit.garments.size
+    and every i, piece in look.pieces {
+      piece.code == outfit.garments[i]
+        and state.garments.row(piece.code)?.steam_minutes == piece.steam_minutes
+    }
+}
+
 pub fn look_of(state: State, id: Str, outfit: Outfit) -> Look {
+  claim result.outfit == id and is_look_of(state, result, outfit)
+  claim state.models.row(outfit.model)?.hourly_cents == result.hourly_cents
+
   model = state.models.get(outfit.model) else panic("a model is never removed")
   pieces = outfit.garments.map(code => {
     garment = state.garments.get(code) else panic("a garment is never removed")
@@ -34,6 +49,17 @@ pub fn is_model_free(state: State, date: Date, shot: Shot) -> Bool {
 // Whether the shot is of an outfit as it stands now, before its launch and while its model is free.
 // The rate may differ, since a model keeps the one at which they were booked.
 pub fn is_bookable(state: State, date: Date, shot: Shot) -> Bool {
+  claim if result {
+    state.outfits.row(shot.look.outfit) is some(outfit)
+      and is_look_of(state, shot.look, outfit)
+      and date < outfit.launch
+      and state.availability.row((outfit.model, date)) is some(windows)
+      and any window in windows {
+        window.from <= shot.start - outfit.dress_minutes
+          and shot.start + outfit.shot_minutes <= window.until
+      }
+  }
+
   outfit = state.outfits.get(shot.look.outfit) else return false
   current = Look {
     ..look_of(state, shot.look.outfit, outfit),

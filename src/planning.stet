@@ -27,35 +27,47 @@ data PlanForm is Json { outfits: List<Text>? }
 data PlanView is Json { shoot: ShootView, left_out: List<LeftOut>, improvement: Improvement }
 
 // What the planner works from.
-data Brief { day: Shoot, candidates: List<Look>, availability: Availability }
+type Brief { day: Shoot, candidates: List<Look>, availability: Availability }
+  claim every look in @day.timetable.looks() + @candidates { @availability.has(look.model) }
 
-// `day` can be saved only in place of `original`.
-type Plan { original: Shoot, day: Shoot, left_out: List<LeftOut>, improvement: Improvement }
-  claim planner.is_fair_plan(@original, @day, @improvement.saved_cents)
+// `day` can be saved only in place of the brief's.
+type Plan { brief: Frozen<Brief>, day: Shoot, left_out: List<LeftOut>, improvement: Improvement }
+  claim planner.is_fair_plan(@brief.day, @day, @improvement.saved_cents)
+  claim planner.explains(@left_out, @brief.candidates, @day, @brief.availability)
 
 fn plan(producer: Producer, request: Request, date: Date, form: PlanForm) -> Response {
   now = Clock.now()
-  brief = database.read(request, state => brief_for(state, date, form.outfits, now))
+  brief = Frozen.of(database.read(request, state => brief_for(state, date, form.outfits, now)))
   proposed = request.compute(() => plan_from(brief))
 
   database.write(request, producer.caller, (state, tx) => {
     state.check_not_begun(date, tx.now)
-    http.json_of(200, save(edit state, date, proposed, brief.availability))
+    http.json_of(200, save(edit state, date, proposed))
   })
 }
 
-// The claims compare the stored day, and not the snapshot, with the one that replaces it.
-fn save(edit state: State, date: Date, proposed: Plan, assumed: Availability) -> PlanView {
+// The claims are about the stored rows, which may have changed since the brief was read.
+fn save(edit state: State, date: Date, proposed: Plan) -> PlanView {
+  spec brief = proposed.brief
   claim if succeeds {
     (old state).shoots.row(date) is some(before)
       and state.shoots.row(date) is some(after)
       and planner.is_fair_plan(before, after, result.improvement.saved_cents)
+      and planner.explains(result.left_out, brief.candidates, after, brief.availability)
       and result.shoot == shoot_views.shoot_view(state, date, after)
+  }
+
+  // The availability by which outfits were left out is the one that's stored.
+  claim if succeeds and not result.left_out.is_empty() {
+    every look in brief.day.timetable.looks() + brief.candidates {
+      brief.availability.get(look.model) is some(windows)
+        and windows == (state.availability.row((look.model, date)) else [])
+    }
   }
 
   claim state.shoots.differs_only_at(old state.shoots, date)
 
-  if not still_holds(state, date, proposed, assumed) {
+  if not still_holds(state, date, proposed) {
     fail error.conflict(
       "something changed while the day was being planned, so plan it again",
       code: "changed_meanwhile",
@@ -67,30 +79,36 @@ fn save(edit state: State, date: Date, proposed: Plan, assumed: Availability) ->
   PlanView { shoot: view, left_out: proposed.left_out, improvement: proposed.improvement }
 }
 
-fn still_holds(state: State, date: Date, proposed: Plan, assumed: Availability) -> Bool {
+fn still_holds(state: State, date: Date, proposed: Plan) -> Bool {
   claim if result {
     state.shoots.row(date) is some(stored)
-      and stored == proposed.original
+      and stored == proposed.brief.day
       and shoot.is_nobody_earlier(stored.arrivals, proposed.day.arrivals)
   }
 
   // An outfit that was left out might fit, now that any of the models has other hours.
   reasons_stand = proposed.left_out.is_empty()
-    or assumed.all((model, windows) => windows_of(state, model, date) == windows)
+    or proposed.brief.availability.all(
+      (model, windows) => windows_of(state, model, date) == windows
+    )
 
-  state.shoots.get(date) == some(proposed.original)
+  state.shoots.get(date) == some(proposed.brief.day)
     and reasons_stand
     and proposed.day.timetable.shots.all(shot => bookings.is_bookable(state, date, shot))
     and not state.shoots.has_conflict(date, proposed.day)
 }
 
-fn plan_from(brief: Brief) -> Plan {
+fn plan_from(brief: Frozen<Brief>) -> Plan {
   var day = copy brief.day
   Outcome { left_out, improvement } = planner.plan(edit day, brief.candidates, brief.availability)
-  Plan { original: brief.day, day, left_out, improvement }
+  Plan { brief, day, left_out, improvement }
 }
 
 fn brief_for(state: State, date: Date, chosen: List<Text>?, now: Moment) -> Brief {
+  claim if succeeds {
+    every look in result.candidates { is_requested(state, look) }
+  }
+
   day = error.found(state.shoots.get(date))
   state.check_not_begun(date, now)
   candidates = if chosen is some(ids) {
@@ -111,10 +129,18 @@ fn windows_of(state: State, model: Str, date: Date) -> List<Window> {
   state.availability.get((model, date)) else []
 }
 
+spec fn is_requested(state: State, look: Look) -> Bool {
+  state.outfits.row(look.outfit) is some(outfit) and bookings.is_look_of(state, look, outfit)
+}
+
 // The soonest launch comes first, and then the earliest request.
 fn waiting_looks(state: State, date: Date) -> List<Look> {
+  claim every look in result { is_requested(state, look) }
+
   var looks = List<Look>()
   for (id, outfit) in state.outfits.all_by(it => it.launch).after(date).to_list() {
+    invariant every look in looks { is_requested(state, look) }
+
     if bookings.date_of(state, id) is none { looks.push(bookings.look_of(state, id, outfit)) }
   }
 
@@ -123,8 +149,23 @@ fn waiting_looks(state: State, date: Date) -> List<Look> {
 
 // Skips those that are on this day already, so that a request can be repeated.
 fn chosen_looks(state: State, date: Date, ids: [Text]) -> List<Look> {
+  claim if succeeds {
+    every look in result { is_requested(state, look) }
+  }
+
+  claim if succeeds {
+    every id in ids {
+      bookings.date_of(state, id) == date or any look in result { look.outfit == id }
+    }
+  }
+
   var looks = List<Look>(), seen = Set<Text>()
   for at, id in ids {
+    invariant every i in 0..at { seen.has(ids[i]) }
+    invariant every other in seen {
+      bookings.date_of(state, other) == date or any look in looks { look.outfit == other }
+    }
+
     field = "outfits[{at}]"
     outfit = state.outfits.get(id) else fail error.with_field(
       error.bad_request("there is no such outfit", code: "unknown_outfit"),
