@@ -33,11 +33,12 @@ data SavedDayView is Json { date: Date, windows: List<Span>, released_outfits: L
 
 // Replaces the model's windows on that date. Their shots that no longer fit go back to waiting.
 fn save(caller: SignedIn<Text>, request: Request, id: Str, date: Date, form: DayForm) -> Response {
-  windows = studio_time.merged(form.windows.map(span => span.window()))
+  given = form.windows.map(span => span.window())
   database.write(request, caller, (state, tx) => {
     _ = state.own_model(tx.user_id, tx.role, id)
     state.check_not_begun(date, tx.now)
 
+    windows = studio_time.merged(given)
     if windows.is_empty() {
       state.availability.remove((id, date))
     } else {

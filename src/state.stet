@@ -123,6 +123,15 @@ pub State is saved_state.Stored {
       agents_keep_availability,
     )
 
+    // The planner takes the first window that fits, so it would miss room if they weren't.
+    windows_are_in_order = availability.all_changes(before.availability, (_, _, now) => {
+      windows = now else return true
+      timetable.are_in_order(windows)
+    })
+
+    kept_windows = tx.keeps_rule("a model's windows are in order", windows_are_in_order)
+    proved require kept_windows
+
     requests_are_fixed = outfits.all_changes(before.outfits, (_, was, now) => match (was, now) {
       (none, some(outfit)) =>
         models.has(outfit.model) and outfit.garments.all(code => garments.has(code))

@@ -83,6 +83,17 @@ test "only their agent or a producer says when a model is free" {
     == rule
 }
 
+test "a model's windows are in order" {
+  rule = "a model's windows are in order"
+  (other, expected) = each(
+    (Window { from: 1_081, until: 1_200 }, ""),
+    (Window { from: 1_080, until: 1_200 }, rule),
+    (Window { from: 0, until: 60 }, rule),
+  )
+  expect broken_rule("aldo", :agent, state => state.availability.put(("ada", day), [hours, other]))
+    == expected
+}
+
 test "a model has availability on at most 10,000 days" {
   count = each(10_000, 10_001)
   rule = broken_rule(

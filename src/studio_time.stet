@@ -58,10 +58,27 @@ pub fn Span.window(self) -> Window {
   Window { from: @from.minute, until: @until.minute }
 }
 
+spec fn has_minute(windows: [Window], minute: Int) -> Bool {
+  any window in windows { window.from <= minute < window.until }
+}
+
 // Sorts windows, and joins those that overlap or touch, so that a shot can run across the join.
 pub fn merged(windows: [Window]) -> List<Window> {
+  claim timetable.are_in_order(result)
+  claim every minute: Int { has_minute(result, minute) == has_minute(windows, minute) }
+
   var joined = List<Window>()
-  for window in windows.sorted_by(it => it.from) {
+  sorted = windows.sorted_by(it => it.from)
+  for done, window in sorted {
+    invariant timetable.are_in_order(joined)
+    invariant if joined.last() is some(last) {
+      every i in done..sorted.size { last.from <= sorted[i].from }
+    }
+
+    invariant every minute: Int {
+      has_minute(joined, minute) == has_minute(sorted[..done], minute)
+    }
+
     if joined.last() is some(last) and window.from <= last.until {
       joined[joined.size - 1] = Window { from: last.from, until: max(last.until, window.until) }
     } else {
