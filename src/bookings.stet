@@ -81,6 +81,12 @@ pub fn needs_garment(state: State, code: Str, now: Moment) -> Bool {
 
 // Takes off the day's shots whose model is no longer free, and returns their outfits.
 pub fn release_unavailable(edit state: State, date: Date) -> List<Text> {
+  claim if (old state).shoots.row(date) is some(was) {
+    state.shoots.row(date) is some(now) and every shot in was.timetable.shots {
+      now.timetable.shots.has(shot) == is_model_free(state, date, shot)
+    }
+  }
+
   var day = state.shoots.get(date) else return []
   released = day.timetable.shots
     .filter(shot => not is_model_free(state, date, shot))
@@ -88,7 +94,15 @@ pub fn release_unavailable(edit state: State, date: Date) -> List<Text> {
   if released.is_empty() { return [] }
 
   spec planned = day.timetable
-  for outfit in released {
+  for done, outfit in released {
+    invariant every shot in day.timetable.shots {
+      planned.shots.has(shot) and not released[..done].has(shot.look.outfit)
+    }
+
+    invariant every shot in planned.shots {
+      released.has(shot.look.outfit) or day.timetable.shots.has(shot)
+    }
+
     invariant day.timetable == planned or day.timetable.shots.size < planned.shots.size
 
     day.remove(outfit)
@@ -99,7 +113,7 @@ pub fn release_unavailable(edit state: State, date: Date) -> List<Text> {
 }
 
 // The store's rules for bookings. Each side of a booking can change, so each has a rule.
-pub fn guard_rules(before: State, after: State, edit tx: Tx) {
+pub fn rules(before: State, after: State, edit tx: Tx) {
   shots_are_bookable = after.shoots.all_changes(before.shoots, (date, was, now) => {
     day = now else return true
     day.timetable.shots.all(shot => {
@@ -108,23 +122,26 @@ pub fn guard_rules(before: State, after: State, edit tx: Tx) {
     })
   })
 
-  tx.guard_rule(
+  kept_shots = tx.keeps_rule(
     "a shot is booked ahead, before its launch, while its model is free",
     shots_are_bookable,
   )
+  proved require kept_shots
 
   models_stay_free = after.availability.all_changes(before.availability, ((_, date), _, _) => {
     day = after.shoots.get(date) else return true
     day.timetable.shots.all(shot => is_model_free(after, date, shot))
   })
 
-  tx.guard_rule("a booked model stays free", models_stay_free)
+  kept_models = tx.keeps_rule("a booked model stays free", models_stay_free)
+  proved require kept_models
 
   outfits_stay = after.outfits.all_changes(
     before.outfits,
     (id, _, now) => now is not none or date_of(after, id) is none,
   )
-  tx.guard_rule("a booked outfit isn't withdrawn", outfits_stay)
+  kept_outfits = tx.keeps_rule("a booked outfit isn't withdrawn", outfits_stay)
+  proved require kept_outfits
 
   steaming_stays = after.garments.all_changes(before.garments, (code, was, now) => {
     was is none
@@ -132,5 +149,6 @@ pub fn guard_rules(before: State, after: State, edit tx: Tx) {
       or not needs_garment(after, code, tx.now)
   })
 
-  tx.guard_rule("a booked garment keeps its steaming time", steaming_stays)
+  kept_steaming = tx.keeps_rule("a booked garment keeps its steaming time", steaming_stays)
+  proved require kept_steaming
 }

@@ -118,10 +118,11 @@ pub State is saved_state.Stored {
       models.get(id) is some(model) and access.speaks_for(tx.user_id, tx.role, model.agent)
     })
 
-    tx.guard_rule(
+    kept_availability = tx.keeps_rule(
       "only their agent or a producer says when a model is free",
       agents_keep_availability,
     )
+    proved require kept_availability
 
     // The planner takes the first window that fits, so it would miss room if they weren't.
     windows_are_in_order = availability.all_changes(before.availability, (_, _, now) => {
@@ -139,10 +140,11 @@ pub State is saved_state.Stored {
       else => was == now
     })
 
-    tx.guard_rule(
+    kept_requests = tx.keeps_rule(
       "an outfit is requested from what exists, and then only withdrawn",
       requests_are_fixed,
     )
+    proved require kept_requests
 
     // A shoot keeps its own arrivals. This stops it from being removed, or replaced by another.
     arrivals_stand = shoots.all_changes(before.shoots, (_, was, now) => match (was, now) {
@@ -164,7 +166,7 @@ pub State is saved_state.Stored {
     kept_savings = tx.keeps_rule("a reordering lowers the cost", reorderings_save)
     proved require kept_savings
 
-    bookings.guard_rules(before, after, edit tx)
+    bookings.rules(before, after, edit tx)
 
     has_room_for_outfits = outfits.size() <= before.outfits.size()
       or outfits.all_by(it => it.launch).after(studio_time.today(tx.now)).count()
