@@ -34,6 +34,11 @@ fn movement_view(movement: Movement) -> MovementView {
   MovementView { at: ClockTime { minute: at }, garment, from, to, outfit, model }
 }
 
+spec fn movement_in(view: MovementView) -> Movement {
+  MovementView { at, garment, from, to, outfit, model } = view
+  Movement { at: at.minute, garment, from, to, outfit, model }
+}
+
 data SheetView is Json {
   date: Date,
   status: Status,
@@ -47,6 +52,17 @@ data SheetView is Json {
 
 // Returns none if the day hasn't been confirmed.
 fn sheet_view(state: State, date: Date, day: Shoot) -> SheetView? {
+  claim (result is none) == (day.confirmation is none)
+
+  // It shows the shots that were confirmed, whatever has been planned since.
+  claim if result is some(sheet) and day.confirmation is some(issued) {
+    spec shots = issued.timetable.shots
+    shoot_views.shows_shots(sheet.shots, shots)
+      and shoot_views.shows_calls(sheet.calls, shots)
+      and movements.are_movements_for(sheet.movements.map(movement_in), shots)
+      and sheet.cost_cents == sheet.calls.sum(call => call.fee_cents)
+  }
+
   confirmation = try day.confirmation
   confirmed = confirmation.timetable
   SheetView {
@@ -54,8 +70,8 @@ fn sheet_view(state: State, date: Date, day: Shoot) -> SheetView? {
     status: day.status(),
     revision: confirmation.revision,
     confirmed_at: confirmation.at,
-    calls: calls.of(confirmed).map(call => shoot_views.call_view(state, call)),
-    shots: confirmed.shots.map(shot => shoot_views.shot_view(state, shot)),
+    calls: shoot_views.calls_of(state, confirmed),
+    shots: shoot_views.shots_of(state, confirmed),
     movements: movements.of(confirmed).map(movement_view),
     cost_cents: calls.cost(confirmed),
   }

@@ -40,6 +40,26 @@ test "confirming a day gives its arrivals, garment movements and cost" {
   })
 }
 
+test "a call sheet's JSON names each garment, and stays as issued while the day changes" {
+  with_house(house => {
+    winter = house.plan_coats()
+    _ = house.confirm(monday)
+    _ = house.producer.delete("/shoots/{monday}/outfits/{winter}")
+
+    sheet = house.producer.get("/shoots/{monday}/call-sheet")
+    steamed = json.object()
+      .put("at", "09:30")
+      .put("garment", "COAT")
+      .put("from", "model")
+      .put("to", "steamer")
+      .put("outfit", winter)
+      .put("model", house.ada)
+    expect sheet.json_at("movements.1") == steamed.finish() and sheet.int_at("movements.size") == 5
+    expect sheet.int_at("shots.size") == 2 and sheet.int_at("cost_cents") == 4_000
+    expect house.producer.get("/shoots/{monday}").int_at("cost_cents") == 2_000
+  })
+}
+
 test "an empty day isn't confirmed, and nor is one that has begun" {
   with_house(house => {
     house.open("2027-03-09")
