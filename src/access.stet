@@ -7,8 +7,10 @@ pub type Role = agent | merchandiser | producer
 
 pub const producer_rank = 2
 pub const merchandiser_rank = 1
+pub const agent_rank = 0
 
 claim Int(Role.producer) == producer_rank and Int(Role.merchandiser) == merchandiser_rank
+claim Int(Role.agent) == agent_rank
 
 pub type Producer = verbs.HasRole<Text, producer_rank>
 
@@ -19,7 +21,7 @@ pub fn role_of(rank: Int) -> Role { Role.all[rank] }
 
 // Whether someone may see a model's pay and times, and enter their availability.
 pub fn speaks_for(user_id: Str, rank: Int, models_agent: Str) -> Bool {
-  rank >= producer_rank or user_id == models_agent
+  rank >= producer_rank or (rank == agent_rank and user_id == models_agent)
 }
 
 pub fn may_withdraw(user_id: Str, rank: Int, requested_by: Str) -> Bool {

@@ -1,11 +1,12 @@
 // The routes with which agents say when their models can work.
+import error
 import json { Json }
 import time { Date }
 import server/http { Request, Response, SignedIn }
 import server/verbs { Verbs }
 import ./bookings
 import ./paging { Listing, PageWanted }
-import ./state { database }
+import ./state { database, State }
 import ./studio_time { Span }
 
 pub fn add_routes(edit router: http.Router<Text>) {
@@ -17,13 +18,32 @@ data DayView is Json { date: Date, windows: List<Span> }
 
 fn list(caller: SignedIn<Text>, request: Request, id: Str, wanted: PageWanted) -> Listing<DayView> {
   today = studio_time.today(Clock.now())
-  database.read(request, state => {
-    _ = state.own_model(caller.id, caller.role, id)
-    days = state.availability.all().under(id).from((id, today))
-    paging.listing(days.page(wanted.from, wanted.limit, ((_, date), windows) => {
-      DayView { date, windows: windows.map(Span.of) }
-    }))
-  })
+  database.read(request, state => listing(state, caller.id, caller.role, id, today, wanted))
+}
+
+fn listing(
+  state: State,
+  user_id: Str,
+  rank: Int,
+  id: Str,
+  today: Date,
+  wanted: PageWanted,
+) -> Listing<DayView> {
+  // Someone else's model is refused just as one that doesn't exist is.
+  claim succeeds == state.may_look_at(user_id, rank, id)
+  claim if fails refusal { identical(refusal, error.not_found()) }
+  claim if succeeds {
+    every item in result.items {
+      state.availability.row((id, item.date)) is some(windows)
+        and item == DayView { date: item.date, windows: windows.map(Span.of) }
+    }
+  }
+
+  _ = state.own_model(user_id, rank, id)
+  days = state.availability.all().under(id).from((id, today))
+  paging.listing(days.page(wanted.from, wanted.limit, ((_, date), windows) => {
+    DayView { date, windows: windows.map(Span.of) }
+  }))
 }
 
 type Spans = List<Span> where it.size <= 24, "can't have more than 24 windows"

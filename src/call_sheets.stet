@@ -111,15 +111,52 @@ fn list_calls(
   wanted: PageWanted,
 ) -> Listing<ModelDayView> {
   today = studio_time.today(Clock.now())
-  database.read(request, state => {
-    _ = state.own_model(caller.id, caller.role, id)
-    paging.listing(state.shoots.all().from(today).page(wanted.from, wanted.limit, (date, day) => {
-      if not day.arrivals.has(id) { return none }
+  database.read(request, state => calls_listing(state, caller.id, caller.role, id, today, wanted))
+}
 
-      confirmation = day.confirmation else panic("arrivals come from a confirmation")
-      all_calls = calls.of(confirmation.timetable)
-      call = all_calls.first_where(it => it.model == id).map(it => shoot_views.call_view(state, it))
-      ModelDayView { date, revision: confirmation.revision, call }
-    }))
+fn calls_listing(
+  state: State,
+  user_id: Str,
+  rank: Int,
+  id: Str,
+  today: Date,
+  wanted: PageWanted,
+) -> Listing<ModelDayView> {
+  // Someone else's model is refused just as one that doesn't exist is.
+  claim succeeds == state.may_look_at(user_id, rank, id)
+  claim if fails refusal { identical(refusal, error.not_found()) }
+  claim if succeeds {
+    every item in result.items {
+      state.shoots.row(item.date) is some(day)
+        and day.arrivals.has(id)
+        and shows_own_call(item, id, day)
+    }
+  }
+
+  _ = state.own_model(user_id, rank, id)
+  dates = state.shoots.all().from(today).page<Date>(wanted.from, wanted.limit, (date, day) => {
+    if day.arrivals.has(id) { date } else { none }
   })
+
+  Listing { items: dates.items.map(date => model_day_view(state, id, date)), next: dates.next }
+}
+
+fn model_day_view(state: State, id: Str, date: Date) -> ModelDayView {
+  claim result.date == date
+    and state.shoots.row(date) is some(day)
+    and shows_own_call(result, id, day)
+
+  day = state.shoots.get(date) else panic("that date was just listed")
+  confirmation = day.confirmation else panic("arrivals come from a confirmation")
+  all_calls = calls.of(confirmation.timetable)
+  call = all_calls.first_where(it => it.model == id).map(it => shoot_views.call_view(state, it))
+  ModelDayView { date, revision: confirmation.revision, call }
+}
+
+// It has that model's call from the last call sheet, or none if the sheet has no shot of theirs.
+spec fn shows_own_call(view: ModelDayView, id: Str, day: Shoot) -> Bool {
+  day.confirmation is some(issued) and view.revision == issued.revision and match view.call {
+    some(call) => call.model == id and shoot_views.shows_call(call, issued.timetable.shots)
+    none => every shot in issued.timetable.shots { shot.look.model != id }
+  }
 }

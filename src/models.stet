@@ -6,7 +6,7 @@ import server/saved_state { Tx }
 import server/verbs { Verbs }
 import ./access { Producer }
 import ./paging { Listing, PageWanted }
-import ./state { database, Model, Name }
+import ./state { database, Model, Name, State }
 import ./timetable { HourlyCents }
 
 pub fn add_routes(edit router: http.Router<Text>) {
@@ -19,8 +19,8 @@ data ModelForm is Json { name: Name, agent: Text, hourly_cents: HourlyCents }
 data ModelView is Json { id: Text, name: Text, agent: Text, hourly_cents: Int? }
 
 // Merchandisers choose models, but don't see what they're paid.
-fn view(caller: SignedIn<Text>, id: Str, model: Model) -> ModelView {
-  sees_pay = access.speaks_for(caller.id, caller.role, model.agent)
+fn view(user_id: Str, rank: Int, id: Str, model: Model) -> ModelView {
+  sees_pay = access.speaks_for(user_id, rank, model.agent)
   ModelView {
     id,
     name: model.name,
@@ -30,17 +30,36 @@ fn view(caller: SignedIn<Text>, id: Str, model: Model) -> ModelView {
 }
 
 fn list(caller: SignedIn<Text>, request: Request, wanted: PageWanted) -> Listing<ModelView> {
-  database.read(request, state => {
-    page = if access.role_of(caller.role) is :agent {
-      state.models
-        .all_with_key(it => it.agent, caller.id)
-        .page(wanted.from, wanted.limit, (id, model) => view(caller, id, model))
-    } else {
-      state.models.all().page(wanted.from, wanted.limit, (id, model) => view(caller, id, model))
-    }
+  database.read(request, state => listing(state, caller.id, caller.role, wanted))
+}
 
-    paging.listing(page)
-  })
+fn listing(state: State, user_id: Str, rank: Int, wanted: PageWanted) -> Listing<ModelView> {
+  // An agent is shown only their own models.
+  claim if rank == access.agent_rank {
+    every item in result.items { state.models.row(item.id)?.agent == user_id }
+  }
+
+  // An item has nothing but what's in its own row, and a merchandiser's has no rate.
+  claim every item in result.items {
+    state.models.row(item.id) is some(model)
+      and item == ModelView {
+        id: item.id,
+        name: model.name,
+        agent: model.agent,
+        hourly_cents: if rank == access.merchandiser_rank { none } else { model.hourly_cents },
+      }
+  }
+
+  page = if access.role_of(rank) is :agent {
+    state.models
+      .all_with_key(it => it.agent, user_id)
+      .page(wanted.from, wanted.limit, (id, model) => view(user_id, rank, id, model))
+  } else {
+    state.models.all()
+      .page(wanted.from, wanted.limit, (id, model) => view(user_id, rank, id, model))
+  }
+
+  paging.listing(page)
 }
 
 fn model_from(tx: Tx, form: ModelForm) -> Model {
@@ -62,7 +81,7 @@ fn add(producer: Producer, request: Request, form: ModelForm) -> Response {
     model = model_from(tx, form)
     id = tx.new_id()
     state.models.insert(id, model)
-    http.json_of(201, view(producer.caller, id, model))
+    http.json_of(201, view(tx.user_id, tx.role, id, model))
   })
 }
 
@@ -71,6 +90,6 @@ fn update(producer: Producer, request: Request, id: Str, form: ModelForm) -> Res
     if not state.models.has(id) { fail error.not_found() }
     model = model_from(tx, form)
     state.models.put(id, model)
-    http.json_of(200, view(producer.caller, id, model))
+    http.json_of(200, view(tx.user_id, tx.role, id, model))
   })
 }

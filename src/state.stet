@@ -74,11 +74,16 @@ pub State is store.Tables
 
 pub const database = saved_state.Database<State>.new()
 
+// This doesn't call `access.speaks_for`, or a mistake there would change the claims with the code.
+pub spec fn State.may_look_at(self, user_id: Str, rank: Int, id: Str) -> Bool {
+  @models.row(id) is some(model)
+    and (rank >= access.producer_rank or (rank == access.agent_rank and model.agent == user_id))
+}
+
 // Fails with 404 unless the user speaks for this model, so that agents can't find each other's.
 pub fn State.own_model(self, user_id: Str, rank: Int, id: Str) -> Model {
-  claim if succeeds {
-    rank >= access.producer_rank or @models.row(id)?.agent == user_id
-  }
+  claim succeeds == @may_look_at(user_id, rank, id)
+  claim if fails refusal { identical(refusal, error.not_found()) }
 
   model = error.found(@models.get(id))
   if not access.speaks_for(user_id, rank, model.agent) { fail error.not_found() }
