@@ -40,6 +40,13 @@ fn view(state: State, id: Str, outfit: Outfit) -> OutfitView {
   OutfitView { id, name, model, garments, launch, dress_minutes, shot_minutes, requested_by, shoot }
 }
 
+// Merchandisers see outfits, so all that one shows of a model or a shoot is the date it's booked
+// on.
+pub proof fn an_outfit_shows_no_rate(one: State, other: State, id: Str, outfit: Outfit) {
+  require bookings.date_of(one, id) == bookings.date_of(other, id)
+  claim view(one, id, outfit) == view(other, id, outfit)
+}
+
 // Lists the outfits that haven't launched, soonest first.
 fn list(_: InHouse, request: Request, wanted: PageWanted) -> Listing<OutfitView> {
   today = studio_time.today(Clock.now())
