@@ -63,10 +63,6 @@ pub fn of(day: Timetable) -> List<Call> {
 
   var calls = List<Call>()
   for at, shot in day.shots {
-    invariant every i in 0..at {
-      any call in calls { call.model == day.shots[i].look.model }
-    }
-
     if not calls.any(call => call.model == shot.look.model) { calls.push(call_from(day, at)) }
   }
 

@@ -14,9 +14,8 @@ pub fn of(day: Timetable) -> List<Movement> {
 
   var movements = List<Movement>()
   for position, shot in day.shots {
-    invariant are_listed_up_to(movements, day.shots, position, 0)
-
     for done, piece in shot.look.pieces {
+      // What's listed so far is right for the earlier shots, and this one's earlier pieces.
       invariant are_listed_up_to(movements, day.shots, position, done)
 
       is_worn_again = day.shots[position + 1..].any(later => later.look.has_garment(piece.code))

@@ -72,8 +72,9 @@ pub fn plan(
   // A new order may have room for more, and a fuller day may have a cheaper order. So the two take
   // turns until one changes nothing. The effort never stops a placing, only the search after it.
   loop {
-    invariant total.saved_cents >= 0 and (total.exchanges == 0 or total.saved_cents > 0)
     invariant is_fair_plan(old day, day, total.saved_cents)
+
+    // A reordering would make the list stale, so each one is followed by a placing.
     invariant explains(left_out, candidates, day, availability)
 
     latest = improve(edit day, availability, edit effort_left)

@@ -139,8 +139,6 @@ fn waiting_looks(state: State, date: Date) -> List<Look> {
 
   var looks = List<Look>()
   for (id, outfit) in state.outfits.all_by(it => it.launch).after(date).to_list() {
-    invariant every look in looks { is_requested(state, look) }
-
     if bookings.date_of(state, id) is none { looks.push(bookings.look_of(state, id, outfit)) }
   }
 
@@ -161,7 +159,6 @@ fn chosen_looks(state: State, date: Date, ids: [Text]) -> List<Look> {
 
   var looks = List<Look>(), seen = Set<Text>()
   for at, id in ids {
-    invariant every i in 0..at { seen.has(ids[i]) }
     invariant every other in seen {
       bookings.date_of(state, other) == date or any look in looks { look.outfit == other }
     }

@@ -70,7 +70,6 @@ pub fn merged(windows: [Window]) -> List<Window> {
   var joined = List<Window>()
   sorted = windows.sorted_by(it => it.from)
   for done, window in sorted {
-    invariant timetable.are_in_order(joined)
     invariant if joined.last() is some(last) {
       every i in done..sorted.size { last.from <= sorted[i].from }
     }

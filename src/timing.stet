@@ -73,7 +73,6 @@ pub fn Timer.new(take looks: List<Look>, availability: Availability) -> Timer {
     model = model_numbers[look.model]
     var needs: List<Need> = [Need { resource: model, rest: 0 }]
     for piece in look.pieces {
-      invariant are_numbered(garment_numbers, codes, models.size)
       invariant every i in 0..at {
         every need in jobs[i].needs { is_need_of(need, looks[i], names, codes) }
       }

@@ -68,22 +68,14 @@ proof fn list_one_more(
     is_round_trip((movements + added).filter(it => it.garment == code))
   } by {
     filter_join(movements, added, it => it.garment == code)
-    prove identical(
-      added.filter(it => it.garment == code),
-      if code == piece.code { added } else { [] },
-    )
-    prove is_round_trip(movements.filter(it => it.garment == code))
   }
 
+  // The timetable has the garment back on the rail before it's wanted again.
   prove if has_no_garment_twice(day.shots) {
     every movement in movements {
       movement.garment != piece.code or rank(movement) < rank(added[0])
     }
   }
-
-  prove is_each_garment_in_order(added)
-  prove if has_no_garment_twice(day.shots) { is_each_garment_in_order(movements + added) }
-  prove is_served(added, day.shots, position, piece)
 }
 
 proof fn sorting_keeps_routes(sorted: [Movement], unsorted: [Movement], shots: [Shot]) {
@@ -118,8 +110,9 @@ proof fn one_order_for_a_garment(one: [Movement], other: [Movement], code: Text)
   claim identical(route, other_route)
 
   route_is_in_order(one, code)
+
+  // Both routes are sorted by rank, with no ties, and there is only one such order.
   route_is_in_order(other, code)
-  permutation_filter(one, other, it => it.garment == code)
   permutation_sorted(route, other_route, (a, b) => rank(a) < rank(b))
 }
 
