@@ -2,6 +2,7 @@
 
 ## Open questions about the spec
 - **Is closing a gap a reordering?** Taking a shot off can leave a gap, which the next plan may close without changing the order. Here that counts as one: it's adopted only if it lowers the cost, and the saving is in `saved_cents`, with 0 `exchanges`.
+- **How much may be guessed from a shared day?** Nobody is shown what's private to others, but a plan depends on it. An agent's call times and the sheet's `revision` move with other agents' models, and rates decide the order, and so sometimes which outfits a merchandiser sees booked. Here that's accepted.
 
 ## Rules that must always hold
 1. A sample garment is never needed by two models at once, including while they dress, and there is time to steam it between outfits.
@@ -10,7 +11,7 @@
 4. The day can be worked: one shot at a time, with time to dress, within the studio's hours and the model's availability.
 5. A model is paid from their first shot to their last, once, to the nearest cent.
 6. An outfit is booked at most once, on a day before its launch.
-7. An agent sees and changes only their own models.
+7. An agent sees and changes only their own models, and a merchandiser sees no rates.
 8. An outfit that a plan says has no room fits nowhere in the order that the plan gives.
 
 ## Other rules
