@@ -113,7 +113,7 @@ pub fn release_unavailable(edit state: State, date: Date) -> List<Text> {
 }
 
 // The store's rules for bookings. Each side of a booking can change, so each has a rule.
-pub fn rules(before: State, after: State, edit tx: Tx) {
+pub fn guard_rules(before: State, after: State, edit tx: Tx) {
   shots_are_bookable = after.shoots.all_changes(before.shoots, (date, was, now) => {
     day = now else return true
     day.timetable.shots.all(shot => {

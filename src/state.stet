@@ -171,7 +171,7 @@ pub State is saved_state.Stored {
     kept_savings = tx.keeps_rule("a reordering lowers the cost", reorderings_save)
     proved require kept_savings
 
-    bookings.rules(before, after, edit tx)
+    bookings.guard_rules(before, after, edit tx)
 
     has_room_for_outfits = outfits.size() <= before.outfits.size()
       or outfits.all_by(it => it.launch).after(studio_time.today(tx.now)).count()
