@@ -34,6 +34,19 @@ test "the order is improved, and planning again changes nothing" {
   })
 }
 
+test "a model isn't paid through a break if all her shots fit after it" {
+  with_house(house => {
+    house.open(monday)
+    _ = house.set_free(house.ada, monday, [span("09:00", "09:30"), span("14:00", "18:00")])
+    _ = house.request("Winter", house.ada, ["COAT"])
+    _ = house.request("Spring", house.ada, ["HAT"])
+    planned = house.plan(monday)
+    expect planned.int_at("shoot.cost_cents") == 5_000
+    expect house.shots(monday) == "Winter 14:10, Spring 14:40"
+    expect_no_change(planned, house.plan(monday))
+  })
+}
+
 test "the soonest launch gets the room, unless it's too late for it" {
   with_house(house => {
     house.open(monday, until: "09:30")
