@@ -163,12 +163,12 @@ fn unbooked(day: Shoot, looks: [Look]) -> List<Look> {
   looks.filter(it => not day.timetable.has(it))
 }
 
-// Whether the day could have these shots in this order, at any times. It gives each the first
-// minute that the rules allow, without the help of the planner's timer.
-fn can_be_worked(looks: [Look], day: Shoot, availability: Availability) -> Bool {
+// Gives each shot the first minute from its own start that the rules allow, without the help of the
+// planner's timer.
+fn worked(wanted: [Shot], day: Shoot, availability: Availability) -> List<Shot>? {
   var shots = List<Shot>()
-  for next in looks {
-    var shot = Shot { look: next, start: shots.last()?.end() else 0 }
+  for Shot { look: next, start } in wanted {
+    var shot = Shot { look: next, start: max(start, shots.last()?.end() else 0) }
     var ready = day.arrivals.get(next.model) else 0
     for earlier in shots {
       if earlier.look.model == next.model { ready = max(ready, earlier.end()) }
@@ -181,14 +181,19 @@ fn can_be_worked(looks: [Look], day: Shoot, availability: Availability) -> Bool 
     while not (ready <= shot.dress_start()
         and shot.fits(day.hours)
         and windows.any(it => shot.fits(it))) {
-      if shot.end() >= day.hours.until { return false }
+      if shot.end() >= day.hours.until { return none }
       shot.start += 1
     }
 
     shots.push(shot)
   }
 
-  true
+  shots
+}
+
+// Whether the day could have these shots in this order, at any times.
+fn can_be_worked(looks: [Look], day: Shoot, availability: Availability) -> Bool {
+  worked(looks.map(it => Shot { look: it, start: 0 }), day, availability) is not none
 }
 
 // The small efforts cut the search short, at different points.
@@ -208,6 +213,20 @@ test "an outfit is left out only if it fits nowhere in the day that's given" (se
   for other in others {
     for at in 0..=booked.size {
       expect not can_be_worked(booked[..at] + [other] + booked[at..], day, availability)
+    }
+  }
+}
+
+test "no shot of a plan could wait for the end of a break, and make the day cheaper" (seed: u64) {
+  Crowded { day: crowded, candidates, availability } = draw_crowded(seed)
+  var day = Shoot(crowded.hours)
+  _ = plan(edit day, candidates[..each(3, 6, 12)], availability, each_effort())
+  for at, shot in day.timetable.shots {
+    for window in availability[shot.look.model] {
+      var held = copy day.timetable.shots
+      held[at].start = max(shot.start, window.from)
+      shots = worked(held, day, availability) else continue
+      expect calls.cost(samples.timetable_of(shots)) >= calls.cost(day.timetable)
     }
   }
 }
