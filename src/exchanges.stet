@@ -48,6 +48,23 @@ fn Search.consider(edit self, timer: Timer, take order: List<Size>) {
   if timing.cost < @timing.cost { self = Search { order, timing, exchanges: @exchanges + 1 } }
 }
 
+// The timer ends a day as early as it can, even if a model is then paid through a break. So this
+// keeps the order, and postpones shots until after breaks for as long as that lowers the cost.
+pub fn skip_breaks(timer: Timer, order: [Size], take timing: Timing) -> Timing {
+  claim result.cost <= old timing.cost
+
+  var best = timing
+  loop {
+    before = best.cost
+    for at in 0..order.size {
+      later = timer.postponements(order, best, at).min_by(it => it.cost) else continue
+      if later.cost < best.cost { best = later }
+    }
+
+    if best.cost == before { return best }
+  }
+}
+
 // Moves the run that begins at `from` so that it begins at `to`.
 fn moved(order: [Size], from: Size, length: Size, to: Size) -> List<Size> {
   others = order[..from] + order[from + length..]

@@ -77,9 +77,9 @@ pub fn plan(
     // A reordering would make the list stale, so each one is followed by a placing.
     invariant explains(left_out, candidates, day, availability)
 
-    latest = improve(edit day, availability, edit effort_left)
-    total.add(latest)
-    if latest.saved_cents == 0 { break }
+    order = day.timetable.looks()
+    total.add(improve(edit day, availability, edit effort_left))
+    if day.timetable.looks() == order { break }
 
     shot_count = day.timetable.shots.size
     left_out = place(edit day, candidates, availability)
@@ -177,7 +177,8 @@ fn improve(edit day: Shoot, availability: Availability, edit effort: Int) -> Imp
   cost_before = calls.cost(day.timetable)
   timer = Timer(day.timetable.looks(), usable_windows(day, availability))
   best = exchanges.search(timer, in_order(day.timetable.shots.size), edit effort)
-  is_adopted = day.reorder(timer.timetable(best.order, best.timing)) catch fault {
+  timing = exchanges.skip_breaks(timer, best.order, best.timing)
+  is_adopted = day.reorder(timer.timetable(best.order, timing)) catch fault {
     panic("a reordering was refused: {fault}")
   }
 

@@ -126,7 +126,38 @@ pub fn Timer.time(self, order: [Size]) -> Timing? {
     every times: List<Int> { not room.is_workable(@looks_in(order), times, @availability) }
   }
 
-  var starts = try @earliest_starts(order)
+  @timing_from(order, try @earliest_starts(order))
+}
+
+// Returns the timings in which the shot at that position waits for one of its model's later
+// windows.
+pub fn Timer.postponements(self, order: [Size], timing: Timing, at: Size) -> List<Timing> {
+  job = @jobs[order[at]]
+  var found = List<Timing>(), starts = copy timing.starts
+  for window in @models[job.model].windows {
+    if window.from + job.dress_minutes <= starts[at] { continue }
+    starts[at] = window.from + job.dress_minutes
+    starts = @starts_from(order, starts) else break
+    found.push(@timing_from(order, starts))
+  }
+
+  found
+}
+
+// Returns the earliest starts that are no earlier than these.
+fn Timer.starts_from(self, order: [Size], wanted: [Int]) -> List<Int>? {
+  var starts = copy wanted, forward = @forward()
+  for at, index in order {
+    forward.set_free_at = max(forward.set_free_at, wanted[at])
+    starts[at] = try @earliest_start(forward, @jobs[index])
+    forward.add(@jobs[index], starts[at])
+  }
+
+  starts
+}
+
+fn Timer.timing_from(self, order: [Size], take workable: List<Int>) -> Timing {
+  var starts = workable
   @close_gaps(order, edit starts)
   end = if order.last() is some(last) {
     starts[order.size - 1] + @jobs[last].shot_minutes
