@@ -96,6 +96,22 @@ test "room is used even if the search stops early, and the saving isn't set agai
     == Improvement { exchanges: 1, saved_cents: 1_000, is_settled: effort > 1 }
 }
 
+// Once "x" is off, the timer puts Ada's first shot before her break. The search then spends its
+// effort, which is more than a sweep, on getting back to what the day costs already.
+test "a day that has lost a shot is settled, though the search finds nothing to save" {
+  var day = new_day(540, 1_080), availability = all_day(["xena", "bea"])
+  availability["ada"] = [Window { from: 540, until: 570 }, Window { from: 580, until: 1_080 }]
+  day.book(samples.timetable_of([
+    samples.shot(550, "x", "xena"),
+    samples.shot(590, "a1", "ada"),
+    samples.shot(620, "a2", "ada"),
+    samples.shot(640, "b", "bea"),
+  ]))
+  day.remove("x")
+  expect plan(edit day, [], availability, effort: 40).improvement
+    == Improvement { exchanges: 0, saved_cents: 0, is_settled: true }
+}
+
 type Step = add(Sketch) | remove(Short) | improve | confirm
 
 test "whatever is done to a day, nobody is called earlier than they were told" (
