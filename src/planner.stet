@@ -66,6 +66,11 @@ pub fn plan(
   claim is_fair_plan(old day, day, result.improvement.saved_cents)
   claim explains(result.left_out, candidates, day, availability)
 
+  // A day can get fuller or cheaper only so often, so planning it again and again settles it.
+  claim result.improvement.is_settled
+    or day.timetable.shots.size > old day.timetable.shots.size
+    or calls.cost(day.timetable) < calls.cost(old day.timetable)
+
   var left_out = place(edit day, candidates, availability)
   var total = Improvement { exchanges: 0, saved_cents: 0, is_settled: false }, effort_left = effort
 
