@@ -1,8 +1,8 @@
 // Improves an order of shots by local exchanges.
 import ./timing { Timer, Timing }
 
-// A plan stops searching after timing this many shots, which bounds the work for the largest days.
-// It has to cover one whole sweep of such a day, or planning again might never get further.
+// A plan that has changed its day stops searching after timing this many shots, which is more than
+// one whole sweep of the largest day.
 pub const usual_effort = 40_000_000
 
 const longest_run = 3

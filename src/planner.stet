@@ -71,19 +71,29 @@ pub fn plan(
     or day.timetable.shots.size > old day.timetable.shots.size
     or calls.cost(day.timetable) < calls.cost(old day.timetable)
 
+  as_found = day.timetable
   var left_out = place(edit day, candidates, availability)
-  var total = Improvement { exchanges: 0, saved_cents: 0, is_settled: false }, effort_left = effort
+  var total = Improvement { exchanges: 0, saved_cents: 0, is_settled: false }
+  var budget = effort, effort_left = effort
 
   // A new order may have room for more, and a fuller day may have a cheaper order. So the two take
   // turns until one changes nothing. The effort never stops a placing, only the search after it.
   loop {
     invariant is_fair_plan(old day, day, total.saved_cents)
+    invariant total.saved_cents >= 0 and (total.exchanges == 0 or total.saved_cents > 0)
 
     // A reordering would make the list stale, so each one is followed by a placing.
     invariant explains(left_out, candidates, day, availability)
 
     order = day.timetable.looks()
     total.add(improve(edit day, availability, edit effort_left))
+    if not total.is_settled and day.timetable == as_found {
+      // The next plan would make the same search and stop at the same place, so go further now.
+      budget = 2 * budget + 1
+      effort_left = budget
+      continue
+    }
+
     if day.timetable.looks() == order { break }
 
     shot_count = day.timetable.shots.size
