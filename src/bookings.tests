@@ -1,6 +1,6 @@
 import tasks
 import server/scenarios { wait }
-import ./scenes { is_refused, span, with_house }
+import ./scenes { is_refused, model_body, span, with_house }
 
 with scenarios
 
@@ -85,5 +85,23 @@ test "a plan isn't saved over a change that was made while it was worked out" {
     expect replies[0].status() == 200 or is_refused(replies[0], 409, "changed_meanwhile")
     expect replies[1].status() is 200 | 204 | 409
     expect house.shots(monday) == if replies[1].status() == 409 { "Winter 09:10" } else { "" }
+  })
+}
+
+test "a model isn't booked at a rate that changed while the plan was worked out" {
+  with_house(house => {
+    house.open(monday)
+    _ = house.request("Winter", house.ada, ["COAT"])
+    replies = simulate(only: [], () => tasks.map_index(2, i => {
+      if i == 0 { return house.plan(monday) }
+      _ = house.producer.put("/models/{house.ada}", model_body("Ada", house.agent.id, 9_000))
+      house.producer.get("/shoots/{monday}")
+    }))
+
+    expect replies[0].status() == 200 or is_refused(replies[0], 409, "changed_meanwhile")
+
+    was_booked_first = replies[1].int_at("shots.size") > 0
+    expect house.plan(monday).int_at("shoot.cost_cents")
+      == if was_booked_first { 2_000 } else { 3_000 }
   })
 }
