@@ -47,7 +47,7 @@ pub fn is_model_free(state: State, date: Date, shot: Shot) -> Bool {
 }
 
 // Whether the shot is of an outfit as it stands now, before its launch and while its model is free.
-// The rate may differ, since a model keeps the one at which they were booked.
+// Its rate is left to `has_agreed_rate`.
 pub fn is_bookable(state: State, date: Date, shot: Shot) -> Bool {
   claim if result {
     state.outfits.row(shot.look.outfit) is some(outfit)
@@ -67,6 +67,17 @@ pub fn is_bookable(state: State, date: Date, shot: Shot) -> Bool {
   }
 
   date < outfit.launch and shot.look == current and is_model_free(state, date, shot)
+}
+
+// A model who is booked on the day already keeps that rate, and any other gets their current one.
+pub fn has_agreed_rate(state: State, booked: [Shot], look: Look) -> Bool {
+  if booked.any(shot => shot.look.model == look.model) {
+    booked.any(
+      shot => shot.look.model == look.model and shot.look.hourly_cents == look.hourly_cents
+    )
+  } else {
+    state.models.get(look.model)?.hourly_cents == look.hourly_cents
+  }
 }
 
 // Whether a day that hasn't begun was planned around this garment.
@@ -127,6 +138,15 @@ pub fn guard_rules(before: State, after: State, edit tx: Tx) {
     shots_are_bookable,
   )
   proved require kept_shots
+
+  rates_are_agreed = after.shoots.all_changes(before.shoots, (_, was, now) => {
+    day = now else return true
+    booked = was?.timetable.shots else []
+    day.timetable.shots.all(shot => has_agreed_rate(after, booked, shot.look))
+  })
+
+  kept_rates = tx.keeps_rule("a model is booked at their rate, and keeps it", rates_are_agreed)
+  proved require kept_rates
 
   models_stay_free = after.availability.all_changes(before.availability, ((_, date), _, _) => {
     day = after.shoots.get(date) else return true

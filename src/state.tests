@@ -183,6 +183,22 @@ test "a shot is booked ahead, before its launch, while its model is free" {
   })
 }
 
+test "a model is booked at their rate, and keeps it" {
+  rule = "a model is booked at their rate, and keeps it"
+  tuesday = Date { ..day, day: 9 }
+  (date, rate, expected) =
+    each((day, 6_000, ""), (day, 9_000, rule), (tuesday, 9_000, ""), (tuesday, 6_000, rule))
+
+  var before = sample_state(), shot = samples.shot(600, "spare", "ada", ["COAT"])
+  before.shoots.put(day, draft([samples.shot(600, "winter", "ada", ["COAT"])]))
+  before.models.put("ada", Model { ..ada, hourly_cents: 9_000 })
+  before.availability.put(("ada", tuesday), [hours])
+  shot.look.hourly_cents = rate
+  expect broken_rule_from(before, "paola", :producer, state => state.shoots.put(date, draft([
+    shot,
+  ]))) == expected
+}
+
 test "what a booking rests on can't be changed under it" {
   expect broken_rule("aldo", :agent, state => state.availability.remove(("ada", day)))
     == "a booked model stays free"
