@@ -92,9 +92,11 @@ fn still_holds(state: State, date: Date, proposed: Plan) -> Bool {
       (model, windows) => windows_of(state, model, date) == windows
     )
 
+  (booked, shots) = (proposed.brief.day.timetable.shots, proposed.day.timetable.shots)
   state.shoots.get(date) == some(proposed.brief.day)
     and reasons_stand
-    and proposed.day.timetable.shots.all(shot => bookings.is_bookable(state, date, shot))
+    and shots.all(shot => bookings.is_bookable(state, date, shot))
+    and shots.all(shot => bookings.has_agreed_rate(state, booked, shot.look))
     and not state.shoots.has_conflict(date, proposed.day)
 }
 
