@@ -83,6 +83,18 @@ test "a producer can choose the outfits" {
   })
 }
 
+test "a plan that's retried gets its first reply, though an outfit was withdrawn since" {
+  with_house(house => {
+    house.open(monday, until: "09:30")
+    ids = ["Winter", "Spring"].map(name => house.request(name, house.ada, ["COAT"]))
+    producer = house.producer.with_header("idempotency-key", "k")
+    body = json.object().put("outfits", ids).finish()
+    first = producer.post("/shoots/{monday}/plan", body)
+    expect house.merchandiser.delete("/outfits/{ids[1]}").status() == 204
+    expect producer.post("/shoots/{monday}/plan", body).body == first.body
+  })
+}
+
 test "two days that are planned at once don't both get an outfit" {
   with_house(house => {
     dates = [monday, tuesday]
