@@ -36,6 +36,15 @@ type Plan { brief: Frozen<Brief>, day: Shoot, left_out: List<LeftOut>, improveme
   claim planner.explains(@left_out, @brief.candidates, @day, @brief.availability)
 
 fn plan(producer: Producer, request: Request, date: Date, form: PlanForm) -> Response {
+  // Only a write notices a retry. This one saves nothing, and finds the first reply before the day
+  // is checked or planned again.
+  earlier = database.write(request, producer.caller, (_, tx) => {
+    tx.rollback()
+    http.empty(409)
+  })
+
+  if earlier.is_repeat { return earlier }
+
   now = Clock.now()
   brief = Frozen.of(database.read(request, state => brief_for(state, date, form.outfits, now)))
   proposed = request.compute(() => plan_from(brief))
