@@ -109,9 +109,10 @@ proof fn one_order_for_a_garment(one: [Movement], other: [Movement], code: Text)
   spec other_route = other.filter(it => it.garment == code)
   claim identical(route, other_route)
 
+  // One route is sorted by rank, with no ties.
   route_is_in_order(one, code)
 
-  // Both routes are sorted by rank, with no ties, and there is only one such order.
+  // So is the other, and there is only one such order.
   route_is_in_order(other, code)
   permutation_sorted(route, other_route, (a, b) => rank(a) < rank(b))
 }
