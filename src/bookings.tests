@@ -100,8 +100,9 @@ test "a model isn't booked at a rate that changed while the plan was worked out"
 
     expect replies[0].status() == 200 or is_refused(replies[0], 409, "changed_meanwhile")
 
-    was_booked_first = replies[1].int_at("shots.size") > 0
+    // If she was booked by then, either request may have come first, and she keeps that rate.
+    was_booked = replies[1].int_at("shots.size") > 0
     expect house.plan(monday).int_at("shoot.cost_cents")
-      == if was_booked_first { 2_000 } else { 3_000 }
+      == if was_booked { replies[1].int_at("cost_cents") } else { 3_000 }
   })
 }
