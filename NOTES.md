@@ -1,10 +1,6 @@
 # Notes
 
 ## Open questions about the spec
-- **Is closing a gap a reordering?** Taking a shot off can leave a gap, which the next plan may close without changing the order. Here that counts as one, and so does postponing a shot until after a break: it's adopted only if it lowers the cost, and the saving is in `saved_cents`, with 0 `exchanges`.
-- **How much may be guessed from a shared day?** Nobody is shown what's private to others, but a plan depends on it. An agent's call times and the sheet's `revision` move with other agents' models, and rates decide the order, and so sometimes which outfits a merchandiser sees booked. Here that's accepted.
-- **Should an agent be able to hold up a plan?** A plan that leaves outfits out is refused if any model that it considered gets other hours for that day meanwhile, so that its reasons are true. A large plan takes seconds, so an agent who keeps editing can block it, until the producer chooses other outfits or disables them. The alternative is to save it, with reasons that may be out of date.
-- **Does a garment need steaming between two days?** Here that's left to the night, so one that's worn until 24:00 can be put on at 00:00 in the next day's shoot. The alternative is to require a gap between shoots.
 - **How close to the cheapest does a day have to be?** Here it's as far as one exchange or postponement at a time can get. Where models have several short windows, that can be nearly twice the cheapest. The alternative is a slower search, which could be exact for small days.
 
 ## Rules that must always hold
@@ -23,6 +19,7 @@
 - Dressing for a model's first shot isn't paid. Pay runs from the start of that shot to the end of their last, and they arrive earlier to dress.
 - Each model's fee for the day is rounded to the nearest cent, with a half going to the model, and the day's cost is the sum of those fees.
 - A garment is steamed between any two outfits of a day, even if the same model wears it again. Taking it off has no time of its own, so its steaming time has to cover that.
+- Steaming between two days is left to the night, and no gap is required between shoots.
 - A confirmed day can change until it opens, and is then confirmed again. Nothing is owed to a model who is dropped from it.
 - A day begins when its shoot opens. From then on its hours, its plan and its models' availability can't change, and it can't be confirmed. An outfit that wasn't shot can still be taken off, and a draft canceled, so that the outfits can be booked again.
 - A day that changes keeps its last call sheet, and agents go on seeing that, until it's confirmed again. Confirming an unchanged day makes no new revision, and an empty draft can't be confirmed.
@@ -35,5 +32,8 @@
 - A garment's steaming time can't change while it's booked on a day that hasn't begun. It's steamed only if it's worn again that day, and it begins and ends the day on the rail.
 - A garment's code has only capital letters, digits and hyphens. Garments and models are never removed, and a request for an outfit can't be edited.
 - A booked outfit is never pushed out by a more urgent one, even if the same plan booked it.
+- Closing a gap or postponing a shot is adopted only if it's cheaper, and counts in `saved_cents` with 0 `exchanges`.
+- A plan whose reasons for leaving outfits out went out of date gets 409 `changed_meanwhile`, even if an agent's edits cause that repeatedly.
+- Nobody is shown what's private to others. What they can guess from a shared day, by their call times, the `revision` or which outfits are booked, is accepted.
 - A producer can't disable their own account, and a disabled account stays disabled.
 - The limits are 200 shots a day, 12 garments an outfit, 24 windows a day and 10,000 days of availability for a model, 10,000 outfits yet to launch, 100,000 each of garments, models and shoots, and a rate of 10 million euros an hour. A body may have 64 KiB, so a producer can choose about 1,800 outfits for one plan.
