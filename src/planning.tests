@@ -296,3 +296,86 @@ test "whatever makes room while a day is planned, the plan doesn't say that ther
     }
   })
 }
+
+// The tests from here on are about days that get cheaper only if all of a model's shots move.
+
+// Adds a model who earns 2 euros a minute, requests their outfits, and returns the model's id.
+fn House.cast(self, name: Str, outfit_count: Int, spans: [Text]) -> Text {
+  model = @producer.post("/models", model_body(name, @agent.id, 12_000)).text_at("id")
+  expect @set_free(model, tight_day, spans).status() == 200
+  for number in 1..=outfit_count { _ = @request_short("{name.upper_ascii()}-{number}", model) }
+  model
+}
+
+fn House.open_nine_to_six(self) {
+  expect @producer.put("/shoots/{tight_day}", span("09:00", "18:00")).status() == 201
+}
+
+// Returns the plan.
+fn House.expect_to_settle_at(self, cost_cents: Int) -> Reply {
+  planned = @plan(tight_day)
+  expect planned.int_at("shoot.cost_cents") == cost_cents and left_out(planned) == []
+  expect_no_change(planned, @plan(tight_day))
+  planned
+}
+
+test "all of a model's shots move after her break, and behind another model" {
+  with_house(house => {
+    house.open_nine_to_six()
+    _ = house.cast("Ada", 1, [span("09:00", "14:00")])
+    _ = house.cast("Bea", 3, [span("09:00", "10:00"), span("13:00", "18:00")])
+    _ = house.expect_to_settle_at(16_000)
+  })
+}
+
+test "three models, one with a break, get the cheapest day" {
+  with_house(house => {
+    house.open_nine_to_six()
+    _ = house.cast("Ada", 3, [span("09:00", "18:00")])
+    _ = house.cast("Bea", 5, [span("09:00", "11:00"), span("13:00", "18:00")])
+    _ = house.cast("Cleo", 4, [span("09:00", "14:00")])
+    _ = house.expect_to_settle_at(54_000)
+  })
+}
+
+test "four models, two with a break and one who comes late, get the cheapest day" {
+  with_house(house => {
+    house.open_nine_to_six()
+    _ = house.cast("Ada", 6, [span("09:00", "14:00"), span("17:00", "18:00")])
+    _ = house.cast("Bea", 3, [span("13:00", "18:00")])
+    _ = house.cast("Cleo", 7, [span("09:00", "11:00"), span("13:00", "18:00")])
+    _ = house.cast("Dora", 3, [span("09:00", "18:00")])
+    _ = house.expect_to_settle_at(87_000)
+  })
+}
+
+test "four models, two with a break and two free all day, get the cheapest day" {
+  with_house(house => {
+    house.open_nine_to_six()
+    _ = house.cast("Ada", 4, [span("09:00", "18:00")])
+    _ = house.cast("Bea", 5, [span("09:00", "18:00")])
+    _ = house.cast("Cleo", 5, [span("09:00", "11:00"), span("13:00", "18:00")])
+    _ = house.cast("Dora", 6, [span("09:00", "15:00"), span("16:00", "18:00")])
+    _ = house.expect_to_settle_at(92_000)
+  })
+}
+
+test "moving a model's shots on a confirmed day calls nobody earlier" {
+  with_house(house => {
+    house.open_nine_to_six()
+    ada = house.cast("Ada", 1, [span("12:45", "14:00")])
+    bea = house.cast("Bea", 2, [span("09:00", "10:00")])
+    _ = house.plan(tight_day)
+    expect house.confirm(tight_day).int_at("cost_cents") == 11_000
+
+    _ = house.set_free(ada, tight_day, [span("09:00", "14:00")])
+    _ = house.set_free(bea, tight_day, [span("09:00", "10:00"), span("13:00", "18:00")])
+    _ = house.request_short("BEA-3", bea)
+    planned = house.expect_to_settle_at(16_000)
+    expect planned.text_at("shoot.status") == "changed"
+    for at in 0..2 {
+      earliest = if planned.text_at("shoot.calls.{at}.name") == "Ada" { "12:45" } else { "13:00" }
+      expect planned.text_at("shoot.calls.{at}.arrives") >= earliest
+    }
+  })
+}
