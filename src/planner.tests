@@ -138,8 +138,8 @@ test "whatever is done to a day, nobody is called earlier than they were told" (
   }
 }
 
-// A day with more outfits than time. Some are booked already, and it may have been confirmed.
-data Crowded { day: Shoot, candidates: List<Look>, availability: Availability }
+// Some of a drawn day's outfits are booked already, and it may have been confirmed.
+data Drawn { day: Shoot, candidates: List<Look>, availability: Availability }
 
 // Outfits are often alike, and so compete for the same room.
 fn draw_look(edit rng: random.Rng, outfit: Str, earlier: [Look]) -> Look {
@@ -156,7 +156,8 @@ fn draw_look(edit rng: random.Rng, outfit: Str, earlier: [Look]) -> Look {
   }
 }
 
-fn draw_crowded(seed: u64) -> Crowded {
+// A day with more outfits than time.
+fn draw_crowded(seed: u64) -> Drawn {
   var rng = random.new(seed), availability = Map<Text, List<Window>>(), looks = List<Look>()
   for model in 0..4 {
     from = 500 + rng.below(100)
@@ -172,7 +173,7 @@ fn draw_crowded(seed: u64) -> Crowded {
   _ = plan(edit day, looks[..rng.below(6)], availability)
   if rng.below(3) == 0 { day.confirm(Moment.epoch()) }
   if rng.below(3) == 0 { day.remove("o0") }
-  Crowded { day, candidates: unbooked(day, looks), availability }
+  Drawn { day, candidates: unbooked(day, looks), availability }
 }
 
 fn unbooked(day: Shoot, looks: [Look]) -> List<Look> {
@@ -216,7 +217,7 @@ fn can_be_worked(looks: [Look], day: Shoot, availability: Availability) -> Bool 
 fn each_effort() -> Int { each(0, 1_000, 10_000, 30_000, exchanges.usual_effort) }
 
 test "an outfit is left out only if it fits nowhere in the day that's given" (seed: u64) {
-  Crowded { day: before, candidates, availability } = draw_crowded(seed)
+  Drawn { day: before, candidates, availability } = draw_crowded(seed)
   var day = copy before
   outcome = plan(edit day, candidates, availability, each_effort())
   (booked, others) = (day.timetable.looks(), unbooked(day, candidates))
@@ -234,7 +235,7 @@ test "an outfit is left out only if it fits nowhere in the day that's given" (se
 }
 
 test "no shot of a plan could wait for the end of a break, and make the day cheaper" (seed: u64) {
-  Crowded { day: crowded, candidates, availability } = draw_crowded(seed)
+  Drawn { day: crowded, candidates, availability } = draw_crowded(seed)
   var day = Shoot(crowded.hours)
   _ = plan(edit day, candidates[..each(3, 6, 12)], availability, each_effort())
   for at, shot in day.timetable.shots {
@@ -248,7 +249,7 @@ test "no shot of a plan could wait for the end of a break, and make the day chea
 }
 
 test "an outfit never loses its room to one just like it that comes later" (seed: u64) {
-  Crowded { day: before, candidates, availability } = draw_crowded(seed)
+  Drawn { day: before, candidates, availability } = draw_crowded(seed)
   var day = copy before
   _ = plan(edit day, candidates, availability, each_effort())
   for at, later in candidates {
@@ -258,7 +259,7 @@ test "an outfit never loses its room to one just like it that comes later" (seed
 }
 
 test "planning a settled day again changes nothing" (seed: u64) {
-  Crowded { day: before, candidates, availability } = draw_crowded(seed)
+  Drawn { day: before, candidates, availability } = draw_crowded(seed)
   var day = copy before
   effort = each_effort()
   first = plan(edit day, candidates, availability, effort)
@@ -272,7 +273,7 @@ test "planning a settled day again changes nothing" (seed: u64) {
 }
 
 test "a plan counts the reorderings that its steps would adopt one at a time" (seed: u64) {
-  Crowded { day: before, candidates, availability } = draw_crowded(seed)
+  Drawn { day: before, candidates, availability } = draw_crowded(seed)
   var day = copy before, stepped = copy before, exchange_count = 0, saved_cents = 0
   outcome = plan(edit day, candidates, availability)
   loop {
@@ -287,4 +288,53 @@ test "a plan counts the reorderings that its steps would adopt one at a time" (s
   expect day == stepped
   expect outcome.improvement
     == Improvement { exchanges: exchange_count, saved_cents, is_settled: true }
+}
+
+// A day with time to spare, in which a model has up to three windows with long breaks between.
+fn draw_roomy(seed: u64) -> Drawn {
+  var rng = random.new(seed), availability = Map<Text, List<Window>>(), looks = List<Look>()
+  for model in 0..4 {
+    var windows = List<Window>(), from = 500 + rng.below(120)
+    for _ in 0..=rng.below(3) {
+      until = from + 20 + rng.below(150)
+      windows.push(Window { from, until })
+      from = until + 1 + rng.below(120)
+    }
+
+    availability["m{model}"] = windows
+  }
+
+  for number in 0..4 + rng.below(12) { looks.push(draw_look(edit rng, "o{number}", looks)) }
+
+  var day = new_day(540, 1_080)
+  _ = plan(edit day, looks[..rng.below(5)], availability)
+  if rng.below(3) == 0 { day.confirm(Moment.epoch()) }
+  if rng.below(3) == 0 { day.remove("o0") }
+  Drawn { day, candidates: unbooked(day, looks), availability }
+}
+
+// Tries each model's shots at each place and from each window, without the planner's timer.
+fn expect_no_cheaper_move(day: Shoot, availability: Availability) {
+  (looks, cost) = (day.timetable.looks(), calls.cost(day.timetable))
+  for model, windows in availability {
+    others = looks.filter(it => it.model != model).map(it => Shot { look: it, start: 0 })
+    for window in windows {
+      own = looks
+        .filter(it => it.model == model)
+        .map(it => Shot { look: it, start: window.from + it.dress_minutes })
+      for at in 0..=others.size {
+        shots = worked(others[..at] + own + others[at..], day, availability) else continue
+        expect calls.cost(samples.timetable_of(shots)) >= cost
+      }
+    }
+  }
+}
+
+test "no settled day gets cheaper by moving one model's shots together" (seed: u64) {
+  Drawn { day: before, candidates, availability } = each(draw_roomy(seed), draw_crowded(seed))
+  var day = copy before
+  effort = each(10_000, exchanges.usual_effort)
+  outcome = plan(edit day, candidates, availability, effort)
+  expect outcome.improvement.is_settled or effort < exchanges.usual_effort
+  if outcome.improvement.is_settled { expect_no_cheaper_move(day, availability) }
 }
