@@ -1,7 +1,7 @@
 # Notes
 
 ## Open questions about the spec
-- **How close to the cheapest does a day have to be?** Here it's as far as one exchange or postponement at a time can get. Where models have several short windows, that can be nearly twice the cheapest. The alternative is a slower search, which could be exact for small days.
+None.
 
 ## Rules that must always hold
 1. A sample garment is never needed by two models at once, including while they dress, and there is time to steam it between a day's outfits.
@@ -12,6 +12,7 @@
 6. An outfit is booked at most once, on a day before its launch.
 7. An agent sees and changes only their own models, and a merchandiser sees no rates.
 8. An outfit that a plan says has no room fits nowhere in the order that the plan gives.
+9. No settled day gets cheaper by moving one model's shots together, as README.md describes.
 
 ## Other rules
 - An outfit has one model, whom the merchandiser names. A picture of two models together can't be booked.
@@ -32,7 +33,7 @@
 - A garment's steaming time can't change while it's booked on a day that hasn't begun. It's steamed only if it's worn again that day, and it begins and ends the day on the rail.
 - A garment's code has only capital letters, digits and hyphens. Garments and models are never removed, and a request for an outfit can't be edited.
 - A booked outfit is never pushed out by a more urgent one, even if the same plan booked it.
-- Closing a gap or postponing a shot is adopted only if it's cheaper, and counts in `saved_cents` with 0 `exchanges`.
+- Closing a gap or postponing a shot is adopted only if it's cheaper, and counts in `saved_cents` with 0 `exchanges`. Moving all of a model's shots is one exchange, unless it keeps the order, and so only postpones them.
 - A plan whose reasons for leaving outfits out went out of date gets 409 `changed_meanwhile`, even if an agent's edits cause that repeatedly.
 - Nobody is shown what's private to others. What they can guess from a shared day, by their call times, the `revision` or which outfits are booked, is accepted.
 - A producer can't disable their own account, and a disabled account stays disabled.

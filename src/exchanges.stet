@@ -48,6 +48,23 @@ fn Search.consider(edit self, timer: Timer, take order: List<Size>) {
   if timing.cost < @timing.cost { self = Search { order, timing, exchanges: @exchanges + 1 } }
 }
 
+// Gives each model in turn the cheapest place for all their shots together, if that brings the day
+// below `cost`. It doesn't stop early, and what it times is taken from `effort`.
+pub fn move_models(timer: Timer, take order: List<Size>, cost: Int, edit effort: Int) -> Search {
+  timing = timer.time(order) else panic("the order that's being improved can be worked")
+  var best = Search { order, timing }, to_beat = cost
+  for model in 0..timer.model_count() {
+    move = timer.cheapest_move(best.order, model, to_beat, edit effort) else continue
+    to_beat = move.timing.cost
+
+    // A move that keeps the order only postpones shots.
+    exchanges = best.exchanges + if move.order == best.order { 0 } else { 1 }
+    best = Search { order: move.order, timing: move.timing, exchanges }
+  }
+
+  best
+}
+
 // The timer ends a day as early as it can, even if a model is then paid through a break. So this
 // keeps the order, and postpones shots until after breaks for as long as that lowers the cost.
 pub fn skip_breaks(timer: Timer, order: [Size], take timing: Timing) -> Timing {

@@ -86,7 +86,7 @@ pub fn plan(
     invariant explains(left_out, candidates, day, availability)
 
     order = day.timetable.looks()
-    total.add(improve(edit day, availability, edit effort_left))
+    total.add(improve(edit day, availability, :shots, edit effort_left))
     if not total.is_settled and day.timetable == as_found {
       // The next plan would make the same search and stop at the same place, so go further now.
       budget = 2 * budget + 1
@@ -94,11 +94,21 @@ pub fn plan(
       continue
     }
 
-    if day.timetable.looks() == order { break }
-
     shot_count = day.timetable.shots.size
+    if day.timetable.looks() != order {
+      left_out = place(edit day, candidates, availability)
+      effort_left -= placing_effort * left_out.size * shot_count
+      if day.timetable.shots.size > shot_count { continue }
+    }
+
+    if not total.is_settled { break }
+
+    // Whole models are moved last, so that this can't cost an outfit room that exchanges make.
+    moved = improve(edit day, availability, :models, edit effort_left)
+    if moved.saved_cents == 0 { break }
+
+    total.add(moved)
     left_out = place(edit day, candidates, availability)
-    if day.timetable.shots.size == shot_count { break }
     effort_left -= placing_effort * left_out.size * shot_count
   }
 
@@ -180,7 +190,15 @@ fn Improvement.add(edit self, later: Improvement) {
   @is_settled = later.is_settled
 }
 
-fn improve(edit day: Shoot, availability: Availability, edit effort: Int) -> Improvement {
+// What a search moves: a few shots at a time, or all of one model's.
+type Moving = shots | models
+
+fn improve(
+  edit day: Shoot,
+  availability: Availability,
+  moving: Moving,
+  edit effort: Int,
+) -> Improvement {
   claim result.saved_cents == calls.cost(old day.timetable) - calls.cost(day.timetable)
   claim result.saved_cents > 0 or day.timetable == old day.timetable
   claim result.exchanges == 0 or result.saved_cents > 0
@@ -191,7 +209,12 @@ fn improve(edit day: Shoot, availability: Availability, edit effort: Int) -> Imp
 
   cost_before = calls.cost(day.timetable)
   timer = Timer(day.timetable.looks(), usable_windows(day, availability))
-  best = exchanges.search(timer, in_order(day.timetable.shots.size), edit effort)
+  order = in_order(day.timetable.shots.size)
+  best = match moving {
+    :shots => exchanges.search(timer, order, edit effort)
+    :models => exchanges.move_models(timer, order, cost_before, edit effort)
+  }
+
   timing = exchanges.skip_breaks(timer, best.order, best.timing)
   is_adopted = day.reorder(timer.timetable(best.order, timing)) catch fault {
     panic("a reordering was refused: {fault}")

@@ -14,9 +14,13 @@ fn summary(day: Shoot) -> Text {
   day.timetable.shots.map(shot => "{shot.look.outfit}@{shot.start}").join(" ")
 }
 
-fn improve_fully(edit day: Shoot, availability: Availability) -> Improvement {
+fn improve_fully(
+  edit day: Shoot,
+  availability: Availability,
+  moving: Moving = :shots,
+) -> Improvement {
   var effort = exchanges.usual_effort
-  improve(edit day, availability, edit effort)
+  improve(edit day, availability, moving, edit effort)
 }
 
 test "one model dresses while another is shot" {
@@ -112,7 +116,41 @@ test "a day that has lost a shot is settled, though the search finds nothing to 
     == Improvement { exchanges: 0, saved_cents: 0, is_settled: true }
 }
 
-type Step = add(Sketch) | remove(Short) | improve | confirm
+// Bea's first two shots fit before her break, and her third has to follow Ada's.
+fn day_with_a_break() -> (Shoot, Availability) {
+  var day = new_day(540, 1_080), availability = Map<Text, List<Window>>()
+  availability["ada"] = [Window { from: 540, until: 800 }]
+  availability["bea"] = [Window { from: 540, until: 600 }, Window { from: 780, until: 1_080 }]
+  day.book(samples.timetable_of([
+    samples.shot(550, "b1", "bea"),
+    samples.shot(580, "b2", "bea"),
+    samples.shot(770, "a", "ada"),
+    samples.shot(790, "b3", "bea"),
+  ]))
+  (day, availability)
+}
+
+test "moving a model's shots is one exchange, and the room that it makes is used" {
+  (booked, usual) = day_with_a_break()
+  var day = copy booked, availability = copy usual
+  availability["cleo"] = [Window { from: 540, until: 570 }]
+  outcome = plan(edit day, [look("c", "cleo")], availability)
+  expect outcome.left_out == []
+  expect outcome.improvement == Improvement { exchanges: 1, saved_cents: 18_000, is_settled: true }
+  expect summary(day) == "c@550 a@770 b1@790 b2@820 b3@850"
+}
+
+test "a model's shots aren't moved to before her confirmed arrival" {
+  var day = new_day(540, 1_080), availability = Map<Text, List<Window>>()
+  availability["ada"] = [Window { from: 540, until: 660 }, Window { from: 780, until: 810 }]
+  day.book(samples.timetable_of([samples.shot(640, "a1", "ada"), samples.shot(790, "a2", "ada")]))
+  is_confirmed = each(true, false)
+  if is_confirmed { day.confirm(Moment.epoch()) }
+  _ = improve_fully(edit day, availability, :models)
+  expect summary(day) == if is_confirmed { "a1@640 a2@790" } else { "a1@550 a2@580" }
+}
+
+type Step = add(Sketch) | remove(Short) | improve(Moving) | confirm
 
 test "whatever is done to a day, nobody is called earlier than they were told" (
   steps: List<Step>,
@@ -124,7 +162,7 @@ test "whatever is done to a day, nobody is called earlier than they were told" (
     match step {
       :add(sketch) => _ = place(edit day, [samples.look_from("o{number}", sketch)], availability)
       :remove(outfit) => day.remove("o{outfit}")
-      :improve => _ = improve_fully(edit day, availability)
+      :improve(moving) => _ = improve_fully(edit day, availability, moving)
       :confirm => {
         day.confirm(Moment.epoch())
         told += calls.of(day.timetable)
@@ -259,7 +297,7 @@ test "an outfit never loses its room to one just like it that comes later" (seed
 }
 
 test "planning a settled day again changes nothing" (seed: u64) {
-  Drawn { day: before, candidates, availability } = draw_crowded(seed)
+  Drawn { day: before, candidates, availability } = each_draw(seed)
   var day = copy before
   effort = each_effort()
   first = plan(edit day, candidates, availability, effort)
@@ -273,7 +311,7 @@ test "planning a settled day again changes nothing" (seed: u64) {
 }
 
 test "a plan counts the reorderings that its steps would adopt one at a time" (seed: u64) {
-  Drawn { day: before, candidates, availability } = draw_crowded(seed)
+  Drawn { day: before, candidates, availability } = each_draw(seed)
   var day = copy before, stepped = copy before, exchange_count = 0, saved_cents = 0
   outcome = plan(edit day, candidates, availability)
   loop {
@@ -281,6 +319,10 @@ test "a plan counts the reorderings that its steps would adopt one at a time" (s
     _ = place(edit stepped, unbooked(stepped, candidates), availability)
     placed_cost = calls.cost(stepped.timetable)
     exchange_count += improve_fully(edit stepped, availability).exchanges
+    if stepped == was {
+      exchange_count += improve_fully(edit stepped, availability, :models).exchanges
+    }
+
     saved_cents += placed_cost - calls.cost(stepped.timetable)
     if stepped == was { break }
   }
@@ -313,6 +355,8 @@ fn draw_roomy(seed: u64) -> Drawn {
   Drawn { day, candidates: unbooked(day, looks), availability }
 }
 
+fn each_draw(seed: u64) -> Drawn { each(draw_roomy(seed), draw_crowded(seed)) }
+
 // Tries each model's shots at each place and from each window, without the planner's timer.
 fn expect_no_cheaper_move(day: Shoot, availability: Availability) {
   (looks, cost) = (day.timetable.looks(), calls.cost(day.timetable))
@@ -331,7 +375,7 @@ fn expect_no_cheaper_move(day: Shoot, availability: Availability) {
 }
 
 test "no settled day gets cheaper by moving one model's shots together" (seed: u64) {
-  Drawn { day: before, candidates, availability } = each(draw_roomy(seed), draw_crowded(seed))
+  Drawn { day: before, candidates, availability } = each_draw(seed)
   var day = copy before
   effort = each(10_000, exchanges.usual_effort)
   outcome = plan(edit day, candidates, availability, effort)

@@ -1,6 +1,6 @@
 // Gives times to shots in a given order. The planner tries many orders, so models and garments are
 // numbered once, and an order is timed in two passes over it.
-part proofs/timing
+part model_moves, proofs/timing
 
 import ./calls
 import ./room { Fit }
