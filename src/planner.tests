@@ -382,3 +382,39 @@ test "no settled day gets cheaper by moving one model's shots together" (seed: u
   expect outcome.improvement.is_settled or effort < exchanges.usual_effort
   if outcome.improvement.is_settled { expect_no_cheaper_move(day, availability) }
 }
+
+test "no settled day gets cheaper by swapping two shots, or moving up to three" (seed: u64) {
+  Drawn { day: before, candidates, availability } = each_draw(seed)
+  var day = copy before
+  _ = plan(edit day, candidates, availability)
+  expect_no_cheaper_exchange(day, availability)
+}
+
+// Here a model's move makes one exchange pay, and a search from the timer's own times misses it.
+test "an exchange that pays only after a model's move is made" {
+  Drawn { day: before, candidates, availability } = draw_roomy(16_225_224_929_238_495_200)
+  var day = copy before
+  _ = plan(edit day, candidates, availability)
+  expect_no_cheaper_exchange(day, availability)
+}
+
+fn expect_no_cheaper_exchange(day: Shoot, availability: Availability) {
+  wanted = day.timetable.looks().map(it => Shot { look: it, start: 0 })
+  var orders = List<List<Shot>>()
+  for from in 0..wanted.size {
+    for to in 0..wanted.size {
+      var swapped = copy wanted
+      swapped.swap(from, to)
+      orders.push(swapped)
+      for length in 1..=min(3, wanted.size - max(from, to)) {
+        others = wanted[..from] + wanted[from + length..]
+        orders.push(others[..to] + wanted[from..from + length] + others[to..])
+      }
+    }
+  }
+
+  for order in orders {
+    shots = worked(order, day, availability) else continue
+    expect calls.cost(samples.timetable_of(shots)) >= calls.cost(day.timetable)
+  }
+}
