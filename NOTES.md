@@ -34,6 +34,7 @@ None.
 - A garment's code has only capital letters, digits and hyphens. Garments and models are never removed, and a request for an outfit can't be edited.
 - A booked outfit is never pushed out by a more urgent one, even if the same plan booked it.
 - Closing a gap or postponing a shot is adopted only if it's cheaper, and counts in `saved_cents` with 0 `exchanges`. Moving all of a model's shots is one exchange, unless it keeps the order, and so only postpones them.
+- A plan's search for exchanges has a fixed effort, which only a large day uses up. If it has changed nothing by then, the day is settled unless one exchange or one model's move would make it cheaper.
 - A plan whose reasons for leaving outfits out went out of date gets 409 `changed_meanwhile`, even if an agent's edits cause that repeatedly.
 - Nobody is shown what's private to others. What they can guess from a shared day, by their call times, the `revision` or which outfits are booked, is accepted.
 - A producer can't disable their own account, and a disabled account stays disabled.

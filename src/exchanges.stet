@@ -1,8 +1,8 @@
 // Improves an order of shots by local exchanges.
 import ./timing { Timer, Timing }
 
-// A plan that has changed its day stops searching after timing this many shots, which is more than
-// one whole sweep of the largest day.
+// A plan stops searching after timing this many shots, which is more than one whole sweep of the
+// largest day.
 pub const usual_effort = 40_000_000
 
 const longest_run = 3
@@ -20,25 +20,36 @@ pub fn search(timer: Timer, take order: List<Size>, edit effort: Int) -> Search 
     before = best.exchanges
     for from in 0..size {
       if effort <= 0 { return best }
-
-      for to in 0..size {
-        if to == from { continue }
-        for length in 1..=min(longest_run, size - max(from, to)) {
-          best.consider(timer, moved(best.order, from, length, to))
-          effort -= size
-        }
-
-        if to > from + 1 {
-          best.consider(timer, swapped(best.order, from, to))
-          effort -= size
-        }
-      }
+      best.exchange_from(timer, from, edit effort)
     }
 
     best.is_settled = best.exchanges == before
   }
 
   best
+}
+
+// Tries each exchange once, from times that may be cheaper than the timer's. It never stops early.
+pub fn sweep(timer: Timer, take start: Search, edit effort: Int) -> Search {
+  var best = start
+  for from in 0..best.order.size { best.exchange_from(timer, from, edit effort) }
+  best
+}
+
+fn Search.exchange_from(edit self, timer: Timer, from: Size, edit effort: Int) {
+  size = @order.size
+  for to in 0..size {
+    if to == from { continue }
+    for length in 1..=min(longest_run, size - max(from, to)) {
+      @consider(timer, moved(@order, from, length, to))
+      effort -= size
+    }
+
+    if to > from + 1 {
+      @consider(timer, swapped(@order, from, to))
+      effort -= size
+    }
+  }
 }
 
 fn Search.consider(edit self, timer: Timer, take order: List<Size>) {
@@ -48,14 +59,12 @@ fn Search.consider(edit self, timer: Timer, take order: List<Size>) {
   if timing.cost < @timing.cost { self = Search { order, timing, exchanges: @exchanges + 1 } }
 }
 
-// Gives each model in turn the cheapest place for all their shots together, if that brings the day
-// below `cost`. It doesn't stop early, and what it times is taken from `effort`.
-pub fn move_models(timer: Timer, take order: List<Size>, cost: Int, edit effort: Int) -> Search {
-  timing = timer.time(order) else panic("the order that's being improved can be worked")
-  var best = Search { order, timing }, to_beat = cost
+// Gives each model in turn the cheapest place for all their shots together, if that lowers the
+// cost. It never stops early.
+pub fn move_models(timer: Timer, take start: Search, edit effort: Int) -> Search {
+  var best = start
   for model in 0..timer.model_count() {
-    move = timer.cheapest_move(best.order, model, to_beat, edit effort) else continue
-    to_beat = move.timing.cost
+    move = timer.cheapest_move(best.order, model, best.timing.cost, edit effort) else continue
 
     // A move that keeps the order only postpones shots.
     exchanges = best.exchanges + if move.order == best.order { 0 } else { 1 }

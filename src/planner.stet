@@ -4,11 +4,11 @@ part proofs/planner
 
 import json { Json }
 import ./calls
-import ./exchanges
+import ./exchanges { Search }
 import ./room { Fit }
 import ./shoot { Shoot }
 import ./timetable { Look, Window }
-import ./timing { Availability, Timer }
+import ./timing { Availability, Timer, Timing }
 
 pub type Obstacle = model_unavailable | no_room
 
@@ -74,10 +74,10 @@ pub fn plan(
   as_found = day.timetable
   var left_out = place(edit day, candidates, availability)
   var total = Improvement { exchanges: 0, saved_cents: 0, is_settled: false }
-  var budget = effort, effort_left = effort
+  var effort_left = effort
 
   // A new order may have room for more, and a fuller day may have a cheaper order. So the two take
-  // turns until one changes nothing. The effort never stops a placing, only the search after it.
+  // turns until neither changes it. The effort never stops a placing, only the search after it.
   loop {
     invariant is_fair_plan(old day, day, total.saved_cents)
     invariant total.saved_cents >= 0 and (total.exchanges == 0 or total.saved_cents > 0)
@@ -87,13 +87,6 @@ pub fn plan(
 
     order = day.timetable.looks()
     total.add(improve(edit day, availability, :shots, edit effort_left))
-    if not total.is_settled and day.timetable == as_found {
-      // The next plan would make the same search and stop at the same place, so go further now.
-      budget = 2 * budget + 1
-      effort_left = budget
-      continue
-    }
-
     shot_count = day.timetable.shots.size
     if day.timetable.looks() != order {
       left_out = place(edit day, candidates, availability)
@@ -101,13 +94,19 @@ pub fn plan(
       if day.timetable.shots.size > shot_count { continue }
     }
 
-    if not total.is_settled { break }
+    // If the day is as it was, the next plan would stop at the same place, so this one goes on.
+    if not total.is_settled and effort_left <= 0 and day.timetable != as_found { break }
 
     // Whole models are moved last, so that this can't cost an outfit room that exchanges make.
-    moved = improve(edit day, availability, :models, edit effort_left)
-    if moved.saved_cents == 0 { break }
+    var swept = improve(edit day, availability, :models, edit effort_left)
+    if swept.saved_cents == 0 and not total.is_settled {
+      swept = improve(edit day, availability, :shots_once, edit effort_left)
+    }
 
-    total.add(moved)
+    total.add(swept)
+    total.is_settled = swept.saved_cents == 0
+    if total.is_settled { break }
+
     left_out = place(edit day, candidates, availability)
     effort_left -= placing_effort * left_out.size * shot_count
   }
@@ -190,8 +189,10 @@ fn Improvement.add(edit self, later: Improvement) {
   @is_settled = later.is_settled
 }
 
-// What a search moves: a few shots at a time, or all of one model's.
-type Moving = shots | models
+// A search of `shots` starts from the timer's own times. If the day holds a model back, those cost
+// more than the day does, and the search may stray from its order and never beat it. So only a
+// search that ends at the day's order is settled. The others are one sweep from the day's times.
+type Moving = shots | shots_once | models
 
 fn improve(
   edit day: Shoot,
@@ -209,10 +210,11 @@ fn improve(
 
   cost_before = calls.cost(day.timetable)
   timer = Timer(day.timetable.looks(), usable_windows(day, availability))
-  order = in_order(day.timetable.shots.size)
+  current = Search { order: in_order(day.timetable.shots.size), timing: Timing.of(day.timetable) }
   best = match moving {
-    :shots => exchanges.search(timer, order, edit effort)
-    :models => exchanges.move_models(timer, order, cost_before, edit effort)
+    :shots => exchanges.search(timer, current.order, edit effort)
+    :shots_once => exchanges.sweep(timer, current, edit effort)
+    :models => exchanges.move_models(timer, current, edit effort)
   }
 
   timing = exchanges.skip_breaks(timer, best.order, best.timing)
@@ -223,7 +225,7 @@ fn improve(
   Improvement {
     exchanges: if is_adopted { best.exchanges } else { 0 },
     saved_cents: cost_before - calls.cost(day.timetable),
-    is_settled: best.is_settled,
+    is_settled: best.is_settled and (is_adopted or best.exchanges == 0),
   }
 }
 

@@ -319,8 +319,10 @@ test "a plan counts the reorderings that its steps would adopt one at a time" (s
     _ = place(edit stepped, unbooked(stepped, candidates), availability)
     placed_cost = calls.cost(stepped.timetable)
     exchange_count += improve_fully(edit stepped, availability).exchanges
-    if stepped == was {
-      exchange_count += improve_fully(edit stepped, availability, :models).exchanges
+    for moving in [Moving.models, :shots_once] {
+      if stepped == was {
+        exchange_count += improve_fully(edit stepped, availability, moving).exchanges
+      }
     }
 
     saved_cents += placed_cost - calls.cost(stepped.timetable)

@@ -38,6 +38,11 @@ pub type Timer {
 // The start of each shot of an order, when the last one ends, and what they cost in cents.
 pub data Timing { starts: List<Int>, end: Int, cost: Int }
 
+pub fn Timing.of(day: Timetable) -> Timing {
+  starts = day.shots.map(shot => Int(shot.start))
+  Timing { starts, end: day.shots.last()?.end() else 0, cost: calls.cost(day) }
+}
+
 pub fn Timer.new(take looks: List<Look>, availability: Availability) -> Timer {
   claim result.looks == old looks and identical(result.availability, availability)
 
