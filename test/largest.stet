@@ -1,6 +1,6 @@
 // Runs the built server at its limits: 10,000 outfits of 12 garments wait for two days. One day
 // takes the most shots allowed, and the other runs out of time just short of that, so that every
-// waiting outfit is tried in every position.
+// waiting outfit is tried in every position. A third day takes 24 of those that are left.
 import exec
 import json { Json }
 import random
@@ -92,14 +92,26 @@ fn plan(api: web.Client, date: Str, until: Str) -> Plan {
   planned
 }
 
+fn check_usual_day(api: web.Client, date: Str, outfits: List<Text>) {
+  put(api, "/shoots/{date}", json.encode(Span { from: "00:00", until: "24:00" }))
+  began = Clock.monotonic()
+  planned =
+    api.post_json<Plan>("/shoots/{date}/plan", json.object().put("outfits", outfits).finish())
+  took = Clock.monotonic() - began
+  Console.print("{planned.shoot.shots.size} shots in {took}: {planned.improvement}")
+  if not planned.left_out.is_empty() or not planned.improvement.is_settled or took > 1s {
+    panic("a day of 24 outfits wasn't settled within a second")
+  }
+}
+
 fn main() {
   url = settings.url("URL") else panic("URL isn't set")
   var api = web.Client { site: web.site(url), timeout: 120s }, server = start()
   session = api.post_json<Session>("/login", `{"name":"paola","password":"paola password"}`)
   api.auth = web.bearer_from_secret(copy session.token, url)
 
-  (long_day, short_day) = ("2099-06-01", "2099-06-02")
-  models = add_models(api, [long_day, short_day])
+  (long_day, short_day, usual_day) = ("2099-06-01", "2099-06-02", "2099-06-03")
+  models = add_models(api, [long_day, short_day, usual_day])
   _ = tasks.map_index(garment_count, max_tasks: 32, i => {
     put(
       api,
@@ -120,6 +132,8 @@ fn main() {
   // The outfits arrived in no fixed order, so this count varies. It's usually just over 180.
   tight = plan(api, short_day, "13:00")
   if not (150 <= tight.shoot.shots.size < 200) { panic("the short day isn't nearly full") }
+
+  check_usual_day(api, usual_day, tight.left_out[..24].map(it => it.outfit))
 
   // The call sheet is really on the disk.
   sheet = api.post_json<Day>("/shoots/{long_day}/confirm", `{}`)
