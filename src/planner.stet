@@ -94,6 +94,9 @@ pub fn plan(
       if day.timetable.shots.size > shot_count { continue }
     }
 
+    prove is_fair_plan(old day, day, total.saved_cents)
+    prove explains(left_out, candidates, day, availability)
+
     // If the day is as it was, the next plan would stop at the same place, so this one goes on.
     if not total.is_settled and effort_left <= 0 and day.timetable != as_found { break }
 
@@ -105,6 +108,7 @@ pub fn plan(
 
     total.add(swept)
     total.is_settled = swept.saved_cents == 0
+    prove is_fair_plan(old day, day, total.saved_cents)
     if total.is_settled { break }
 
     left_out = place(edit day, candidates, availability)
