@@ -1,9 +1,10 @@
 import tasks
-import server/scenarios { wait }
-import ./scenes { is_refused, model_body, span, with_house }
+import server/scenarios { Reply, wait }
+import ./scenes { House, is_refused, model_body, span, with_house }
 
 with scenarios
 
+const today = "2027-03-01"
 const monday = "2027-03-08"
 
 test "a booked outfit has to be taken off before it's withdrawn" {
@@ -57,6 +58,54 @@ test "hours and steaming times can't change under a coming shoot" {
     wait(8 * 24h)
     expect house.merchandiser.put("/garments/COAT", slower).status() == 200
     expect house.producer.delete("/shoots/{monday}/outfits/{winter}").status() == 200
+  })
+}
+
+fn House.steam_longer(self, code: Str) -> Reply {
+  @merchandiser.put("/garments/{code}", `{"name":"A sample","steam_minutes":30}`)
+}
+
+// Books an outfit on today's shoot, which opens in an hour.
+fn House.book_today(self, garments: List<Text>) {
+  expect @producer.put("/shoots/{today}", span("11:00", "18:00")).status() == 201
+  expect @set_free(@ada, today, [span("11:00", "18:00")]).status() == 200
+  _ = @request("Today", @ada, garments)
+  expect @plan(today).int_at("shoot.shots.size") == 1
+}
+
+test "each garment of a booked outfit keeps its steaming time" {
+  with_house(house => {
+    house.open(monday)
+    _ = house.request("Winter", house.ada, ["SKIRT", "COAT"])
+    _ = house.plan(monday)
+    expect is_refused(house.steam_longer("COAT"), 409, "booked")
+    expect house.merchandiser.get("/garments").json_at("items.0")
+      == `{"code":"COAT","name":"A sample","steam_minutes":15}`
+  })
+}
+
+test "a garment keeps its steaming time until today's shoot opens" {
+  with_house(house => {
+    house.book_today(["SKIRT", "COAT"])
+    expect is_refused(house.steam_longer("SKIRT"), 409, "booked")
+    wait(59m)
+    expect is_refused(house.steam_longer("SKIRT"), 409, "booked")
+    wait(1m)
+    expect house.steam_longer("SKIRT").status() == 200
+  })
+}
+
+test "a garment keeps its steaming time for a later shoot, though today's has opened" {
+  with_house(house => {
+    house.book_today(["COAT"])
+    house.open(monday)
+    later = house.request("Later", house.ada, ["COAT"])
+    _ = house.plan(monday)
+    wait(1h)
+    expect is_refused(house.plan(today), 409, "begun")
+    expect is_refused(house.steam_longer("COAT"), 409, "booked")
+    expect house.producer.delete("/shoots/{monday}/outfits/{later}").status() == 200
+    expect house.steam_longer("COAT").status() == 200
   })
 }
 
