@@ -43,7 +43,17 @@ fn broken_rule(user_id: Str, role: Role, make_edit: fn(edit State)) -> Text {
 }
 
 fn broken_rule_from(before: State, user_id: Str, role: Role, make_edit: fn(edit State)) -> Text {
-  var after = copy before, tx = saved_state.fake_tx(user_id, Moment.epoch(), Int(role))
+  broken_rule_at(Moment.epoch(), before, user_id, role, make_edit)
+}
+
+fn broken_rule_at(
+  now: Moment,
+  before: State,
+  user_id: Str,
+  role: Role,
+  make_edit: fn(edit State),
+) -> Text {
+  var after = copy before, tx = saved_state.fake_tx(user_id, now, Int(role))
   make_edit(edit after)
   saved_state.run_rules(before, after, edit tx)
   if tx.broken_rule is some(broken) { "{broken.text()}" } else { "" }
@@ -208,4 +218,47 @@ test "what a booking rests on can't be changed under it" {
     ..coat,
     steam_minutes: 16,
   })) == "a booked garment keeps its steaming time"
+}
+
+// A shoot with two outfits, which each have some of the garments G0 to G2.
+data DrawnShoot { opens: samples.Few, outfits: [[Bool; 3]; 2] }
+
+fn shoot_from(name: Str, drawn: DrawnShoot) -> Shoot {
+  var planned = Shoot(Window { from: 599 + drawn.opens, until: 1_080 })
+  planned.book(samples.timetable_of(List.filled_by(2, at => {
+    sketch = samples.Sketch { model: 0, dress: 0, extra: 0, garments: drawn.outfits[at] }
+    timetable.Shot { look: samples.look_from("{name}-{at}", sketch), start: 660 + 60 * at }
+  })))
+
+  planned
+}
+
+// It's 10:00 in Italy. The shoots are yesterday, today, tomorrow and a year on, and open at 09:59,
+// 10:00 or 10:01.
+test "a steaming time is fixed just while a day that hasn't begun needs the garment" (
+  shoots: [DrawnShoot?; 4],
+) {
+  now = time.parse("2027-03-08T09:00:00Z") else panic("that's a time")
+  garment = each(0..3)
+  var before = State {}, is_needed = false
+  before.garments.put("G{garment}", coat)
+  for at, days_ahead in [-1, 0, 1, 365] {
+    drawn = shoots[at] else continue
+    before.shoots.put(
+      day.plus_days(days_ahead) else panic("that's a date"),
+      shoot_from("{at}", drawn),
+    )
+    is_to_come = days_ahead > 0 or (days_ahead == 0 and drawn.opens == 2)
+    if is_to_come and drawn.outfits.any(worn => worn[garment]) { is_needed = true }
+  }
+
+  changed = Garment { ..coat, steam_minutes: each(14, 16) }
+  rule = broken_rule_at(
+    now,
+    before,
+    "paola",
+    :producer,
+    state => state.garments.put("G{garment}", changed),
+  )
+  expect rule == if is_needed { "a booked garment keeps its steaming time" } else { "" }
 }
