@@ -1,7 +1,7 @@
 # Notes
 
 ## Open questions about the spec
-None.
+- **May a very large day search for longer when the usual effort finds nothing?** Here it doesn't, so that a plan's time stays bounded. It tries each exchange and each model's move once more, and is settled if none saves. A longer search occasionally saves a little on a day of about 200 shots, but can take five times as long.
 
 ## Rules that must always hold
 1. A sample garment is never needed by two models at once, including while they dress, and there is time to steam it between a day's outfits.
