@@ -18,7 +18,7 @@ fn draw_look(edit rng: random.Rng, number: Int, model: Int) -> Look {
   }
 }
 
-// Each model has 24 windows, with a minute's break between them. Returns whether it was in time.
+// Each model has 24 windows, with a minute's gap between them. Returns whether it was in time.
 fn settle(seed: u64, model_count: Int) -> Bool {
   var rng = random.new(seed), availability = Map<Text, List<Window>>(), looks = List<Look>()
   windows = List.filled_by(24, hour => Window { from: 60 * hour, until: 60 * hour + 59 })

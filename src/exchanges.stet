@@ -74,9 +74,9 @@ pub fn move_models(timer: Timer, take start: Search, edit effort: Int) -> Search
   best
 }
 
-// The timer ends a day as early as it can, even if a model is then paid through a break. So this
-// keeps the order, and postpones shots until after breaks for as long as that lowers the cost.
-pub fn skip_breaks(timer: Timer, order: [Size], take timing: Timing) -> Timing {
+// The timer ends a day as early as it can, even if a model is then paid between two windows. So
+// this keeps the order, and postpones shots to later windows for as long as that lowers the cost.
+pub fn postpone_shots(timer: Timer, order: [Size], take timing: Timing) -> Timing {
   claim result.cost <= old timing.cost
 
   var best = timing

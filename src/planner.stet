@@ -22,7 +22,7 @@ const placing_effort = 10
 // No outfit is lost. If none is added either, the day is as it was, or is cheaper by `saved_cents`.
 pub spec fn is_fair_plan(before: Shoot, after: Shoot, saved_cents: Int) -> Bool {
   spec (was, now) = (before.timetable, after.timetable)
-  shoot.differs_only_in_shots(before, after)
+  shoot.differs_only_in_timetable(before, after)
     and shoot.keeps_outfits(was, now)
     and now.shots.size >= was.shots.size
     and if now.shots.size == was.shots.size {
@@ -122,7 +122,7 @@ pub fn plan(
 // only takes room, so one pass is enough.
 fn place(edit day: Shoot, candidates: [Look], availability: Availability) -> List<LeftOut> {
   claim explains(result, candidates, day, availability)
-  claim shoot.differs_only_in_shots(old day, day)
+  claim shoot.differs_only_in_timetable(old day, day)
   claim shoot.keeps_outfits(old day.timetable, day.timetable)
   claim day.timetable == old day.timetable
     or day.timetable.shots.size > old day.timetable.shots.size
@@ -207,7 +207,7 @@ fn improve(
   claim result.saved_cents == calls.cost(old day.timetable) - calls.cost(day.timetable)
   claim result.saved_cents > 0 or day.timetable == old day.timetable
   claim result.exchanges == 0 or result.saved_cents > 0
-  claim shoot.differs_only_in_shots(old day, day)
+  claim shoot.differs_only_in_timetable(old day, day)
   claim day.timetable.shots.size == old day.timetable.shots.size
   claim shoot.keeps_outfits(old day.timetable, day.timetable)
   claim shoot.keeps_outfits(day.timetable, old day.timetable)
@@ -221,7 +221,7 @@ fn improve(
     :models => exchanges.move_models(timer, current, edit effort)
   }
 
-  timing = exchanges.skip_breaks(timer, best.order, best.timing)
+  timing = exchanges.postpone_shots(timer, best.order, best.timing)
   is_adopted = day.reorder(timer.timetable(best.order, timing)) catch fault {
     panic("a reordering was refused: {fault}")
   }

@@ -39,7 +39,7 @@ pub spec fn keeps_outfits(before: Timetable, after: Timetable) -> Bool {
 }
 
 // The hours, the arrivals and the call sheet are the same.
-pub spec fn differs_only_in_shots(before: Shoot, after: Shoot) -> Bool {
+pub spec fn differs_only_in_timetable(before: Shoot, after: Shoot) -> Bool {
   after.hours == before.hours
     and after.arrivals == before.arrivals
     and after.confirmation == before.confirmation
@@ -94,7 +94,7 @@ pub fn Shoot.book(edit self, fuller: Timetable) {
     fuller.looks().filter(look => (old @timetable).has(look)) == (old @timetable).looks()
   }
 
-  claim keeps_outfits(old @timetable, @timetable) and differs_only_in_shots(old self, self)
+  claim keeps_outfits(old @timetable, @timetable) and differs_only_in_timetable(old self, self)
 
   if not is_allowed(fuller, @hours, @arrivals) { fail Fault.outside_hours_or_too_early }
   if fuller.shots.size <= @timetable.shots.size { fail Fault.nothing_added }
@@ -123,7 +123,8 @@ pub fn Shoot.reorder(edit self, proposed: Timetable) -> Bool {
     any was in old @timetable.shots { was.look == shot.look }
   }
 
-  claim @timetable.shots.size == old @timetable.shots.size and differs_only_in_shots(old self, self)
+  claim @timetable.shots.size == old @timetable.shots.size
+    and differs_only_in_timetable(old self, self)
 
   if not is_allowed(proposed, @hours, @arrivals) { fail Fault.outside_hours_or_too_early }
   has_same_outfits = proposed.shots.all(shot => @timetable.has(shot.look))

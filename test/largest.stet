@@ -41,7 +41,7 @@ fn put(api: web.Client, path: Url, body: json.Whole) {
   _ = api.request(path, web.Request { method: "PUT", body: :json(body) })
 }
 
-// Each model has 24 windows a day, with a minute's break between them.
+// Each model has 24 windows a day, with a minute's gap between them.
 fn add_models(api: web.Client, dates: [Str]) -> List<Text> {
   agent = api.post_json<Created>(
     "/people",
