@@ -1,5 +1,5 @@
-// Looks and shots for the tests of scheduling.
-import ./timetable { Look, Piece, Shot, Timetable, Window }
+// Looks, shots and breaks for the tests of scheduling.
+import ./timetable { Break, BreakTerms, Look, Piece, Shot, Stops, Timetable, Window }
 
 // It takes 10 minutes to put on and 20 to shoot, and each garment takes 15 to steam. The model
 // earns a euro a minute.
@@ -12,8 +12,17 @@ pub fn shot(start: Int, outfit: Str, model: Str, garments: [Str] = []) -> Shot {
   Shot { look: look(outfit, model, garments), start }
 }
 
-pub fn timetable_of(take shots: List<Shot>) -> Timetable {
-  Timetable.of(shots) else panic("the shots clash")
+// It takes half an hour, between 10:00 and 14:00.
+pub fn terms(id: Str, stops: Stops = :all) -> BreakTerms {
+  BreakTerms { id, name: id, minutes: 30, range: Window { from: 600, until: 840 }, stops }
+}
+
+pub fn pause(start: Int, id: Str, stops: Stops = :all) -> Break {
+  Break { terms: terms(id, stops), start }
+}
+
+pub fn timetable_of(take shots: List<Shot>, take breaks: List<Break> = []) -> Timetable {
+  Timetable.of(shots, breaks) else panic("the shots or breaks clash")
 }
 
 // Generated days have few models and garments, and short times, so that shots get in each other's

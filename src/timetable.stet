@@ -1,9 +1,10 @@
-// A day's shots, and the rules that keep them out of each other's way. A time is a count of minutes
-// since midnight, and a span includes its first minute but not its last.
+// A day's shots and breaks, and the rules that keep them out of each other's way. A time is a count
+// of minutes since midnight, and a span includes its first minute but not its last.
 import server/store
 
 pub const minutes_per_day = 1_440
 pub const max_shots = 200
+pub const max_breaks = 6
 
 pub type Minute = Int where 0 <= it <= minutes_per_day
 pub type Minutes = Int where 0 <= it <= minutes_per_day
@@ -59,23 +60,50 @@ fn can_follow(earlier: Shot, later: Shot) -> Bool {
     and earlier.look.outfit != later.look.outfit
 }
 
-// Shots in the order that they're taken, which can all be worked.
-pub type Timetable { pub readonly shots: List<Shot> = [] }
+// Every break stops the set, and `all` stops dressing too. Neither stops steaming.
+pub type Stops = all | set
+
+// What a producer asks of a break. It may be taken anywhere in its range.
+pub data BreakTerms { id: Text, name: Text, minutes: ShotMinutes, range: Window, stops: Stops }
+
+// `break` is a keyword, so a variable that holds one is called `pause`.
+pub data Break { terms: BreakTerms, start: Minute }
+  where terms.range.from <= start and start + terms.minutes <= terms.range.until
+
+pub fn Break.end(self) -> Int { @start + @terms.minutes }
+
+fn Break.is_clear_of(self, shot: Shot) -> Bool {
+  resumes = if @terms.stops is :all { shot.dress_start() } else { shot.start }
+  shot.end() <= @start or @end() <= resumes
+}
+
+fn can_be_taken(breaks: [Break], shots: [Shot]) -> Bool {
+  breaks.size <= max_breaks and every j, pause in breaks {
+    breaks[..j].all(earlier => earlier.end() <= pause.start and earlier.terms.id != pause.terms.id)
+      and shots.all(shot => pause.is_clear_of(shot))
+  }
+}
+
+// Shots and breaks, each in the order that they're taken, which can all be worked.
+pub type Timetable { pub readonly shots: List<Shot> = [], pub readonly breaks: List<Break> = [] }
   claim @shots.size <= max_shots
   // allow(slow-guard): a day has few shots.
   claim every j, later in @shots {
     every i in 0..j { can_follow(@shots[i], later) }
   }
+  claim can_be_taken(@breaks, @shots)
 
 pub Timetable is store.Row
 
 pub fn Timetable.empty() -> Timetable { Timetable {} }
 
-// Returns none if there are too many shots, or any two of them clash.
-pub fn Timetable.of(take shots: List<Shot>) -> Timetable? {
-  claim if result is some(timetable) { timetable.shots == old shots }
+// Returns none if there are too many shots or breaks, or any two of them clash.
+pub fn Timetable.of(take shots: List<Shot>, take breaks: List<Break> = []) -> Timetable? {
+  claim if result is some(timetable) {
+    timetable.shots == old shots and timetable.breaks == old breaks
+  }
 
-  if shots.size > max_shots { return none }
+  if shots.size > max_shots or not can_be_taken(breaks, shots) { return none }
 
   for j, later in shots {
     for i in 0..j {
@@ -83,7 +111,7 @@ pub fn Timetable.of(take shots: List<Shot>) -> Timetable? {
     }
   }
 
-  Timetable { shots }
+  Timetable { shots, breaks }
 }
 
 pub fn Timetable.looks(self) -> List<Look> { @shots.map(shot => shot.look) }
@@ -97,9 +125,10 @@ pub fn Timetable.is_reordering_of(self, other: Timetable) -> Bool {
     and @shots.all(shot => other.shots.any(it => it.look.outfit == shot.look.outfit))
 }
 
-// The other shots keep their times.
+// The other shots keep their times, and so do the breaks.
 pub fn Timetable.remove(edit self, outfit: Str) {
   claim @shots == (old @shots).filter(shot => shot.look.outfit != outfit)
+  claim @breaks == old @breaks
 
   @shots.retain(shot => shot.look.outfit != outfit)
 }
@@ -135,5 +164,22 @@ pub proof fn nothing_is_needed_twice(timetable: Timetable, i: Size, j: Size, min
     if (is_one_busy or is_steaming(one, piece, minute)) and is_other_busy {
       every wanted in other.look.pieces { wanted.code != piece.code }
     }
+  }
+}
+
+spec fn is_paused(pause: Break, minute: Int) -> Bool {
+  pause.start <= minute < pause.start + pause.terms.minutes
+}
+
+// Each minute of a break is in its range, and has no other break and none of the work that it
+// stops.
+pub proof fn nothing_disturbs_a_break(timetable: Timetable, at: Size, minute: Int) {
+  require at < timetable.breaks.size and is_paused(timetable.breaks[at], minute)
+
+  spec terms = timetable.breaks[at].terms
+  claim terms.range.from <= minute < terms.range.until
+  claim every i, other in timetable.breaks { i == at or not is_paused(other, minute) }
+  claim every shot in timetable.shots {
+    not is_on_set(shot, minute) and (terms.stops is :set or not is_dressing(shot, minute))
   }
 }

@@ -1,6 +1,8 @@
-import ./samples { shot, timetable_of }
+import ./samples { pause, shot, timetable_of }
 
-fn is_workable(take shots: List<Shot>) -> Bool { Timetable.of(shots) is not none }
+fn is_workable(take shots: List<Shot>, take breaks: List<Break> = []) -> Bool {
+  Timetable.of(shots, breaks) is not none
+}
 
 expect is_workable([])
 
@@ -42,4 +44,26 @@ test "a day has at most 200 shots" {
   var shots = List.filled_by(201, i => shot(10 + i, "{i}", "{i}"))
   for edit each_shot in shots { each_shot.look.shot_minutes = 1 }
   expect is_workable(shots[..200]) and not is_workable(shots)
+}
+
+test "a break stops the set, and may stop dressing" {
+  (stops, resumes) = each((Stops.all, 760), (Stops.set, 750))
+  lunch = pause(720, "lunch", stops)
+  expect is_workable([shot(700, "a", "ada"), shot(resumes, "b", "ada")], [lunch])
+  expect not is_workable([shot(701, "a", "ada")], [lunch])
+  expect not is_workable([shot(resumes - 1, "b", "ada")], [lunch])
+}
+
+test "nobody dresses from before a break until after it" {
+  var slow = shot(800, "a", "ada")
+  slow.look.dress_minutes = 100
+  expect not is_workable([slow], [pause(720, "lunch")])
+}
+
+test "breaks follow one another, each is taken once, and a day has at most six" {
+  breaks = List.filled_by(7, i => pause(600 + 30 * i, "{i}"))
+  expect is_workable([], breaks[..6]) and not is_workable([], breaks)
+  expect not is_workable([], [pause(600, "tea", :set), pause(629, "lunch", :set)])
+  expect not is_workable([], [pause(700, "tea"), pause(600, "lunch")])
+  expect not is_workable([], [pause(600, "tea"), pause(700, "tea")])
 }
