@@ -2,7 +2,7 @@
 // studio's hours and the arrival times that were confirmed.
 import server/store
 import ./calls
-import ./timetable { Timetable, Window }
+import ./timetable { BreakTerms, Timetable, Window }
 
 // What the producer last confirmed.
 pub data Confirmation { revision: Int, at: Moment, timetable: Timetable }
@@ -18,6 +18,7 @@ pub type Shoot {
   pub readonly confirmation: Confirmation? = none,
 }
   claim is_allowed(@timetable, @hours, @arrivals)
+  claim has_ranges_in(@timetable, @hours)
   // allow(slow-guard): a day has few shots.
   claim if @confirmation is some(confirmation) {
     has_arrivals_of(confirmation.timetable, @arrivals)
@@ -38,6 +39,21 @@ pub spec fn keeps_outfits(before: Timetable, after: Timetable) -> Bool {
   }
 }
 
+// Every break of `before` is in `after`, as long and with the same range, and there's no other.
+pub spec fn keeps_breaks(before: Timetable, after: Timetable) -> Bool {
+  after.breaks.size == before.breaks.size and every pause in before.breaks {
+    any kept in after.breaks { kept.terms == pause.terms }
+  }
+}
+
+// `after` has that break, and otherwise the same outfits and breaks in the same order.
+pub spec fn adds_break(before: Timetable, after: Timetable, terms: BreakTerms) -> Bool {
+  after.looks() == before.looks()
+    and keeps_order(before, after)
+    and after.breaks.size == before.breaks.size + 1
+    and any pause in after.breaks { pause.terms == terms }
+}
+
 // The hours, the arrivals and the call sheet are the same.
 pub spec fn differs_only_in_timetable(before: Shoot, after: Shoot) -> Bool {
   after.hours == before.hours
@@ -50,6 +66,10 @@ fn is_allowed(day: Timetable, hours: Window, arrivals: Map<Text, Int>) -> Bool {
     is_too_early = arrivals.get(shot.look.model) is some(arrival) and shot.dress_start() < arrival
     shot.fits(hours) and not is_too_early
   })
+}
+
+fn has_ranges_in(day: Timetable, hours: Window) -> Bool {
+  day.breaks.all(pause => hours.covers(pause.terms.range))
 }
 
 // Each model of the day has an arrival, which is when they first dress.
@@ -70,13 +90,15 @@ pub fn Shoot.status(self) -> Status {
   if confirmation.timetable == @timetable { :confirmed } else { :changed }
 }
 
-// Returns false if a shot wouldn't fit.
+// Returns false if a shot or a break's range wouldn't fit.
 pub fn Shoot.set_hours(edit self, hours: Window) -> Bool {
-  claim result == @timetable.shots.all(shot => shot.fits(hours))
+  claim result
+    == (@timetable.shots.all(shot => shot.fits(hours)) and has_ranges_in(@timetable, hours))
   claim identical(self, Shoot { ..old self, hours: @hours })
   claim @hours == if result { hours } else { old @hours }
 
   if not @timetable.shots.all(shot => shot.fits(hours)) { return false }
+  if not has_ranges_in(@timetable, hours) { return false }
   @hours = hours
   true
 }
@@ -84,28 +106,57 @@ pub fn Shoot.set_hours(edit self, hours: Window) -> Bool {
 pub fn Shoot.remove(edit self, outfit: Str) { @timetable.remove(outfit) }
 
 // Why a proposed timetable is refused. Each of these is a mistake in whatever proposed it.
-pub type Fault = outside_hours_or_too_early | nothing_added | reordered | other_outfits
+pub type Fault =
+  | outside_hours_or_too_early
+  | nothing_added
+  | reordered
+  | other_outfits
+  | other_breaks
 
-// Adopts a timetable that has more outfits. Those that were booked already may move, but have to
+fn Shoot.check_times(self, proposed: Timetable) {
+  if not is_allowed(proposed, @hours, @arrivals) or not has_ranges_in(proposed, @hours) {
+    fail Fault.outside_hours_or_too_early
+  }
+}
+
+// The shots and breaks of `before` are all in `after`, in the same order.
+fn keeps_order(before: Timetable, after: Timetable) -> Bool {
+  kept = before.items()
+  after.items().filter(item => kept.has(item)) == kept
+}
+
+// Adopts a timetable that has more outfits. Its other shots and its breaks may move, but have to
 // stay in order, or this would be a way to reorder them without lowering the cost.
 pub fn Shoot.book(edit self, fuller: Timetable) {
   claim @timetable == if succeeds { fuller } else { old @timetable }
-  claim if succeeds {
-    fuller.looks().filter(look => (old @timetable).has(look)) == (old @timetable).looks()
-  }
-
+  claim if succeeds { keeps_order(old @timetable, fuller) }
   claim keeps_outfits(old @timetable, @timetable) and differs_only_in_timetable(old self, self)
+  claim keeps_breaks(old @timetable, @timetable)
 
-  if not is_allowed(fuller, @hours, @arrivals) { fail Fault.outside_hours_or_too_early }
+  @check_times(fuller)
   if fuller.shots.size <= @timetable.shots.size { fail Fault.nothing_added }
-  if fuller.looks().filter(look => @timetable.has(look)) != @timetable.looks() {
-    fail Fault.reordered
-  }
+  if not fuller.has_same_breaks(@timetable) { fail Fault.other_breaks }
+  if not keeps_order(@timetable, fuller) { fail Fault.reordered }
 
   @timetable = fuller
 }
 
-// Adopts another timetable of the same outfits if it's cheaper, and returns whether it was.
+// Adopts a timetable that has this break too. The rest may move, but has to stay in order.
+pub fn Shoot.add_break(edit self, terms: BreakTerms, fuller: Timetable) {
+  claim @timetable == if succeeds { fuller } else { old @timetable }
+  claim if succeeds { adds_break(old @timetable, fuller, terms) }
+  claim differs_only_in_timetable(old self, self)
+
+  @check_times(fuller)
+  if fuller.breaks.size != @timetable.breaks.size + 1 { fail Fault.other_breaks }
+  if not fuller.breaks.any(pause => pause.terms == terms) { fail Fault.nothing_added }
+  if not keeps_order(@timetable, fuller) { fail Fault.reordered }
+  if fuller.looks() != @timetable.looks() { fail Fault.other_outfits }
+
+  @timetable = fuller
+}
+
+// Adopts another timetable of the same outfits and breaks if it's cheaper, and says whether it was.
 pub fn Shoot.reorder(edit self, proposed: Timetable) -> Bool {
   claim if succeeds {
     result == (calls.cost(proposed) < calls.cost(old @timetable))
@@ -125,11 +176,13 @@ pub fn Shoot.reorder(edit self, proposed: Timetable) -> Bool {
 
   claim @timetable.shots.size == old @timetable.shots.size
     and differs_only_in_timetable(old self, self)
+  claim keeps_breaks(old @timetable, @timetable)
 
-  if not is_allowed(proposed, @hours, @arrivals) { fail Fault.outside_hours_or_too_early }
+  @check_times(proposed)
   has_same_outfits = proposed.shots.all(shot => @timetable.has(shot.look))
     and @timetable.shots.all(shot => proposed.has(shot.look))
   if not has_same_outfits { fail Fault.other_outfits }
+  if not proposed.has_same_breaks(@timetable) { fail Fault.other_breaks }
   proof no_larger_if_kept(proposed, @timetable)
   proof no_larger_if_kept(@timetable, proposed)
 

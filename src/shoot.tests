@@ -1,4 +1,4 @@
-import ./samples { shot, timetable_of }
+import ./samples { pause, shot, terms, timetable_of }
 import ./timetable { Shot }
 
 const now = Moment.epoch()
@@ -69,4 +69,51 @@ test "a model who is dropped and booked again can't be called earlier" {
   shoot.remove("a")
   shoot.confirm(now)
   expect shoot.book(timetable_of([shot(599, "b", "ada")])) fails :outside_hours_or_too_early
+}
+
+// Lunch is at 10:30, between Ada's two shots.
+fn with_lunch() -> Shoot {
+  shots = [shot(600, "a", "ada"), shot(700, "b", "ada")]
+  var shoot = booked(shots)
+  shoot.add_break(terms("lunch"), timetable_of(shots, [pause(630, "lunch")]))
+  shoot
+}
+
+test "a break gets another place only if that's cheaper, and isn't dropped or cut to save money" {
+  var shoot = with_lunch(), short = pause(720, "lunch")
+  short.terms.minutes = 29
+  (later, cheaper) = ([pause(720, "lunch")], [shot(600, "a", "ada"), shot(699, "b", "ada")])
+  expect not shoot.reorder(timetable_of(shoot.timetable.shots, later))
+  expect shoot.reorder(timetable_of(cheaper)) fails :other_breaks
+  expect shoot.reorder(timetable_of(cheaper, [short])) fails :other_breaks
+  expect shoot.reorder(timetable_of(cheaper, later))
+}
+
+test "a booking may shift a break, but can't drop it or give it another place" {
+  var shoot = with_lunch()
+  fuller = shoot.timetable.shots + [shot(800, "c", "bea")]
+  expect shoot.book(timetable_of(fuller)) fails :other_breaks
+  expect shoot.book(timetable_of(fuller, [pause(720, "lunch")])) fails :reordered
+  shoot.book(timetable_of(fuller, [pause(640, "lunch")]))
+}
+
+test "adding a break can't lose or reorder anything, or call a model earlier" {
+  var shoot = with_lunch()
+  shoot.confirm(now)
+  (a, b) = (shot(600, "a", "ada"), shot(700, "b", "ada"))
+  (lunch, tea) = (pause(630, "lunch"), pause(800, "tea"))
+  expect shoot.add_break(tea.terms, timetable_of([a, b], [tea])) fails :other_breaks
+  expect shoot.add_break(tea.terms, timetable_of([a], [lunch, tea])) fails :reordered
+  expect shoot.add_break(
+    tea.terms,
+    timetable_of([a, b], [pause(720, "lunch"), tea]),
+  ) fails :reordered
+  earlier = timetable_of([shot(599, "a", "ada"), b], [lunch, tea])
+  expect shoot.add_break(tea.terms, earlier) fails :outside_hours_or_too_early
+}
+
+test "the hours can't shut out any of a break's range" {
+  var shoot = with_lunch()
+  expect not shoot.set_hours(Window { from: 540, until: 839 })
+  expect shoot.set_hours(Window { from: 540, until: 840 })
 }

@@ -176,6 +176,24 @@ test "a reordering lowers the cost" {
     == expected
 }
 
+fn with_lunch_at(start: Int, take planned: Shoot) -> Shoot {
+  var fuller = planned
+  lunch = samples.pause(start, "lunch")
+  fuller.add_break(lunch.terms, samples.timetable_of(fuller.timetable.shots, [lunch]))
+  fuller
+}
+
+test "giving a break another place is a reordering" {
+  (lunch, second_start, expected) =
+    each((640, 700, ""), (720, 699, ""), (720, 700, "a reordering lowers the cost"))
+  planned = with_lunch_at(lunch, ada_in("winter", "spare", second_start))
+
+  var before = sample_state()
+  before.shoots.put(day, with_lunch_at(630, ada_in("winter", "spare", 700)))
+  expect broken_rule_from(before, "paola", :producer, state => state.shoots.put(day, planned))
+    == expected
+}
+
 test "a shot is booked ahead, before its launch, while its model is free" {
   rule = "a shot is booked ahead, before its launch, while its model is free"
   (tuesday, past) = (Date { ..day, day: 9 }, Date { ..day, year: 1969 })

@@ -13,6 +13,8 @@ pub type HourlyCents = Int where 0 <= it <= 1_000_000_000
 
 pub data Window { from: Minute, until: Minute } where from < until
 
+pub fn Window.covers(self, inner: Window) -> Bool { @from <= inner.from and inner.until <= @until }
+
 // Each window ends before the next begins.
 pub fn are_in_order(windows: [Window]) -> Bool {
   every i in 1..windows.size { windows[i - 1].until < windows[i].from }
@@ -84,6 +86,11 @@ fn can_be_taken(breaks: [Break], shots: [Shot]) -> Bool {
   }
 }
 
+// What has a place in a day's order.
+pub type Item = look(Look) | pause(BreakTerms)
+
+pub data Slot { item: Item, start: Minute }
+
 // Shots and breaks, each in the order that they're taken, which can all be worked.
 pub type Timetable { pub readonly shots: List<Shot> = [], pub readonly breaks: List<Break> = [] }
   claim @shots.size <= max_shots
@@ -118,10 +125,26 @@ pub fn Timetable.looks(self) -> List<Look> { @shots.map(shot => shot.look) }
 
 pub fn Timetable.has(self, look: Look) -> Bool { @shots.any(shot => shot.look == look) }
 
-// Whether it has the same outfits in another order.
+// The shots and the breaks together, in order of time.
+pub fn Timetable.slots(self) -> List<Slot> {
+  shots = @shots.map(shot => Slot { item: :look(shot.look), start: shot.start })
+  breaks = @breaks.map(pause => Slot { item: :pause(pause.terms), start: pause.start })
+  (shots + breaks).sorted_by(slot => slot.start)
+}
+
+// The day's order.
+pub fn Timetable.items(self) -> List<Item> { @slots().map(slot => slot.item) }
+
+// Their times may differ.
+pub fn Timetable.has_same_breaks(self, other: Timetable) -> Bool {
+  @breaks.size == other.breaks.size
+    and other.breaks.all(pause => @breaks.any(it => it.terms == pause.terms))
+}
+
+// Whether it has the same outfits, and either they or the same breaks have other places.
 pub fn Timetable.is_reordering_of(self, other: Timetable) -> Bool {
   @shots.size == other.shots.size
-    and @looks() != other.looks()
+    and (@looks() != other.looks() or (@has_same_breaks(other) and @items() != other.items()))
     and @shots.all(shot => other.shots.any(it => it.look.outfit == shot.look.outfit))
 }
 
