@@ -1,4 +1,4 @@
-// Improves an order of shots by local exchanges.
+// Improves an order of shots by local exchanges. The crew's breaks are exchanged just as shots are.
 import ./timing { Timer, Timing }
 
 // A plan stops searching after timing this many shots, which is more than one whole sweep of the

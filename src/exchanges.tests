@@ -14,7 +14,8 @@ fn wasteful_day() -> Timer {
   var long = look("b", "bea")
   long.shot_minutes = 60
   open: List<Window> = [Window { from: 540, until: 1_080 }]
-  Timer([look("a1", "ada"), long, look("a2", "ada")], Map.of_pairs([("ada", open), ("bea", open)]))
+  items = samples.items_of([look("a1", "ada"), long, look("a2", "ada")])
+  Timer(items, Map.of_pairs([("ada", open), ("bea", open)]))
 }
 
 test "a long shot is moved out from between a model's two" {
@@ -37,7 +38,7 @@ test "no swap or move of a shot beats a settled order" (
   sketches: [Sketch; 5],
   diaries: [Diary; 3],
 ) {
-  timer = Timer(samples.looks_from(sketches), samples.availability_from(diaries))
+  timer = Timer(samples.items_from(sketches, []), samples.availability_from(diaries))
   first = timer.time([0, 1, 2, 3, 4]) else return
   best = searched(timer, [0, 1, 2, 3, 4])
   expect best.is_settled and best.order.sorted() == [0, 1, 2, 3, 4]

@@ -4,7 +4,7 @@ part of timing
 
 pub data Move { order: List<Size>, timing: Timing }
 
-// Models are numbered from 0 up to this.
+// Models are numbered from 0 up to this. Each break has one, so it's tried at every place too.
 pub fn Timer.model_count(self) -> Size { @models.size }
 
 // Takes a model's shots out of a workable order, and puts them back one after another, to start in

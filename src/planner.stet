@@ -7,7 +7,7 @@ import ./calls
 import ./exchanges { Search }
 import ./room { Fit }
 import ./shoot { Shoot }
-import ./timetable { Look, Window }
+import ./timetable { Item, Look, Window }
 import ./timing { Availability, Timer, Timing }
 
 pub type Obstacle = model_unavailable | no_room
@@ -19,11 +19,13 @@ pub data Outcome { left_out: List<LeftOut>, improvement: Improvement }
 // Trying a candidate beside one booked shot takes about as long as timing this many shots.
 const placing_effort = 10
 
-// No outfit is lost. If none is added either, the day is as it was, or is cheaper by `saved_cents`.
+// No outfit or break is lost. If no outfit is added either, the day is as it was, or is cheaper by
+// `saved_cents`.
 pub spec fn is_fair_plan(before: Shoot, after: Shoot, saved_cents: Int) -> Bool {
   spec (was, now) = (before.timetable, after.timetable)
   shoot.differs_only_in_timetable(before, after)
     and shoot.keeps_outfits(was, now)
+    and shoot.keeps_breaks(was, now)
     and now.shots.size >= was.shots.size
     and if now.shots.size == was.shots.size {
       shoot.keeps_outfits(now, was)
@@ -32,7 +34,12 @@ pub spec fn is_fair_plan(before: Shoot, after: Shoot, saved_cents: Int) -> Bool 
     }
 }
 
-// Each candidate is booked or listed. One that's listed fits nowhere, and has the right reason.
+spec fn has_no_room(look: Look, day: Shoot, availability: Availability) -> Bool {
+  day.timetable.shots.size >= timetable.max_shots
+    or room.fits_nowhere(:look(look), day, availability)
+}
+
+// Each candidate is booked or listed. One that's listed has no room, and has the right reason.
 pub spec fn explains(
   left_out: [LeftOut],
   candidates: [Look],
@@ -46,7 +53,7 @@ pub spec fn explains(
     and every left in left_out {
       any candidate in candidates {
         candidate.outfit == left.outfit
-          and room.fits_nowhere(candidate, day, availability)
+          and has_no_room(candidate, day, availability)
           and (left.reason is :no_room) == room.fits_alone(candidate, day, availability)
       }
     }
@@ -85,10 +92,10 @@ pub fn plan(
     // A reordering would make the list stale, so each one is followed by a placing.
     invariant explains(left_out, candidates, day, availability)
 
-    order = day.timetable.looks()
+    order = day.timetable.items()
     total.add(improve(edit day, availability, :shots, edit effort_left))
     shot_count = day.timetable.shots.size
-    if day.timetable.looks() != order {
+    if day.timetable.items() != order {
       left_out = place(edit day, candidates, availability)
       effort_left -= placing_effort * left_out.size * shot_count
       if day.timetable.shots.size > shot_count { continue }
@@ -124,16 +131,18 @@ fn place(edit day: Shoot, candidates: [Look], availability: Availability) -> Lis
   claim explains(result, candidates, day, availability)
   claim shoot.differs_only_in_timetable(old day, day)
   claim shoot.keeps_outfits(old day.timetable, day.timetable)
+  claim shoot.keeps_breaks(old day.timetable, day.timetable)
   claim day.timetable == old day.timetable
     or day.timetable.shots.size > old day.timetable.shots.size
 
   usable = usable_windows(day, availability)
-  var looks = day.timetable.looks(), left_out = List<LeftOut>()
+  most_items = timetable.max_shots + day.timetable.breaks.size
+  var items = day.timetable.items(), left_out = List<LeftOut>()
   spec var refused = List<Look>()
   for done, candidate in candidates {
-    invariant looks == day.timetable.looks() or looks.size > day.timetable.shots.size
+    invariant items == day.timetable.items() or items.size > day.timetable.items().size
     invariant every i in 0..done {
-      looks.any(it => it.outfit == candidates[i].outfit)
+      items.any(it => it.is_outfit(candidates[i].outfit))
         or left_out.any(left => left.outfit == candidates[i].outfit)
     }
 
@@ -144,41 +153,46 @@ fn place(edit day: Shoot, candidates: [Look], availability: Availability) -> Lis
         and (left_out[i].reason is :no_room) == has_a_window(refused[i], usable)
     }
 
-    invariant every i in 0..refused.size { has_no_fit(refused[i], looks, usable) }
+    invariant items.size >= most_items
+      or every i in 0..refused.size { has_no_fit(:look(refused[i]), items, usable) }
 
-    if looks.any(it => it.outfit == candidate.outfit) { continue }
+    if items.any(it => it.is_outfit(candidate.outfit)) { continue }
 
-    look = at_booked_rate(candidate, looks)
+    look = at_booked_rate(candidate, items)
     if not can_go_alone(look, usable) {
       spec refused = refused + [candidate]
       left_out.push(LeftOut { outfit: look.outfit, reason: :model_unavailable })
-    } else if best_position(looks, look, usable) is some(position) {
+    } else if items.size < most_items and best_position(items, look, usable) is some(position) {
       prove every i in 0..refused.size {
-        has_no_fit(refused[i], looks[..position] + [look] + looks[position..], usable)
+        has_no_fit(
+          :look(refused[i]),
+          items[..position] + [Item.look(look)] + items[position..],
+          usable,
+        )
       } by {
-        booking_only_takes_room(refused[i], looks, position, look, usable)
+        booking_only_takes_room(:look(refused[i]), items, position, :look(look), usable)
       }
 
-      looks.insert(position, look)
+      items.insert(position, :look(look))
     } else {
       spec refused = refused + [candidate]
       left_out.push(LeftOut { outfit: look.outfit, reason: :no_room })
     }
   }
 
-  spec placed = looks
-  if looks.size > day.timetable.shots.size {
-    (order, timer) = (in_order(looks.size), Timer(looks, usable))
+  spec placed = items
+  if items.size > day.timetable.items().size {
+    (order, timer) = (in_order(items.size), Timer(items, usable))
     timing = timer.time(order) else panic("each outfit was placed where it fits")
     day.book(timer.timetable(order, timing)) catch fault { panic("a placing was refused: {fault}") }
   }
 
-  prove day.timetable.looks() == placed and are_cut_to_hours(usable, availability, day)
+  prove day.timetable.items() == placed and are_cut_to_hours(usable, availability, day)
   prove every i in 0..refused.size {
-    room.fits_nowhere(refused[i], day, availability)
+    has_no_room(refused[i], day, availability)
       and has_a_window(refused[i], usable) == room.fits_alone(refused[i], day, availability)
   } by {
-    cutting_loses_no_room(refused[i], day, availability, usable)
+    cutting_loses_no_room(:look(refused[i]), day, availability, usable)
   }
 
   left_out
@@ -211,10 +225,11 @@ fn improve(
   claim day.timetable.shots.size == old day.timetable.shots.size
   claim shoot.keeps_outfits(old day.timetable, day.timetable)
   claim shoot.keeps_outfits(day.timetable, old day.timetable)
+  claim shoot.keeps_breaks(old day.timetable, day.timetable)
 
   cost_before = calls.cost(day.timetable)
-  timer = Timer(day.timetable.looks(), usable_windows(day, availability))
-  current = Search { order: in_order(day.timetable.shots.size), timing: Timing.of(day.timetable) }
+  timer = Timer(day.timetable.items(), usable_windows(day, availability))
+  current = Search { order: in_order(timer.items.size), timing: Timing.of(day.timetable) }
   best = match moving {
     :shots => exchanges.search(timer, current.order, edit effort)
     :shots_once => exchanges.sweep(timer, current, edit effort)
@@ -250,33 +265,36 @@ fn usable_windows(day: Shoot, availability: Availability) -> Availability {
 }
 
 // A model keeps the rate at which they were booked for the day.
-fn at_booked_rate(look: Look, booked: [Look]) -> Look {
-  earlier = booked.first_where(it => it.model == look.model) else return look
-  Look { ..look, hourly_cents: earlier.hourly_cents }
+fn at_booked_rate(look: Look, booked: [Item]) -> Look {
+  for item in booked {
+    if item is :look(earlier) and earlier.model == look.model {
+      return Look { ..look, hourly_cents: earlier.hourly_cents }
+    }
+  }
+
+  look
 }
 
 fn can_go_alone(look: Look, usable: Availability) -> Bool {
   claim result == has_a_window(look, usable)
 
   prove every start: Int {
-    room.is_workable([look], [start], usable) == room.is_free(look, start, usable)
+    room.is_workable([:look(look)], [start], usable) == room.is_free(:look(look), start, usable)
   }
 
-  Timer([look], usable).time([0]) is not none
+  Timer([:look(look)], usable).time([0]) is not none
 }
 
-// Prefers the position that ends the day soonest, which leaves room for other outfits. Among those
-// it takes the cheapest, and then the last.
-fn best_position(booked: [Look], look: Look, usable: Availability) -> Size? {
+// Prefers the position that ends the shots soonest, which leaves room for other outfits. Among
+// those it takes the cheapest, and then the last.
+fn best_position(booked: [Item], look: Look, usable: Availability) -> Size? {
   claim if result is some(position) {
     position <= booked.size
   } else {
-    has_no_fit(look, booked, usable)
+    has_no_fit(:look(look), booked, usable)
   }
 
-  if booked.size >= timetable.max_shots { return none }
-
-  timer = Timer(booked + [look], usable)
+  timer = Timer(booked + [Item.look(look)], usable)
   order = in_order(booked.size)
   timer.openings(order, booked.size).min_by(position => {
     timing = timer.time(order[..position] + [booked.size] + order[position..])

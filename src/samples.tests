@@ -1,5 +1,5 @@
 // Looks, shots and breaks for the tests of scheduling.
-import ./timetable { Break, BreakTerms, Look, Piece, Shot, Stops, Timetable, Window }
+import ./timetable { Break, BreakTerms, Item, Look, Piece, Shot, Stops, Timetable, Window }
 
 // It takes 10 minutes to put on and 20 to shoot, and each garment takes 15 to steam. The model
 // earns a euro a minute.
@@ -52,6 +52,24 @@ pub fn look_from(outfit: Str, sketch: Sketch) -> Look {
 
 pub fn looks_from(sketches: [Sketch]) -> List<Look> {
   List.filled_by(sketches.size, i => look_from("o{i}", sketches[i]))
+}
+
+pub fn items_of(looks: [Look]) -> List<Item> { looks.map(it => Item.look(it)) }
+
+// A break, whose range lies between minutes 0 and 150, and how many items come before it.
+pub data BreakSketch { place: Short, from: Short, extra: Short, slack: Short, stops: Stops }
+
+pub fn items_from(sketches: [Sketch], breaks: [BreakSketch?]) -> List<Item> {
+  var items = items_of(looks_from(sketches))
+  for number, drawn in breaks {
+    sketch = drawn else continue
+    (from, minutes) = (5 * sketch.from, 1 + sketch.extra)
+    range = Window { from, until: from + minutes + 6 * (12 - sketch.slack) }
+    asked = BreakTerms { ..terms("p{number}", sketch.stops), minutes, range }
+    items.insert(sketch.place % (items.size + 1), :pause(asked))
+  }
+
+  items
 }
 
 // A model's two windows, which lie between minutes 0 and 170.

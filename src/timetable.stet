@@ -89,6 +89,8 @@ fn can_be_taken(breaks: [Break], shots: [Shot]) -> Bool {
 // What has a place in a day's order.
 pub type Item = look(Look) | pause(BreakTerms)
 
+pub fn Item.is_outfit(self, outfit: Str) -> Bool { self is :look(look) and look.outfit == outfit }
+
 pub data Slot { item: Item, start: Minute }
 
 // Shots and breaks, each in the order that they're taken, which can all be worked.

@@ -1,10 +1,11 @@
-// Gives times to shots in a given order. The planner tries many orders, so models and garments are
-// numbered once, and an order is timed in two passes over it.
+// Gives times to shots and breaks in a given order. The planner tries many orders, so models and
+// garments are numbered once, and an order is timed in two passes over it. A break is timed as the
+// only shot of an unpaid model of its own, who is free just during its range.
 part model_moves, proofs/timing
 
 import ./calls
 import ./room { Fit }
-import ./timetable { HourlyCents, Look, Minutes, Shot, Timetable, Window }
+import ./timetable { Break, HourlyCents, Item, Look, Minutes, Shot, Timetable, Window }
 
 // When each model can work, in order. A shot and its dressing have to fit in one window.
 pub type Availability = Map<Text, List<Window>>
@@ -16,73 +17,103 @@ data Model { hourly_cents: HourlyCents, windows: List<Window> }
 // its end. A model's resource has the model's own number.
 data Need { resource: Size, rest: Minutes }
 
-data Job { model: Size, dress_minutes: Int, shot_minutes: Int, needs: List<Need> }
+data Job {
+  model: Size,
+  dress_minutes: Int = 0,
+  shot_minutes: Int,
+  needs: List<Need> = [],
+  stops_dressing: Bool = false,
+}
 
-// An order is a list of positions in `looks`.
+// An order is a list of positions in `items`.
 pub type Timer {
-  pub readonly looks: List<Look>,
+  pub readonly items: List<Item>,
   pub readonly availability: ProofOnly<Availability>,
   jobs: List<Job>,
   models: List<Model>,
   resource_count: Size,
 }
-  // The numbering asks no more of a shot than its look does.
-  claim @jobs.size == @looks.size
-  claim every i in 0..@jobs.size { is_job_for(@jobs[i], @looks[i], @models, @availability) }
+  // The numbering asks no more of a job than its item does.
+  claim @jobs.size == @items.size
+  claim every i in 0..@jobs.size { is_job_for(@jobs[i], @items[i], @models, @availability) }
   claim every i in 0..@jobs.size {
     every j in 0..@jobs.size {
-      shares_only_as_looks_do(@jobs[i], @looks[i], @jobs[j], @looks[j])
+      shares_only_as_looks_do(@jobs[i], @items[i], @jobs[j], @items[j])
     }
   }
 
-// The start of each shot of an order, when the last one ends, and what they cost in cents.
+// The start of each item of an order, when its last shot ends, and what it costs in cents.
 pub data Timing { starts: List<Int>, end: Int, cost: Int }
 
 pub fn Timing.of(day: Timetable) -> Timing {
-  starts = day.shots.map(shot => Int(shot.start))
+  starts = day.slots().map(slot => Int(slot.start))
   Timing { starts, end: day.shots.last()?.end() else 0, cost: calls.cost(day) }
 }
 
-pub fn Timer.new(take looks: List<Look>, availability: Availability) -> Timer {
-  claim result.looks == old looks and identical(result.availability, availability)
+fn Model.of(item: Item, availability: Availability) -> Model {
+  match item {
+    :look(look) => Model {
+      hourly_cents: look.hourly_cents,
+      windows: availability.get(look.model) else [],
+    }
+    :pause(terms) => Model { hourly_cents: 0, windows: [terms.range] }
+  }
+}
 
-  var model_numbers = Map<Text, Size>(), models = List<Model>()
+pub fn Timer.new(take items: List<Item>, availability: Availability) -> Timer {
+  claim result.items == old items and identical(result.availability, availability)
+
+  var model_numbers = Map<Text, Size>(), models = List<Model>(), item_models = List<Size>()
   spec var names = List<Text>()
-  for look in looks {
-    invariant names.size == models.size
+  for at, item in items {
+    invariant names.size == models.size and item_models.size == at
     invariant every name, number in model_numbers {
       number < models.size
         and names[number] == name
         and models[number].windows == (availability.get(name) else [])
     }
 
-    if model_numbers.has(look.model) { continue }
-    spec names = names + [look.model]
-    model_numbers[look.model] = models.size
-    models.push(Model {
-      hourly_cents: look.hourly_cents,
-      windows: availability.get(look.model) else [],
-    })
+    invariant every i in 0..at {
+      is_model_of(item_models[i], items[i], models, names, availability)
+    }
+
+    model = match item {
+      :look(look) => model_numbers.get_or_insert(look.model, models.size)
+      :pause(_) => models.size
+    }
+
+    item_models.push(model)
+    if model < models.size { continue }
+    spec names = names + [name_of(item)]
+    models.push(Model.of(item, availability))
   }
 
   var garment_numbers = Map<Text, Size>(), jobs = List<Job>()
   spec var codes = List<Text>()
-  for at, look in looks {
+  for at, item in items {
     invariant are_numbered(garment_numbers, codes, models.size)
     invariant jobs.size == at
-    invariant every i in 0..at { is_job_for(jobs[i], looks[i], models, availability) }
+    invariant every i in 0..at { is_job_for(jobs[i], items[i], models, availability) }
     invariant every i in 0..at {
-      every need in jobs[i].needs { is_need_of(need, looks[i], names, codes) }
+      every need in jobs[i].needs { is_need_of(need, items[i], names, codes) }
     }
 
-    model = model_numbers[look.model]
+    model = item_models[at]
+    look = match item {
+      :look(look) => look
+      :pause(terms) => {
+        jobs.push(Job { model, shot_minutes: terms.minutes, stops_dressing: terms.stops is :all })
+        continue
+      }
+    }
+
     var needs: List<Need> = [Need { resource: model, rest: 0 }]
     for piece in look.pieces {
       invariant every i in 0..at {
-        every need in jobs[i].needs { is_need_of(need, looks[i], names, codes) }
+        every need in jobs[i].needs { is_need_of(need, items[i], names, codes) }
       }
 
-      invariant every need in needs { is_need_of(need, look, names, codes) }
+      invariant every need in needs { is_need_of(need, item, names, codes) }
 
       spec codes = if garment_numbers.has(piece.code) { codes } else { codes + [piece.code] }
       unused = models.size + garment_numbers.size
@@ -99,36 +130,36 @@ pub fn Timer.new(take looks: List<Look>, availability: Availability) -> Timer {
   }
 
   resource_count = models.size + garment_numbers.size
-  Timer { looks, availability: proof_only(availability), jobs, models, resource_count }
+  Timer { items, availability: proof_only(availability), jobs, models, resource_count }
 }
 
 pub spec fn Timer.has_all(self, order: [Size]) -> Bool {
-  every index in order { index < @looks.size }
+  every index in order { index < @items.size }
 }
 
-pub spec fn Timer.looks_in(self, order: [Size]) -> [Look] {
+pub spec fn Timer.items_in(self, order: [Size]) -> [Item] {
   require @has_all(order)
-  claim result.size == order.size and every j in 0..order.size { result[j] == @looks[order[j]] }
+  claim result.size == order.size and every j in 0..order.size { result[j] == @items[order[j]] }
 
-  order.map(index => @looks[index])
+  order.map(index => @items[index])
 }
 
 pub spec fn Timer.is_fit(self, fit: Fit, order: [Size], extra: Size) -> Bool {
   @has_all(order)
-    and extra < @looks.size
-    and room.is_fit(fit, @looks_in(order), @looks[extra], @availability)
+    and extra < @items.size
+    and room.is_fit(fit, @items_in(order), @items[extra], @availability)
 }
 
-// Returns none if the shots can't be taken in this order, whatever their times.
+// Returns none if the items can't be taken in this order, whatever their times.
 pub fn Timer.time(self, order: [Size]) -> Timing? {
   claim if @has_all(order) and result is not none {
     every index in order {
-      any start: Int { room.is_free(@looks[index], start, @availability) }
+      any start: Int { room.is_free(@items[index], start, @availability) }
     }
   }
 
   claim if @has_all(order) and result is none {
-    every times: List<Int> { not room.is_workable(@looks_in(order), times, @availability) }
+    every times: List<Int> { not room.is_workable(@items_in(order), times, @availability) }
   }
 
   @timing_from(order, try @earliest_starts(order))
@@ -163,28 +194,33 @@ fn Timer.starts_from(self, order: [Size], wanted: [Int]) -> List<Int>? {
 
 fn Timer.timing_from(self, order: [Size], take workable: List<Int>) -> Timing {
   var starts = workable
-  @close_gaps(order, edit starts)
-  end = if order.last() is some(last) {
-    starts[order.size - 1] + @jobs[last].shot_minutes
-  } else {
-    0
-  }
-
+  last_shot = order.find_last_where(index => @items[index] is :look(_))
+    else return Timing { starts, end: 0, cost: 0 }
+  @close_gaps(order, last_shot, edit starts)
+  end = starts[last_shot] + @jobs[order[last_shot]].shot_minutes
   cost = @cost(order, starts)
   Timing { starts, end, cost }
 }
 
 // The timetable checks the times by its own rules, which share no code with this module.
 pub fn Timer.timetable(self, order: [Size], timing: Timing) -> Timetable {
-  claim if @has_all(order) { result.looks() == @looks_in(order) }
+  claim if @has_all(order) { result.items() == @items_in(order) }
 
-  shots =
-    List.filled_by(order.size, at => Shot { look: @looks[order[at]], start: timing.starts[at] })
-  Timetable.of(shots) else panic("shots that were timed don't clash")
+  var shots = List<Shot>(), breaks = List<Break>()
+  for at, index in order {
+    match @items[index] {
+      :look(look) => shots.push(Shot { look, start: timing.starts[at] })
+      :pause(terms) => breaks.push(Break { terms, start: timing.starts[at] })
+    }
+  }
+
+  day = Timetable.of(shots, breaks) else panic("items that were timed don't clash")
+  if day.items() != order.map(index => @items[index]) { panic("an order's times rise") }
+  day
 }
 
-// Returns each position of a workable order at which one more look could be inserted. It fits if
-// its earliest start after the shots before it is no later than its latest start before the others.
+// Returns each position of a workable order at which one more item could be inserted. It fits if
+// its earliest start after the items before it is no later than its latest start before the others.
 pub fn Timer.openings(self, order: [Size], extra: Size) -> List<Size> {
   claim every fit: Fit {
     if @is_fit(fit, order, extra) { result.has(fit.at) }
@@ -249,17 +285,19 @@ pub fn Timer.openings(self, order: [Size], extra: Size) -> List<Size> {
   openings.reversed()
 }
 
-// A pass from the start of the day knows when the set and each resource are next free.
-data Forward { set_free_at: Int, free_at: List<Int> }
+// A pass from the start of the day knows when the set, the dressing rooms and each resource are
+// next free.
+data Forward { set_free_at: Int, rooms_free_at: Int, free_at: List<Int> }
 
 fn Timer.forward(self) -> Forward {
-  Forward { set_free_at: 0, free_at: List.filled(@resource_count, 0) }
+  Forward { set_free_at: 0, rooms_free_at: 0, free_at: List.filled(@resource_count, 0) }
 }
 
 fn Forward.add(edit self, job: Job, start: Int) {
   claim @follows(old self, job, start)
 
   @set_free_at = start + job.shot_minutes
+  if job.stops_dressing { @rooms_free_at = @set_free_at }
   for need in job.needs { @free_at[need.resource] = @set_free_at + need.rest }
 }
 
@@ -267,7 +305,7 @@ fn Timer.earliest_start(self, forward: Forward, job: Job) -> Int? {
   claim @is_earliest(result, forward, job)
   claim if result is some(start) { @is_in_window(job, start) }
 
-  var ready = forward.set_free_at - job.dress_minutes
+  var ready = max(forward.set_free_at - job.dress_minutes, forward.rooms_free_at)
   for need in job.needs { ready = max(ready, forward.free_at[need.resource]) }
 
   length = job.dress_minutes + job.shot_minutes
@@ -277,25 +315,30 @@ fn Timer.earliest_start(self, forward: Forward, job: Job) -> Int? {
 }
 
 // A pass from the end of the day knows when they're next needed.
-data Backward { set_needed_at: Int, needed_at: List<Int> }
+data Backward { set_needed_at: Int, rooms_needed_at: Int, needed_at: List<Int> }
 
 const unneeded = Int.max_value()
 
 fn Timer.backward(self) -> Backward {
-  Backward { set_needed_at: unneeded, needed_at: List.filled(@resource_count, unneeded) }
+  Backward {
+    set_needed_at: unneeded,
+    rooms_needed_at: unneeded,
+    needed_at: List.filled(@resource_count, unneeded),
+  }
 }
 
 fn Backward.add(edit self, job: Job, start: Int) {
   claim @precedes(old self, job, start)
 
   @set_needed_at = start
+  @rooms_needed_at = min(@rooms_needed_at, start - job.dress_minutes)
   for need in job.needs { @needed_at[need.resource] = start - job.dress_minutes }
 }
 
 fn Timer.latest_start(self, backward: Backward, job: Job) -> Int? {
   claim @is_latest(result, backward, job)
 
-  var due = backward.set_needed_at
+  var due = if job.stops_dressing { backward.rooms_needed_at } else { backward.set_needed_at }
   for need in job.needs {
     due = min(due, backward.needed_at[need.resource] - need.rest)
   }
@@ -308,17 +351,17 @@ fn Timer.latest_start(self, backward: Backward, job: Job) -> Int? {
 fn Timer.earliest_starts(self, order: [Size]) -> List<Int>? {
   claim if @has_all(order) and result is some(times) {
     times.size == order.size
-      and every j in 0..order.size { room.is_free(@looks[order[j]], times[j], @availability) }
+      and every j in 0..order.size { room.is_free(@items[order[j]], times[j], @availability) }
   }
 
   claim if @has_all(order) and result is none {
-    every times: List<Int> { not room.is_workable(@looks_in(order), times, @availability) }
+    every times: List<Int> { not room.is_workable(@items_in(order), times, @availability) }
   }
 
   var starts = List.filled(order.size, 0), forward = @forward()
   for at, index in order {
     invariant every times: List<Int> {
-      if @has_all(order) and room.is_workable(@looks_in(order), times, @availability) {
+      if @has_all(order) and room.is_workable(@items_in(order), times, @availability) {
         every j in at..order.size { forward.admits(@jobs[order[j]], times[j]) }
       }
     }
@@ -330,9 +373,9 @@ fn Timer.earliest_starts(self, order: [Size]) -> List<Int>? {
   starts
 }
 
-// A model who starts as early as they can may then have to wait. So this moves each shot as late as
-// it can go, except for the last of the day and the last of a model's several. No fee can rise.
-fn Timer.close_gaps(self, order: [Size], edit starts: List<Int>) {
+// A model who starts as early as they can may then have to wait. So this moves each item before the
+// day's last shot as late as it can go, except for the last of a model's several. No fee can rise.
+fn Timer.close_gaps(self, order: [Size], last_shot: Size, edit starts: List<Int>) {
   var shot_counts = List.filled(@models.size, 0)
   for index in order { shot_counts[@jobs[index].model] += 1 }
 
@@ -340,7 +383,7 @@ fn Timer.close_gaps(self, order: [Size], edit starts: List<Int>) {
   for at, index in reverse order {
     job = @jobs[index]
     is_last_of_several = backward.needed_at[job.model] == unneeded and shot_counts[job.model] > 1
-    if not is_last_of_several and at < order.size - 1 {
+    if not is_last_of_several and at < last_shot {
       starts[at] = @latest_start(backward, job) else panic("the shot fits where it is")
     }
 

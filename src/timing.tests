@@ -1,13 +1,17 @@
-import ./samples { Diary, Sketch, look }
+import ./samples { BreakSketch, Diary, Sketch, look }
 
-fn starts(take looks: List<Look>, windows: [(Str, Int, Int)]) -> List<Int>? {
+fn starts(looks: [Look], windows: [(Str, Int, Int)]) -> List<Int>? {
+  item_starts(samples.items_of(looks), windows)
+}
+
+fn item_starts(take items: List<Item>, windows: [(Str, Int, Int)]) -> List<Int>? {
   var availability = Map<Text, List<Window>>()
   for (model, from, until) in windows {
     availability.get_or_insert(model, []).push(Window { from, until })
   }
 
-  order = List.filled_by(looks.size, i => Size(i))
-  Timer(looks, availability).time(order)?.starts
+  order = List.filled_by(items.size, i => Size(i))
+  Timer(items, availability).time(order)?.starts
 }
 
 test "a shared garment is steamed and put on before its next shot" {
@@ -28,17 +32,46 @@ test "nobody dresses during a break" {
 
 expect starts([look("a", "ada")], []) is none
 
-// Tries each minute in turn, and takes the first at which the shot can be worked.
-fn slow_earliest(looks: [Look], availability: Availability) -> Timetable? {
-  var day = Timetable.empty()
-  for next in looks {
-    start = try List.filled_by(200, i => i).find_where(minute => {
-      shot = Shot { look: next, start: minute }
-      availability[next.model].any(window => shot.fits(window))
-        and Timetable.of(day.shots + [shot]) is not none
-    })
+test "a break is taken late if that spares a model a wait, but ends before anyone has to dress" {
+  var slow = look("c", "ada")
+  slow.dress_minutes = 50
+  (stops, lunch) = each((timetable.Stops.all, 710), (timetable.Stops.set, 740))
+  items: List<Item> = [
+    :look(look("a", "ada")),
+    :pause(samples.terms("lunch", stops)),
+    :look(look("b", "bea")),
+    :look(slow),
+  ]
+  windows = [("ada", 540, 900), ("bea", 760, 900)]
+  expect item_starts(items, windows) == [lunch - 20, lunch, 770, 790]
+}
 
-    day = try Timetable.of(day.shots + [Shot { look: next, start }])
+// Returns the day with the item at its end, if that can be worked.
+fn followed_by(day: Timetable, item: Item, start: Int, availability: Availability) -> Timetable? {
+  if day.slots().any(slot => slot.start >= start) { return none }
+
+  match item {
+    :look(next) => {
+      shot = Shot { look: next, start }
+      if not availability[next.model].any(window => shot.fits(window)) { return none }
+      Timetable.of(day.shots + [shot], day.breaks)
+    }
+    :pause(terms) => {
+      if start < terms.range.from or start + terms.minutes > terms.range.until { return none }
+      Timetable.of(day.shots, day.breaks + [Break { terms, start }])
+    }
+  }
+}
+
+// Tries each minute in turn, and takes the first at which the item can be worked.
+fn slow_earliest(items: [Item], availability: Availability) -> Timetable? {
+  var day = Timetable.empty()
+  for next in items {
+    start = try List
+      .filled_by(200, i => i)
+      .find_where(minute => { followed_by(day, next, minute, availability) is not none })
+
+    day = try followed_by(day, next, start, availability)
   }
 
   day
@@ -46,11 +79,13 @@ fn slow_earliest(looks: [Look], availability: Availability) -> Timetable? {
 
 test "an order is timed whenever it can be, and costs no more than at its earliest" (
   sketches: List<Sketch>,
+  breaks: [BreakSketch?; 3],
   diaries: [Diary; 3],
 ) {
-  (looks, availability) = (samples.looks_from(sketches), samples.availability_from(diaries))
-  (timer, order) = (Timer(looks, availability), List.filled_by(looks.size, i => Size(i)))
-  earliest = slow_earliest(looks, availability) else {
+  items = samples.items_from(sketches, breaks[..each(0, 3)])
+  availability = samples.availability_from(diaries)
+  (timer, order) = (Timer(items, availability), List.filled_by(items.size, i => Size(i)))
+  earliest = slow_earliest(items, availability) else {
     expect timer.time(order) is none
     return
   }
@@ -62,13 +97,15 @@ test "an order is timed whenever it can be, and costs no more than at its earlie
   expect timing.end == (earliest.shots.last()?.end() else 0)
 }
 
-test "the openings for a look are just the positions at which it can be timed" (
+test "the openings for an item are just the positions at which it can be timed" (
   sketches: List<Sketch>,
+  breaks: [BreakSketch?; 3],
   diaries: [Diary; 3],
 ) {
-  timer = Timer(samples.looks_from(sketches), samples.availability_from(diaries))
+  items = samples.items_from(sketches, breaks[..each(0, 3)])
+  timer = Timer(items, samples.availability_from(diaries))
   var order = List<Size>()
-  for extra in 0..sketches.size {
+  for extra in 0..items.size {
     workable = List
       .filled_by(order.size + 1, i => Size(i))
       .filter(at => timer.time(order[..at] + [extra] + order[at..]) is not none)

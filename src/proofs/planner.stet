@@ -3,38 +3,37 @@
 part of planner
 
 spec fn are_cut_to_hours(usable: Availability, availability: Availability, day: Shoot) -> Bool {
-  every look: Look {
+  every item: Item {
     every start: Int {
-      room.is_free(look, start, usable)
-        == (room.is_free(look, start, availability) and room.is_in_hours(look, start, day))
+      room.is_free(item, start, usable)
+        == (room.is_free(item, start, availability) and room.is_in_hours(item, start, day))
     }
   }
 }
 
 spec fn has_a_window(look: Look, usable: Availability) -> Bool {
-  any start: Int { room.is_free(look, start, usable) }
+  any start: Int { room.is_free(:look(look), start, usable) }
 }
 
-spec fn has_no_fit(look: Look, booked: [Look], usable: Availability) -> Bool {
-  booked.size >= timetable.max_shots
-    or every fit: Fit { not room.is_fit(fit, booked, look, usable) }
+spec fn has_no_fit(item: Item, booked: [Item], usable: Availability) -> Bool {
+  every fit: Fit { not room.is_fit(fit, booked, item, usable) }
 }
 
-// Times that fit the look in beside the new booking would also do without that booking.
+// Times that fit the item in beside the new booking would also do without that booking.
 proof fn booking_only_takes_room(
-  look: Look,
-  booked: [Look],
+  item: Item,
+  booked: [Item],
   at: Int,
-  added: Look,
+  added: Item,
   usable: Availability,
 ) {
-  require 0 <= at <= booked.size, has_no_fit(look, booked, usable)
+  require 0 <= at <= booked.size, has_no_fit(item, booked, usable)
 
   spec fuller = booked[..at] + [added] + booked[at..]
-  claim has_no_fit(look, fuller, usable)
+  claim has_no_fit(item, fuller, usable)
 
   prove every fit: Fit {
-    if room.is_fit(fit, fuller, look, usable) { booked.size >= timetable.max_shots }
+    if room.is_fit(fit, fuller, item, usable) { not has_no_fit(item, booked, usable) }
   } by {
     spec without = Fit {
       starts: fit.starts.without(at),
@@ -42,18 +41,22 @@ proof fn booking_only_takes_room(
       start: fit.start,
     }
 
-    prove room.is_fit(without, booked, look, usable)
+    prove room.is_fit(without, booked, item, usable)
   }
 }
 
 proof fn cutting_loses_no_room(
-  look: Look,
+  item: Item,
   day: Shoot,
   availability: Availability,
   usable: Availability,
 ) {
-  require are_cut_to_hours(usable, availability, day),
-    has_no_fit(look, day.timetable.looks(), usable)
-  claim room.fits_nowhere(look, day, availability)
-  claim has_a_window(look, usable) == room.fits_alone(look, day, availability)
+  require are_cut_to_hours(usable, availability, day)
+  claim if has_no_fit(item, day.timetable.items(), usable) {
+    room.fits_nowhere(item, day, availability)
+  }
+
+  claim if item is :look(look) {
+    has_a_window(look, usable) == room.fits_alone(look, day, availability)
+  }
 }

@@ -2,25 +2,55 @@
 // than any workable times, and a pass from the end is never earlier.
 part of timing
 
-// How jobs relate to looks.
+// How jobs relate to items.
 
-spec fn is_job_for(job: Job, look: Look, models: [Model], availability: Availability) -> Bool {
-  job.dress_minutes == look.dress_minutes
-    and job.shot_minutes == look.shot_minutes
-    and job.model < models.size
-    and models[job.model].windows == (availability.get(look.model) else [])
+spec fn windows_for(item: Item, availability: Availability) -> [Window] {
+  match item {
+    :look(look) => availability.get(look.model) else []
+    :pause(terms) => [terms.range]
+  }
 }
 
-spec fn shares_only_as_looks_do(job: Job, look: Look, other_job: Job, other_look: Look) -> Bool {
+spec fn name_of(item: Item) -> Text {
+  match item {
+    :look(look) => look.model
+    :pause(terms) => terms.name
+  }
+}
+
+spec fn is_model_of(
+  number: Size,
+  item: Item,
+  models: [Model],
+  names: [Text],
+  availability: Availability,
+) -> Bool {
+  number < min(models.size, names.size)
+    and names[number] == name_of(item)
+    and models[number].windows == windows_for(item, availability)
+}
+
+spec fn is_job_for(job: Job, item: Item, models: [Model], availability: Availability) -> Bool {
+  job.dress_minutes == room.dress_minutes(item)
+    and job.shot_minutes == room.set_minutes(item)
+    and job.stops_dressing == room.stops_dressing(item)
+    and job.model < models.size
+    and models[job.model].windows == windows_for(item, availability)
+}
+
+spec fn shares_only_as_looks_do(job: Job, item: Item, other_job: Job, other_item: Item) -> Bool {
   every need in job.needs {
     every other in other_job.needs {
       if need.resource == other.resource {
-        (look.model == other_look.model and need.rest == 0) or any piece in look.pieces {
-          piece.steam_minutes == need.rest and other_look.has_garment(piece.code)
-        }
+        item is :look(look) and other_item is :look(next) and holds_up(look, need.rest, next)
       }
     }
   }
+}
+
+spec fn holds_up(look: Look, rest: Int, next: Look) -> Bool {
+  (look.model == next.model and rest == 0)
+    or any piece in look.pieces { piece.steam_minutes == rest and next.has_garment(piece.code) }
 }
 
 spec fn are_numbered(numbers: Map<Text, Size>, codes: [Text], first: Int) -> Bool {
@@ -28,7 +58,8 @@ spec fn are_numbered(numbers: Map<Text, Size>, codes: [Text], first: Int) -> Boo
 }
 
 // Resources are the models in `names`, and then the garments in `codes`.
-spec fn is_need_of(need: Need, look: Look, names: [Text], codes: [Text]) -> Bool {
+spec fn is_need_of(need: Need, item: Item, names: [Text], codes: [Text]) -> Bool {
+  :look(look) = item else return false
   if need.resource < names.size {
     names[need.resource] == look.model and need.rest == 0
   } else {
@@ -47,13 +78,16 @@ spec fn Timer.is_in_window(self, job: Job, start: Int) -> Bool {
 // The pass from the start of the day.
 
 spec fn Forward.admits(self, job: Job, start: Int) -> Bool {
-  @set_free_at <= start and every need in job.needs {
-    if need.resource < @free_at.size { @free_at[need.resource] <= start - job.dress_minutes }
-  }
+  @set_free_at <= start
+    and @rooms_free_at <= start - job.dress_minutes
+    and every need in job.needs {
+      if need.resource < @free_at.size { @free_at[need.resource] <= start - job.dress_minutes }
+    }
 }
 
 spec fn Forward.follows(self, before: Forward, job: Job, start: Int) -> Bool {
   @set_free_at == start + job.shot_minutes
+    and @rooms_free_at == (if job.stops_dressing { @set_free_at } else { before.rooms_free_at })
     and @free_at.size == before.free_at.size
     and every resource in 0..@free_at.size {
       @free_at[resource] == before.free_at[resource] or any need in job.needs {
@@ -73,7 +107,8 @@ spec fn Timer.is_earliest(self, found: Int?, forward: Forward, job: Job) -> Bool
 // The pass from the end of the day.
 
 spec fn Backward.admits(self, job: Job, start: Int) -> Bool {
-  start + job.shot_minutes <= @set_needed_at and every need in job.needs {
+  spec due = if job.stops_dressing { @rooms_needed_at } else { @set_needed_at }
+  start + job.shot_minutes <= due and every need in job.needs {
     if need.resource < @needed_at.size {
       start + job.shot_minutes + need.rest <= @needed_at[need.resource]
     }
@@ -82,6 +117,7 @@ spec fn Backward.admits(self, job: Job, start: Int) -> Bool {
 
 spec fn Backward.precedes(self, before: Backward, job: Job, start: Int) -> Bool {
   @set_needed_at == start
+    and @rooms_needed_at == min(before.rooms_needed_at, start - job.dress_minutes)
     and @needed_at.size == before.needed_at.size
     and every resource in 0..@needed_at.size {
       @needed_at[resource] == before.needed_at[resource]
