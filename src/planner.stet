@@ -1,5 +1,5 @@
-// Places outfits in a shoot, and improves their order. The planner only proposes timetables, and
-// the shoot decides whether to adopt them.
+// Places outfits and breaks in a shoot, and improves their order. The planner only proposes
+// timetables, and the shoot decides whether to adopt them.
 part proofs/planner
 
 import json { Json }
@@ -7,7 +7,7 @@ import ./calls
 import ./exchanges { Search }
 import ./room { Fit }
 import ./shoot { Shoot }
-import ./timetable { Item, Look, Window }
+import ./timetable { BreakTerms, Item, Look, Timetable, Window }
 import ./timing { Availability, Timer, Timing }
 
 pub type Obstacle = model_unavailable | no_room
@@ -162,7 +162,8 @@ fn place(edit day: Shoot, candidates: [Look], availability: Availability) -> Lis
     if not can_go_alone(look, usable) {
       spec refused = refused + [candidate]
       left_out.push(LeftOut { outfit: look.outfit, reason: :model_unavailable })
-    } else if items.size < most_items and best_position(items, look, usable) is some(position) {
+    } else if items.size < most_items
+        and best_position(items, :look(look), usable, outfit_rank) is some(position) {
       prove every i in 0..refused.size {
         has_no_fit(
           :look(refused[i]),
@@ -182,9 +183,7 @@ fn place(edit day: Shoot, candidates: [Look], availability: Availability) -> Lis
 
   spec placed = items
   if items.size > day.timetable.items().size {
-    (order, timer) = (in_order(items.size), Timer(items, usable))
-    timing = timer.time(order) else panic("each outfit was placed where it fits")
-    day.book(timer.timetable(order, timing)) catch fault { panic("a placing was refused: {fault}") }
+    day.book(timetable_for(items, usable)) catch fault { panic("a placing was refused: {fault}") }
   }
 
   prove day.timetable.items() == placed and are_cut_to_hours(usable, availability, day)
@@ -196,6 +195,32 @@ fn place(edit day: Shoot, candidates: [Look], availability: Availability) -> Lis
   }
 
   left_out
+}
+
+// Gives a break a time, and shifts the rest of the day only if it has to. Returns false if it fits
+// nowhere. The shots that are booked have to fit `availability`.
+pub fn add_break(edit day: Shoot, terms: BreakTerms, availability: Availability) -> Bool {
+  require day.hours.covers(terms.range), day.timetable.breaks.size < timetable.max_breaks
+  claim shoot.differs_only_in_timetable(old day, day)
+  claim if result {
+    shoot.adds_break(old day.timetable, day.timetable, terms)
+  } else {
+    identical(day, old day) and room.fits_nowhere(:pause(terms), day, availability)
+  }
+
+  usable = usable_windows(day, availability)
+  proof cutting_loses_no_room(:pause(terms), day, availability, usable)
+  proposed = day.timetable.with_break(terms) else shifted_for(terms, day.timetable.items(), usable)
+  fuller = proposed else return false
+  day.add_break(terms, fuller) catch fault { panic("a break was refused: {fault}") }
+  true
+}
+
+fn shifted_for(terms: BreakTerms, booked: [Item], usable: Availability) -> Timetable? {
+  claim if result is none { has_no_fit(:pause(terms), booked, usable) }
+
+  position = try best_position(booked, :pause(terms), usable, break_rank)
+  timetable_for(booked[..position] + [Item.pause(terms)] + booked[position..], usable)
 }
 
 // It's settled unless the search was cut short, in which case another may save more.
@@ -285,22 +310,42 @@ fn can_go_alone(look: Look, usable: Availability) -> Bool {
   Timer([:look(look)], usable).time([0]) is not none
 }
 
+// Of the positions at which an item fits, the one with the lowest rank is best.
+type Rank = (Int, Int, Int)
+
 // Prefers the position that ends the shots soonest, which leaves room for other outfits. Among
 // those it takes the cheapest, and then the last.
-fn best_position(booked: [Item], look: Look, usable: Availability) -> Size? {
+fn outfit_rank(timing: Timing, position: Size) -> Rank { (timing.end, timing.cost, -position) }
+
+// No search follows the adding of a break, so the cost comes first.
+fn break_rank(timing: Timing, position: Size) -> Rank { (timing.cost, timing.end, position) }
+
+fn best_position(
+  booked: [Item],
+  item: Item,
+  usable: Availability,
+  rank: fn(Timing, Size) -> Rank,
+) -> Size? {
   claim if result is some(position) {
     position <= booked.size
   } else {
-    has_no_fit(:look(look), booked, usable)
+    has_no_fit(item, booked, usable)
   }
 
-  timer = Timer(booked + [Item.look(look)], usable)
+  timer = Timer(booked + [item], usable)
   order = in_order(booked.size)
   timer.openings(order, booked.size).min_by(position => {
     timing = timer.time(order[..position] + [booked.size] + order[position..])
       else panic("it fits an opening")
-    (timing.end, timing.cost, -position)
+    rank(timing, position)
   })
+}
+
+fn timetable_for(take items: List<Item>, usable: Availability) -> Timetable {
+  claim result.items() == old items
+
+  (order, timer) = (in_order(items.size), Timer(items, usable))
+  timer.timetable(order, timer.time(order) else panic("each item was placed where it fits"))
 }
 
 fn in_order(size: Size) -> List<Size> { List.filled_by(size, i => Size(i)) }

@@ -1,6 +1,6 @@
 import random
 import ./samples { Diary, Short, Sketch, look }
-import ./timetable { Piece, Shot }
+import ./timetable { Break, Piece, Shot, Slot }
 
 fn new_day(from: Int, until: Int) -> Shoot { Shoot(Window { from, until }) }
 
@@ -218,18 +218,32 @@ fn unbooked(day: Shoot, looks: [Look]) -> List<Look> {
   looks.filter(it => not day.timetable.has(it))
 }
 
-// Gives each shot the first minute from its own start that the rules allow, without the help of the
+// Gives each item the first minute from its own start that the rules allow, without the help of the
 // planner's timer.
-fn worked(wanted: [Shot], day: Shoot, availability: Availability) -> List<Shot>? {
-  var shots = List<Shot>()
-  for Shot { look: next, start } in wanted {
-    var shot = Shot { look: next, start: max(start, shots.last()?.end() else 0) }
+fn worked(wanted: [Slot], day: Shoot, availability: Availability) -> Timetable? {
+  var shots = List<Shot>(), breaks = List<Break>()
+  for slot in wanted {
+    start = max(slot.start, max(shots.last()?.end() else 0, breaks.last()?.end() else 0))
+    next = match slot.item {
+      :look(next) => next
+      :pause(terms) => {
+        if start + terms.minutes > terms.range.until { return none }
+        breaks.push(Break { terms, start: max(start, terms.range.from) })
+        continue
+      }
+    }
+
+    var shot = Shot { look: next, start }
     var ready = day.arrivals.get(next.model) else 0
     for earlier in shots {
       if earlier.look.model == next.model { ready = max(ready, earlier.end()) }
       for piece in earlier.look.pieces {
         if next.has_garment(piece.code) { ready = max(ready, earlier.end() + piece.steam_minutes) }
       }
+    }
+
+    for pause in breaks {
+      if pause.terms.stops is :all { ready = max(ready, pause.end()) }
     }
 
     windows = availability[next.model]
@@ -243,12 +257,22 @@ fn worked(wanted: [Shot], day: Shoot, availability: Availability) -> List<Shot>?
     shots.push(shot)
   }
 
-  shots
+  samples.timetable_of(shots, breaks)
 }
 
-// Whether the day could have these shots in this order, at any times.
-fn can_be_worked(looks: [Look], day: Shoot, availability: Availability) -> Bool {
-  worked(looks.map(it => Shot { look: it, start: 0 }), day, availability) is not none
+fn at_earliest(items: [Item]) -> List<Slot> { items.map(item => Slot { item, start: 0 }) }
+
+// Whether the day could have these items in this order, at any times.
+fn can_be_worked(items: [Item], day: Shoot, availability: Availability) -> Bool {
+  worked(at_earliest(items), day, availability) is not none
+}
+
+// Returns the cost of each workable place for the item among the others, with all at their
+// earliest.
+fn costs_with(item: Item, others: [Item], day: Shoot, availability: Availability) -> List<Int> {
+  List
+    .filled_by(others.size + 1, at => at_earliest(others[..at] + [item] + others[at..]))
+    .filter_map(order => worked(order, day, availability).map(calls.cost))
 }
 
 // The small efforts cut the search short, at different points.
@@ -258,17 +282,19 @@ test "an outfit is left out only if it fits nowhere in the day that's given" (se
   Drawn { day: before, candidates, availability } = draw_crowded(seed)
   var day = copy before
   outcome = plan(edit day, candidates, availability, each_effort())
-  (booked, others) = (day.timetable.looks(), unbooked(day, candidates))
+  (booked, others) = (day.timetable.items(), unbooked(day, candidates))
   expect outcome.left_out == others.map(it => LeftOut {
     outfit: it.outfit,
-    reason: if can_be_worked([it], day, availability) { :no_room } else { :model_unavailable },
+    reason: if can_be_worked([:look(it)], day, availability) {
+      :no_room
+    } else {
+      :model_unavailable
+    },
   })
 
   expect can_be_worked(booked, day, availability)
   for other in others {
-    for at in 0..=booked.size {
-      expect not can_be_worked(booked[..at] + [other] + booked[at..], day, availability)
-    }
+    expect costs_with(:look(other), booked, day, availability) == []
   }
 }
 
@@ -276,12 +302,13 @@ test "no shot of a plan could wait for the end of a break, and make the day chea
   Drawn { day: crowded, candidates, availability } = draw_crowded(seed)
   var day = Shoot(crowded.hours)
   _ = plan(edit day, candidates[..each(3, 6, 12)], availability, each_effort())
-  for at, shot in day.timetable.shots {
-    for window in availability[shot.look.model] {
-      var held = copy day.timetable.shots
-      held[at].start = max(shot.start, window.from)
-      shots = worked(held, day, availability) else continue
-      expect calls.cost(samples.timetable_of(shots)) >= calls.cost(day.timetable)
+  for at, slot in day.timetable.slots() {
+    :look(worn) = slot.item else continue
+    for window in availability[worn.model] {
+      var held = day.timetable.slots()
+      held[at].start = max(slot.start, window.from)
+      other = worked(held, day, availability) else continue
+      expect calls.cost(other) >= calls.cost(day.timetable)
     }
   }
 }
@@ -363,14 +390,16 @@ fn each_draw(seed: u64) -> Drawn { each(draw_roomy(seed), draw_crowded(seed)) }
 fn expect_no_cheaper_move(day: Shoot, availability: Availability) {
   (looks, cost) = (day.timetable.looks(), calls.cost(day.timetable))
   for model, windows in availability {
-    others = looks.filter(it => it.model != model).map(it => Shot { look: it, start: 0 })
+    others = at_earliest(
+      day.timetable.items().filter(it => not (it is :look(worn) and worn.model == model))
+    )
     for window in windows {
       own = looks
         .filter(it => it.model == model)
-        .map(it => Shot { look: it, start: window.from + it.dress_minutes })
+        .map(it => Slot { item: :look(it), start: window.from + it.dress_minutes })
       for at in 0..=others.size {
-        shots = worked(others[..at] + own + others[at..], day, availability) else continue
-        expect calls.cost(samples.timetable_of(shots)) >= cost
+        other = worked(others[..at] + own + others[at..], day, availability) else continue
+        expect calls.cost(other) >= cost
       }
     }
   }
@@ -401,8 +430,8 @@ test "an exchange that pays only after a model's move is made" {
 }
 
 fn expect_no_cheaper_exchange(day: Shoot, availability: Availability) {
-  wanted = day.timetable.looks().map(it => Shot { look: it, start: 0 })
-  var orders = List<List<Shot>>()
+  wanted = at_earliest(day.timetable.items())
+  var orders = List<List<Slot>>()
   for from in 0..wanted.size {
     for to in 0..wanted.size {
       var swapped = copy wanted
@@ -416,7 +445,62 @@ fn expect_no_cheaper_exchange(day: Shoot, availability: Availability) {
   }
 
   for order in orders {
-    shots = worked(order, day, availability) else continue
-    expect calls.cost(samples.timetable_of(shots)) >= calls.cost(day.timetable)
+    other = worked(order, day, availability) else continue
+    expect calls.cost(other) >= calls.cost(day.timetable)
+  }
+}
+
+// Half of them have little or no choice of time.
+fn draw_terms(edit rng: random.Rng, id: Str, hours: Window) -> BreakTerms {
+  minutes = 1 + rng.below((hours.until - hours.from) / 8)
+  from = hours.from + rng.below((hours.until - hours.from) * 2 / 3)
+  slack = if rng.below(2) == 0 { rng.below(10) } else { rng.below(180) }
+  range = Window { from, until: min(from + minutes + slack, hours.until) }
+  BreakTerms { id, name: id, minutes, range, stops: if rng.below(2) == 0 { :all } else { :set } }
+}
+
+// Returns the first start at which no minute of the break has work that it would stop.
+fn first_free_time(terms: BreakTerms, day: Timetable) -> Int? {
+  var busy = day.breaks.map(pause => (Int(pause.start), pause.end()))
+  for shot in day.shots {
+    busy.push((if terms.stops is :all { shot.dress_start() } else { shot.start }, shot.end()))
+  }
+
+  var free_minutes = 0
+  for minute in terms.range.from..terms.range.until {
+    free_minutes = if busy.any(((from, until)) => from <= minute < until) {
+      0
+    } else {
+      free_minutes + 1
+    }
+
+    if free_minutes == terms.minutes { return minute + 1 - terms.minutes }
+  }
+
+  none
+}
+
+test "a break takes the first free time, or else the cheapest place, or has none" (seed: u64) {
+  Drawn { day: drawn, candidates, availability } = each_draw(seed)
+  var day = copy drawn, rng = random.new(seed)
+  _ = plan(edit day, candidates, availability)
+  if each(true, false) { day.confirm(Moment.epoch()) }
+
+  for number in day.timetable.breaks.size..timetable.max_breaks {
+    (terms, before) = (draw_terms(edit rng, "new{number}", day.hours), day.timetable)
+    costs = costs_with(:pause(terms), before.items(), day, availability)
+    if not add_break(edit day, terms, availability) {
+      expect costs == [] and day.timetable == before
+      continue
+    }
+
+    after = day.timetable
+    expect after.items().filter(it => it != :pause(terms)) == before.items()
+    expect after.shots.all(shot => availability[shot.look.model].any(window => shot.fits(window)))
+    if first_free_time(terms, before) is some(start) {
+      expect after.slots().filter(it => it != Slot { item: :pause(terms), start }) == before.slots()
+    } else {
+      expect calls.cost(after) <= try costs.min()
+    }
   }
 }

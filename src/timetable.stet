@@ -158,6 +158,16 @@ pub fn Timetable.remove(edit self, outfit: Str) {
   @shots.retain(shot => shot.look.outfit != outfit)
 }
 
+// Gives the break the earliest time at which nothing else has to move, if there is one.
+pub fn Timetable.with_break(self, terms: BreakTerms) -> Timetable? {
+  for start in terms.range.from..=terms.range.until - terms.minutes {
+    breaks = (@breaks + [Break { terms, start }]).sorted_by(pause => pause.start)
+    if can_be_taken(breaks, @shots) { return Timetable { ..self, breaks } }
+  }
+
+  none
+}
+
 // The harms that a timetable rules out, minute by minute, and without the help of `can_follow`.
 
 spec fn is_on_set(shot: Shot, minute: Int) -> Bool {
