@@ -279,7 +279,7 @@ fn costs_with(item: Item, others: [Item], day: Shoot, availability: Availability
 fn each_effort() -> Int { each(0, 1_000, 10_000, 30_000, exchanges.usual_effort) }
 
 test "an outfit is left out only if it fits nowhere in the day that's given" (seed: u64) {
-  Drawn { day: before, candidates, availability } = draw_crowded(seed)
+  Drawn { day: before, candidates, availability } = with_each_breaks(draw_crowded(seed), seed)
   var day = copy before
   outcome = plan(edit day, candidates, availability, each_effort())
   (booked, others) = (day.timetable.items(), unbooked(day, candidates))
@@ -298,9 +298,10 @@ test "an outfit is left out only if it fits nowhere in the day that's given" (se
   }
 }
 
-test "no shot of a plan could wait for the end of a break, and make the day cheaper" (seed: u64) {
-  Drawn { day: crowded, candidates, availability } = draw_crowded(seed)
+test "no shot of a plan could wait for a later window, and make the day cheaper" (seed: u64) {
+  Drawn { day: crowded, candidates, availability } = with_each_breaks(draw_crowded(seed), seed)
   var day = Shoot(crowded.hours)
+  for pause in crowded.timetable.breaks { expect add_break(edit day, pause.terms, availability) }
   _ = plan(edit day, candidates[..each(3, 6, 12)], availability, each_effort())
   for at, slot in day.timetable.slots() {
     :look(worn) = slot.item else continue
@@ -314,7 +315,7 @@ test "no shot of a plan could wait for the end of a break, and make the day chea
 }
 
 test "an outfit never loses its room to one just like it that comes later" (seed: u64) {
-  Drawn { day: before, candidates, availability } = draw_crowded(seed)
+  Drawn { day: before, candidates, availability } = with_each_breaks(draw_crowded(seed), seed)
   var day = copy before
   _ = plan(edit day, candidates, availability, each_effort())
   for at, later in candidates {
@@ -384,7 +385,19 @@ fn draw_roomy(seed: u64) -> Drawn {
   Drawn { day, candidates: unbooked(day, looks), availability }
 }
 
-fn each_draw(seed: u64) -> Drawn { each(draw_roomy(seed), draw_crowded(seed)) }
+// Gives the day as it was drawn, and then with up to six breaks.
+fn with_each_breaks(take drawn: Drawn, seed: u64) -> Drawn {
+  var day = copy drawn.day, rng = random.new(~seed)
+  for number in 0..each(0, 1 + rng.below(timetable.max_breaks)) {
+    _ = add_break(edit day, draw_terms(edit rng, "p{number}", day.hours), drawn.availability)
+  }
+
+  Drawn { ..drawn, day }
+}
+
+fn each_draw(seed: u64) -> Drawn {
+  with_each_breaks(each(draw_roomy(seed), draw_crowded(seed)), seed)
+}
 
 // Tries each model's shots at each place and from each window, without the planner's timer.
 fn expect_no_cheaper_move(day: Shoot, availability: Availability) {
@@ -414,7 +427,9 @@ test "no settled day gets cheaper by moving one model's shots together" (seed: u
   if outcome.improvement.is_settled { expect_no_cheaper_move(day, availability) }
 }
 
-test "no settled day gets cheaper by swapping two shots, or moving up to three" (seed: u64) {
+test "no settled day gets cheaper by swapping two shots or breaks, or moving up to three" (
+  seed: u64,
+) {
   Drawn { day: before, candidates, availability } = each_draw(seed)
   var day = copy before
   _ = plan(edit day, candidates, availability)
