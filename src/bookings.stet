@@ -3,7 +3,8 @@ import time { Date }
 import server/saved_state { Tx }
 import ./state { Outfit, State }
 import ./studio_time
-import ./timetable { Look, Piece, Shot }
+import ./timetable { Look, Piece, Shot, Window }
+import ./timing { Availability }
 
 pub fn date_of(state: State, outfit: Str) -> Date? {
   (try state.shoots.find(it => it.outfit, outfit)).0
@@ -39,6 +40,25 @@ pub fn look_of(state: State, id: Str, outfit: Outfit) -> Look {
     shot_minutes: outfit.shot_minutes,
     pieces,
   }
+}
+
+pub fn windows_of(state: State, model: Str, date: Date) -> List<Window> {
+  state.availability.get((model, date)) else []
+}
+
+// Returns the windows of each model who has one of these looks.
+pub fn availability_for(state: State, date: Date, looks: [Look]) -> Availability {
+  claim every look in looks {
+    result.get(look.model) is some(windows)
+      and windows == (state.availability.row((look.model, date)) else [])
+  }
+
+  var availability = Map<Text, List<Window>>()
+  for look in looks {
+    availability[look.model] = windows_of(state, look.model, date)
+  }
+
+  availability
 }
 
 pub fn is_model_free(state: State, date: Date, shot: Shot) -> Bool {

@@ -10,7 +10,7 @@ import ./calls
 import ./movements { Movement, Place }
 import ./paging { Listing, PageWanted }
 import ./shoot { Shoot, Status }
-import ./shoot_views { CallView, ShotView }
+import ./shoot_views { BreakView, CallView, ShotView }
 import ./state { database, State }
 import ./studio_time { ClockTime }
 
@@ -46,6 +46,7 @@ data SheetView is Json {
   confirmed_at: Moment,
   calls: List<CallView>,
   shots: List<ShotView>,
+  breaks: List<BreakView>,
   movements: List<MovementView>,
   cost_cents: Int,
 }
@@ -54,11 +55,12 @@ data SheetView is Json {
 fn sheet_view(state: State, date: Date, day: Shoot) -> SheetView? {
   claim (result is none) == (day.confirmation is none)
 
-  // It shows the shots that were confirmed, whatever has been planned since.
+  // It shows the shots and breaks that were confirmed, whatever has been planned since.
   claim if result is some(sheet) and day.confirmation is some(issued) {
     spec shots = issued.timetable.shots
     shoot_views.shows_shots(sheet.shots, shots)
-      and shoot_views.shows_calls(sheet.calls, shots)
+      and shoot_views.shows_breaks(sheet.breaks, issued.timetable.breaks)
+      and shoot_views.shows_calls(sheet.calls, issued.timetable)
       and movements.are_movements_for(sheet.movements.map(movement_in), shots)
       and sheet.cost_cents == sheet.calls.sum(call => call.fee_cents)
   }
@@ -72,6 +74,7 @@ fn sheet_view(state: State, date: Date, day: Shoot) -> SheetView? {
     confirmed_at: confirmation.at,
     calls: shoot_views.calls_of(state, confirmed),
     shots: shoot_views.shots_of(state, confirmed),
+    breaks: shoot_views.breaks_of(confirmed),
     movements: movements.of(confirmed).map(movement_view),
     cost_cents: calls.cost(confirmed),
   }
@@ -148,15 +151,15 @@ fn model_day_view(state: State, id: Str, date: Date) -> ModelDayView {
 
   day = state.shoots.get(date) else panic("that date was just listed")
   confirmation = day.confirmation else panic("arrivals come from a confirmation")
-  all_calls = calls.of(confirmation.timetable)
-  call = all_calls.first_where(it => it.model == id).map(it => shoot_views.call_view(state, it))
+  own = calls.of(confirmation.timetable).first_where(it => it.model == id)
+  call = own.map(it => shoot_views.call_view(state, it, confirmation.timetable.breaks))
   ModelDayView { date, revision: confirmation.revision, call }
 }
 
 // It has that model's call from the last call sheet, or none if the sheet has no shot of theirs.
 spec fn shows_own_call(view: ModelDayView, id: Str, day: Shoot) -> Bool {
   day.confirmation is some(issued) and view.revision == issued.revision and match view.call {
-    some(call) => call.model == id and shoot_views.shows_call(call, issued.timetable.shots)
+    some(call) => call.model == id and shoot_views.shows_call(call, issued.timetable)
     none => every shot in issued.timetable.shots { shot.look.model != id }
   }
 }

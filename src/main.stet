@@ -12,6 +12,7 @@ import server/saved_state
 import ./access
 import ./accounts
 import ./availability
+import ./breaks
 import ./call_sheets
 import ./garments
 import ./models
@@ -27,6 +28,7 @@ fn add_routes(edit router: http.Router<Text>) {
   availability.add_routes(edit router)
   outfits.add_routes(edit router)
   shoots.add_routes(edit router)
+  breaks.add_routes(edit router)
   planning.add_routes(edit router)
   call_sheets.add_routes(edit router)
   router.health("/healthz", () => true)

@@ -4,7 +4,7 @@ import server/access_test { Customer }
 import server/request_search
 import server/scenarios { Reply }
 import ./scenes {
-  House, add_person, model_body, outfit_body, signed_in, span, with_house, with_server,
+  House, add_person, break_body, model_body, outfit_body, signed_in, span, with_house, with_server,
 }
 
 with scenarios
@@ -69,6 +69,7 @@ fn set_up_agent(name: Str) -> Customer {
   _ = producer.delete("/shoots/2027-05-01")
   _ = producer.put("/shoots/{date}", span("09:00", "12:00"))
   _ = producer.post("/shoots/{date}/plan", `{}`)
+  _ = producer.post("/shoots/{date}/breaks", break_body("Coffee", 10, "09:20", "11:00"))
   _ = producer.post("/shoots/{date}/confirm", "")
   _ = producer.delete("/shoots/{date}/outfits/{ids[0]}")
   _ = producer.post("/shoots/{date}/plan", `{}`)

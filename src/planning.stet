@@ -11,7 +11,7 @@ import ./planner { Improvement, LeftOut, Outcome }
 import ./shoot { Shoot }
 import ./shoot_views { ShootView }
 import ./state { database, State }
-import ./timetable { Look, Window }
+import ./timetable { Look }
 import ./timing { Availability }
 
 pub fn add_routes(edit router: http.Router<Text>) {
@@ -98,7 +98,7 @@ fn still_holds(state: State, date: Date, proposed: Plan) -> Bool {
   // An outfit that was left out might fit, now that any of the models has other hours.
   reasons_stand = proposed.left_out.is_empty()
     or proposed.brief.availability.all(
-      (model, windows) => windows_of(state, model, date) == windows
+      (model, windows) => bookings.windows_of(state, model, date) == windows
     )
 
   (booked, shots) = (proposed.brief.day.timetable.shots, proposed.day.timetable.shots)
@@ -128,16 +128,8 @@ fn brief_for(state: State, date: Date, chosen: List<Text>?, now: Moment) -> Brie
     waiting_looks(state, date)
   }
 
-  var availability = Map<Text, List<Window>>()
-  for look in day.timetable.looks() + candidates {
-    availability[look.model] = windows_of(state, look.model, date)
-  }
-
+  availability = bookings.availability_for(state, date, day.timetable.looks() + candidates)
   Brief { day, candidates, availability }
-}
-
-fn windows_of(state: State, model: Str, date: Date) -> List<Window> {
-  state.availability.get((model, date)) else []
 }
 
 spec fn is_requested(state: State, look: Look) -> Bool {

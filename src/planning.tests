@@ -1,6 +1,8 @@
 import tasks
 import server/scenarios { Reply, wait }
-import ./scenes { House, is_refused, model_body, span, with_house }
+import ./scenes {
+  House, expect_no_change, is_refused, left_out, model_body, span, tight_day, with_house,
+}
 
 with scenarios
 
@@ -110,8 +112,6 @@ test "two days that are planned at once don't both get an outfit" {
 
 // The tests from here on are about days that have room for more only once they're reordered.
 
-const tight_day = "2031-03-04"
-
 // The studio opens at 09:00, Bea is free until it closes, and both models earn 2 euros a minute.
 fn House.open_tight_day(self, until: Str, ada_until: Str) {
   expect @producer.put("/shoots/{tight_day}", span("09:00", until)).status() == 201
@@ -119,25 +119,6 @@ fn House.open_tight_day(self, until: Str, ada_until: Str) {
     expect @producer.put("/models/{model}", model_body(name, @agent.id, 12_000)).status() == 200
     expect @set_free(model, tight_day, [span("09:00", leaves)]).status() == 200
   }
-}
-
-// It takes 10 minutes to put on and 15 to shoot. Unless it shares a garment, it has one of its own
-// that needs no steaming.
-fn House.request_short(
-  self,
-  name: Str,
-  model: Str,
-  launch: Str = "2031-04-01",
-  shares: Str? = none,
-) -> Text {
-  _ = @producer.put("/garments/{name}", `{"name":"A sample","steam_minutes":0}`)
-  garments: List<Text> = [shares else name]
-  body = json.object()
-    .put("name", name)
-    .put("model", model)
-    .put("garments", garments)
-    .put("launch", launch)
-  @merchandiser.post("/outfits", body.finish()).text_at("id")
 }
 
 // Requests A1, B1, B2 and A2, and returns their ids.
@@ -156,19 +137,6 @@ fn booked(planned: Reply) -> Text {
     .filled_by(planned.int_at("shoot.shots.size"), i => planned.text_at("shoot.shots.{i}.name"))
     .sorted()
     .join(" ")
-}
-
-fn left_out(planned: Reply) -> List<Text> {
-  List.filled_by(
-    planned.int_at("left_out.size"),
-    i => "{planned.text_at("left_out.{i}.outfit")} {planned.text_at("left_out.{i}.reason")}",
-  )
-}
-
-fn expect_no_change(first: Reply, second: Reply) {
-  expect first.json_at("improvement.is_settled") == "true"
-  expect second.json_at("shoot") == first.json_at("shoot") and left_out(second) == left_out(first)
-  expect second.json_at("improvement") == `{"exchanges":0,"saved_cents":0,"is_settled":true}`
 }
 
 test "room that a reordering makes is used by the same plan" {
@@ -298,26 +266,6 @@ test "whatever makes room while a day is planned, the plan doesn't say that ther
 }
 
 // The tests from here on are about days that get cheaper only if all of a model's shots move.
-
-// Adds a model who earns 2 euros a minute, requests their outfits, and returns the model's id.
-fn House.cast(self, name: Str, outfit_count: Int, spans: [Text]) -> Text {
-  model = @producer.post("/models", model_body(name, @agent.id, 12_000)).text_at("id")
-  expect @set_free(model, tight_day, spans).status() == 200
-  for number in 1..=outfit_count { _ = @request_short("{name.upper_ascii()}-{number}", model) }
-  model
-}
-
-fn House.open_nine_to_six(self) {
-  expect @producer.put("/shoots/{tight_day}", span("09:00", "18:00")).status() == 201
-}
-
-// Returns the plan.
-fn House.expect_to_settle_at(self, cost_cents: Int) -> Reply {
-  planned = @plan(tight_day)
-  expect planned.int_at("shoot.cost_cents") == cost_cents and left_out(planned) == []
-  expect_no_change(planned, @plan(tight_day))
-  planned
-}
 
 test "all of a model's shots move after her break, and behind another model" {
   with_house(house => {

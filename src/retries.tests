@@ -1,7 +1,7 @@
 // Each write to the house's tables is repeated under its idempotency key, once the day has begun
 // and a new request like it would mostly be refused.
 import server/scenarios { wait }
-import ./scenes { model_body, outfit_body, span, with_house }
+import ./scenes { break_body, model_body, outfit_body, span, with_house }
 
 with scenarios
 
@@ -25,6 +25,7 @@ test "a write that was saved gives its first reply to a retry, whatever has happ
       ("PUT", "/shoots/{today}", span("11:00", "19:00")),
       ("DELETE", "/shoots/{today}", ""),
       ("DELETE", "/shoots/{today}/outfits/{booked}", ""),
+      ("POST", "/shoots/{today}/breaks", break_body("Lunch", 60, "11:00", "12:00")),
       ("POST", "/shoots/{today}/confirm", ""),
       ("POST", "/shoots/{today}/plan", `{}`),
     )

@@ -119,3 +119,68 @@ pub fn House.shots(self, date: Str) -> Text {
 }
 
 pub fn House.confirm(self, date: Str) -> Reply { @producer.post("/shoots/{date}/confirm", "") }
+
+// The helpers from here on all work on this date.
+pub const tight_day = "2031-03-04"
+
+// It takes 10 minutes to put on and 15 to shoot. Unless it shares a garment, it has one of its own
+// that needs no steaming.
+pub fn House.request_short(
+  self,
+  name: Str,
+  model: Str,
+  launch: Str = "2031-04-01",
+  shares: Str? = none,
+) -> Text {
+  _ = @producer.put("/garments/{name}", `{"name":"A sample","steam_minutes":0}`)
+  garments: List<Text> = [shares else name]
+  body = json.object()
+    .put("name", name)
+    .put("model", model)
+    .put("garments", garments)
+    .put("launch", launch)
+  @merchandiser.post("/outfits", body.finish()).text_at("id")
+}
+
+// Adds a model who earns 2 euros a minute, requests their outfits, and returns the model's id.
+pub fn House.cast(self, name: Str, outfit_count: Int, spans: [Text]) -> Text {
+  model = @producer.post("/models", model_body(name, @agent.id, 12_000)).text_at("id")
+  expect @set_free(model, tight_day, spans).status() == 200
+  for number in 1..=outfit_count { _ = @request_short("{name.upper_ascii()}-{number}", model) }
+  model
+}
+
+pub fn House.open_nine_to_six(self) {
+  expect @producer.put("/shoots/{tight_day}", span("09:00", "18:00")).status() == 201
+}
+
+pub fn left_out(planned: Reply) -> List<Text> {
+  List.filled_by(
+    planned.int_at("left_out.size"),
+    i => "{planned.text_at("left_out.{i}.outfit")} {planned.text_at("left_out.{i}.reason")}",
+  )
+}
+
+pub fn expect_no_change(first: Reply, second: Reply) {
+  expect first.json_at("improvement.is_settled") == "true"
+  expect second.json_at("shoot") == first.json_at("shoot") and left_out(second) == left_out(first)
+  expect second.json_at("improvement") == `{"exchanges":0,"saved_cents":0,"is_settled":true}`
+}
+
+// Returns the plan.
+pub fn House.expect_to_settle_at(self, cost_cents: Int) -> Reply {
+  planned = @plan(tight_day)
+  expect planned.int_at("shoot.cost_cents") == cost_cents and left_out(planned) == []
+  expect_no_change(planned, @plan(tight_day))
+  planned
+}
+
+pub fn break_body(name: Str, minutes: Int, from: Str, until: Str, stops: Str? = none) -> Text {
+  body =
+    json.object().put("name", name).put("minutes", minutes).put("from", from).put("until", until)
+  if stops is some(given) { body.put("stops", given).finish() } else { body.finish() }
+}
+
+pub fn House.add_break(self, body: Str) -> Reply {
+  @producer.post("/shoots/{tight_day}/breaks", body)
+}

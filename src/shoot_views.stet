@@ -5,7 +5,7 @@ import ./calls { Call }
 import ./shoot { Shoot, Status }
 import ./state { State }
 import ./studio_time { ClockTime, Span }
-import ./timetable { Shot, Timetable }
+import ./timetable { Break, Shot, Stops, Timetable, Window }
 
 // `name` is left out if the outfit has been withdrawn since.
 pub data ShotView is Json {
@@ -48,16 +48,70 @@ fn shot_view(state: State, shot: Shot) -> ShotView {
   }
 }
 
+pub data BreakView is Json {
+  id: Text,
+  name: Text,
+  minutes: Int,
+  from: ClockTime,
+  until: ClockTime,
+  stops: Stops,
+  starts: ClockTime,
+  ends: ClockTime,
+}
+
+pub spec fn shows_breaks(views: [BreakView], breaks: [Break]) -> Bool {
+  views.size == breaks.size and every i, view in views {
+    spec (terms, start) = (breaks[i].terms, breaks[i].start)
+    view.id == terms.id
+      and view.name == terms.name
+      and view.minutes == terms.minutes
+      and view.from.minute == terms.range.from
+      and view.until.minute == terms.range.until
+      and view.stops == terms.stops
+      and view.starts.minute == start
+      and view.ends.minute == start + terms.minutes
+  }
+}
+
+pub fn breaks_of(day: Timetable) -> List<BreakView> {
+  claim shows_breaks(result, day.breaks)
+
+  day.breaks.map(pause => BreakView {
+    id: pause.terms.id,
+    name: pause.terms.name,
+    minutes: pause.terms.minutes,
+    from: ClockTime { minute: pause.terms.range.from },
+    until: ClockTime { minute: pause.terms.range.until },
+    stops: pause.terms.stops,
+    starts: ClockTime { minute: pause.start },
+    ends: ClockTime { minute: pause.end() },
+  })
+}
+
+// Agents see calls, so one shows only the times of breaks, and only of those that are paid.
 pub data CallView is Json {
   model: Text,
   name: Text,
   arrives: ClockTime,
   paid: Span,
+  breaks: List<Span>,
   fee_cents: Size,
 }
 
-// The arrival, the paid time and the fee are right for that model's shots.
-pub spec fn shows_call(view: CallView, shots: [Shot]) -> Bool {
+// The call has the times of the breaks within its paid time, in order, and no others.
+spec fn shows_paid_breaks(view: CallView, breaks: [Break]) -> Bool {
+  spec paid = breaks.filter(pause => {
+    view.paid.from.minute <= pause.start
+      and pause.start + pause.terms.minutes <= view.paid.until.minute
+  })
+
+  view.breaks.size == paid.size and every i, span in view.breaks {
+    span.from.minute == paid[i].start and span.until.minute == paid[i].start + paid[i].terms.minutes
+  }
+}
+
+// The arrival, the paid time, its breaks and the fee are right for that model's shots.
+pub spec fn shows_call(view: CallView, day: Timetable) -> Bool {
   calls.is_call_for(
     Call {
       model: view.model,
@@ -66,33 +120,35 @@ pub spec fn shows_call(view: CallView, shots: [Shot]) -> Bool {
       ends: view.paid.until.minute,
       fee_cents: view.fee_cents,
     },
-    shots,
-  )
+    day.shots,
+  ) and shows_paid_breaks(view, day.breaks)
 }
 
 // Each model who has a shot is called once, and nobody else is.
-pub spec fn shows_calls(views: [CallView], shots: [Shot]) -> Bool {
-  every view in views { shows_call(view, shots) }
-    and every shot in shots {
+pub spec fn shows_calls(views: [CallView], day: Timetable) -> Bool {
+  every view in views { shows_call(view, day) }
+    and every shot in day.shots {
       any view in views { view.model == shot.look.model }
     }
     and views.all_distinct(view => view.model)
 }
 
 pub fn calls_of(state: State, day: Timetable) -> List<CallView> {
-  claim shows_calls(result, day.shots)
+  claim shows_calls(result, day)
   claim result.sum(view => view.fee_cents) == calls.cost(day)
 
-  calls.of(day).map(call => call_view(state, call))
+  calls.of(day).map(call => call_view(state, call, day.breaks))
 }
 
-pub fn call_view(state: State, call: Call) -> CallView {
+pub fn call_view(state: State, call: Call, breaks: [Break]) -> CallView {
   model = state.models.get(call.model) else panic("a model is never removed")
+  paid_breaks = breaks.filter(pause => call.starts <= pause.start and pause.end() <= call.ends)
   CallView {
     model: call.model,
     name: model.name,
     arrives: ClockTime { minute: call.arrives },
     paid: Span { from: ClockTime { minute: call.starts }, until: ClockTime { minute: call.ends } },
+    breaks: paid_breaks.map(pause => Span.of(Window { from: pause.start, until: pause.end() })),
     fee_cents: call.fee_cents,
   }
 }
@@ -102,13 +158,15 @@ pub data ShootView is Json {
   hours: Span,
   status: Status,
   shots: List<ShotView>,
+  breaks: List<BreakView>,
   calls: List<CallView>,
   cost_cents: Int,
 }
 
 pub fn shoot_view(state: State, date: Date, day: Shoot) -> ShootView {
   claim shows_shots(result.shots, day.timetable.shots)
-    and shows_calls(result.calls, day.timetable.shots)
+    and shows_breaks(result.breaks, day.timetable.breaks)
+    and shows_calls(result.calls, day.timetable)
   claim result.cost_cents == result.calls.sum(call => call.fee_cents)
 
   ShootView {
@@ -116,6 +174,7 @@ pub fn shoot_view(state: State, date: Date, day: Shoot) -> ShootView {
     hours: Span.of(day.hours),
     status: day.status(),
     shots: shots_of(state, day.timetable),
+    breaks: breaks_of(day.timetable),
     calls: calls_of(state, day.timetable),
     cost_cents: calls.cost(day.timetable),
   }

@@ -1,0 +1,137 @@
+import server/scenarios { Reply }
+import ./scenes { House, break_body, is_refused, left_out, span, tight_day, with_house }
+
+with scenarios
+
+const day_path: Text = "/shoots/{tight_day}"
+
+fn with_open_day(scene: fn(House)) {
+  with_house(house => {
+    house.open_nine_to_six()
+    scene(house)
+  })
+}
+
+fn House.add_lunch(self, from: Str, until: Str) -> Reply {
+  @add_break(break_body("Lunch", 60, from, until))
+}
+
+fn House.day(self) -> Reply { @producer.get(day_path) }
+
+// Returns a shoot's or a call sheet's breaks, as in "Coffee 09:50, Lunch 12:00".
+fn breaks_in(day: Reply) -> Text {
+  List
+    .filled_by(
+      day.int_at("breaks.size"),
+      i => "{day.text_at("breaks.{i}.name")} {day.text_at("breaks.{i}.starts")}",
+    )
+    .join(", ")
+}
+
+fn shot_times(day: Reply) -> Text {
+  List.filled_by(day.int_at("shots.size"), i => day.text_at("shots.{i}.starts")).join(" ")
+}
+
+test "lunch is timed between two models, so that neither is paid through it" {
+  with_open_day(house => {
+    for name in ["Ada", "Bea"] { _ = house.cast(name, 8, [span("09:00", "18:00")]) }
+    added = house.add_lunch("12:00", "14:00")
+    lunch = json.object()
+      .put("id", added.text_at("breaks.0.id"))
+      .put("name", "Lunch")
+      .put("minutes", 60)
+      .put("from", "12:00")
+      .put("until", "14:00")
+      .put("stops", "all")
+      .put("starts", "12:00")
+      .put("ends", "13:00")
+    expect added.status() == 201 and added.json_at("breaks.0") == lunch.finish()
+    expect is_refused(house.confirm(tight_day), 409, "nothing_booked")
+
+    planned = house.expect_to_settle_at(76_000)
+    expect planned.int_at("shoot.shots.size") == 16 and planned.int_at("shoot.breaks.size") == 1
+    for at in 0..2 { expect planned.json_at("shoot.calls.{at}.breaks") == "[]" }
+  })
+}
+
+test "a garment is steamed through lunch, and only the day's order gives no room" {
+  with_open_day(house => {
+    _ = house.producer.put("/garments/COAT", `{"name":"A sample","steam_minutes":60}`)
+    _ = house.request_short("A", house.cast("Ada", 0, [span("11:35", "12:00")]), shares: "COAT")
+    _ = house.request_short("B", house.cast("Bea", 0, [span("13:00", "13:25")]), shares: "COAT")
+    cleos = house.request_short("C", house.cast("Cleo", 0, [span("12:00", "13:00")]))
+    doras = house.request_short("D", house.cast("Dora", 0, []))
+    expect breaks_in(house.add_lunch("11:00", "14:00")) == "Lunch 11:00"
+
+    planned = house.plan(tight_day)
+    expect house.shots(tight_day) == "A 11:45, B 13:10" and breaks_in(house.day()) == "Lunch 12:00"
+    expect planned.int_at("shoot.cost_cents") == 6_000
+    expect left_out(planned) == ["{cleos} no_room", "{doras} model_unavailable"]
+
+    sheet = house.confirm(tight_day)
+    expect sheet.text_at("movements.1.to") == "steamer"
+      and sheet.text_at("movements.1.at") == "12:00"
+    expect sheet.text_at("movements.2.from") == "steamer"
+      and sheet.text_at("movements.2.at") == "13:00"
+  })
+}
+
+test "moving lunch from between a model's shots is an exchange" {
+  with_open_day(house => {
+    ada = house.cast("Ada", 2, [span("11:35", "12:00"), span("13:00", "13:25")])
+    _ = house.add_lunch("12:00", "14:00")
+    _ = house.expect_to_settle_at(20_000)
+    expect shot_times(house.day()) == "11:45 13:10" and breaks_in(house.day()) == "Lunch 12:00"
+
+    _ = house.set_free(ada, tight_day, [span("11:35", "13:25")])
+    planned = house.expect_to_settle_at(8_000)
+    expect shot_times(house.day()) == "11:45 12:10" and breaks_in(house.day()) == "Lunch 12:25"
+    expect planned.json_at("improvement") == `{"exchanges":1,"saved_cents":12000,"is_settled":true}`
+  })
+}
+
+test "lunch makes a confirmed model come later, but never earlier" {
+  with_open_day(house => {
+    ada = house.cast("Ada", 2, [span("12:00", "12:50")])
+    _ = house.plan(tight_day)
+    expect house.confirm(tight_day).text_at("calls.0.arrives") == "12:00"
+
+    _ = house.set_free(ada, tight_day, [span("09:00", "12:50")])
+    before = house.day()
+    expect is_refused(house.add_lunch("12:00", "13:30"), 409, "no_room")
+    expect house.day().body == before.body and before.text_at("status") == "confirmed"
+
+    _ = house.set_free(ada, tight_day, [span("09:00", "13:50")])
+    added = house.add_lunch("12:00", "13:30")
+    expect added.status() == 201 and breaks_in(added) == "Lunch 12:00"
+    expect shot_times(added) == "13:10 13:35" and added.int_at("cost_cents") == 8_000
+    expect added.text_at("status") == "changed"
+    expect breaks_in(house.producer.get("{day_path}/call-sheet")) == ""
+    expect house.agent.client.get("/models/{ada}/calls").text_at("items.0.call.arrives") == "12:00"
+
+    sheet = house.confirm(tight_day)
+    expect sheet.int_at("revision") == 2 and sheet.json_at("breaks") == added.json_at("breaks")
+    expect sheet.text_at("calls.0.arrives") == "13:00"
+  })
+}
+
+test "a break needs a name, a length that fits its range, and a range within the hours" {
+  with_open_day(house => {
+    for body in [
+      break_body("Lunch", 0, "12:00", "13:00"),
+      break_body("Lunch", 61, "12:00", "13:00"),
+      break_body("Lunch", 60, "13:00", "12:00"),
+      break_body("Lunch", 60, "12:00", "13:00", "crew"),
+      break_body(" ", 60, "12:00", "13:00"),
+      break_body("x".repeat(201), 60, "12:00", "13:00"),
+    ] {
+      expect house.add_break(body).status() == 400
+    }
+
+    for (from, until) in [("17:30", "18:30"), ("08:59", "10:00")] {
+      expect is_refused(house.add_break(break_body("Tea", 15, from, until)), 409, "break_outside")
+    }
+
+    expect breaks_in(house.add_break(break_body("Rest", 540, "09:00", "18:00"))) == "Rest 09:00"
+  })
+}
