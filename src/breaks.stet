@@ -12,7 +12,10 @@ import ./state { database, Name }
 import ./studio_time { ClockTime, Span }
 import ./timetable { BreakTerms, ShotMinutes, Stops }
 
-pub fn add_routes(edit router: http.Router<Text>) { router.write("POST /shoots/:date/breaks", add) }
+pub fn add_routes(edit router: http.Router<Text>) {
+  router.write("POST /shoots/:date/breaks", add)
+  router.write("DELETE /shoots/:date/breaks/:id", delete)
+}
 
 data BreakForm is Json {
   name: Name,
@@ -56,5 +59,17 @@ fn add(producer: Producer, request: Request, date: Date, form: BreakForm) -> Res
 
     state.shoots.put(date, day)
     http.json_of(201, shoot_views.shoot_view(state, date, day))
+  })
+}
+
+fn delete(producer: Producer, request: Request, date: Date, id: Str) -> Response {
+  database.write(request, producer.caller, (state, tx) => {
+    var day = error.found(state.shoots.get(date))
+    at = error.found(day.timetable.breaks.find_where(pause => pause.terms.id == id))
+    state.check_not_begun(date, tx.now)
+
+    day.remove_break(at)
+    state.shoots.put(date, day)
+    http.json_of(200, shoot_views.shoot_view(state, date, day))
   })
 }

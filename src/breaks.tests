@@ -1,4 +1,4 @@
-import server/scenarios { Reply }
+import server/scenarios { Reply, kill, start, wait }
 import ./scenes { House, break_body, is_refused, left_out, span, tight_day, with_house }
 
 with scenarios
@@ -14,6 +14,10 @@ fn with_open_day(scene: fn(House)) {
 
 fn House.add_lunch(self, from: Str, until: Str) -> Reply {
   @add_break(break_body("Lunch", 60, from, until))
+}
+
+fn House.delete_first_break(self) -> Reply {
+  @producer.delete("{day_path}/breaks/{@day().text_at("breaks.0.id")}")
 }
 
 fn House.day(self) -> Reply { @producer.get(day_path) }
@@ -133,5 +137,92 @@ test "a break needs a name, a length that fits its range, and a range within the
     }
 
     expect breaks_in(house.add_break(break_body("Rest", 540, "09:00", "18:00"))) == "Rest 09:00"
+  })
+}
+
+test "a model dresses during a change of set but not lunch, and deleting it moves nothing" {
+  with_open_day(house => {
+    _ = house.cast("Ada", 2, [span("11:35", "13:15")])
+    _ = house.add_lunch("12:00", "13:00")
+    first = house.plan(tight_day)
+    expect house.shots(tight_day) == "ADA-1 11:45" and first.int_at("shoot.cost_cents") == 3_000
+    expect first.text_at("left_out.0.reason") == "no_room"
+
+    expect house.delete_first_break().status() == 200
+    _ = house.add_break(break_body("Backdrop", 60, "12:00", "13:00", "set"))
+    second = house.expect_to_settle_at(18_000)
+    expect shot_times(house.day()) == "11:45 13:00"
+    expect second.json_at("shoot.calls.0.breaks") == `[{"from":"12:00","until":"13:00"}]`
+
+    deleted = house.delete_first_break()
+    expect shot_times(deleted) == "11:45 13:00" and deleted.int_at("cost_cents") == 18_000
+    expect house.expect_to_settle_at(8_000).json_at("improvement")
+      == `{"exchanges":0,"saved_cents":10000,"is_settled":true}`
+  })
+}
+
+test "a confirmed day is changed just while its breaks differ from its call sheet's" {
+  with_open_day(house => {
+    _ = house.cast("Ada", 2, [span("09:00", "09:50")])
+    _ = house.plan(tight_day)
+    sheet = house.confirm(tight_day)
+    _ = house.add_break(break_body("Coffee", 15, "09:00", "11:00"))
+    added = house.add_break(break_body("Lights", 30, "09:00", "11:00", "set"))
+    expect breaks_in(added) == "Coffee 09:50, Lights 10:05"
+    expect added.json_at("shots") == sheet.json_at("shots") and added.text_at("status") == "changed"
+
+    kill()
+    start([])
+    expect house.day().body == added.body
+    expect is_refused(house.producer.put(day_path, span("09:00", "10:45")), 409, "break_outside")
+    expect is_refused(house.producer.put(day_path, span("09:00", "09:45")), 409, "shots_outside")
+    expect breaks_in(house.delete_first_break()) == "Lights 10:05"
+    expect house.delete_first_break().text_at("status") == "confirmed"
+    expect house.confirm(tight_day).body == sheet.body and sheet.int_at("revision") == 1
+  })
+}
+
+test "a day has up to six breaks, which only a producer changes, and only until it opens" {
+  with_house(house => {
+    (producer, path) = (house.producer, "/shoots/2027-03-02")
+    _ = producer.put(path, span("09:00", "18:00"))
+    tea = break_body("Tea", 10, "09:00", "18:00")
+    for at in 0..6 {
+      expect producer.post("{path}/breaks", tea).text_at("breaks.{at}.starts") == "09:{at}0"
+    }
+
+    expect is_refused(producer.post("{path}/breaks", tea), 409, "too_many_breaks")
+
+    id = producer.get(path).text_at("breaks.2.id")
+    for outsider in [house.agent.client, house.merchandiser] {
+      expect outsider.post("{path}/breaks", tea).status() == 403
+      expect outsider.delete("{path}/breaks/{id}").status() == 403
+    }
+
+    expect house.add_break(tea).status() == 404
+    expect producer.delete("{day_path}/breaks/{id}").status() == 404
+    house.open_nine_to_six()
+    expect producer.delete("{day_path}/breaks/{id}").status() == 404
+    expect producer.delete("{path}/breaks/nothing").status() == 404
+
+    wait(23h)
+    expect is_refused(producer.delete("{path}/breaks/{id}"), 409, "begun")
+    expect is_refused(producer.post("{path}/breaks", tea), 409, "begun")
+  })
+}
+
+test "losing a shot moves no break, and canceling a draft removes its breaks" {
+  with_open_day(house => {
+    ada = house.cast("Ada", 2, [span("11:35", "12:25")])
+    _ = house.add_lunch("12:00", "14:00")
+    last = house.plan(tight_day).text_at("shoot.shots.1.outfit")
+    expect breaks_in(house.producer.delete("{day_path}/outfits/{last}")) == "Lunch 12:25"
+    expect house.set_free(ada, tight_day, []).int_at("released_outfits.size") == 1
+    _ = house.plan(tight_day)
+    expect breaks_in(house.day()) == "Lunch 12:25"
+
+    expect house.producer.delete(day_path).status() == 204
+    house.open_nine_to_six()
+    expect breaks_in(house.day()) == ""
   })
 }

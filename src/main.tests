@@ -70,6 +70,8 @@ fn set_up_agent(name: Str) -> Customer {
   _ = producer.put("/shoots/{date}", span("09:00", "12:00"))
   _ = producer.post("/shoots/{date}/plan", `{}`)
   _ = producer.post("/shoots/{date}/breaks", break_body("Coffee", 10, "09:20", "11:00"))
+  tea = producer.post("/shoots/{date}/breaks", break_body("Tea", 5, "11:00", "12:00", "set"))
+  _ = producer.delete("/shoots/{date}/breaks/{tea.text_at("breaks.1.id")}")
   _ = producer.post("/shoots/{date}/confirm", "")
   _ = producer.delete("/shoots/{date}/outfits/{ids[0]}")
   _ = producer.post("/shoots/{date}/plan", `{}`)

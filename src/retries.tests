@@ -14,6 +14,7 @@ test "a write that was saved gives its first reply to a retry, whatever has happ
     booked = house.request("Winter", house.ada, ["COAT"])
     _ = house.plan(today)
     waiting = house.request("Spring", house.ada, ["HAT"])
+    tea = house.producer.post("/shoots/{today}/breaks", break_body("Tea", 10, "16:00", "17:00"))
 
     (method, path, body): (Str, Text, Text) = each(
       ("PUT", "/garments/CAPE", `{"name":"Cape","steam_minutes":5}`),
@@ -26,6 +27,7 @@ test "a write that was saved gives its first reply to a retry, whatever has happ
       ("DELETE", "/shoots/{today}", ""),
       ("DELETE", "/shoots/{today}/outfits/{booked}", ""),
       ("POST", "/shoots/{today}/breaks", break_body("Lunch", 60, "11:00", "12:00")),
+      ("DELETE", "/shoots/{today}/breaks/{tea.text_at("breaks.0.id")}", ""),
       ("POST", "/shoots/{today}/confirm", ""),
       ("POST", "/shoots/{today}/plan", `{}`),
     )

@@ -105,6 +105,8 @@ pub fn Shoot.set_hours(edit self, hours: Window) -> Bool {
 
 pub fn Shoot.remove(edit self, outfit: Str) { @timetable.remove(outfit) }
 
+pub fn Shoot.remove_break(edit self, at: Size) { @timetable.remove_break(at) }
+
 // Why a proposed timetable is refused. Each of these is a mistake in whatever proposed it.
 pub type Fault =
   | outside_hours_or_too_early

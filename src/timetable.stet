@@ -168,6 +168,14 @@ pub fn Timetable.with_break(self, terms: BreakTerms) -> Timetable? {
   none
 }
 
+// Everything else keeps its time.
+pub fn Timetable.remove_break(edit self, at: Size) {
+  require at < @breaks.size
+  claim @breaks == (old @breaks).without(at) and @shots == old @shots
+
+  _ = @breaks.remove(at)
+}
+
 // The harms that a timetable rules out, minute by minute, and without the help of `can_follow`.
 
 spec fn is_on_set(shot: Shot, minute: Int) -> Bool {
