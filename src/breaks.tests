@@ -1,3 +1,4 @@
+import tasks
 import server/scenarios { Reply, kill, start, wait }
 import ./scenes { House, break_body, is_refused, left_out, span, tight_day, with_house }
 
@@ -224,5 +225,52 @@ test "losing a shot moves no break, and canceling a draft removes its breaks" {
     expect house.producer.delete(day_path).status() == 204
     house.open_nine_to_six()
     expect breaks_in(house.day()) == ""
+  })
+}
+
+test "an agent sees the times of the confirmed breaks that their model is paid through" {
+  with_open_day(house => {
+    ada = house.cast("Ada", 2, [span("11:35", "13:25")])
+    _ = house.add_lunch("12:00", "13:00")
+    _ = house.add_break(break_body("Lights", 10, "11:35", "11:45", "set"))
+    _ = house.add_break(break_body("Backdrop", 10, "13:00", "13:10", "set"))
+    _ = house.add_break(break_body("Tea", 10, "13:25", "13:35"))
+    _ = house.expect_to_settle_at(20_000)
+    sheet = house.confirm(tight_day)
+    for _ in 0..4 { _ = house.delete_first_break() }
+
+    expect house.producer.get("{day_path}/call-sheet").json_at("breaks") == sheet.json_at("breaks")
+    expect house.agent.client.get("/models/{ada}/calls").json_at("items.0.call.breaks")
+      == "[{span("12:00", "13:00")},{span("13:00", "13:10")}]"
+  })
+}
+
+test "a plan neither loses a break that's added meanwhile, nor brings back one that's deleted" {
+  with_open_day(house => {
+    _ = house.cast("Ada", 2, [span("09:00", "18:00")])
+    _ = house.add_break(break_body("Coffee", 10, "09:00", "09:10"))
+    replies = simulate(only: [], () => tasks.map_index(3, i => match i {
+      0 => house.plan(tight_day)
+      1 => house.add_lunch("09:10", "10:10")
+      else => house.delete_first_break()
+    }))
+
+    expect replies[1].status() == 201 and replies[2].status() == 200
+    expect breaks_in(house.day()) == "Lunch 09:10"
+    if replies[0].status() == 200 {
+      expect shot_times(house.day()) == "10:20 10:45"
+    } else {
+      expect is_refused(replies[0], 409, "changed_meanwhile") and shot_times(house.day()) == ""
+    }
+  })
+}
+
+test "whatever fails, a break that's retried is added once" {
+  with_open_day(house => {
+    producer = house.producer.with_header("idempotency-key", "k")
+    lunch = break_body("Lunch", 60, "12:00", "15:00")
+    _ = simulate(() => producer.post("{day_path}/breaks", lunch))
+    expect producer.post("{day_path}/breaks", lunch).status() == 201
+    expect breaks_in(house.day()) == "Lunch 12:00"
   })
 }

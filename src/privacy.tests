@@ -2,7 +2,9 @@
 // to be sent the same bytes both times.
 import server/scenarios { anonymous }
 import server/two_worlds
-import ./scenes { House, add_person, model_body, new_house, outfit_body, span, with_server }
+import ./scenes {
+  House, add_person, break_body, model_body, new_house, outfit_body, span, with_server,
+}
 
 with scenarios
 
@@ -54,5 +56,25 @@ test "an agent can't tell that another has a model, or when she works" {
     _ = house.producer.post("/models", model_body("Dora", house.agent.id, 6_000))
     house.confirm_a_day(monday)
     worlds.also_get(["/models?limit=1", "/models?limit=2", "/models/{house.ada}/calls?limit=1"])
+  })
+}
+
+test "an agent can't tell a break's name, its range or what it stops" {
+  two_worlds.run(with_server, worlds => {
+    house = new_house()
+    house.open(monday)
+    _ = house.set_free(house.ada, monday, [span("11:30", "12:00"), span("13:00", "13:30")])
+    for code in ["COAT", "HAT"] { _ = house.request(code, house.ada, [code]) }
+    _ = house.plan(monday)
+    path = "/shoots/{monday}/breaks"
+    _ = worlds.secretly_either(
+      owner: house.producer,
+      outsiders: [house.agent.client, anonymous()],
+      () => house.producer.post(path, break_body("Lunch", 60, "12:00", "13:00")),
+      () => house.producer.post(path, break_body("Backdrop", 60, "11:00", "15:00", "set")),
+    )
+    expect house.confirm(monday).int_at("calls.0.breaks.size") == 1
+    expect house.agent.client.delete("/shoots/{monday}").status() == 403
+    expect anonymous().delete("/shoots/{monday}").status() == 401
   })
 }
