@@ -16,8 +16,11 @@ pub data LeftOut is Json { outfit: Text, reason: Obstacle }
 
 pub data Outcome { left_out: List<LeftOut>, improvement: Improvement }
 
-// Trying a candidate beside one booked shot takes about as long as timing this many shots.
+// Trying a candidate beside one booked shot counts as timing this many shots.
 const placing_effort = 10
+
+// How many candidates are tried on one timer.
+const batch_size = 100
 
 // No outfit or break is lost. If no outfit is added either, the day is as it was, or is cheaper by
 // `saved_cents`.
@@ -138,6 +141,7 @@ fn place(edit day: Shoot, candidates: [Look], availability: Availability) -> Lis
   usable = usable_windows(day, availability)
   most_items = timetable.max_shots + day.timetable.breaks.size
   var items = day.timetable.items(), left_out = List<LeftOut>()
+  var crowded_until = 0  // The candidates before this one are known to have no room.
   spec var refused = List<Look>()
   for done, candidate in candidates {
     invariant items == day.timetable.items() or items.size > day.timetable.items().size
@@ -156,14 +160,19 @@ fn place(edit day: Shoot, candidates: [Look], availability: Availability) -> Lis
     invariant items.size >= most_items
       or every i in 0..refused.size { has_no_fit(:look(refused[i]), items, usable) }
 
+    invariant crowded_until <= candidates.size
+    invariant every i in done..crowded_until { has_no_fit(:look(candidates[i]), items, usable) }
+
     if items.any(it => it.is_outfit(candidate.outfit)) { continue }
 
     look = at_booked_rate(candidate, items)
     if not can_go_alone(look, usable) {
       spec refused = refused + [candidate]
       left_out.push(LeftOut { outfit: look.outfit, reason: :model_unavailable })
-    } else if items.size < most_items
-        and best_position(items, :look(look), usable, outfit_rank) is some(position) {
+    } else if items.size >= most_items or done < crowded_until {
+      spec refused = refused + [candidate]
+      left_out.push(LeftOut { outfit: look.outfit, reason: :no_room })
+    } else if best_position(items, :look(look), usable, outfit_rank) is some(position) {
       prove every i in 0..refused.size {
         has_no_fit(
           :look(refused[i]),
@@ -178,6 +187,8 @@ fn place(edit day: Shoot, candidates: [Look], availability: Availability) -> Lis
     } else {
       spec refused = refused + [candidate]
       left_out.push(LeftOut { outfit: look.outfit, reason: :no_room })
+      next = candidates[done + 1..].first_items(batch_size)
+      crowded_until = done + 1 + count_without_room(items, next, usable)
     }
   }
 
@@ -308,6 +319,21 @@ fn can_go_alone(look: Look, usable: Availability) -> Bool {
   }
 
   Timer([:look(look)], usable).time([0]) is not none
+}
+
+// Returns how many of the first looks fit nowhere. A day that refuses one usually refuses many, and
+// making a timer takes far longer than trying a look, so these share one.
+fn count_without_room(booked: [Item], looks: [Look], usable: Availability) -> Size {
+  claim result <= looks.size
+  claim every i in 0..result { has_no_fit(:look(looks[i]), booked, usable) }
+
+  timer = Timer(booked + looks.map(look => Item.look(look)), usable)
+  order = in_order(booked.size)
+  for at in 0..looks.size {
+    if not timer.openings(order, booked.size + at).is_empty() { return at }
+  }
+
+  looks.size
 }
 
 // Of the positions at which an item fits, the one with the lowest rank is best.

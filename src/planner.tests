@@ -40,6 +40,14 @@ test "the first candidates get the room, and the others get a reason" {
   expect summary(day) == "a1@550 a2@580"
 }
 
+test "an outfit gets its room, however many were refused before it" {
+  var day = new_day(540, 590)
+  refused = each(1, batch_size, batch_size + 1, batch_size + 2)
+  looks = List.filled_by(1 + refused, i => look("a{i}", "ada")) + [look("b", "bea")]
+  expect place(edit day, looks, all_day(["ada", "bea"])).size == refused
+  expect summary(day) == "a0@550 b@570"
+}
+
 test "a model who has to leave early goes before those already booked" {
   var day = new_day(540, 1_080), availability = all_day(["ada"])
   availability["bea"] = [Window { from: 480, until: 570 }]
