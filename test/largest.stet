@@ -1,6 +1,7 @@
 // Runs the built server at its limits: 10,000 outfits of 12 garments wait for two days. One day
 // takes the most shots allowed, and the other runs out of time just short of that, so that every
-// waiting outfit is tried in every position. A third day takes 24 of those that are left.
+// waiting outfit is tried in every position. Two more days each take 24 of those that are left, one
+// with six breaks and one with none. The short day then gets longer hours and six breaks.
 import exec
 import json { Json }
 import random
@@ -92,8 +93,22 @@ fn plan(api: web.Client, date: Str, until: Str) -> Plan {
   planned
 }
 
-fn check_usual_day(api: web.Client, date: Str, outfits: List<Text>) {
+// Their ranges overlap, and begin an hour apart from midnight on.
+fn add_breaks(api: web.Client, date: Str, count: Int) {
+  for hour in 0..count {
+    asked = json.object()
+      .put("name", "{hour}".pad_end(200, '.'))
+      .put("minutes", 30)
+      .put("from", "0{hour}:00")
+      .put("until", "0{hour + 3}:00")
+      .put("stops", if hour % 2 == 0 { "all" } else { "set" })
+    _ = api.post_json<Day>("/shoots/{date}/breaks", asked.finish())
+  }
+}
+
+fn check_usual_day(api: web.Client, date: Str, outfits: List<Text>, break_count: Int) {
   put(api, "/shoots/{date}", json.encode(Span { from: "00:00", until: "24:00" }))
+  add_breaks(api, date, break_count)
   began = Clock.monotonic()
   planned =
     api.post_json<Plan>("/shoots/{date}/plan", json.object().put("outfits", outfits).finish())
@@ -111,7 +126,8 @@ fn main() {
   api.auth = web.bearer_from_secret(copy session.token, url)
 
   (long_day, short_day, usual_day) = ("2099-06-01", "2099-06-02", "2099-06-03")
-  models = add_models(api, [long_day, short_day, usual_day])
+  paused_day = "2099-06-04"
+  models = add_models(api, [long_day, short_day, usual_day, paused_day])
   _ = tasks.map_index(garment_count, max_tasks: 32, i => {
     put(
       api,
@@ -133,7 +149,8 @@ fn main() {
   tight = plan(api, short_day, "13:00")
   if not (150 <= tight.shoot.shots.size < 200) { panic("the short day isn't nearly full") }
 
-  check_usual_day(api, usual_day, tight.left_out[..24].map(it => it.outfit))
+  check_usual_day(api, usual_day, tight.left_out[..24].map(it => it.outfit), 0)
+  check_usual_day(api, paused_day, tight.left_out[24..48].map(it => it.outfit), 6)
 
   // The call sheet is really on the disk.
   sheet = api.post_json<Day>("/shoots/{long_day}/confirm", `{}`)
@@ -141,6 +158,16 @@ fn main() {
   server = start()
   if sheet != full.shoot or api.get_json<Day>("/shoots/{long_day}/call-sheet") != sheet {
     panic("the call sheet is lost")
+  }
+
+  // With these windows, each break can push the shots back by an hour, which the long day may not
+  // have to spare.
+  put(api, "/shoots/{short_day}", json.encode(Span { from: "00:00", until: "24:00" }))
+  began = Clock.monotonic()
+  add_breaks(api, short_day, 6)
+  Console.print("6 breaks in {Clock.monotonic() - began}")
+  if plan(api, short_day, "24:00").shoot.shots.size != 200 {
+    panic("the day with breaks isn't full")
   }
 
   if exec.stop(server, :term, 10s) is not :exited(0) { panic("the server didn't stop cleanly") }
