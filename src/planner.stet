@@ -111,11 +111,14 @@ pub fn plan(
     if not total.is_settled and effort_left <= 0 and day.timetable != as_found { break }
 
     // Whole models are moved last, so that this can't cost an outfit room that exchanges make.
+    spec searched = day
     var swept = improve(edit day, availability, :models, edit effort_left)
     if swept.saved_cents == 0 and not total.is_settled {
       swept = improve(edit day, availability, :shots_once, edit effort_left)
     }
 
+    prove is_fair_plan(searched, day, swept.saved_cents)
+    proof savings_add_up(old day, searched, day, total.saved_cents, swept.saved_cents)
     total.add(swept)
     total.is_settled = swept.saved_cents == 0
     prove is_fair_plan(old day, day, total.saved_cents)
@@ -135,7 +138,7 @@ fn place(edit day: Shoot, candidates: [Look], availability: Availability) -> Lis
   claim shoot.differs_only_in_timetable(old day, day)
   claim shoot.keeps_outfits(old day.timetable, day.timetable)
   claim shoot.keeps_breaks(old day.timetable, day.timetable)
-  claim day.timetable == old day.timetable
+  claim identical(day.timetable, old day.timetable)
     or day.timetable.shots.size > old day.timetable.shots.size
 
   usable = usable_windows(day, availability)
@@ -197,6 +200,7 @@ fn place(edit day: Shoot, candidates: [Look], availability: Availability) -> Lis
     day.book(timetable_for(items, usable)) catch fault { panic("a placing was refused: {fault}") }
   }
 
+  proof timetable.items_are_shots_and_breaks(day.timetable)
   prove day.timetable.items() == placed and are_cut_to_hours(usable, availability, day)
   prove every i in 0..refused.size {
     has_no_room(refused[i], day, availability)
@@ -255,7 +259,8 @@ fn improve(
   edit effort: Int,
 ) -> Improvement {
   claim result.saved_cents == calls.cost(old day.timetable) - calls.cost(day.timetable)
-  claim result.saved_cents > 0 or day.timetable == old day.timetable
+  claim result.saved_cents >= 0
+  claim result.saved_cents > 0 or identical(day.timetable, old day.timetable)
   claim result.exchanges == 0 or result.saved_cents > 0
   claim shoot.differs_only_in_timetable(old day, day)
   claim day.timetable.shots.size == old day.timetable.shots.size

@@ -90,6 +90,23 @@ spec fn without_rate(item: Item) -> Item {
   if item is :look(look) { :look(Look { ..look, hourly_cents: 0 }) } else { item }
 }
 
+// A timetable's order is in order of time, and leaves time for everything.
+pub proof fn a_timetable_leaves_time(day: Timetable) {
+  spec slots = day.slots()
+  claim every j, later in slots {
+    every i in 0..j {
+      leaves_time(slots[i].item, slots[i].start, later.item, later.start)
+    }
+  }
+
+  prove slots.all_distinct(slot => slot.start)
+  prove every one in slots {
+    every other in slots {
+      if one.start < other.start { leaves_time(one.item, one.start, other.item, other.start) }
+    }
+  }
+}
+
 // `fits_nowhere` asks no more of a day than a timetable does. So no timetable has that item, at any
 // rate, among the day's items in their order, unless it puts one at a time that isn't allowed.
 pub proof fn no_timetable_has_room(
@@ -107,8 +124,32 @@ pub proof fn no_timetable_has_room(
     not (is_free(slot.item, slot.start, availability) and is_in_hours(slot.item, slot.start, day))
   }
 
+  a_timetable_leaves_time(fuller)
   spec slots = fuller.slots()
   spec fit = Fit { starts: slots.without(at).map(slot => slot.start), at, start: slots[at].start }
+  spec booked = day.timetable.items()
+  prove booked.size == slots.size - 1 and without_rate(slots[at].item) == without_rate(item)
+  prove every i in 0..booked.size {
+    spec slot = slots[if i < at { i } else { i + 1 }]
+    booked[i] == slot.item and fit.starts[i] == slot.start
+  }
+
+  prove every j in 0..booked.size {
+    every i in 0..j {
+      leaves_time(booked[i], fit.starts[i], booked[j], fit.starts[j])
+    }
+  }
+
+  prove every i in 0..at {
+    leaves_time(booked[i], fit.starts[i], slots[at].item, fit.start)
+  }
+
+  prove every i in at..booked.size {
+    leaves_time(slots[at].item, fit.start, booked[i], fit.starts[i])
+  }
+
+  prove every i in 0..at { leaves_time(booked[i], fit.starts[i], item, fit.start) }
+  prove every i in at..booked.size { leaves_time(item, fit.start, booked[i], fit.starts[i]) }
   prove if every slot in slots { is_free(slot.item, slot.start, availability) } {
     is_fit(fit, day.timetable.items(), item, availability)
   }

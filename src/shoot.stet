@@ -46,6 +46,12 @@ pub spec fn keeps_breaks(before: Timetable, after: Timetable) -> Bool {
   }
 }
 
+// The shots and breaks of `before` are all in `after`, in the same order.
+pub spec fn keeps_order(before: Timetable, after: Timetable) -> Bool {
+  spec kept = before.items()
+  after.items().filter(item => kept.has(item)) == kept
+}
+
 // `after` has that break, and otherwise the same outfits and breaks in the same order.
 pub spec fn adds_break(before: Timetable, after: Timetable, terms: BreakTerms) -> Bool {
   after.looks() == before.looks()
@@ -121,10 +127,9 @@ fn Shoot.check_times(self, proposed: Timetable) {
   }
 }
 
-// The shots and breaks of `before` are all in `after`, in the same order.
-fn keeps_order(before: Timetable, after: Timetable) -> Bool {
-  kept = before.items()
-  after.items().filter(item => kept.has(item)) == kept
+fn Shoot.check_order(self, fuller: Timetable) {
+  booked = @timetable.items()
+  if fuller.items().filter(item => booked.has(item)) != booked { fail Fault.reordered }
 }
 
 // Adopts a timetable that has more outfits. Its other shots and its breaks may move, but have to
@@ -138,7 +143,9 @@ pub fn Shoot.book(edit self, fuller: Timetable) {
   @check_times(fuller)
   if fuller.shots.size <= @timetable.shots.size { fail Fault.nothing_added }
   if not fuller.has_same_breaks(@timetable) { fail Fault.other_breaks }
-  if not keeps_order(@timetable, fuller) { fail Fault.reordered }
+  @check_order(fuller)
+  proof timetable.items_are_shots_and_breaks(@timetable)
+  proof timetable.items_are_shots_and_breaks(fuller)
 
   @timetable = fuller
 }
@@ -152,7 +159,7 @@ pub fn Shoot.add_break(edit self, terms: BreakTerms, fuller: Timetable) {
   @check_times(fuller)
   if fuller.breaks.size != @timetable.breaks.size + 1 { fail Fault.other_breaks }
   if not fuller.breaks.any(pause => pause.terms == terms) { fail Fault.nothing_added }
-  if not keeps_order(@timetable, fuller) { fail Fault.reordered }
+  @check_order(fuller)
   if fuller.looks() != @timetable.looks() { fail Fault.other_outfits }
 
   @timetable = fuller

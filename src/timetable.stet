@@ -137,6 +137,19 @@ pub fn Timetable.slots(self) -> List<Slot> {
 // The day's order.
 pub fn Timetable.items(self) -> List<Item> { @slots().map(slot => slot.item) }
 
+pub proof fn items_are_shots_and_breaks(day: Timetable) {
+  spec items = day.items()
+  claim items.size == day.shots.size + day.breaks.size
+  claim every shot in day.shots { items.has(:look(shot.look)) }
+  claim every pause in day.breaks { items.has(:pause(pause.terms)) }
+  claim every item in items {
+    match item {
+      :look(look) => any shot in day.shots { shot.look == look }
+      :pause(terms) => any pause in day.breaks { pause.terms == terms }
+    }
+  }
+}
+
 // Their times may differ.
 pub fn Timetable.has_same_breaks(self, other: Timetable) -> Bool {
   @breaks.size == other.breaks.size
@@ -145,6 +158,8 @@ pub fn Timetable.has_same_breaks(self, other: Timetable) -> Bool {
 
 // Whether it has the same outfits, and either they or the same breaks have other places.
 pub fn Timetable.is_reordering_of(self, other: Timetable) -> Bool {
+  claim if self == other { not result }
+
   @shots.size == other.shots.size
     and (@looks() != other.looks() or (@has_same_breaks(other) and @items() != other.items()))
     and @shots.all(shot => other.shots.any(it => it.look.outfit == shot.look.outfit))

@@ -60,3 +60,8 @@ proof fn cutting_loses_no_room(
     has_a_window(look, usable) == room.fits_alone(look, day, availability)
   }
 }
+
+proof fn savings_add_up(first: Shoot, second: Shoot, third: Shoot, saved: Int, more: Int) {
+  require is_fair_plan(first, second, saved), is_fair_plan(second, third, more)
+  claim is_fair_plan(first, third, saved + more)
+}
