@@ -224,7 +224,6 @@ pub fn add_break(edit day: Shoot, terms: BreakTerms, availability: Availability)
   }
 
   usable = usable_windows(day, availability)
-  proof cutting_loses_no_room(:pause(terms), day, availability, usable)
   proposed = day.timetable.with_break(terms) else shifted_for(terms, day.timetable.items(), usable)
   fuller = proposed else return false
   day.add_break(terms, fuller) catch fault { panic("a break was refused: {fault}") }

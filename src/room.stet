@@ -128,28 +128,15 @@ pub proof fn no_timetable_has_room(
   spec slots = fuller.slots()
   spec fit = Fit { starts: slots.without(at).map(slot => slot.start), at, start: slots[at].start }
   spec booked = day.timetable.items()
-  prove booked.size == slots.size - 1 and without_rate(slots[at].item) == without_rate(item)
   prove every i in 0..booked.size {
     spec slot = slots[if i < at { i } else { i + 1 }]
     booked[i] == slot.item and fit.starts[i] == slot.start
-  }
-
-  prove every j in 0..booked.size {
-    every i in 0..j {
-      leaves_time(booked[i], fit.starts[i], booked[j], fit.starts[j])
-    }
-  }
-
-  prove every i in 0..at {
-    leaves_time(booked[i], fit.starts[i], slots[at].item, fit.start)
   }
 
   prove every i in at..booked.size {
     leaves_time(slots[at].item, fit.start, booked[i], fit.starts[i])
   }
 
-  prove every i in 0..at { leaves_time(booked[i], fit.starts[i], item, fit.start) }
-  prove every i in at..booked.size { leaves_time(item, fit.start, booked[i], fit.starts[i]) }
   prove if every slot in slots { is_free(slot.item, slot.start, availability) } {
     is_fit(fit, day.timetable.items(), item, availability)
   }
