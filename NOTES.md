@@ -1,7 +1,7 @@
 # Notes
 
 ## Open questions about the spec
-None.
+- What should happen when a booked outfit is given a garment that another shot of its day needs too soon before or after? The ticket on swapping garments keeps the outfit booked at the same time and moves nothing, which would break rule 1. So that change gets 409 `garment_clash`, and nothing changes. A producer can take either outfit off, change the garments and plan again.
 
 ## Rules that must always hold
 1. A sample garment is never needed by two models at once, including while they dress, and there is time to steam it between a day's outfits.
@@ -15,6 +15,9 @@ None.
 9. No settled day gets cheaper by moving one model's shots together, or one break, as README.md describes.
 10. Every break is taken whole, within its range, free of the work that it stops. Nothing drops or shortens one to save money or make room.
 11. Adding or moving a break loses no outfit, and keeps rules 1 and 3.
+12. Changing an outfit's garments moves no shot or break, and alters no arrival or fee.
+13. A call sheet stays as it was issued until the day is confirmed again.
+14. Only whoever requested an outfit, or a producer, changes its garments, and nobody changes the rest of it.
 
 ## Other rules
 - An outfit has one model, whom the merchandiser names. A picture of two models together can't be booked.
@@ -33,7 +36,9 @@ None.
 - Nobody dresses before the studio opens. Its hours can't shrink past a booked shot or a break's range, run past midnight, or include the hour in which the clocks change. Hours that shut out both a shot and a range get `shots_outside`.
 - A model keeps the rate at which they were booked for a day, for as long as they have a shot on it.
 - A garment's steaming time can't change while it's booked on a day that hasn't begun. It's steamed only if it's worn again that day, and it begins and ends the day on the rail.
-- A garment's code has only capital letters, digits and hyphens. Garments and models are never removed, and a request for an outfit can't be edited.
+- A garment's code has only capital letters, digits and hyphens. Garments and models are never removed.
+- A change of garments is refused for the first of these that applies: 400, 404, `not_yours`, `begun` and `garment_clash`. So the list that an outfit already has can get `begun` too. An outfit that isn't booked can be changed even after its launch.
+- The same garments in another order make a confirmed day `changed`. So does a garment that was dropped, and is put back with another steaming time than it was confirmed with.
 - A booked outfit is never pushed out by a more urgent one, even if the same plan booked it.
 - Closing a gap or postponing a shot is adopted only if it's cheaper, and counts in `saved_cents` with 0 `exchanges`. Moving all of a model's shots is one exchange, unless it keeps the order, and so only postpones them.
 - A plan's search for exchanges has a fixed effort, which only a large day uses up. If it has changed nothing by then, the day is settled unless one exchange or one model's move would make it cheaper. A very large day needn't search for longer, though that might save a little.
@@ -41,7 +46,7 @@ None.
 - A break may fall before the first shot or after the last, if its range allows. It isn't tied to any outfit.
 - Two breaks may have the same name. One that's deleted and added again has a new id, so a confirmed day stays `changed`.
 - A request about a break is refused for the first of these that applies: 400, 404, `begun`, `break_outside`, `too_many_breaks` and `no_room`.
-- A plan whose reasons for leaving outfits out went out of date gets 409 `changed_meanwhile`, even if an agent's edits cause that repeatedly.
+- A plan whose reasons for leaving outfits out went out of date gets 409 `changed_meanwhile`, even if an agent's or a merchandiser's edits cause that repeatedly.
 - Nobody is shown what's private to others. What they can guess from a shared day, by their call times, the `revision` or which outfits are booked, is accepted.
 - A producer can't disable their own account, and a disabled account stays disabled.
 - The limits are 200 shots and 6 breaks a day, 12 garments an outfit, 24 windows a day and 10,000 days of availability for a model, 10,000 outfits yet to launch, 100,000 each of garments, models and shoots, and a rate of 10 million euros an hour. A body may have 64 KiB, so a producer can choose about 1,800 outfits for one plan.
