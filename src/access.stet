@@ -24,6 +24,6 @@ pub fn speaks_for(user_id: Str, rank: Int, models_agent: Str) -> Bool {
   rank >= producer_rank or (rank == agent_rank and user_id == models_agent)
 }
 
-pub fn may_withdraw(user_id: Str, rank: Int, requested_by: Str) -> Bool {
+pub fn may_change(user_id: Str, rank: Int, requested_by: Str) -> Bool {
   rank >= producer_rank or user_id == requested_by
 }

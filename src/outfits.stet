@@ -114,7 +114,7 @@ fn add(staff: InHouse, request: Request, form: OutfitForm) -> Response {
 fn withdraw(staff: InHouse, request: Request, id: Str) -> Response {
   database.write(request, staff.caller, (state, tx) => {
     outfit = error.found(state.outfits.get(id))
-    if not access.may_withdraw(tx.user_id, tx.role, outfit.requested_by) {
+    if not access.may_change(tx.user_id, tx.role, outfit.requested_by) {
       fail error.forbidden("someone else requested this outfit", code: "not_yours")
     }
 

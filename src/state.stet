@@ -141,7 +141,7 @@ pub State is saved_state.Stored {
     requests_are_fixed = outfits.all_changes(before.outfits, (_, was, now) => match (was, now) {
       (none, some(outfit)) =>
         models.has(outfit.model) and outfit.garments.all(code => garments.has(code))
-      (some(outfit), none) => access.may_withdraw(tx.user_id, tx.role, outfit.requested_by)
+      (some(outfit), none) => access.may_change(tx.user_id, tx.role, outfit.requested_by)
       else => was == now
     })
 
