@@ -2,7 +2,7 @@
 // studio's hours and the arrival times that were confirmed.
 import server/store
 import ./calls
-import ./timetable { BreakTerms, Timetable, Window }
+import ./timetable { BreakTerms, Piece, Timetable, Window }
 
 // What the producer last confirmed.
 pub data Confirmation { revision: Int, at: Moment, timetable: Timetable }
@@ -112,6 +112,12 @@ pub fn Shoot.set_hours(edit self, hours: Window) -> Bool {
 pub fn Shoot.remove(edit self, outfit: Str) { @timetable.remove(outfit) }
 
 pub fn Shoot.remove_break(edit self, at: Size) { @timetable.remove_break(at) }
+
+// Returns false if another shot needs one of these garments too soon before or after the outfit's.
+pub fn Shoot.set_pieces(edit self, outfit: Str, pieces: List<Piece>) -> Bool {
+  @timetable = @timetable.with_pieces(outfit, pieces) else return false
+  true
+}
 
 // Why a proposed timetable is refused. Each of these is a mistake in whatever proposed it.
 pub type Fault =

@@ -1,4 +1,4 @@
-import ./samples { pause, shot, terms, timetable_of }
+import ./samples { look, pause, shot, terms, timetable_of }
 import ./timetable { Shot }
 
 const now = Moment.epoch()
@@ -116,4 +116,26 @@ test "the hours can't shut out any of a break's range" {
   var shoot = with_lunch()
   expect not shoot.set_hours(Window { from: 540, until: 839 })
   expect shoot.set_hours(Window { from: 540, until: 840 })
+}
+
+test "other garments change one shot, and leave the times and the call sheet alone" {
+  var shoot = with_lunch()
+  shoot.confirm(now)
+  (confirmed, in_hat) = (copy shoot, shot(700, "b", "ada", ["HAT"]))
+  expect shoot.set_pieces("b", in_hat.look.pieces)
+  expect shoot.timetable == timetable_of([shot(600, "a", "ada"), in_hat], [pause(630, "lunch")])
+  expect shoot.status() == :changed and shoot.confirmation == confirmed.confirmation
+  expect shoot.set_pieces("b", []) and shoot == confirmed
+}
+
+test "a shot gets a garment only if there's time to steam it, whichever shot wears it first" {
+  (start, fits) = each((655, true), (656, false), (744, false), (745, true))
+  before = booked(
+    [shot(700, "a", "ada"), shot(start, "b", each("ada", "bea"), ["SKIRT", "COAT"])].sorted_by(
+      it => it.start
+    )
+  )
+  var shoot = copy before
+  expect shoot.set_pieces("a", look("a", "ada", ["HAT", "COAT"]).pieces) == fits
+  expect (shoot != before) == fits
 }

@@ -173,6 +173,19 @@ pub fn Timetable.remove(edit self, outfit: Str) {
   @shots.retain(shot => shot.look.outfit != outfit)
 }
 
+// Gives an outfit's shot other garments, at the same time. Returns none if that makes a clash.
+pub fn Timetable.with_pieces(self, outfit: Str, pieces: List<Piece>) -> Timetable? {
+  shots = @shots.map(shot => {
+    if shot.look.outfit == outfit {
+      Shot { ..shot, look: Look { ..shot.look, pieces } }
+    } else {
+      shot
+    }
+  })
+
+  Timetable.of(shots, copy @breaks)
+}
+
 // Gives the break the earliest time at which nothing else has to move, if there is one.
 pub fn Timetable.with_break(self, terms: BreakTerms) -> Timetable? {
   for start in terms.range.from..=terms.range.until - terms.minutes {
