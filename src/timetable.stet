@@ -156,12 +156,22 @@ pub fn Timetable.has_same_breaks(self, other: Timetable) -> Bool {
     and other.breaks.all(pause => @breaks.any(it => it.terms == pause.terms))
 }
 
-// Whether it has the same outfits, and either they or the same breaks have other places.
+fn Timetable.outfits(self) -> List<Text> { @looks().map(look => look.outfit) }
+
+// The ids of the outfits and the breaks together, in order of time.
+fn Timetable.ids(self) -> List<Text> {
+  shots = @shots.map(shot => (shot.start, shot.look.outfit))
+  breaks = @breaks.map(pause => (pause.start, pause.terms.id))
+  (shots + breaks).sorted_by(((start, _)) => start).map(((_, id)) => id)
+}
+
+// Whether it has the same outfits, and either they or the same breaks have other places. An outfit
+// is the same whatever its garments.
 pub fn Timetable.is_reordering_of(self, other: Timetable) -> Bool {
   claim if self == other { not result }
 
   @shots.size == other.shots.size
-    and (@looks() != other.looks() or (@has_same_breaks(other) and @items() != other.items()))
+    and (@outfits() != other.outfits() or (@has_same_breaks(other) and @ids() != other.ids()))
     and @shots.all(shot => other.shots.any(it => it.look.outfit == shot.look.outfit))
 }
 

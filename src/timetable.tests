@@ -67,3 +67,12 @@ test "breaks follow one another, each is taken once, and a day has at most six" 
   expect not is_workable([], [pause(700, "tea"), pause(600, "lunch")])
   expect not is_workable([], [pause(600, "tea"), pause(700, "tea")])
 }
+
+test "other garments don't make a reordering, and don't hide one" {
+  (b, lunch) = (shot(700, "b", "bea"), pause(630, "lunch"))
+  day = timetable_of([shot(600, "a", "ada", ["COAT"]), b], [lunch])
+  in_hat = shot(600, "a", "ada", ["HAT"])
+  expect not timetable_of([in_hat, b], [lunch]).is_reordering_of(day)
+  expect timetable_of([b, Shot { ..in_hat, start: 800 }], [lunch]).is_reordering_of(day)
+  expect timetable_of([in_hat, b], [pause(720, "lunch")]).is_reordering_of(day)
+}
