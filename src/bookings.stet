@@ -143,6 +143,22 @@ pub fn release_unavailable(edit state: State, date: Date) -> List<Text> {
   released
 }
 
+// Gives the outfit's shot on that date the outfit's garments, and moves nothing. Returns false if
+// another shot needs one of them too soon before or after it.
+pub fn restyle_shot(edit state: State, date: Date, id: Str, outfit: Outfit) -> Bool {
+  var day = state.shoots.get(date) else panic("an outfit is booked on a shoot")
+  if not day.set_pieces(id, look_of(state, id, outfit).pieces) { return false }
+
+  state.shoots.put(date, day)
+  if not is_booking_current(state, date, id) { panic("only a shot's garments were out of date") }
+  true
+}
+
+fn is_booking_current(state: State, date: Date, outfit: Str) -> Bool {
+  day = state.shoots.get(date) else return true
+  day.timetable.shots.all(shot => shot.look.outfit != outfit or is_bookable(state, date, shot))
+}
+
 // The store's rules for bookings. Each side of a booking can change, so each has a rule.
 pub fn guard_rules(before: State, after: State, edit tx: Tx) {
   shots_are_bookable = after.shoots.all_changes(before.shoots, (date, was, now) => {
@@ -182,6 +198,14 @@ pub fn guard_rules(before: State, after: State, edit tx: Tx) {
   )
   kept_outfits = tx.keeps_rule("a booked outfit isn't withdrawn", outfits_stay)
   proved require kept_outfits
+
+  shots_follow_outfits = after.outfits.all_changes(before.outfits, (id, was, now) => {
+    if was is none or now is none { return true }
+    is_booking_current(after, date_of(before, id) else return true, id)
+  })
+
+  kept_garments = tx.keeps_rule("a booked outfit's shot has its garments", shots_follow_outfits)
+  proved require kept_garments
 
   steaming_stays = after.garments.all_changes(before.garments, (code, was, now) => {
     was is none

@@ -65,6 +65,7 @@ fn set_up_agent(name: Str) -> Customer {
     _ => merchandiser.post("/outfits", outfit_body("Winter", model, ["COAT", "HAT"])).text_at("id"),
   )
 
+  _ = merchandiser.put("/outfits/{ids[2]}/garments", `{"garments":["HAT","COAT"]}`)
   _ = producer.put("/shoots/2027-05-01", span("09:00", "10:00"))
   _ = producer.delete("/shoots/2027-05-01")
   _ = producer.put("/shoots/{date}", span("09:00", "12:00"))
@@ -73,6 +74,7 @@ fn set_up_agent(name: Str) -> Customer {
   tea = producer.post("/shoots/{date}/breaks", break_body("Tea", 5, "11:00", "12:00", "set"))
   _ = producer.delete("/shoots/{date}/breaks/{tea.text_at("breaks.1.id")}")
   _ = producer.post("/shoots/{date}/confirm", "")
+  _ = producer.put("/outfits/{ids[1]}/garments", `{"garments":["HAT"]}`)
   _ = producer.delete("/shoots/{date}/outfits/{ids[0]}")
   _ = producer.post("/shoots/{date}/plan", `{}`)
 

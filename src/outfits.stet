@@ -1,5 +1,5 @@
-// The routes with which merchandisers request outfits. A request can't be edited, but it can be
-// withdrawn and made again.
+// The routes with which merchandisers request outfits. Only a request's garments can be edited, but
+// it can be withdrawn and made again.
 import error
 import json { Json }
 import time { Date }
@@ -16,6 +16,7 @@ pub fn add_routes(edit router: http.Router<Text>) {
   router.read("GET /outfits", list)
   router.read("GET /outfits/:id", show)
   router.write("POST /outfits", add)
+  router.write("PUT /outfits/:id/garments", set_garments)
   router.write("DELETE /outfits/:id", withdraw)
 }
 
@@ -71,6 +72,15 @@ data OutfitForm is Json {
   shot_minutes: ShotMinutes = 15,
 }
 
+fn check_garments_exist(state: State, garments: GarmentCodes) {
+  if garments.find_where(code => not state.garments.has(code)) is some(at) {
+    fail error.with_field(
+      error.bad_request("there is no such garment", code: "unknown_garment"),
+      "garments[{at}]",
+    )
+  }
+}
+
 fn add(staff: InHouse, request: Request, form: OutfitForm) -> Response {
   OutfitForm { name, model, garments, launch, dress_minutes, shot_minutes } = form
   database.write(request, staff.caller, (state, tx) => {
@@ -81,13 +91,7 @@ fn add(staff: InHouse, request: Request, form: OutfitForm) -> Response {
       )
     }
 
-    if garments.find_where(code => not state.garments.has(code)) is some(at) {
-      fail error.with_field(
-        error.bad_request("there is no such garment", code: "unknown_garment"),
-        "garments[{at}]",
-      )
-    }
-
+    check_garments_exist(state, garments)
     if launch <= studio_time.today(tx.now) {
       fail error.with_field(
         error.bad_request("the launch has to be after today", code: "launched"),
@@ -111,13 +115,39 @@ fn add(staff: InHouse, request: Request, form: OutfitForm) -> Response {
   })
 }
 
-fn withdraw(staff: InHouse, request: Request, id: Str) -> Response {
+fn own_outfit(state: State, user_id: Str, rank: Int, id: Str) -> Outfit {
+  outfit = error.found(state.outfits.get(id))
+  if not access.may_change(user_id, rank, outfit.requested_by) {
+    fail error.forbidden("someone else requested this outfit", code: "not_yours")
+  }
+
+  outfit
+}
+
+data GarmentsForm is Json { garments: GarmentCodes }
+
+fn set_garments(staff: InHouse, request: Request, id: Str, form: GarmentsForm) -> Response {
   database.write(request, staff.caller, (state, tx) => {
-    outfit = error.found(state.outfits.get(id))
-    if not access.may_change(tx.user_id, tx.role, outfit.requested_by) {
-      fail error.forbidden("someone else requested this outfit", code: "not_yours")
+    check_garments_exist(state, form.garments)
+    outfit = Outfit { ..own_outfit(state, tx.user_id, tx.role, id), garments: form.garments }
+    state.outfits.put(id, outfit)
+    if bookings.date_of(state, id) is some(date) {
+      state.check_not_begun(date, tx.now)
+      if not bookings.restyle_shot(edit state, date, id, outfit) {
+        fail error.conflict(
+          "another shot needs one of those garments too soon before or after this one",
+          code: "garment_clash",
+        )
+      }
     }
 
+    http.json_of(200, view(state, id, outfit))
+  })
+}
+
+fn withdraw(staff: InHouse, request: Request, id: Str) -> Response {
+  database.write(request, staff.caller, (state, tx) => {
+    _ = own_outfit(state, tx.user_id, tx.role, id)
     if bookings.date_of(state, id) is not none {
       fail error.conflict("a producer has to take it off its shoot first", code: "booked")
     }

@@ -22,6 +22,7 @@ test "a write that was saved gives its first reply to a retry, whatever has happ
       ("PUT", "/models/{house.ada}", model_body("Ada", house.agent.id, 9_000)),
       ("PUT", "/models/{house.ada}/availability/{today}", `{"windows":[]}`),
       ("POST", "/outfits", outfit_body("Summer", house.ada, ["HAT"], "2027-03-02")),
+      ("PUT", "/outfits/{booked}/garments", `{"garments":["SKIRT"]}`),
       ("DELETE", "/outfits/{waiting}", ""),
       ("PUT", "/shoots/{today}", span("11:00", "19:00")),
       ("DELETE", "/shoots/{today}", ""),

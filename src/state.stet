@@ -138,16 +138,22 @@ pub State is saved_state.Stored {
     kept_windows = tx.keeps_rule("a model's windows are in order", windows_are_in_order)
     proved require kept_windows
 
-    requests_are_fixed = outfits.all_changes(before.outfits, (_, was, now) => match (was, now) {
-      (none, some(outfit)) =>
-        models.has(outfit.model) and outfit.garments.all(code => garments.has(code))
-      (some(outfit), none) => access.may_change(tx.user_id, tx.role, outfit.requested_by)
-      else => was == now
-    })
+    requesters_keep_outfits = outfits.all_changes(
+      before.outfits,
+      (_, was, now) => match (was, now) {
+        (none, some(outfit)) =>
+          models.has(outfit.model) and outfit.garments.all(code => garments.has(code))
+        (some(outfit), none) => access.may_change(tx.user_id, tx.role, outfit.requested_by)
+        (some(earlier), some(later)) => later == Outfit { ..earlier, garments: later.garments }
+          and later.garments.all(code => garments.has(code))
+          and access.may_change(tx.user_id, tx.role, earlier.requested_by)
+        (none, none) => true
+      },
+    )
 
     kept_requests = tx.keeps_rule(
-      "an outfit is requested from what exists, and then only withdrawn",
-      requests_are_fixed,
+      "an outfit names what exists, and its requester or a producer restyles or withdraws it",
+      requesters_keep_outfits,
     )
     proved require kept_requests
 

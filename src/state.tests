@@ -116,8 +116,8 @@ test "a model has availability on at most 10,000 days" {
   expect rule == if count == 10_000 { "" } else { "The service has no room for more of these." }
 }
 
-test "an outfit is requested from what exists, and then only withdrawn" {
-  rule = "an outfit is requested from what exists, and then only withdrawn"
+test "an outfit names what exists, and its requester or a producer restyles or withdraws it" {
+  rule = "an outfit names what exists, and its requester or a producer restyles or withdraws it"
   expect broken_rule("marta", :merchandiser, state => state.outfits.put("new", winter)) == ""
   expect broken_rule("marta", :merchandiser, state => state.outfits.remove("spare")) == ""
   expect broken_rule("mia", :merchandiser, state => state.outfits.remove("spare")) == rule
@@ -128,6 +128,31 @@ test "an outfit is requested from what exists, and then only withdrawn" {
     ("winter", Outfit { ..winter, dress_minutes: 30 }),
   )
   expect broken_rule("marta", :merchandiser, state => state.outfits.put(id, outfit)) == rule
+}
+
+test "only an outfit's garments change, and only for its requester or a producer" {
+  rule = "an outfit names what exists, and its requester or a producer restyles or withdraws it"
+  in_hat = Outfit { ..winter, garments: ["HAT"] }
+  (user_id, role, outfit, expected) = each(
+    ("marta", Role.merchandiser, in_hat, ""),
+    ("paola", Role.producer, in_hat, ""),
+    ("mia", Role.merchandiser, in_hat, rule),
+    ("mia", Role.merchandiser, Outfit { ..in_hat, requested_by: "mia" }, rule),
+    ("paola", Role.producer, Outfit { ..in_hat, name: "Spring" }, rule),
+    ("paola", Role.producer, Outfit { ..winter, garments: ["CAPE"] }, rule),
+  )
+
+  var before = sample_state()
+  before.garments.put("HAT", coat)
+  expect broken_rule_from(before, user_id, role, state => state.outfits.put("spare", outfit))
+    == expected
+}
+
+test "a booked outfit's shot has its garments" {
+  expect broken_rule("marta", :merchandiser, state => {
+    state.garments.put("HAT", coat)
+    state.outfits.put("winter", Outfit { ..winter, garments: ["HAT"] })
+  }) == "a booked outfit's shot has its garments"
 }
 
 test "at most 10,000 outfits are waiting to launch" {

@@ -1,0 +1,231 @@
+// Changing an outfit's garments.
+import json
+import server/scenarios { Reply, TestClient, kill, start, wait }
+import ./scenes {
+  House, add_person, break_body, is_refused, left_out, model_body, span, tight_day, with_house,
+}
+
+with scenarios
+
+fn House.set_steaming(self, code: Str, minutes: Int) -> Reply {
+  body = json.object().put("name", "A sample").put("steam_minutes", minutes)
+  @merchandiser.put("/garments/{code}", body.finish())
+}
+
+// The studio is open from 09:00 to 18:00, and of the COAT, the JACKET and the HAT, only the COAT is
+// steamed.
+fn with_rail(scene: fn(House)) {
+  with_house(house => {
+    house.open_nine_to_six()
+    for (code, minutes) in [("COAT", 30), ("JACKET", 0), ("HAT", 0)] {
+      _ = house.set_steaming(code, minutes)
+    }
+
+    scene(house)
+  })
+}
+
+fn House.model_free(self, name: Str, from: Str, until: Str) -> Text {
+  @cast(name, 0, [span(from, until)])
+}
+
+fn House.outfit_of(self, name: Str, model: Str, garment: Str) -> Text {
+  @request_short(name, model, shares: garment)
+}
+
+fn restyle_as(client: TestClient, id: Str, garments: List<Text>) -> Reply {
+  client.put("/outfits/{id}/garments", json.object().put("garments", garments).finish())
+}
+
+fn House.restyle(self, id: Str, garments: List<Text>) -> Reply {
+  restyle_as(@merchandiser, id, garments)
+}
+
+fn House.outfit(self, id: Str) -> Reply { @merchandiser.get("/outfits/{id}") }
+fn House.shoot(self) -> Reply { @producer.get("/shoots/{tight_day}") }
+fn House.sheet(self) -> Reply { @producer.get("/shoots/{tight_day}/call-sheet") }
+
+// Confirms a day on which Ada has just the time for one outfit of COAT, and returns its id.
+fn House.confirm_coat(self) -> Text {
+  id = @outfit_of("A1", @model_free("Ada", "09:00", "09:25"), "COAT")
+  expect @plan(tight_day).status() == 200 and @confirm(tight_day).status() == 200
+  id
+}
+
+fn movements_in(sheet: Reply) -> List<Text> {
+  List.filled_by(
+    sheet.int_at("movements.size"),
+    i => ["at", "garment", "from", "to"]
+      .map(field => sheet.text_at("movements.{i}.{field}"))
+      .join(" "),
+  )
+}
+
+test "a waiting outfit gets other garments, and keeps the rest and its priority" {
+  with_rail(house => {
+    ada = house.model_free("Ada", "09:00", "09:25")
+    (first, second) = (house.outfit_of("A1", ada, "COAT"), house.outfit_of("A2", ada, "COAT"))
+    before = house.outfit(first)
+    changed = house.restyle(first, ["JACKET", "HAT"])
+    expect changed.status() == 200 and changed.json_at("shoot") == "null"
+    expect changed.body == before.body.replace(`["COAT"]`, `["JACKET","HAT"]`)
+
+    planned = house.plan(tight_day)
+    expect house.shots(tight_day) == "A1 09:10" and left_out(planned) == ["{second} no_room"]
+    expect planned.json_at("shoot.shots.0.garments") == `["JACKET","HAT"]`
+    expect planned.int_at("shoot.cost_cents") == 3_000
+  })
+}
+
+test "a shoot shows new garments at once, and its call sheet when it's confirmed again" {
+  with_rail(house => {
+    id = house.confirm_coat()
+    issued = house.sheet()
+    expect issued.json_at("shots.0.garments") == `["COAT"]` and issued.int_at("revision") == 1
+    expect house.restyle(id, ["JACKET"]).text_at("shoot") == tight_day
+    for _ in 0..2 {
+      day = house.shoot()
+      expect house.shots(tight_day) == "A1 09:10"
+        and day.json_at("shots.0.garments") == `["JACKET"]`
+      expect day.int_at("cost_cents") == 3_000 and day.text_at("status") == "changed"
+      expect house.sheet().body == issued.body.replace(`"confirmed"`, `"changed"`)
+      expect house.outfit(id).json_at("garments") == `["JACKET"]`
+      kill()
+      start([])
+    }
+
+    sheet = house.confirm(tight_day)
+    expect sheet.int_at("revision") == 2 and sheet.text_at("calls.0.arrives") == "09:00"
+    expect movements_in(sheet) == ["09:00 JACKET rail model", "09:25 JACKET model rail"]
+  })
+}
+
+test "a day is changed only while its garments differ from its call sheet's" {
+  with_rail(house => {
+    id = house.confirm_coat()
+    same = house.restyle(id, ["COAT"])
+    expect same.status() == 200 and house.shoot().text_at("status") == "confirmed"
+
+    changed = restyle_as(house.producer, id, ["JACKET"])
+    expect changed.text_at("requested_by") == same.text_at("requested_by")
+    expect house.shoot().text_at("status") == "changed"
+
+    _ = house.restyle(id, ["COAT"])
+    expect house.shoot().text_at("status") == "confirmed" and house.sheet().int_at("revision") == 1
+  })
+}
+
+test "the same garments in another order change a day" {
+  with_rail(house => {
+    id = house.confirm_coat()
+    _ = house.restyle(id, ["COAT", "HAT"])
+    _ = house.confirm(tight_day)
+    _ = house.restyle(id, ["HAT", "COAT"])
+    day = house.shoot()
+    expect day.json_at("shots.0.garments") == `["HAT","COAT"]`
+      and day.text_at("status") == "changed"
+  })
+}
+
+test "a new garment's steaming time is locked, and a dropped one's is free" {
+  with_rail(house => {
+    id = house.confirm_coat()
+    _ = house.restyle(id, ["JACKET"])
+    expect is_refused(house.set_steaming("JACKET", 5), 409, "booked")
+    expect house.set_steaming("COAT", 5).status() == 200
+
+    // The call sheet was worked out with the old steaming time.
+    expect house.restyle(id, ["COAT"]).status() == 200
+    expect house.shoot().text_at("status") == "changed"
+  })
+}
+
+test "dropping a shared garment moves nothing, and the next plan closes the gap" {
+  with_rail(house => {
+    ada = house.model_free("Ada", "09:00", "18:00")
+    ids = ["A1", "A2"].map(name => house.outfit_of(name, ada, "COAT"))
+    expect house.plan(tight_day).int_at("shoot.cost_cents") == 14_000
+    expect house.shots(tight_day) == "A1 09:10, A2 10:05"
+
+    expect house.restyle(ids[1], ["JACKET"]).status() == 200
+    expect house.shots(tight_day) == "A1 09:10, A2 10:05"
+      and house.shoot().int_at("cost_cents") == 14_000
+    expect is_refused(house.set_steaming("COAT", 5), 409, "booked")
+    expect house.expect_to_settle_at(8_000).int_at("improvement.saved_cents") == 6_000
+  })
+}
+
+test "a garment that's now shared is steamed, and no time or fee changes" {
+  with_rail(house => {
+    (ada, bea) =
+      (house.model_free("Ada", "09:00", "09:25"), house.model_free("Bea", "15:00", "15:25"))
+    _ = house.outfit_of("A1", ada, "COAT")
+    id = house.outfit_of("B1", bea, "JACKET")
+    _ = house.add_break(break_body("Lunch", 60, "12:00", "13:00"))
+    expect house.plan(tight_day).int_at("shoot.cost_cents") == 6_000
+    expect house.shots(tight_day) == "A1 09:10, B1 15:10"
+
+    // She keeps the rate at which she was booked.
+    _ = house.producer.put("/models/{bea}", model_body("Bea", house.agent.id, 99_000))
+    before = house.shoot()
+    expect house.restyle(id, ["COAT"]).status() == 200
+    expect house.shoot().body == before.body.replace("JACKET", "COAT")
+
+    sheet = house.confirm(tight_day)
+    expect movements_in(sheet) == [
+      "09:00 COAT rail model",
+      "09:25 COAT model steamer",
+      "09:55 COAT steamer rail",
+      "15:00 COAT rail model",
+      "15:25 COAT model rail",
+    ]
+    expect sheet.text_at("movements.0.model") == ada and sheet.text_at("movements.3.model") == bea
+  })
+}
+
+test "a garment that another shot needs too soon is refused, and nothing changes" {
+  // Bea dresses while Ada wears the coat, a minute before it's steamed, or just after.
+  (dresses, fits) = each(("09:15", false), ("09:54", false), ("09:55", true))
+  has_coat = each(0, 1)
+  with_rail(house => {
+    models = [house.model_free("Ada", "09:00", "09:25"), house.model_free("Bea", dresses, "18:00")]
+    _ = house.outfit_of("WINTER", models[has_coat], "COAT")
+    id = house.outfit_of("SPRING", models[1 - has_coat], "JACKET")
+    _ = house.plan(tight_day)
+    expect house.confirm(tight_day).text_at("shots.1.dresses") == dresses
+
+    (day, outfit) = (house.shoot(), house.outfit(id))
+    changed = house.restyle(id, ["HAT", "COAT"])
+    if fits {
+      expect changed.status() == 200
+    } else {
+      expect is_refused(changed, 409, "garment_clash")
+      expect house.shoot().body == day.body and house.outfit(id).body == outfit.body
+    }
+  })
+}
+
+test "a bad list, the wrong person or a shoot that has opened changes nothing" {
+  with_rail(house => {
+    tomorrow = "2027-03-02"
+    house.open(tomorrow)
+    id = house.outfit_of("A1", house.ada, "COAT")
+    _ = house.plan(tomorrow)
+    bad_lists: List<List<Text>> = [[], ["HAT", "HAT"], ["hat"]]
+    for garments in bad_lists { expect house.restyle(id, garments).status() == 400 }
+    expect is_refused(house.restyle(id, ["SCARF"]), 400, "unknown_garment")
+
+    colleague = add_person(house.producer, "mia", "merchandiser").client
+    expect is_refused(restyle_as(colleague, id, ["HAT"]), 403, "not_yours")
+    expect restyle_as(house.agent.client, id, ["HAT"]).status() == 403
+    expect house.restyle("nothing", ["HAT"]).status() == 404
+
+    wait(23h)
+    for code in ["HAT", "COAT"] { expect is_refused(house.restyle(id, [code]), 409, "begun") }
+    expect house.outfit(id).json_at("garments") == `["COAT"]`
+    expect house.producer.get("/shoots/{tomorrow}").json_at("shots.0.garments") == `["COAT"]`
+
+    _ = house.producer.delete("/shoots/{tomorrow}/outfits/{id}")
+    expect house.restyle(id, ["HAT"]).status() == 200
+  })
+}
