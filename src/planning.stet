@@ -95,11 +95,14 @@ fn still_holds(state: State, date: Date, proposed: Plan) -> Bool {
       and shoot.is_nobody_earlier(stored.arrivals, proposed.day.arrivals)
   }
 
-  // An outfit that was left out might fit, now that any of the models has other hours.
+  has_same_hours = proposed.brief.availability.all(
+    (model, windows) => bookings.windows_of(state, model, date) == windows
+  )
+
+  // An outfit that was left out might fit, now that it has other garments or any of the models has
+  // other hours.
   reasons_stand = proposed.left_out.is_empty()
-    or proposed.brief.availability.all(
-      (model, windows) => bookings.windows_of(state, model, date) == windows
-    )
+    or (has_same_hours and not proposed.brief.candidates.any(look => is_restyled(state, look)))
 
   (booked, shots) = (proposed.brief.day.timetable.shots, proposed.day.timetable.shots)
   state.shoots.get(date) == some(proposed.brief.day)
@@ -107,6 +110,11 @@ fn still_holds(state: State, date: Date, proposed: Plan) -> Bool {
     and shots.all(shot => bookings.is_bookable(state, date, shot))
     and shots.all(shot => bookings.has_agreed_rate(state, booked, shot.look))
     and not state.shoots.has_conflict(date, proposed.day)
+}
+
+fn is_restyled(state: State, look: Look) -> Bool {
+  outfit = state.outfits.get(look.outfit) else return false
+  look.pieces.map(piece => piece.code) != outfit.garments
 }
 
 fn plan_from(brief: Frozen<Brief>) -> Plan {

@@ -1,5 +1,7 @@
 import tasks
 import server/scenarios { Reply, wait }
+import ./state { Garment, Model, Outfit }
+import ./timetable { Window }
 import ./scenes {
   House, expect_no_change, is_refused, left_out, model_body, span, tight_day, with_house,
 }
@@ -108,6 +110,35 @@ test "two days that are planned at once don't both get an outfit" {
     )
     expect house.shots(monday) + house.shots(tuesday) == "Winter 09:10"
   })
+}
+
+test "a plan isn't saved if an outfit that it books or leaves out has other garments by then" {
+  (date, hours) = (Date { year: 2027, month: 3, day: 8 }, Window { from: 540, until: 590 })
+  outfit = Outfit {
+    name: "Winter",
+    model: "ada",
+    garments: ["COAT"],
+    launch: Date { ..date, month: 4 },
+    dress_minutes: 10,
+    shot_minutes: 15,
+    requested_by: "marta",
+  }
+
+  var stored = State {}
+  for code in ["COAT", "HAT"] {
+    stored.garments.put(code, Garment { name: code, steam_minutes: 30 })
+  }
+
+  stored.models.put("ada", Model { name: "Ada", agent: "aldo", hourly_cents: 6_000 })
+  stored.availability.put(("ada", date), [hours])
+  stored.shoots.put(date, Shoot(hours))
+  for id in ["first", "second"] { stored.outfits.put(id, outfit) }
+  proposed = plan_from(Frozen.of(brief_for(stored, date, none, Moment.epoch())))
+  expect proposed.left_out == [LeftOut { outfit: "second", reason: :no_room }]
+  expect still_holds(stored, date, proposed)
+
+  stored.outfits.put(each("first", "second"), Outfit { ..outfit, garments: ["HAT"] })
+  expect save(edit stored, date, proposed) fails error.Error { status: 409, .. }
 }
 
 // The tests from here on are about days that have room for more only once they're reordered.

@@ -1,5 +1,6 @@
 // Changing an outfit's garments.
 import json
+import tasks
 import server/scenarios { Reply, TestClient, kill, start, wait }
 import ./scenes {
   House, add_person, break_body, is_refused, left_out, model_body, span, tight_day, with_house,
@@ -227,5 +228,51 @@ test "a bad list, the wrong person or a shoot that has opened changes nothing" {
 
     _ = house.producer.delete("/shoots/{tomorrow}/outfits/{id}")
     expect house.restyle(id, ["HAT"]).status() == 200
+  })
+}
+
+test "of two shots that ask for one garment at once, just one gets it" {
+  with_rail(house => {
+    ada = house.model_free("Ada", "09:00", "09:50")
+    ids = ["JACKET", "HAT"].map(code => house.outfit_of(code, ada, code))
+    _ = house.plan(tight_day)
+    replies = simulate(only: [], () => tasks.map_index(2, i => house.restyle(ids[i], ["COAT"])))
+    expect replies.count(reply => reply.status() == 200) == 1
+    expect replies.count(reply => is_refused(reply, 409, "garment_clash")) == 1
+    expect house.shoot().body.count("COAT") == 1
+  })
+}
+
+test "a plan neither books an outfit nor leaves it out by garments that changed meanwhile" {
+  (changed, is_planned) = (each(0, 1), each(true, false))
+  with_rail(house => {
+    // There's time for both, but not for steaming the coat between them.
+    ada = house.model_free("Ada", "09:00", "09:50")
+    ids = ["A1", "A2"].map(name => house.outfit_of(name, ada, "COAT"))
+    if is_planned { _ = house.plan(tight_day) }
+    replies = simulate(only: [], () => tasks.map_index(2, i => {
+      if i == 0 { return house.plan(tight_day) }
+      expect house.restyle(ids[changed], ["JACKET"]).status() == 200
+      house.shoot()
+    }))
+
+    (planned, was_saved_first) = (replies[0], replies[1].int_at("shots.size") > 0)
+    if planned.status() == 200 {
+      expect was_saved_first or left_out(planned) == []
+    } else {
+      expect is_refused(planned, 409, "changed_meanwhile")
+    }
+
+    expect left_out(house.plan(tight_day)) == [] and house.shoot().body.count("JACKET") == 1
+  })
+}
+
+test "whatever fails, an outfit and its shot change together" {
+  with_rail(house => {
+    id = house.confirm_coat()
+    reply = simulate(() => house.restyle(id, ["JACKET"]))
+    garments = house.outfit(id).json_at("garments")
+    expect house.shoot().json_at("shots.0.garments") == garments
+    if reply.end is :status(200) { expect garments == `["JACKET"]` }
   })
 }
