@@ -119,6 +119,18 @@ fn check_usual_day(api: web.Client, date: Str, outfits: List<Text>, break_count:
   }
 }
 
+// The new garments are steamed all day, so they have to be compared with every later shot's.
+fn restyle(api: web.Client, outfit: Str) {
+  codes = List.filled_by(12, i => "{(garment_count + i).zero_pad(40)}")
+  for code in codes {
+    put(api, "/garments/{code}", `{"name":"Sample","steam_minutes":1440}`)
+  }
+
+  began = Clock.monotonic()
+  put(api, "/outfits/{outfit}/garments", json.object().put("garments", codes).finish())
+  Console.print("12 other garments in {Clock.monotonic() - began}")
+}
+
 fn main() {
   url = settings.url("URL") else panic("URL isn't set")
   var api = web.Client { site: web.site(url), timeout: 120s }, server = start()
@@ -152,13 +164,16 @@ fn main() {
   check_usual_day(api, usual_day, tight.left_out[..24].map(it => it.outfit), 0)
   check_usual_day(api, paused_day, tight.left_out[24..48].map(it => it.outfit), 6)
 
-  // The call sheet is really on the disk.
+  // The call sheet is really on the disk, and other garments change neither the order nor the cost.
   sheet = api.post_json<Day>("/shoots/{long_day}/confirm", `{}`)
+  restyle(api, sheet.shots[0].outfit)
   _ = exec.stop(server, :kill, 0s)
   server = start()
   if sheet != full.shoot or api.get_json<Day>("/shoots/{long_day}/call-sheet") != sheet {
     panic("the call sheet is lost")
   }
+
+  if api.get_json<Day>("/shoots/{long_day}") != sheet { panic("other garments changed the day") }
 
   // With these windows, each break can push the shots back by an hour, which the long day may not
   // have to spare.
