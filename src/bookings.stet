@@ -1,6 +1,7 @@
 // How a shoot's shots relate to the outfits, garments and availability that they were planned from.
 import time { Date }
 import server/saved_state { Tx }
+import ./shoot
 import ./state { Outfit, State }
 import ./studio_time
 import ./timetable { Look, Piece, Shot, Window }
@@ -146,6 +147,21 @@ pub fn release_unavailable(edit state: State, date: Date) -> List<Text> {
 // Gives the outfit's shot on that date the outfit's garments, and moves nothing. Returns false if
 // another shot needs one of them too soon before or after it.
 pub fn restyle_shot(edit state: State, date: Date, id: Str, outfit: Outfit) -> Bool {
+  claim state.shoots.differs_only_at(old state.shoots, date)
+  claim (old state).shoots.row(date) is some(was)
+    and state.shoots.row(date) is some(now)
+    and shoot.differs_only_in_timetable(was, now)
+    and if result {
+      timetable.is_restyling(
+        was.timetable,
+        now.timetable,
+        id,
+        look_of(old state, id, outfit).pieces,
+      )
+    } else {
+      now == was and timetable.would_clash(was.timetable, id, look_of(old state, id, outfit).pieces)
+    }
+
   var day = state.shoots.get(date) else panic("an outfit is booked on a shoot")
   if not day.set_pieces(id, look_of(state, id, outfit).pieces) { return false }
 

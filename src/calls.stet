@@ -1,5 +1,5 @@
 // When each model of a timetable has to come, and what they're paid.
-import ./timetable { HourlyCents, Minutes, Shot, Timetable }
+import ./timetable { HourlyCents, Minutes, Piece, Shot, Timetable }
 
 // One model's day. They're paid from `starts` until `ends`.
 pub data Call { model: Text, arrives: Int, starts: Int, ends: Int, fee_cents: Size }
@@ -71,3 +71,19 @@ pub fn of(day: Timetable) -> List<Call> {
 
 // The day's cost in whole cents.
 pub fn cost(day: Timetable) -> Int { of(day).sum(call => call.fee_cents) }
+
+// Other garments alter no model's arrival, paid time or fee.
+pub proof fn restyling_alters_no_call(
+  before: Timetable,
+  after: Timetable,
+  outfit: Str,
+  pieces: [Piece],
+) {
+  require timetable.is_restyling(before, after, outfit, pieces)
+
+  claim every was in of(before) {
+    every now in of(after) {
+      if now.model == was.model { now == was }
+    }
+  }
+}

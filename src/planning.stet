@@ -74,6 +74,15 @@ fn save(edit state: State, date: Date, proposed: Plan) -> PlanView {
     }
   }
 
+  // So are the garments, unless an outfit has been withdrawn.
+  claim if succeeds and not result.left_out.is_empty() {
+    every look in brief.candidates {
+      if state.outfits.row(look.outfit) is some(outfit) {
+        look.pieces.map(piece => piece.code) == outfit.garments
+      }
+    }
+  }
+
   claim state.shoots.differs_only_at(old state.shoots, date)
 
   if not still_holds(state, date, proposed) {

@@ -115,6 +115,13 @@ pub fn Shoot.remove_break(edit self, at: Size) { @timetable.remove_break(at) }
 
 // Returns false if another shot needs one of these garments too soon before or after the outfit's.
 pub fn Shoot.set_pieces(edit self, outfit: Str, pieces: List<Piece>) -> Bool {
+  claim differs_only_in_timetable(old self, self)
+  claim if result {
+    timetable.is_restyling(old @timetable, @timetable, outfit, pieces)
+  } else {
+    identical(self, old self) and timetable.would_clash(@timetable, outfit, pieces)
+  }
+
   @timetable = @timetable.with_pieces(outfit, pieces) else return false
   true
 }

@@ -183,8 +183,46 @@ pub fn Timetable.remove(edit self, outfit: Str) {
   @shots.retain(shot => shot.look.outfit != outfit)
 }
 
+// That outfit's shot has these garments, and everything else is the same.
+pub spec fn is_restyling(
+  before: Timetable,
+  after: Timetable,
+  outfit: Str,
+  pieces: [Piece],
+) -> Bool {
+  after.breaks == before.breaks
+    and after.shots.size == before.shots.size
+    and every i, now in after.shots {
+      spec was = before.shots[i]
+      now.start == was.start
+        and now.look == Look { ..was.look, pieces: now.look.pieces }
+        and if was.look.outfit == outfit { now.look.pieces == pieces } else { now == was }
+    }
+}
+
+// The outfit's shot and another would have one garment at once, to put on, wear or steam.
+pub spec fn would_clash(day: Timetable, outfit: Str, pieces: [Piece]) -> Bool {
+  any own in day.shots {
+    own.look.outfit == outfit and any other in day.shots {
+      other.look.outfit != outfit and any piece in pieces {
+        any worn in other.look.pieces {
+          worn.code == piece.code
+            and own.dress_start() < other.end() + worn.steam_minutes
+            and other.dress_start() < own.end() + piece.steam_minutes
+        }
+      }
+    }
+  }
+}
+
 // Gives an outfit's shot other garments, at the same time. Returns none if that makes a clash.
 pub fn Timetable.with_pieces(self, outfit: Str, pieces: List<Piece>) -> Timetable? {
+  claim if result is some(restyled) {
+    is_restyling(self, restyled, outfit, pieces)
+  } else {
+    would_clash(self, outfit, pieces)
+  }
+
   shots = @shots.map(shot => {
     if shot.look.outfit == outfit {
       Shot { ..shot, look: Look { ..shot.look, pieces } }
