@@ -1,0 +1,62 @@
+// Scenes in which a day is planned again, and what's booked has to stay where it can.
+import json
+import server/scenarios { Reply }
+import ./scenes { House, expect_no_change, left_out, span, tight_day, with_house }
+
+with scenarios
+
+// The studio is open from 09:00 to 18:00, and only COAT is steamed, for 30 minutes.
+fn with_open_day(scene: fn(House)) {
+  with_house(house => {
+    house.open_nine_to_six()
+    for (code, minutes) in [("COAT", 30), ("HAT", 0), ("JACKET", 0), ("SKIRT", 0)] {
+      body = json.object().put("name", "A sample").put("steam_minutes", minutes)
+      _ = house.producer.put("/garments/{code}", body.finish())
+    }
+
+    scene(house)
+  })
+}
+
+// Requests an outfit of each garment, named after its model.
+fn House.dress(self, name: Str, model: Str, garments: [Str]) {
+  for code in garments {
+    _ = @request_short("{name}-{code}".upper_ascii(), model, shares: code)
+  }
+}
+
+// Adds a model with those outfits, and returns her id.
+fn House.cast_in(self, name: Str, garments: [Str], spans: [Text]) -> Text {
+  model = @cast(name, 0, spans)
+  @dress(name, model, garments)
+  model
+}
+
+// The plan books all that's waiting, and is settled.
+fn House.expect_plan(self, shots: Str, cost_cents: Int, saved_cents: Int) -> Reply {
+  planned = @plan(tight_day)
+  expect @shots(tight_day) == shots and left_out(planned) == []
+  expect planned.int_at("shoot.cost_cents") == cost_cents
+  expect planned.int_at("improvement.saved_cents") == saved_cents
+  expect_no_change(planned, @plan(tight_day))
+  planned
+}
+
+test "an outfit that fits with nothing moved doesn't upset the day" {
+  with_open_day(house => {
+    ada = house.cast_in("Ada", ["HAT", "HAT", "HAT"], [span("16:00", "17:15")])
+    bea = house.cast_in("Bea", ["JACKET", "JACKET"], [span("09:00", "09:50")])
+    cleo = house.cast_in("Cleo", ["SKIRT"], [span("15:45", "16:10")])
+    _ = house.expect_to_settle_at(24_000)
+    booked = "BEA-JACKET 09:10, BEA-JACKET 09:35, CLEO-SKIRT 15:55, "
+      + "ADA-HAT 16:10, ADA-HAT 16:35, ADA-HAT 17:00"
+    expect house.shots(tight_day) == booked
+
+    adas = [span("09:00", "10:00"), span("12:00", "13:00"), span("16:00", "18:00")]
+    _ = house.set_free(ada, tight_day, adas)
+    _ = house.set_free(bea, tight_day, [span("09:00", "11:00"), span("14:00", "17:00")])
+    _ = house.set_free(cleo, tight_day, [span("10:00", "17:00")])
+    house.dress("Ada", ada, ["HAT"])
+    _ = house.expect_plan("{booked}, ADA-HAT 17:25", cost_cents: 29_000, saved_cents: 0)
+  })
+}
