@@ -527,3 +527,53 @@ test "a break takes the first free time, or else the cheapest place, or has none
     }
   }
 }
+
+// The tests from here on are about plans for a day that has shots already.
+
+// Most of a drawn day is planned, and then one, three or all of its other outfits wait.
+fn each_booked_draw(seed: u64) -> Drawn {
+  Drawn { day: drawn, candidates, availability } = each_draw(seed)
+  var day = copy drawn, rng = random.new(seed +% 1)
+  _ = plan(edit day, candidates[..rng.below(candidates.size + 1)], availability)
+  if rng.below(3) == 0 { day.confirm(Moment.epoch()) }
+  if rng.below(4) == 0 { day.remove("o1") }
+  waiting = unbooked(day, candidates).first_items(each(1, 3, 24))
+  Drawn { day, candidates: waiting, availability }
+}
+
+// Returns none unless every item can be worked at just that time.
+fn at_these_times(slots: [Slot], day: Shoot, availability: Availability) -> Timetable? {
+  wanted = slots.sorted_by(slot => slot.start)
+  found = try worked(wanted, day, availability)
+  if found.slots() == wanted { found } else { none }
+}
+
+// Tries every minute for each outfit that the plan booked, and moves nothing.
+fn undisturbed(before: Drawn, planned: Timetable) -> Timetable? {
+  var day = copy before.day.timetable
+  if day.shots.is_empty() { return none }
+
+  for candidate in before.candidates.filter(it => planned.has(it)) {
+    var fuller = List<Timetable>()
+    for window in before.availability[candidate.model] {
+      for start in window.from + candidate.dress_minutes..=window.until - candidate.shot_minutes {
+        shot = Shot { look: candidate, start }
+        if day.shots.any(it => it.start < shot.end() and start < it.end()) { continue }
+        slots = day.slots() + [Slot { item: :look(candidate), start }]
+        fuller.push(at_these_times(slots, before.day, before.availability) else continue)
+      }
+    }
+
+    day = try fuller.min_by(calls.cost)
+  }
+
+  day
+}
+
+test "a plan returns the undisturbed day, or a cheaper one" (seed: u64) {
+  before = each_booked_draw(seed)
+  var day = copy before.day
+  _ = plan(edit day, before.candidates, before.availability, each(0, exchanges.usual_effort))
+  unmoved = undisturbed(before, day.timetable) else return
+  expect day.timetable == unmoved or calls.cost(day.timetable) < calls.cost(unmoved)
+}
