@@ -60,3 +60,54 @@ test "an outfit that fits with nothing moved doesn't upset the day" {
     _ = house.expect_plan("{booked}, ADA-HAT 17:25", cost_cents: 29_000, saved_cents: 0)
   })
 }
+
+// Ada is free all day, and is confirmed for 09:10. Returns her id.
+fn House.confirm_ada(self) -> Text {
+  ada = @cast_in("Ada", ["SKIRT"], [span("09:00", "18:00")])
+  _ = @expect_plan("ADA-SKIRT 09:10", cost_cents: 3_000, saved_cents: 0)
+  expect @confirm(tight_day).status() == 200
+  ada
+}
+
+test "a confirmed shot isn't postponed for an outfit that fits without that" {
+  with_open_day(house => {
+    ada = house.confirm_ada()
+    _ = house.cast_in("Bea", ["JACKET"], [span("17:35", "18:00")])
+    _ = house.expect_plan("ADA-SKIRT 09:10, BEA-JACKET 17:45", cost_cents: 6_000, saved_cents: 0)
+    expect house.confirm(tight_day).status() == 200
+
+    house.dress("Ada", ada, ["HAT"])
+    shots = "ADA-SKIRT 09:10, ADA-HAT 09:35, BEA-JACKET 17:45"
+    _ = house.expect_plan(shots, cost_cents: 11_000, saved_cents: 0)
+  })
+}
+
+test "a saving on one model's shots leaves another's where it was" {
+  with_open_day(house => {
+    _ = house.confirm_ada()
+    _ = house.cast_in("Bea", ["HAT", "COAT", "COAT"], [span("15:00", "18:00")])
+    shots = "ADA-SKIRT 09:10, BEA-COAT 15:10, BEA-HAT 15:40, BEA-COAT 16:05"
+    _ = house.expect_plan(shots, cost_cents: 17_000, saved_cents: 5_000)
+  })
+}
+
+const adas_hats = "ADA-HAT 15:10, ADA-HAT 15:35"
+
+// Ada's first shot is postponed from the morning, and a second plan adds Bea. Returns her id.
+fn House.plan_ada_then_bea(self) -> Text {
+  _ = @cast_in("Ada", ["HAT", "HAT"], [span("09:00", "09:25"), span("15:00", "16:00")])
+  _ = @expect_plan(adas_hats, cost_cents: 8_000, saved_cents: 67_000)
+  bea = @cast_in("Bea", ["JACKET"], [span("17:00", "18:00")])
+  planned = @expect_plan("{adas_hats}, BEA-JACKET 17:10", cost_cents: 11_000, saved_cents: 0)
+  expect planned.int_at("improvement.exchanges") == 0
+  bea
+}
+
+test "an outfit that needs a shift moves only the shot in its way" {
+  with_open_day(house => {
+    _ = house.plan_ada_then_bea()
+    _ = house.cast_in("Cleo", ["SKIRT"], [span("17:00", "17:25")])
+    shots = "{adas_hats}, CLEO-SKIRT 17:10, BEA-JACKET 17:25"
+    _ = house.expect_plan(shots, cost_cents: 14_000, saved_cents: 0)
+  })
+}
