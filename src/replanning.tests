@@ -111,3 +111,12 @@ test "an outfit that needs a shift moves only the shot in its way" {
     _ = house.expect_plan(shots, cost_cents: 14_000, saved_cents: 0)
   })
 }
+
+test "later plans don't report an earlier plan's saving" {
+  with_open_day(house => {
+    house.dress("Bea", house.plan_ada_then_bea(), ["JACKET"])
+    shots = "{adas_hats}, BEA-JACKET 17:10, BEA-JACKET 17:35"
+    planned = house.expect_plan(shots, cost_cents: 16_000, saved_cents: 0)
+    expect planned.int_at("improvement.exchanges") == 0
+  })
+}
