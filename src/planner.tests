@@ -637,3 +637,28 @@ test "a cheaper day moves no model or break that could stay for no more" (seed: 
     expect other == planned or calls.cost(other) > calls.cost(planned)
   }
 }
+
+test "a plan saves what the undisturbed day would cost more" (seed: u64) {
+  before = each_booked_draw(seed)
+  var day = copy before.day
+  outcome = plan(edit day, before.candidates, before.availability, each(0, exchanges.usual_effort))
+  unmoved = undisturbed(before, day.timetable) else return
+  expect outcome.improvement.saved_cents == calls.cost(unmoved) - calls.cost(day.timetable)
+}
+
+// Nora works at night, in nobody's way. Postponing her first shot saves far more than the rest of
+// the day could, so the total shows how often that was counted.
+test "no saving is counted twice, by one plan or by several" (seed: u64) {
+  Drawn { day: drawn, candidates, availability: by_day } = each_draw(seed)
+  var day = new_day(0, drawn.hours.until), availability = copy by_day, saved_cents = 0
+  availability["nora"] = [Window { from: 0, until: 30 }, Window { from: 180, until: 240 }]
+  noras = ["n1", "n2"].map(outfit => Look { ..look(outfit, "nora"), hourly_cents: 600_000_000 })
+  for pause in drawn.timetable.breaks { expect add_break(edit day, pause.terms, availability) }
+
+  for waiting in (noras + candidates).chunks(each(2, 7, 26)) {
+    saved_cents += plan(edit day, waiting, availability).improvement.saved_cents
+  }
+
+  noras_saving = 150 * 10_000_000
+  expect saved_cents / noras_saving == 1
+}
