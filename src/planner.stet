@@ -8,7 +8,7 @@ import ./exchanges { Search }
 import ./room { Fit }
 import ./shoot { Shoot }
 import ./timetable { BreakTerms, Item, Look, Timetable, Window }
-import ./timing { Availability, Timer, Timing }
+import ./timing { Availability, Spot, Timer, Timing }
 
 pub type Obstacle = model_unavailable | no_room
 
@@ -82,7 +82,8 @@ pub fn plan(
     or calls.cost(day.timetable) < calls.cost(old day.timetable)
 
   as_found = day.timetable
-  var left_out = place(edit day, candidates, availability)
+  placing = Placing.of(as_found)
+  var left_out = place(edit day, candidates, availability, placing)
   var total = Improvement { exchanges: 0, saved_cents: 0, is_settled: false }
   var effort_left = effort
 
@@ -99,7 +100,7 @@ pub fn plan(
     total.add(improve(edit day, availability, :shots, edit effort_left))
     shot_count = day.timetable.shots.size
     if day.timetable.items() != order {
-      left_out = place(edit day, candidates, availability)
+      left_out = place(edit day, candidates, availability, placing)
       effort_left -= placing_effort * left_out.size * shot_count
       if day.timetable.shots.size > shot_count { continue }
     }
@@ -124,16 +125,28 @@ pub fn plan(
     prove is_fair_plan(old day, day, total.saved_cents)
     if total.is_settled { break }
 
-    left_out = place(edit day, candidates, availability)
+    left_out = place(edit day, candidates, availability, placing)
     effort_left -= placing_effort * left_out.size * shot_count
   }
 
   Outcome { left_out, improvement: total }
 }
 
+// A plan is free to arrange a day that it finds with no shots. On any other, it works around them.
+type Placing = afresh | gently
+
+fn Placing.of(as_found: Timetable) -> Placing {
+  if as_found.shots.is_empty() { :afresh } else { :gently }
+}
+
 // Books each waiting candidate that fits, in the order given, and returns the others. A booking
 // only takes room, so one pass is enough.
-fn place(edit day: Shoot, candidates: [Look], availability: Availability) -> List<LeftOut> {
+fn place(
+  edit day: Shoot,
+  candidates: [Look],
+  availability: Availability,
+  placing: Placing,
+) -> List<LeftOut> {
   claim explains(result, candidates, day, availability)
   claim shoot.differs_only_in_timetable(old day, day)
   claim shoot.keeps_outfits(old day.timetable, day.timetable)
@@ -144,6 +157,7 @@ fn place(edit day: Shoot, candidates: [Look], availability: Availability) -> Lis
   usable = usable_windows(day, availability)
   most_items = timetable.max_shots + day.timetable.breaks.size
   var items = day.timetable.items(), left_out = List<LeftOut>()
+  var starts = day.timetable.starts()
   var crowded_until = 0  // The candidates before this one are known to have no room.
   spec var refused = List<Look>()
   for done, candidate in candidates {
@@ -175,7 +189,8 @@ fn place(edit day: Shoot, candidates: [Look], availability: Availability) -> Lis
     } else if items.size >= most_items or done < crowded_until {
       spec refused = refused + [candidate]
       left_out.push(LeftOut { outfit: look.outfit, reason: :no_room })
-    } else if best_position(items, :look(look), usable, outfit_rank) is some(position) {
+    } else if best_spot(items, starts, look, usable, placing) is some(spot) {
+      position = spot.position
       prove every i in 0..refused.size {
         has_no_fit(
           :look(refused[i]),
@@ -187,6 +202,7 @@ fn place(edit day: Shoot, candidates: [Look], availability: Availability) -> Lis
       }
 
       items.insert(position, :look(look))
+      starts = spot.starts
     } else {
       spec refused = refused + [candidate]
       left_out.push(LeftOut { outfit: look.outfit, reason: :no_room })
@@ -197,7 +213,8 @@ fn place(edit day: Shoot, candidates: [Look], availability: Availability) -> Lis
 
   spec placed = items
   if items.size > day.timetable.items().size {
-    day.book(timetable_for(items, usable)) catch fault { panic("a placing was refused: {fault}") }
+    fuller = Timer(items, usable).timetable(in_order(items.size), starts)
+    day.book(fuller) catch fault { panic("a placing was refused: {fault}") }
   }
 
   proof timetable.items_are_shots_and_breaks(day.timetable)
@@ -233,8 +250,9 @@ pub fn add_break(edit day: Shoot, terms: BreakTerms, availability: Availability)
 fn shifted_for(terms: BreakTerms, booked: [Item], usable: Availability) -> Timetable? {
   claim if result is none { has_no_fit(:pause(terms), booked, usable) }
 
-  position = try best_position(booked, :pause(terms), usable, break_rank)
-  timetable_for(booked[..position] + [Item.pause(terms)] + booked[position..], usable)
+  timer = Timer(booked + [Item.pause(terms)], usable)
+  spot = try afresh_spot(timer, timer.openings(in_order(booked.size), booked.size), break_rank)
+  timer.timetable(timer.order_with_last_at(spot.position), spot.starts)
 }
 
 // It's settled unless the search was cut short, in which case another may save more.
@@ -277,7 +295,7 @@ fn improve(
   }
 
   timing = exchanges.postpone_shots(timer, best.order, best.timing)
-  is_adopted = day.reorder(timer.timetable(best.order, timing)) catch fault {
+  is_adopted = day.reorder(timer.timetable(best.order, timing.starts)) catch fault {
     panic("a reordering was refused: {fault}")
   }
 
@@ -350,32 +368,33 @@ fn outfit_rank(timing: Timing, position: Size) -> Rank { (timing.end, timing.cos
 // No search follows the adding of a break, so the cost comes first.
 fn break_rank(timing: Timing, position: Size) -> Rank { (timing.cost, timing.end, position) }
 
-fn best_position(
+fn best_spot(
   booked: [Item],
-  item: Item,
+  starts: [Int],
+  look: Look,
   usable: Availability,
-  rank: fn(Timing, Size) -> Rank,
-) -> Size? {
-  claim if result is some(position) {
-    position <= booked.size
+  placing: Placing,
+) -> Spot? {
+  claim if result is some(spot) {
+    spot.position <= booked.size
   } else {
-    has_no_fit(item, booked, usable)
+    has_no_fit(:look(look), booked, usable)
   }
 
-  timer = Timer(booked + [item], usable)
-  order = in_order(booked.size)
-  timer.openings(order, booked.size).min_by(position => {
-    timing = timer.time(order[..position] + [booked.size] + order[position..])
-      else panic("it fits an opening")
-    rank(timing, position)
-  })
+  timer = Timer(booked + [Item.look(look)], usable)
+  openings = timer.openings(in_order(booked.size), booked.size)
+  if placing is :gently and timer.free_spot(starts) is some(spot) { return spot }
+  afresh_spot(timer, openings, outfit_rank)
 }
 
-fn timetable_for(take items: List<Item>, usable: Availability) -> Timetable {
-  claim result.items() == old items
+// Times the whole day anew for each opening, and takes the best.
+fn afresh_spot(timer: Timer, openings: [Size], rank: fn(Timing, Size) -> Rank) -> Spot? {
+  timings = openings.map(position => {
+    (position, timer.time(timer.order_with_last_at(position)) else panic("it fits an opening"))
+  })
 
-  (order, timer) = (in_order(items.size), Timer(items, usable))
-  timer.timetable(order, timer.time(order) else panic("each item was placed where it fits"))
+  (position, timing) = try timings.min_by(((at, timing)) => rank(timing, at))
+  Spot { position, starts: timing.starts }
 }
 
 fn in_order(size: Size) -> List<Size> { List.filled_by(size, i => Size(i)) }

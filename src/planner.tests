@@ -14,6 +14,11 @@ fn summary(day: Shoot) -> Text {
   day.timetable.shots.map(shot => "{shot.look.outfit}@{shot.start}").join(" ")
 }
 
+// Does what a plan begins with.
+fn place_now(edit day: Shoot, looks: [Look], availability: Availability) -> List<LeftOut> {
+  place(edit day, looks, availability, Placing.of(day.timetable))
+}
+
 fn improve_fully(
   edit day: Shoot,
   availability: Availability,
@@ -26,14 +31,14 @@ fn improve_fully(
 test "one model dresses while another is shot" {
   var day = new_day(540, 630)
   looks = [look("a1", "ada"), look("a2", "ada"), look("b1", "bea"), look("b2", "bea")]
-  expect place(edit day, looks, all_day(["ada", "bea"])) == []
+  expect place_now(edit day, looks, all_day(["ada", "bea"])) == []
   expect summary(day) == "a1@550 b1@570 a2@590 b2@610"
 }
 
 test "the first candidates get the room, and the others get a reason" {
   var day = new_day(540, 600)
   looks = [look("a1", "ada"), look("c1", "cloe"), look("a2", "ada"), look("a3", "ada")]
-  expect place(edit day, looks, all_day(["ada"])) == [
+  expect place_now(edit day, looks, all_day(["ada"])) == [
     LeftOut { outfit: "c1", reason: :model_unavailable },
     LeftOut { outfit: "a3", reason: :no_room },
   ]
@@ -44,31 +49,31 @@ test "an outfit gets its room, however many were refused before it" {
   var day = new_day(540, 590)
   refused = each(1, batch_size, batch_size + 1, batch_size + 2)
   looks = List.filled_by(1 + refused, i => look("a{i}", "ada")) + [look("b", "bea")]
-  expect place(edit day, looks, all_day(["ada", "bea"])).size == refused
+  expect place_now(edit day, looks, all_day(["ada", "bea"])).size == refused
   expect summary(day) == "a0@550 b@570"
 }
 
 test "a model who has to leave early goes before those already booked" {
   var day = new_day(540, 1_080), availability = all_day(["ada"])
   availability["bea"] = [Window { from: 480, until: 570 }]
-  expect place(edit day, [look("a1", "ada"), look("b1", "bea")], availability) == []
+  expect place_now(edit day, [look("a1", "ada"), look("b1", "bea")], availability) == []
   expect summary(day) == "b1@550 a1@570"
 }
 
 test "a model keeps the rate at which they were booked" {
   var day = new_day(540, 1_080)
-  _ = place(edit day, [look("a1", "ada")], all_day(["ada"]))
-  _ = place(edit day, [Look { ..look("a2", "ada"), hourly_cents: 9_000 }], all_day(["ada"]))
+  _ = place_now(edit day, [look("a1", "ada")], all_day(["ada"]))
+  _ = place_now(edit day, [Look { ..look("a2", "ada"), hourly_cents: 9_000 }], all_day(["ada"]))
   expect day.timetable.shots.map(shot => shot.look.hourly_cents) == [6_000, 6_000]
 }
 
 test "time that is freed before a confirmed arrival isn't used" {
   var day = new_day(540, 1_080)
   availability = all_day(["ada", "bea"])
-  _ = place(edit day, [look("a1", "ada"), look("b1", "bea")], availability)
+  _ = place_now(edit day, [look("a1", "ada"), look("b1", "bea")], availability)
   day.confirm(Moment.epoch())
   day.remove("a1")
-  _ = place(edit day, [look("b2", "bea")], availability)
+  _ = place_now(edit day, [look("b2", "bea")], availability)
   expect summary(day) == "b1@570 b2@600"
 }
 
@@ -78,7 +83,7 @@ test "each candidate is booked within availability, or is left out" (
 ) {
   (looks, availability) = (samples.looks_from(sketches), samples.availability_from(diaries))
   var day = new_day(5, 150)
-  left_out = place(edit day, looks, availability)
+  left_out = place_now(edit day, looks, availability)
   expect looks.all(it => day.timetable.has(it) != left_out.any(left => left.outfit == it.outfit))
   expect day.timetable.shots.all(
     shot => availability[shot.look.model].any(window => shot.fits(window))
@@ -88,7 +93,7 @@ test "each candidate is booked within availability, or is left out" (
 test "with time to spare, models stop waiting for each other" {
   var day = new_day(540, 1_080)
   looks = [look("a1", "ada"), look("a2", "ada"), look("b1", "bea"), look("b2", "bea")]
-  _ = place(edit day, looks, all_day(["ada", "bea"]))
+  _ = place_now(edit day, looks, all_day(["ada", "bea"]))
   expect improve_fully(edit day, all_day(["ada", "bea"]))
     == Improvement { exchanges: 1, saved_cents: 2_000, is_settled: true }
   expect summary(day) == "a2@550 a1@580 b1@600 b2@630"
@@ -99,8 +104,8 @@ test "with time to spare, models stop waiting for each other" {
 test "room is used even if the search stops early, and the saving isn't set against the new fee" {
   var day = new_day(540, 670), availability = all_day(["bea"])
   availability["ada"] = [Window { from: 540, until: 600 }]
-  _ = place(edit day, [look("a1", "ada")], availability)
-  looks = [look("b1", "bea"), look("b2", "bea"), Look { ..look("a2", "ada"), hourly_cents: 9_000 }]
+  _ = place_now(edit day, [look("a1", "ada"), look("b1", "bea"), look("b2", "bea")], availability)
+  looks = [Look { ..look("a2", "ada"), hourly_cents: 9_000 }]
   effort = each(1, exchanges.usual_effort)
   outcome = plan(edit day, looks, availability, effort)
   expect outcome.left_out == [] and calls.cost(day.timetable) == 10_000
@@ -168,7 +173,8 @@ test "whatever is done to a day, nobody is called earlier than they were told" (
   var day = new_day(5, 150), told = List<calls.Call>()
   for number, step in steps {
     match step {
-      :add(sketch) => _ = place(edit day, [samples.look_from("o{number}", sketch)], availability)
+      :add(sketch) =>
+        _ = place_now(edit day, [samples.look_from("o{number}", sketch)], availability)
       :remove(outfit) => day.remove("o{outfit}")
       :improve(moving) => _ = improve_fully(edit day, availability, moving)
       :confirm => {
@@ -352,7 +358,8 @@ test "a plan counts the reorderings that its steps would adopt one at a time" (s
   outcome = plan(edit day, candidates, availability)
   loop {
     was = copy stepped
-    _ = place(edit stepped, unbooked(stepped, candidates), availability)
+    placing = Placing.of(before.timetable)
+    _ = place(edit stepped, unbooked(stepped, candidates), availability, placing)
     placed_cost = calls.cost(stepped.timetable)
     exchange_count += improve_fully(edit stepped, availability).exchanges
     for moving in [Moving.models, :shots_once] {

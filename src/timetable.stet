@@ -137,6 +137,9 @@ pub fn Timetable.slots(self) -> List<Slot> {
 // The day's order.
 pub fn Timetable.items(self) -> List<Item> { @slots().map(slot => slot.item) }
 
+// The start of each of `items`.
+pub fn Timetable.starts(self) -> List<Int> { @slots().map(slot => Int(slot.start)) }
+
 pub proof fn items_are_shots_and_breaks(day: Timetable) {
   spec items = day.items()
   claim items.size == day.shots.size + day.breaks.size

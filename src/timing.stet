@@ -1,7 +1,7 @@
 // Gives times to shots and breaks in a given order. The planner tries many orders, so models and
 // garments are numbered once, and an order is timed in two passes over it. A break is timed as the
 // only shot of an unpaid model of its own, who is free just during its range.
-part model_moves, proofs/timing
+part model_moves, spots, proofs/timing
 
 import ./calls
 import ./room { Fit }
@@ -46,8 +46,7 @@ pub type Timer {
 pub data Timing { starts: List<Int>, end: Int, cost: Int }
 
 pub fn Timing.of(day: Timetable) -> Timing {
-  starts = day.slots().map(slot => Int(slot.start))
-  Timing { starts, end: day.shots.last()?.end() else 0, cost: calls.cost(day) }
+  Timing { starts: day.starts(), end: day.shots.last()?.end() else 0, cost: calls.cost(day) }
 }
 
 fn Model.of(item: Item, availability: Availability) -> Model {
@@ -203,14 +202,14 @@ fn Timer.timing_from(self, order: [Size], take workable: List<Int>) -> Timing {
 }
 
 // The timetable checks the times by its own rules, which share no code with this module.
-pub fn Timer.timetable(self, order: [Size], timing: Timing) -> Timetable {
+pub fn Timer.timetable(self, order: [Size], starts: [Int]) -> Timetable {
   claim if @has_all(order) { result.items() == @items_in(order) }
 
   var shots = List<Shot>(), breaks = List<Break>()
   for at, index in order {
     match @items[index] {
-      :look(look) => shots.push(Shot { look, start: timing.starts[at] })
-      :pause(terms) => breaks.push(Break { terms, start: timing.starts[at] })
+      :look(look) => shots.push(Shot { look, start: starts[at] })
+      :pause(terms) => breaks.push(Break { terms, start: starts[at] })
     }
   }
 

@@ -91,7 +91,7 @@ test "an order is timed whenever it can be, and costs no more than at its earlie
   }
 
   timing = try timer.time(order)
-  day = timer.timetable(order, timing)
+  day = timer.timetable(order, timing.starts)
   expect day.shots.all(shot => availability[shot.look.model].any(window => shot.fits(window)))
   expect timing.cost == calls.cost(day) and timing.cost <= calls.cost(earliest)
   expect timing.end == (earliest.shots.last()?.end() else 0)
