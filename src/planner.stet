@@ -189,7 +189,7 @@ fn place(
     } else if items.size >= most_items or done < crowded_until {
       spec refused = refused + [candidate]
       left_out.push(LeftOut { outfit: look.outfit, reason: :no_room })
-    } else if best_spot(items, starts, look, usable, placing) is some(spot) {
+    } else if best_spot(look, items, starts, day.timetable, usable, placing) is some(spot) {
       position = spot.position
       prove every i in 0..refused.size {
         has_no_fit(
@@ -368,10 +368,12 @@ fn outfit_rank(timing: Timing, position: Size) -> Rank { (timing.end, timing.cos
 // No search follows the adding of a break, so the cost comes first.
 fn break_rank(timing: Timing, position: Size) -> Rank { (timing.cost, timing.end, position) }
 
+// `booked` and `starts` are the day so far, and `before` is the day that the placing began with.
 fn best_spot(
+  look: Look,
   booked: [Item],
   starts: [Int],
-  look: Look,
+  before: Timetable,
   usable: Availability,
   placing: Placing,
 ) -> Spot? {
@@ -383,8 +385,11 @@ fn best_spot(
 
   timer = Timer(booked + [Item.look(look)], usable)
   openings = timer.openings(in_order(booked.size), booked.size)
-  if placing is :gently and timer.free_spot(starts) is some(spot) { return spot }
-  afresh_spot(timer, openings, outfit_rank)
+  match placing {
+    :afresh => afresh_spot(timer, openings, outfit_rank)
+    :gently => timer.free_spot(starts)
+      else timer.shifted_spot(starts, before.starts_of(timer.items), openings)
+  }
 }
 
 // Times the whole day anew for each opening, and takes the best.

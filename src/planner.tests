@@ -669,3 +669,21 @@ test "no saving is counted twice, by one plan or by several" (seed: u64) {
   noras_saving = 150 * 10_000_000
   expect saved_cents / noras_saving == 1
 }
+
+// Bea needs the set from 10:10 to 10:30, and Ada has five minutes of that.
+test "a shift goes whichever way moves the booked shots least" {
+  (start, shifted) = each((595, "a@590 b@610 c@700"), (625, "b@610 a@630 c@700"))
+  var day = new_day(540, 1_080), availability = all_day(["ada", "cleo"])
+  availability["bea"] = [Window { from: 600, until: 630 }]
+  day.book(samples.timetable_of([samples.shot(start, "a", "ada"), samples.shot(700, "c", "cleo")]))
+  expect plan(edit day, [look("b", "bea")], availability).improvement.saved_cents == 0
+  expect summary(day) == shifted
+}
+
+test "an outfit that the plan has just booked gives way before an older one does" {
+  var day = new_day(540, 1_080), availability = all_day(["ada", "cleo"])
+  availability["bea"] = [Window { from: 540, until: 570 }]
+  day.book(samples.timetable_of([samples.shot(590, "a", "ada")]))
+  _ = plan(edit day, [look("c", "cleo"), look("b", "bea")], availability)
+  expect summary(day) == "b@550 c@570 a@590"
+}

@@ -140,6 +140,12 @@ pub fn Timetable.items(self) -> List<Item> { @slots().map(slot => slot.item) }
 // The start of each of `items`.
 pub fn Timetable.starts(self) -> List<Int> { @slots().map(slot => Int(slot.start)) }
 
+// An item that isn't on this day gets none.
+pub fn Timetable.starts_of(self, items: [Item]) -> List<Int?> {
+  slots = @slots()
+  items.map(item => slots.first_where(slot => slot.item == item).map(slot => Int(slot.start)))
+}
+
 pub proof fn items_are_shots_and_breaks(day: Timetable) {
   spec items = day.items()
   claim items.size == day.shots.size + day.breaks.size
