@@ -37,6 +37,15 @@ pub spec fn is_fair_plan(before: Shoot, after: Shoot, saved_cents: Int) -> Bool 
     }
 }
 
+// No outfit or break is lost, and the day is as it was unless an outfit is added.
+spec fn is_as_full(before: Shoot, after: Shoot) -> Bool {
+  spec (was, now) = (before.timetable, after.timetable)
+  shoot.differs_only_in_timetable(before, after)
+    and shoot.keeps_outfits(was, now)
+    and shoot.keeps_breaks(was, now)
+    and (identical(now, was) or now.shots.size > was.shots.size)
+}
+
 spec fn has_no_room(look: Look, day: Shoot, availability: Availability) -> Bool {
   day.timetable.shots.size >= timetable.max_shots
     or room.fits_nowhere(:look(look), day, availability)
@@ -82,8 +91,7 @@ pub fn plan(
     or calls.cost(day.timetable) < calls.cost(old day.timetable)
 
   as_found = day.timetable
-  placing = Placing.of(as_found)
-  var left_out = place(edit day, candidates, availability, placing)
+  var left_out = place(edit day, candidates, availability, Placing.of(as_found))
   var total = Improvement { exchanges: 0, saved_cents: 0, is_settled: false }
   var effort_left = effort
 
@@ -97,10 +105,11 @@ pub fn plan(
     invariant explains(left_out, candidates, day, availability)
 
     order = day.timetable.items()
-    total.add(improve(edit day, availability, :shots, edit effort_left))
+    step = improve(edit day, as_found, availability, :shots, edit effort_left)
+    total.add(step)
     shot_count = day.timetable.shots.size
     if day.timetable.items() != order {
-      left_out = place(edit day, candidates, availability, placing)
+      left_out = place_more(edit day, as_found, candidates, availability)
       effort_left -= placing_effort * left_out.size * shot_count
       if day.timetable.shots.size > shot_count { continue }
     }
@@ -108,14 +117,17 @@ pub fn plan(
     prove is_fair_plan(old day, day, total.saved_cents)
     prove explains(left_out, candidates, day, availability)
 
+    // Putting shots back may have made an order that hasn't been searched.
+    if step.saved_cents > 0 and not step.is_settled and effort_left > 0 { continue }
+
     // If the day is as it was, the next plan would stop at the same place, so this one goes on.
     if not total.is_settled and effort_left <= 0 and day.timetable != as_found { break }
 
     // Whole models are moved last, so that this can't cost an outfit room that exchanges make.
     spec searched = day
-    var swept = improve(edit day, availability, :models, edit effort_left)
+    var swept = improve(edit day, as_found, availability, :models, edit effort_left)
     if swept.saved_cents == 0 and not total.is_settled {
-      swept = improve(edit day, availability, :shots_once, edit effort_left)
+      swept = improve(edit day, as_found, availability, :shots_once, edit effort_left)
     }
 
     prove is_fair_plan(searched, day, swept.saved_cents)
@@ -125,11 +137,48 @@ pub fn plan(
     prove is_fair_plan(old day, day, total.saved_cents)
     if total.is_settled { break }
 
-    left_out = place(edit day, candidates, availability, placing)
+    left_out = place_more(edit day, as_found, candidates, availability)
     effort_left -= placing_effort * left_out.size * shot_count
   }
 
   Outcome { left_out, improvement: total }
+}
+
+// Places candidates after a saving. Making room for one may free the time that a booked shot had
+// before the plan, and putting that back may make room for another.
+fn place_more(
+  edit day: Shoot,
+  as_found: Timetable,
+  candidates: [Look],
+  availability: Availability,
+) -> List<LeftOut> {
+  claim explains(result, candidates, day, availability)
+  claim is_as_full(old day, day)
+
+  loop {
+    invariant is_as_full(old day, day)
+
+    shot_count = day.timetable.shots.size
+    left_out = place(edit day, candidates, availability, Placing.of(as_found))
+    if day.timetable.shots.size == shot_count or as_found.shots.is_empty() { return left_out }
+    if not put_back(edit day, as_found, availability) { return left_out }
+  }
+}
+
+// Gives models and breaks the times that they had in `earlier`, where that works and costs no more.
+// Returns whether anything moved.
+fn put_back(edit day: Shoot, earlier: Timetable, availability: Availability) -> Bool {
+  claim result or identical(day, old day)
+
+  timer = Timer(day.timetable.items(), usable_windows(day, availability))
+  starts = timer.put_back(day.timetable.starts(), earlier.starts_of(timer.items))
+  if starts == day.timetable.starts() { return false }
+
+  day.put_back(earlier, timer.timetable(timing.order_of(starts), starts.sorted())) catch fault {
+    panic("putting shots back was refused: {fault}")
+  }
+
+  true
 }
 
 // A plan is free to arrange a day that it finds with no shots. On any other, it works around them.
@@ -148,11 +197,7 @@ fn place(
   placing: Placing,
 ) -> List<LeftOut> {
   claim explains(result, candidates, day, availability)
-  claim shoot.differs_only_in_timetable(old day, day)
-  claim shoot.keeps_outfits(old day.timetable, day.timetable)
-  claim shoot.keeps_breaks(old day.timetable, day.timetable)
-  claim identical(day.timetable, old day.timetable)
-    or day.timetable.shots.size > old day.timetable.shots.size
+  claim is_as_full(old day, day)
 
   usable = usable_windows(day, availability)
   most_items = timetable.max_shots + day.timetable.breaks.size
@@ -271,6 +316,7 @@ type Moving = shots | shots_once | models
 
 fn improve(
   edit day: Shoot,
+  as_found: Timetable,
   availability: Availability,
   moving: Moving,
   edit effort: Int,
@@ -285,7 +331,7 @@ fn improve(
   claim shoot.keeps_outfits(day.timetable, old day.timetable)
   claim shoot.keeps_breaks(old day.timetable, day.timetable)
 
-  cost_before = calls.cost(day.timetable)
+  before = day.timetable
   timer = Timer(day.timetable.items(), usable_windows(day, availability))
   current = Search { order: in_order(timer.items.size), timing: Timing.of(day.timetable) }
   best = match moving {
@@ -299,10 +345,26 @@ fn improve(
     panic("a reordering was refused: {fault}")
   }
 
+  if not is_adopted {
+    return Improvement {
+      exchanges: 0,
+      saved_cents: 0,
+      is_settled: best.is_settled and best.exchanges == 0,
+    }
+  }
+
+  // A shot that had to make room can't have its time from before the plan, but may keep its shift.
+  searched = day.timetable.items()
+  if not as_found.shots.is_empty() {
+    _ = put_back(edit day, before, availability)
+    _ = put_back(edit day, as_found, availability)
+  }
+
+  order = day.timetable.items()
   Improvement {
-    exchanges: if is_adopted { best.exchanges } else { 0 },
-    saved_cents: cost_before - calls.cost(day.timetable),
-    is_settled: best.is_settled and (is_adopted or best.exchanges == 0),
+    exchanges: if order == before.items() { 0 } else { max(best.exchanges, 1) },
+    saved_cents: calls.cost(before) - calls.cost(day.timetable),
+    is_settled: best.is_settled and order == searched,
   }
 }
 

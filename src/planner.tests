@@ -23,9 +23,10 @@ fn improve_fully(
   edit day: Shoot,
   availability: Availability,
   moving: Moving = :shots,
+  as_found: Timetable = Timetable.empty(),
 ) -> Improvement {
   var effort = exchanges.usual_effort
-  improve(edit day, availability, moving, edit effort)
+  improve(edit day, as_found, availability, moving, edit effort)
 }
 
 test "one model dresses while another is shot" {
@@ -356,15 +357,16 @@ test "a plan counts the reorderings that its steps would adopt one at a time" (s
   Drawn { day: before, candidates, availability } = each_draw(seed)
   var day = copy before, stepped = copy before, exchange_count = 0, saved_cents = 0
   outcome = plan(edit day, candidates, availability)
+  as_found = before.timetable
+  _ = place_now(edit stepped, candidates, availability)
   loop {
     was = copy stepped
-    placing = Placing.of(before.timetable)
-    _ = place(edit stepped, unbooked(stepped, candidates), availability, placing)
+    _ = place_more(edit stepped, as_found, unbooked(stepped, candidates), availability)
     placed_cost = calls.cost(stepped.timetable)
-    exchange_count += improve_fully(edit stepped, availability).exchanges
+    exchange_count += improve_fully(edit stepped, availability, :shots, as_found).exchanges
     for moving in [Moving.models, :shots_once] {
       if stepped == was {
-        exchange_count += improve_fully(edit stepped, availability, moving).exchanges
+        exchange_count += improve_fully(edit stepped, availability, moving, as_found).exchanges
       }
     }
 
@@ -686,4 +688,17 @@ test "an outfit that the plan has just booked gives way before an older one does
   day.book(samples.timetable_of([samples.shot(590, "a", "ada")]))
   _ = plan(edit day, [look("c", "cleo"), look("b", "bea")], availability)
   expect summary(day) == "b@550 c@570 a@590"
+}
+
+test "a shot that made room keeps just that shift when another model's shots are made cheaper" {
+  var day = new_day(540, 1_080), availability = all_day(["ada", "cleo"])
+  availability["bea"] = [Window { from: 600, until: 630 }]
+  day.book(samples.timetable_of([
+    samples.shot(625, "a", "ada"),
+    samples.shot(900, "c1", "cleo"),
+    samples.shot(1_000, "c2", "cleo"),
+  ]))
+  availability["cleo"] = [Window { from: 890, until: 1_080 }]
+  expect plan(edit day, [look("b", "bea")], availability).improvement.saved_cents == 7_000
+  expect summary(day) == "b@610 a@630 c1@900 c2@930"
 }

@@ -133,6 +133,7 @@ pub type Fault =
   | reordered
   | other_outfits
   | other_breaks
+  | not_put_back
 
 fn Shoot.check_times(self, proposed: Timetable) {
   if not is_allowed(proposed, @hours, @arrivals) or not has_ranges_in(proposed, @hours) {
@@ -201,16 +202,44 @@ pub fn Shoot.reorder(edit self, proposed: Timetable) -> Bool {
   claim keeps_breaks(old @timetable, @timetable)
 
   @check_times(proposed)
+  @check_same_items(proposed)
+  if calls.cost(proposed) >= calls.cost(@timetable) { return false }
+  @timetable = proposed
+  true
+}
+
+// Undoes some of what has moved since the `earlier` timetable. Each shot and break has to be at its
+// time then or now, and the day can't cost more.
+pub fn Shoot.put_back(edit self, earlier: Timetable, proposed: Timetable) {
+  claim @timetable == if succeeds { proposed } else { old @timetable }
+  claim calls.cost(@timetable) <= calls.cost(old @timetable)
+  claim keeps_outfits(old @timetable, @timetable) and keeps_outfits(@timetable, old @timetable)
+  claim @timetable.shots.size == old @timetable.shots.size
+    and differs_only_in_timetable(old self, self)
+  claim keeps_breaks(old @timetable, @timetable)
+
+  @check_times(proposed)
+  @check_same_items(proposed)
+  known = earlier.slots() + @timetable.slots()
+  only_goes_back = proposed.slots().all(slot => known.has(slot))
+  if not only_goes_back or calls.cost(proposed) > calls.cost(@timetable) { fail Fault.not_put_back }
+  @timetable = proposed
+}
+
+fn Shoot.check_same_items(self, proposed: Timetable) {
+  claim if succeeds {
+    keeps_outfits(@timetable, proposed)
+      and keeps_outfits(proposed, @timetable)
+      and keeps_breaks(@timetable, proposed)
+      and proposed.shots.size == @timetable.shots.size
+  }
+
   has_same_outfits = proposed.shots.all(shot => @timetable.has(shot.look))
     and @timetable.shots.all(shot => proposed.has(shot.look))
   if not has_same_outfits { fail Fault.other_outfits }
   if not proposed.has_same_breaks(@timetable) { fail Fault.other_breaks }
   proof no_larger_if_kept(proposed, @timetable)
   proof no_larger_if_kept(@timetable, proposed)
-
-  if calls.cost(proposed) >= calls.cost(@timetable) { return false }
-  @timetable = proposed
-  true
 }
 
 proof fn no_larger_if_kept(before: Timetable, after: Timetable) {

@@ -139,3 +139,13 @@ test "a shot gets a garment only if there's time to steam it, whichever shot wea
   expect shoot.set_pieces("a", look("a", "ada", ["HAT", "COAT"]).pieces) == fits
   expect (shoot != before) == fits
 }
+
+test "shots are put back only to the times that they had, and at no more cost" {
+  earlier = timetable_of([shot(600, "a", "ada"), shot(640, "b", "bea"), shot(700, "c", "bea")])
+  var shoot = booked([shot(640, "b", "bea"), shot(670, "c", "bea"), shot(800, "a", "ada")])
+  rest = copy shoot.timetable.shots[..2]
+  expect shoot.put_back(earlier, earlier) fails :not_put_back
+  expect shoot.put_back(earlier, timetable_of([shot(601, "a", "ada")] + rest)) fails :not_put_back
+  expect shoot.put_back(earlier, timetable_of(rest)) fails :other_outfits
+  shoot.put_back(earlier, timetable_of([shot(600, "a", "ada")] + rest))
+}

@@ -91,7 +91,8 @@ fn Timer.drawn_home(self, order: [Size], starts: [Int], homes: [Int?]) -> List<I
   size = order.size
   early = @earliest_after(order, List.filled_by(size, at => min(starts[at], homes[at] else 0)))
   late = @latest_before(order, List.filled_by(size, at => max(early[at], homes[at] else unneeded)))
-  floors = List.filled_by(size, at => if homes[at] is none { min(starts[at], late[at]) } else { late[at] })
+  floors =
+    List.filled_by(size, at => if homes[at] is none { min(starts[at], late[at]) } else { late[at] })
   @earliest_after(order, floors)
 }
 

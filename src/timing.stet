@@ -1,7 +1,7 @@
 // Gives times to shots and breaks in a given order. The planner tries many orders, so models and
 // garments are numbered once, and an order is timed in two passes over it. A break is timed as the
 // only shot of an unpaid model of its own, who is free just during its range.
-part model_moves, spots, proofs/timing
+part model_moves, spots, staying, proofs/timing
 
 import ./calls
 import ./room { Fit }
