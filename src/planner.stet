@@ -447,10 +447,20 @@ fn best_spot(
 
   timer = Timer(booked + [Item.look(look)], usable)
   openings = timer.openings(in_order(booked.size), booked.size)
-  match placing {
-    :afresh => afresh_spot(timer, openings, outfit_rank)
-    :gently => timer.free_spot(starts)
+  if placing is :gently {
+    return timer.free_spot(starts)
       else timer.shifted_spot(starts, before.starts_of(timer.items), openings)
+  }
+
+  afresh = try afresh_spot(timer, openings, outfit_rank)
+  if before.shots.is_empty() { return afresh }
+
+  // New times for the whole day could undo a saving of this plan's, which it would then make again.
+  shifted = timer.shifted_spot(starts, before.starts_of(timer.items), [afresh.position])
+  if shifted is some(spot) and timer.cost_with(spot) < timer.cost_with(afresh) {
+    spot
+  } else {
+    afresh
   }
 }
 

@@ -11,6 +11,10 @@ pub fn Timer.order_with_last_at(self, position: Size) -> List<Size> {
   order
 }
 
+pub fn Timer.cost_with(self, spot: Spot) -> Int {
+  @cost(@order_with_last_at(spot.position), spot.starts)
+}
+
 // Returns the cheapest spot at which nothing else moves, and the earliest among equals.
 pub fn Timer.free_spot(self, starts: [Int]) -> Spot? {
   job = @jobs[starts.size]
