@@ -120,3 +120,12 @@ test "later plans don't report an earlier plan's saving" {
     expect planned.int_at("improvement.exchanges") == 0
   })
 }
+
+test "two shots are swapped to save money, though their model has an unused morning" {
+  with_open_day(house => {
+    free = [span("09:00", "10:00"), span("14:00", "18:00")]
+    _ = house.cast_in("Ada", ["HAT", "COAT", "COAT"], free)
+    _ = house.expect_to_settle_at(14_000)
+    expect house.shots(tight_day) == "ADA-COAT 14:10, ADA-HAT 14:40, ADA-COAT 15:05"
+  })
+}
