@@ -461,7 +461,19 @@ test "an exchange that pays only after a model's move is made" {
   expect_no_cheaper_exchange(day, availability)
 }
 
-fn expect_no_cheaper_exchange(day: Shoot, availability: Availability) {
+test "no settled day gets cheaper by a swap or a move for which nobody arrives earlier" (
+  seed: u64,
+) {
+  Drawn { day: before, candidates, availability } = each(each_draw(seed), each_booked_draw(seed))
+  var day = copy before
+  outcome = plan(edit day, candidates, availability, each(0, 10_000, exchanges.usual_effort))
+  if not outcome.improvement.is_settled { return }
+
+  day.confirm(Moment.epoch())  // Now nobody can arrive earlier.
+  expect_no_cheaper_exchange(day, availability, longest_run: 1)
+}
+
+fn expect_no_cheaper_exchange(day: Shoot, availability: Availability, longest_run: Int = 3) {
   wanted = at_earliest(day.timetable.items())
   var orders = List<List<Slot>>()
   for from in 0..wanted.size {
@@ -469,7 +481,7 @@ fn expect_no_cheaper_exchange(day: Shoot, availability: Availability) {
       var swapped = copy wanted
       swapped.swap(from, to)
       orders.push(swapped)
-      for length in 1..=min(3, wanted.size - max(from, to)) {
+      for length in 1..=min(longest_run, wanted.size - max(from, to)) {
         others = wanted[..from] + wanted[from + length..]
         orders.push(others[..to] + wanted[from..from + length] + others[to..])
       }
