@@ -5,7 +5,7 @@ import ./timing { Timer, Timing }
 // largest day.
 pub const usual_effort = 40_000_000
 
-const longest_run = 3
+pub const longest_run = 3
 
 // The cheapest order so far. It's settled if no single exchange would make it cheaper.
 pub data Search { order: List<Size>, timing: Timing, exchanges: Int = 0, is_settled: Bool = false }
@@ -20,7 +20,7 @@ pub fn search(timer: Timer, take order: List<Size>, edit effort: Int) -> Search 
     before = best.exchanges
     for from in 0..size {
       if effort <= 0 { return best }
-      best.exchange_from(timer, from, edit effort)
+      best.exchange_from(timer, from, longest_run, edit effort)
     }
 
     best.is_settled = best.exchanges == before
@@ -29,18 +29,19 @@ pub fn search(timer: Timer, take order: List<Size>, edit effort: Int) -> Search 
   best
 }
 
-// Tries each exchange once, from times that may be cheaper than the timer's. It never stops early.
-pub fn sweep(timer: Timer, take start: Search, edit effort: Int) -> Search {
+// Tries each swap once, and each move of a run up to `longest`, from times that may be cheaper than
+// the timer's. It never stops early.
+pub fn sweep(timer: Timer, take start: Search, longest: Int, edit effort: Int) -> Search {
   var best = start
-  for from in 0..best.order.size { best.exchange_from(timer, from, edit effort) }
+  for from in 0..best.order.size { best.exchange_from(timer, from, longest, edit effort) }
   best
 }
 
-fn Search.exchange_from(edit self, timer: Timer, from: Size, edit effort: Int) {
+fn Search.exchange_from(edit self, timer: Timer, from: Size, longest: Int, edit effort: Int) {
   size = @order.size
   for to in 0..size {
     if to == from { continue }
-    for length in 1..=min(longest_run, size - max(from, to)) {
+    for length in 1..=min(longest, size - max(from, to)) {
       @consider(timer, moved(@order, from, length, to))
       effort -= size
     }

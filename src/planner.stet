@@ -130,6 +130,10 @@ pub fn plan(
       swept = improve(edit day, as_found, availability, :shots_once, edit effort_left)
     }
 
+    if swept.saved_cents == 0 {
+      swept = improve(edit day, as_found, availability, :after_arrival, edit effort_left)
+    }
+
     prove is_fair_plan(searched, day, swept.saved_cents)
     proof savings_add_up(old day, searched, day, total.saved_cents, swept.saved_cents)
     total.add(swept)
@@ -312,7 +316,8 @@ fn Improvement.add(edit self, later: Improvement) {
 // A search of `shots` starts from the timer's own times. If the day holds a model back, those cost
 // more than the day does, and the search may stray from its order and never beat it. So only a
 // search that ends at the day's order is settled. The others are one sweep from the day's times.
-type Moving = shots | shots_once | models
+// In `after_arrival` nobody comes earlier than they do now, so a model who is held back stays so.
+type Moving = shots | shots_once | models | after_arrival
 
 fn improve(
   edit day: Shoot,
@@ -332,11 +337,17 @@ fn improve(
   claim shoot.keeps_breaks(old day.timetable, day.timetable)
 
   before = day.timetable
-  timer = Timer(day.timetable.items(), usable_windows(day, availability))
+  var usable = usable_windows(day, availability)
+  if moving is :after_arrival { usable = from_arrivals(before, usable) }
+  timer = Timer(before.items(), usable)
   current = Search { order: in_order(timer.items.size), timing: Timing.of(day.timetable) }
   best = match moving {
     :shots => exchanges.search(timer, current.order, edit effort)
-    :shots_once => exchanges.sweep(timer, current, edit effort)
+    :shots_once => exchanges.sweep(timer, current, exchanges.longest_run, edit effort)
+    :after_arrival => {
+      timing = timer.time(current.order) else panic("everyone has arrived in time")
+      exchanges.sweep(timer, Search { ..current, timing }, longest: 1, edit effort)
+    }
     :models => exchanges.move_models(timer, current, edit effort)
   }
 
@@ -382,6 +393,14 @@ fn usable_windows(day: Shoot, availability: Availability) -> Availability {
   }
 
   usable
+}
+
+// Cuts each booked model's windows to after their arrival on this day.
+fn from_arrivals(day: Timetable, usable: Availability) -> Availability {
+  Map.of(calls.of(day), call => {
+    windows = usable[call.model].filter(window => call.arrives < window.until)
+    (call.model, windows.map(window => Window { ..window, from: max(window.from, call.arrives) }))
+  })
 }
 
 // A model keeps the rate at which they were booked for the day.

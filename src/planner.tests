@@ -364,7 +364,7 @@ test "a plan counts the reorderings that its steps would adopt one at a time" (s
     _ = place_more(edit stepped, as_found, unbooked(stepped, candidates), availability)
     placed_cost = calls.cost(stepped.timetable)
     exchange_count += improve_fully(edit stepped, availability, :shots, as_found).exchanges
-    for moving in [Moving.models, :shots_once] {
+    for moving in [Moving.models, :shots_once, :after_arrival] {
       if stepped == was {
         exchange_count += improve_fully(edit stepped, availability, moving, as_found).exchanges
       }
