@@ -1,6 +1,6 @@
 import tasks
-import server/scenarios { kill, start, wait }
-import ./scenes { House, add_person, is_refused, model_body, span, with_house }
+import server/scenarios { Reply, kill, start, wait }
+import ./scenes { House, add_person, is_refused, model_body, outfit_body, span, with_house }
 
 with scenarios
 
@@ -133,5 +133,61 @@ test "a confirmation isn't lost to a plan that's made at the same time" {
     expect replies[1].status() == 200 or is_refused(replies[1], 409, "changed_meanwhile")
     expect house.producer.get("/shoots/{monday}/call-sheet").json_at("calls")
       == replies[0].json_at("calls")
+  })
+}
+
+// Ada's one outfit is named Hat, and she earns 2 euros a minute. Returns its id and the call sheet.
+fn House.confirm_hat(self) -> (Text, Reply) {
+  @open(monday)
+  @rename_ada("Ada")
+  hat = @merchandiser.post(
+    "/outfits",
+    outfit_body("Hat", @ada, ["HAT"]).replace(`"shot_minutes":20`, `"shot_minutes":15`),
+  ).text_at("id")
+  expect @plan(monday).status() == 200
+  (hat, @confirm(monday))
+}
+
+fn House.rename_ada(self, name: Str) {
+  expect @producer.put("/models/{@ada}", model_body(name, @agent.id, 12_000)).status() == 200
+}
+
+fn House.sheet(self) -> Reply { @producer.get("/shoots/{monday}/call-sheet") }
+
+fn House.calls_for(self, model: Str) -> Reply { @agent.client.get("/models/{model}/calls") }
+
+test "a call sheet keeps the names of a renamed model and a withdrawn outfit" {
+  with_house(house => {
+    (hat, issued) = house.confirm_hat()
+    expect issued.text_at("calls.0.name") == "Ada" and issued.text_at("shots.0.name") == "Hat"
+    expect issued.int_at("revision") == 1
+
+    house.rename_ada("Carla")
+    _ = house.producer.delete("/shoots/{monday}/outfits/{hat}")
+    expect house.merchandiser.delete("/outfits/{hat}").status() == 204
+    for _ in 0..2 {
+      expect house.sheet().body == issued.body.replace(`"confirmed"`, `"changed"`)
+      expect house.calls_for(house.ada).text_at("items.0.call.name") == "Ada"
+      kill()
+      start([])
+    }
+  })
+}
+
+test "a model's new name reaches the call sheet only in a new revision" {
+  with_house(house => {
+    (_, issued) = house.confirm_hat()
+    house.rename_ada("Carla")
+    day = house.producer.get("/shoots/{monday}")
+    expect day.text_at("calls.0.name") == "Carla" and day.text_at("status") == "confirmed"
+    expect house.sheet().body == issued.body
+
+    second = house.confirm(monday)
+    expect second.int_at("revision") == 2 and second.text_at("calls.0.name") == "Carla"
+    expect second.text_at("calls.0.arrives") == "09:00"
+      and second.int_at("calls.0.fee_cents") == 3_000
+    agents = house.calls_for(house.ada)
+    expect agents.int_at("items.0.revision") == 2 and agents.text_at("items.0.call.name") == "Carla"
+    expect house.confirm(monday).body == second.body
   })
 }
