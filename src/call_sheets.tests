@@ -1,6 +1,8 @@
 import tasks
 import server/scenarios { Reply, kill, start, wait }
-import ./scenes { House, add_person, is_refused, model_body, outfit_body, span, with_house }
+import ./scenes {
+  House, add_person, break_body, is_refused, model_body, outfit_body, span, with_house,
+}
 
 with scenarios
 
@@ -189,5 +191,61 @@ test "a model's new name reaches the call sheet only in a new revision" {
     agents = house.calls_for(house.ada)
     expect agents.int_at("items.0.revision") == 2 and agents.text_at("items.0.call.name") == "Carla"
     expect house.confirm(monday).body == second.body
+  })
+}
+
+// Each kind of edit to what a call sheet was made from.
+type Edit =
+  | rename
+  | raise
+  | withdraw
+  | restyle
+  | resteam
+  | release
+  | lengthen
+  | add_break
+  | plan
+  | confirm
+
+// Some are refused, depending on the edits before them.
+fn House.make(self, change: Edit, number: Int, outfit: Str) -> Reply {
+  day = "/shoots/{monday}"
+  match change {
+    :rename => @producer.put("/models/{@ada}", model_body("Ada {number}", @agent.id, 6_000))
+    :raise => @producer.put("/models/{@bea}", model_body("Bea", @agent.id, 7_000 + number))
+    :withdraw => {
+      _ = @producer.delete("{day}/outfits/{outfit}")
+      @merchandiser.delete("/outfits/{outfit}")
+    }
+    :restyle => @merchandiser.put("/outfits/{outfit}/garments", `{"garments":["HAT"]}`)
+    :resteam => @producer.put("/garments/COAT", `{"name":"A cape","steam_minutes":5}`)
+    :release => @set_free(@bea, monday, [])
+    :lengthen => @producer.put(day, span("08:00", "19:00"))
+    :add_break => @producer.post("{day}/breaks", break_body("Tea", 10, "09:00", "11:00"))
+    :plan => @plan(monday)
+    :confirm => @confirm(monday)
+  }
+}
+
+// Returns the call sheet, whatever its status, and the calls that the agent sees.
+fn House.copies(self) -> List<Text> {
+  sheet = @sheet().body.replace(`"changed"`, `"confirmed"`)
+  [sheet, @calls_for(@ada).body, @calls_for(@bea).body]
+}
+
+test "whatever is edited, a call sheet and its calls change only with a new revision" (
+  edits: [Edit; 8],
+) {
+  with_house(house => {
+    winter = house.plan_coats()
+    var revision = house.confirm(monday).int_at("revision"), issued = house.copies()
+    for number, change in edits {
+      reply = house.make(change, number, winter)
+      if change is :confirm and reply.int_at("revision") > revision {
+        (revision, issued) = (reply.int_at("revision"), house.copies())
+      }
+
+      expect house.copies() == issued
+    }
   })
 }
