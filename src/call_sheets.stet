@@ -9,7 +9,7 @@ import ./access { Producer }
 import ./calls
 import ./movements { Movement, Place }
 import ./paging { Listing, PageWanted }
-import ./shoot { Shoot, Status }
+import ./shoot { Confirmation, Names, Shoot, Status }
 import ./shoot_views { BreakView, CallView, ShotView }
 import ./state { database, State }
 import ./studio_time { ClockTime }
@@ -51,6 +51,10 @@ data SheetView is Json {
   cost_cents: Int,
 }
 
+fn names_on(state: State, issued: Confirmation) -> Names {
+  issued.names else shoot_views.current_names(state, issued.timetable)
+}
+
 // Returns none if the day hasn't been confirmed.
 fn sheet_view(state: State, date: Date, day: Shoot) -> SheetView? {
   claim (result is none) == (day.confirmation is none)
@@ -65,15 +69,23 @@ fn sheet_view(state: State, date: Date, day: Shoot) -> SheetView? {
       and sheet.cost_cents == sheet.calls.sum(call => call.fee_cents)
   }
 
+  // It shows the names that were kept, whatever has been renamed or withdrawn since.
+  claim if result is some(sheet)
+      and day.confirmation is some(issued)
+      and issued.names is some(names) {
+    every call in sheet.calls { names.models.get(call.model) == call.name }
+      and every shot in sheet.shots { names.outfits.get(shot.outfit) == shot.name }
+  }
+
   confirmation = try day.confirmation
-  confirmed = confirmation.timetable
+  (confirmed, kept) = (confirmation.timetable, names_on(state, confirmation))
   SheetView {
     date,
     status: day.status(),
     revision: confirmation.revision,
     confirmed_at: confirmation.at,
-    calls: shoot_views.calls_of(state, confirmed),
-    shots: shoot_views.shots_of(state, confirmed),
+    calls: shoot_views.calls_of(kept, confirmed),
+    shots: shoot_views.shots_of(kept, confirmed),
     breaks: shoot_views.breaks_of(confirmed),
     movements: movements.of(confirmed).map(movement_view),
     cost_cents: calls.cost(confirmed),
@@ -88,7 +100,7 @@ fn confirm(producer: Producer, request: Request, date: Date) -> Response {
       fail error.conflict("nothing is booked on that day", code: "nothing_booked")
     }
 
-    day.confirm(tx.now)
+    day.confirm(tx.now, shoot_views.current_names(state, day.timetable))
     state.shoots.put(date, day)
     http.json_of(200, sheet_view(state, date, day) else panic("the day was just confirmed"))
   })
@@ -152,14 +164,17 @@ fn model_day_view(state: State, id: Str, date: Date) -> ModelDayView {
   day = state.shoots.get(date) else panic("that date was just listed")
   confirmation = day.confirmation else panic("arrivals come from a confirmation")
   own = calls.of(confirmation.timetable).first_where(it => it.model == id)
-  call = own.map(it => shoot_views.call_view(state, it, confirmation.timetable.breaks))
+  names = names_on(state, confirmation)
+  call = own.map(it => shoot_views.call_view(names, it, confirmation.timetable.breaks))
   ModelDayView { date, revision: confirmation.revision, call }
 }
 
 // It has that model's call from the last call sheet, or none if the sheet has no shot of theirs.
 spec fn shows_own_call(view: ModelDayView, id: Str, day: Shoot) -> Bool {
   day.confirmation is some(issued) and view.revision == issued.revision and match view.call {
-    some(call) => call.model == id and shoot_views.shows_call(call, issued.timetable)
+    some(call) => call.model == id
+      and shoot_views.shows_call(call, issued.timetable)
+      and if issued.names is some(names) { names.models.get(id) == call.name }
     none => every shot in issued.timetable.shots { shot.look.model != id }
   }
 }

@@ -72,7 +72,7 @@ test "time that is freed before a confirmed arrival isn't used" {
   var day = new_day(540, 1_080)
   availability = all_day(["ada", "bea"])
   _ = place_now(edit day, [look("a1", "ada"), look("b1", "bea")], availability)
-  day.confirm(Moment.epoch())
+  day.confirm(Moment.epoch(), shoot.Names {})
   day.remove("a1")
   _ = place_now(edit day, [look("b2", "bea")], availability)
   expect summary(day) == "b1@570 b2@600"
@@ -159,7 +159,7 @@ test "a model's shots aren't moved to before her confirmed arrival" {
   availability["ada"] = [Window { from: 540, until: 660 }, Window { from: 780, until: 810 }]
   day.book(samples.timetable_of([samples.shot(640, "a1", "ada"), samples.shot(790, "a2", "ada")]))
   is_confirmed = each(true, false)
-  if is_confirmed { day.confirm(Moment.epoch()) }
+  if is_confirmed { day.confirm(Moment.epoch(), shoot.Names {}) }
   _ = improve_fully(edit day, availability, :models)
   expect summary(day) == if is_confirmed { "a1@640 a2@790" } else { "a1@550 a2@580" }
 }
@@ -179,7 +179,7 @@ test "whatever is done to a day, nobody is called earlier than they were told" (
       :remove(outfit) => day.remove("o{outfit}")
       :improve(moving) => _ = improve_fully(edit day, availability, moving)
       :confirm => {
-        day.confirm(Moment.epoch())
+        day.confirm(Moment.epoch(), shoot.Names {})
         told += calls.of(day.timetable)
       }
     }
@@ -224,7 +224,7 @@ fn draw_crowded(seed: u64) -> Drawn {
 
   var day = new_day(540, 660 + rng.below(180))
   _ = plan(edit day, looks[..rng.below(6)], availability)
-  if rng.below(3) == 0 { day.confirm(Moment.epoch()) }
+  if rng.below(3) == 0 { day.confirm(Moment.epoch(), shoot.Names {}) }
   if rng.below(3) == 0 { day.remove("o0") }
   Drawn { day, candidates: unbooked(day, looks), availability }
 }
@@ -397,7 +397,7 @@ fn draw_roomy(seed: u64) -> Drawn {
 
   var day = new_day(540, 1_080)
   _ = plan(edit day, looks[..rng.below(5)], availability)
-  if rng.below(3) == 0 { day.confirm(Moment.epoch()) }
+  if rng.below(3) == 0 { day.confirm(Moment.epoch(), shoot.Names {}) }
   if rng.below(3) == 0 { day.remove("o0") }
   Drawn { day, candidates: unbooked(day, looks), availability }
 }
@@ -469,7 +469,7 @@ test "no settled day gets cheaper by a swap or a move for which nobody arrives e
   outcome = plan(edit day, candidates, availability, each(0, 10_000, exchanges.usual_effort))
   if not outcome.improvement.is_settled { return }
 
-  day.confirm(Moment.epoch())  // Now nobody can arrive earlier.
+  day.confirm(Moment.epoch(), shoot.Names {})  // Now nobody can arrive earlier.
   expect_no_cheaper_exchange(day, availability, longest_run: 1)
 }
 
@@ -528,7 +528,7 @@ test "a break takes the first free time, or else the cheapest place, or has none
   Drawn { day: drawn, candidates, availability } = each_draw(seed)
   var day = copy drawn, rng = random.new(seed)
   _ = plan(edit day, candidates, availability)
-  if each(true, false) { day.confirm(Moment.epoch()) }
+  if each(true, false) { day.confirm(Moment.epoch(), shoot.Names {}) }
 
   for number in day.timetable.breaks.size..timetable.max_breaks {
     (terms, before) = (draw_terms(edit rng, "new{number}", day.hours), day.timetable)
@@ -556,7 +556,7 @@ fn each_booked_draw(seed: u64) -> Drawn {
   Drawn { day: drawn, candidates, availability } = each_draw(seed)
   var day = copy drawn, rng = random.new(seed +% 1)
   _ = plan(edit day, candidates[..rng.below(candidates.size + 1)], availability)
-  if rng.below(3) == 0 { day.confirm(Moment.epoch()) }
+  if rng.below(3) == 0 { day.confirm(Moment.epoch(), shoot.Names {}) }
   if rng.below(4) == 0 { day.remove("o1") }
   waiting = unbooked(day, candidates).first_items(each(1, 3, 24))
   Drawn { day, candidates: waiting, availability }

@@ -4,8 +4,11 @@ import server/store
 import ./calls
 import ./timetable { BreakTerms, Piece, Timetable, Window }
 
-// What the producer last confirmed.
-pub data Confirmation { revision: Int, at: Moment, timetable: Timetable }
+// The names of a timetable's models and outfits, by id.
+pub data Names { models: Map<Text, Text> = Map(), outfits: Map<Text, Text> = Map() }
+
+// What the producer last confirmed. One that an early release saved has no names.
+pub data Confirmation { revision: Int, at: Moment, timetable: Timetable, names: Names? = none }
 
 pub type Status = draft | confirmed | changed
 
@@ -249,17 +252,25 @@ proof fn no_larger_if_kept(before: Timetable, after: Timetable) {
   pigeonhole(before.shots, shot => shot.look, after.shots.map(shot => shot.look))
 }
 
-// Confirming a day that hasn't changed does nothing.
-pub fn Shoot.confirm(edit self, now: Moment) {
+// Confirming the same timetable with the same names makes no new revision.
+pub fn Shoot.confirm(edit self, now: Moment, names: Names) {
   claim @timetable == old @timetable and @confirmation?.timetable == @timetable
+  claim @confirmation is some(issued) and issued.names == some(names)
+  claim if old @confirmation is some(was) and was.names is not none {
+    @confirmation is some(issued) and (issued == was or issued.revision == was.revision + 1)
+  }
 
-  if @status() is :confirmed { return }
+  // A sheet with no names has been showing these, and keeps them from now on.
+  if @confirmation is some(last) and @status() is :confirmed and (last.names else names) == names {
+    @confirmation = Confirmation { ..last, names }
+    return
+  }
 
   var arrivals = copy @arrivals
   for call in calls.of(@timetable) { arrivals[call.model] = call.arrives }
   @arrivals = arrivals
   revision = (@confirmation?.revision else 0) + 1
-  @confirmation = Confirmation { revision, at: now, timetable: @timetable }
+  @confirmation = Confirmation { revision, at: now, timetable: @timetable, names }
 }
 
 // Whatever happens between two confirmations, the second asks nobody to come earlier than the

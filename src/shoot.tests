@@ -54,20 +54,20 @@ test "the hours can't shut out a shot or its dressing" {
 test "a day that changes is confirmed again, under a new revision" {
   var shoot = booked([shot(600, "a", "ada"), shot(700, "b", "ada")])
   expect shoot.status() == :draft
-  for _ in 0..2 { shoot.confirm(now) }
+  for _ in 0..2 { shoot.confirm(now, Names {}) }
   expect shoot.status() == :confirmed and shoot.confirmation?.revision == 1
 
   shoot.remove("a")
   expect shoot.status() == :changed and shoot.arrivals.get("ada") == 590
-  shoot.confirm(now)
+  shoot.confirm(now, Names {})
   expect shoot.confirmation?.revision == 2 and shoot.arrivals.get("ada") == 690
 }
 
 test "a model who is dropped and booked again can't be called earlier" {
   var shoot = booked([shot(600, "a", "ada")])
-  shoot.confirm(now)
+  shoot.confirm(now, Names {})
   shoot.remove("a")
-  shoot.confirm(now)
+  shoot.confirm(now, Names {})
   expect shoot.book(timetable_of([shot(599, "b", "ada")])) fails :outside_hours_or_too_early
 }
 
@@ -99,7 +99,7 @@ test "a booking may shift a break, but can't drop it or give it another place" {
 
 test "adding a break can't lose or reorder anything, or call a model earlier" {
   var shoot = with_lunch()
-  shoot.confirm(now)
+  shoot.confirm(now, Names {})
   (a, b) = (shot(600, "a", "ada"), shot(700, "b", "ada"))
   (lunch, tea) = (pause(630, "lunch"), pause(800, "tea"))
   expect shoot.add_break(tea.terms, timetable_of([a, b], [tea])) fails :other_breaks
@@ -120,7 +120,7 @@ test "the hours can't shut out any of a break's range" {
 
 test "other garments change one shot, and leave the times and the call sheet alone" {
   var shoot = with_lunch()
-  shoot.confirm(now)
+  shoot.confirm(now, Names {})
   (confirmed, in_hat) = (copy shoot, shot(700, "b", "ada", ["HAT"]))
   expect shoot.set_pieces("b", in_hat.look.pieces)
   expect shoot.timetable == timetable_of([shot(600, "a", "ada"), in_hat], [pause(630, "lunch")])
@@ -148,4 +148,14 @@ test "shots are put back only to the times that they had, and at no more cost" {
   expect shoot.put_back(earlier, timetable_of([shot(601, "a", "ada")] + rest)) fails :not_put_back
   expect shoot.put_back(earlier, timetable_of(rest)) fails :other_outfits
   shoot.put_back(earlier, timetable_of([shot(600, "a", "ada")] + rest))
+}
+
+test "a sheet that was saved with no names takes the first that it's confirmed with" {
+  var shoot = booked([shot(600, "a", "ada")])
+  shoot.confirm(now, Names {})
+  shoot.confirmation = Confirmation { revision: 1, at: now, timetable: shoot.timetable }
+  for (name, revision) in [("Ada", 1), ("Ada", 1), ("Carla", 2)] {
+    shoot.confirm(now, Names { models: Map.of_pairs([("ada", name)]) })
+    expect shoot.confirmation?.revision == revision
+  }
 }

@@ -2,12 +2,24 @@
 import json { Json }
 import time { Date }
 import ./calls { Call }
-import ./shoot { Shoot, Status }
+import ./shoot { Names, Shoot, Status }
 import ./state { State }
 import ./studio_time { ClockTime, Span }
 import ./timetable { Break, Shot, Stops, Timetable, Window }
 
-// `name` is left out if the outfit has been withdrawn since.
+// An outfit that has been withdrawn has no name.
+pub fn current_names(state: State, day: Timetable) -> Names {
+  var names = Names {}
+  for look in day.looks() {
+    model = state.models.get(look.model) else panic("a model is never removed")
+    names.models[look.model] = model.name
+    if state.outfits.get(look.outfit) is some(outfit) { names.outfits[look.outfit] = outfit.name }
+  }
+
+  names
+}
+
+// `name` is left out only on a call sheet that kept no names, if the outfit has been withdrawn.
 pub data ShotView is Json {
   outfit: Text,
   name: Text?,
@@ -30,16 +42,16 @@ pub spec fn shows_shots(views: [ShotView], shots: [Shot]) -> Bool {
   }
 }
 
-pub fn shots_of(state: State, day: Timetable) -> List<ShotView> {
+pub fn shots_of(names: Names, day: Timetable) -> List<ShotView> {
   claim shows_shots(result, day.shots)
 
-  day.shots.map(shot => shot_view(state, shot))
+  day.shots.map(shot => shot_view(names, shot))
 }
 
-fn shot_view(state: State, shot: Shot) -> ShotView {
+fn shot_view(names: Names, shot: Shot) -> ShotView {
   ShotView {
     outfit: shot.look.outfit,
-    name: state.outfits.get(shot.look.outfit)?.name,
+    name: names.outfits.get(shot.look.outfit),
     model: shot.look.model,
     garments: shot.look.pieces.map(piece => piece.code),
     dresses: ClockTime { minute: shot.dress_start() },
@@ -133,19 +145,18 @@ pub spec fn shows_calls(views: [CallView], day: Timetable) -> Bool {
     and views.all_distinct(view => view.model)
 }
 
-pub fn calls_of(state: State, day: Timetable) -> List<CallView> {
+pub fn calls_of(names: Names, day: Timetable) -> List<CallView> {
   claim shows_calls(result, day)
   claim result.sum(view => view.fee_cents) == calls.cost(day)
 
-  calls.of(day).map(call => call_view(state, call, day.breaks))
+  calls.of(day).map(call => call_view(names, call, day.breaks))
 }
 
-pub fn call_view(state: State, call: Call, breaks: [Break]) -> CallView {
-  model = state.models.get(call.model) else panic("a model is never removed")
+pub fn call_view(names: Names, call: Call, breaks: [Break]) -> CallView {
   paid_breaks = breaks.filter(pause => call.starts <= pause.start and pause.end() <= call.ends)
   CallView {
     model: call.model,
-    name: model.name,
+    name: names.models.get(call.model) else panic("each model of a day is named"),
     arrives: ClockTime { minute: call.arrives },
     paid: Span { from: ClockTime { minute: call.starts }, until: ClockTime { minute: call.ends } },
     breaks: paid_breaks.map(pause => Span.of(Window { from: pause.start, until: pause.end() })),
@@ -169,13 +180,14 @@ pub fn shoot_view(state: State, date: Date, day: Shoot) -> ShootView {
     and shows_calls(result.calls, day.timetable)
   claim result.cost_cents == result.calls.sum(call => call.fee_cents)
 
+  names = current_names(state, day.timetable)
   ShootView {
     date,
     hours: Span.of(day.hours),
     status: day.status(),
-    shots: shots_of(state, day.timetable),
+    shots: shots_of(names, day.timetable),
     breaks: breaks_of(day.timetable),
-    calls: calls_of(state, day.timetable),
+    calls: calls_of(names, day.timetable),
     cost_cents: calls.cost(day.timetable),
   }
 }

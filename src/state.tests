@@ -22,7 +22,7 @@ const winter = Outfit {
 fn confirmed_at(start: Int) -> Shoot {
   var confirmed = Shoot(hours)
   confirmed.book(samples.timetable_of([samples.shot(start, "winter", "ada", ["COAT"])]))
-  confirmed.confirm(Moment.epoch())
+  confirmed.confirm(Moment.epoch(), shoot.Names {})
   confirmed
 }
 
