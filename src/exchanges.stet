@@ -5,7 +5,7 @@ import ./timing { Timer, Timing }
 // largest day.
 pub const usual_effort = 40_000_000
 
-pub const longest_run = 3
+const longest_run = 3
 
 // The cheapest order so far. It's settled if no single exchange would make it cheaper.
 pub data Search { order: List<Size>, timing: Timing, exchanges: Int = 0, is_settled: Bool = false }
@@ -20,7 +20,7 @@ pub fn search(timer: Timer, take order: List<Size>, edit effort: Int) -> Search 
     before = best.exchanges
     for from in 0..size {
       if effort <= 0 { return best }
-      best.exchange_from(timer, from, longest_run, edit effort)
+      best.exchange_from(timer, from, edit effort)
     }
 
     best.is_settled = best.exchanges == before
@@ -29,19 +29,37 @@ pub fn search(timer: Timer, take order: List<Size>, edit effort: Int) -> Search 
   best
 }
 
-// Tries each swap once, and each move of a run up to `longest`, from times that may be cheaper than
-// the timer's. It never stops early.
-pub fn sweep(timer: Timer, take start: Search, longest: Int, edit effort: Int) -> Search {
+// Tries each exchange once, from times that may be cheaper than the timer's. It never stops early.
+pub fn sweep(timer: Timer, take start: Search, edit effort: Int) -> Search {
   var best = start
-  for from in 0..best.order.size { best.exchange_from(timer, from, longest, edit effort) }
+  for from in 0..best.order.size { best.exchange_from(timer, from, edit effort) }
   best
 }
 
-fn Search.exchange_from(edit self, timer: Timer, from: Size, longest: Int, edit effort: Int) {
+// Tries each swap and each move of one shot once, and takes those that are cheaper with everything
+// at its earliest. That's much quicker to find out than a sweep's costs. It never stops early.
+pub fn quick_sweep(timer: Timer, take order: List<Size>, edit effort: Int) -> Search {
+  timing = timer.time(order) else panic("the order that's being improved can be worked")
+  var best = Search { order, timing }
+  for from in 0..best.order.size {
+    for to in 0..best.order.size {
+      if to != from { best.screen(timer, moved(best.order, from, 1, to), edit effort) }
+      if to > from + 1 { best.screen(timer, swapped(best.order, from, to), edit effort) }
+    }
+  }
+
+  best
+}
+
+fn Search.screen(edit self, timer: Timer, take order: List<Size>, edit effort: Int) {
+  if timer.is_cheaper_at_earliest(order, @timing.cost, edit effort) { @consider(timer, order) }
+}
+
+fn Search.exchange_from(edit self, timer: Timer, from: Size, edit effort: Int) {
   size = @order.size
   for to in 0..size {
     if to == from { continue }
-    for length in 1..=min(longest, size - max(from, to)) {
+    for length in 1..=min(longest_run, size - max(from, to)) {
       @consider(timer, moved(@order, from, length, to))
       effort -= size
     }

@@ -39,6 +39,11 @@ pub fn Timer.cheapest_move(self, order: [Size], model: Size, cost: Int, edit eff
   best
 }
 
+// Whether the order can be worked for less than `cost` with every shot at its earliest.
+pub fn Timer.is_cheaper_at_earliest(self, order: [Size], cost: Int, edit effort: Int) -> Bool {
+  @cost_up_to(cost, @unstarted(order), order, edit effort) is some(found) and found < cost
+}
+
 // A day whose first shots have their times. The minutes and the cost are those of the whole day if
 // no model has to wait again, so they never fall as shots are added.
 data PartDay { forward: Forward, paid_minutes: List<Int>, cost: Int }

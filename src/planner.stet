@@ -343,11 +343,8 @@ fn improve(
   current = Search { order: in_order(timer.items.size), timing: Timing.of(day.timetable) }
   best = match moving {
     :shots => exchanges.search(timer, current.order, edit effort)
-    :shots_once => exchanges.sweep(timer, current, exchanges.longest_run, edit effort)
-    :after_arrival => {
-      timing = timer.time(current.order) else panic("everyone has arrived in time")
-      exchanges.sweep(timer, Search { ..current, timing }, longest: 1, edit effort)
-    }
+    :shots_once => exchanges.sweep(timer, current, edit effort)
+    :after_arrival => exchanges.quick_sweep(timer, current.order, edit effort)
     :models => exchanges.move_models(timer, current, edit effort)
   }
 
