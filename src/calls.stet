@@ -61,6 +61,8 @@ pub fn of(day: Timetable) -> List<Call> {
     every i in 0..j { result[i].model != call.model }
   }
 
+  claim result.size <= day.shots.size
+
   var calls = List<Call>()
   for at, shot in day.shots {
     if not calls.any(call => call.model == shot.look.model) { calls.push(call_from(day, at)) }
@@ -70,7 +72,11 @@ pub fn of(day: Timetable) -> List<Call> {
 }
 
 // The day's cost in whole cents.
-pub fn cost(day: Timetable) -> Int { of(day).sum(call => call.fee_cents) }
+pub fn cost(day: Timetable) -> Int {
+  claim never panics
+
+  of(day).sum(call => call.fee_cents)
+}
 
 // Other garments alter no model's arrival, paid time or fee.
 pub proof fn restyling_alters_no_call(

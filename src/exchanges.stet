@@ -43,8 +43,13 @@ pub fn quick_sweep(timer: Timer, take order: List<Size>, edit effort: Int) -> Se
   var best = Search { order, timing }
   for from in 0..best.order.size {
     for to in 0..best.order.size {
-      if to != from { best.screen(timer, moved(best.order, from, 1, to), edit effort) }
-      if to > from + 1 { best.screen(timer, swapped(best.order, from, to), edit effort) }
+      if to != from {
+        best.screen(timer, moved(best.order, from, 1, to), edit effort)
+      }
+
+      if to > from + 1 {
+        best.screen(timer, swapped(best.order, from, to), edit effort)
+      }
     }
   }
 

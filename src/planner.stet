@@ -84,6 +84,7 @@ pub fn plan(
   claim result.improvement.exchanges == 0 or result.improvement.saved_cents > 0
   claim is_fair_plan(old day, day, result.improvement.saved_cents)
   claim explains(result.left_out, candidates, day, availability)
+  claim result.improvement.saved_cents > 0 or shoot.keeps_order(old day.timetable, day.timetable)
 
   // A day can get fuller or cheaper only so often, so planning it again and again settles it.
   claim result.improvement.is_settled
@@ -99,6 +100,7 @@ pub fn plan(
   // turns until neither changes it. The effort never stops a placing, only the search after it.
   loop {
     invariant is_fair_plan(old day, day, total.saved_cents)
+    invariant total.saved_cents > 0 or shoot.keeps_order(as_found, day.timetable)
     invariant total.saved_cents >= 0 and (total.exchanges == 0 or total.saved_cents > 0)
 
     // A reordering would make the list stale, so each one is followed by a placing.
@@ -125,15 +127,7 @@ pub fn plan(
 
     // Whole models are moved last, so that this can't cost an outfit room that exchanges make.
     spec searched = day
-    var swept = improve(edit day, as_found, availability, :models, edit effort_left)
-    if swept.saved_cents == 0 and not total.is_settled {
-      swept = improve(edit day, as_found, availability, :shots_once, edit effort_left)
-    }
-
-    if swept.saved_cents == 0 {
-      swept = improve(edit day, as_found, availability, :after_arrival, edit effort_left)
-    }
-
+    swept = sweep(edit day, as_found, availability, total.is_settled, edit effort_left)
     prove is_fair_plan(searched, day, swept.saved_cents)
     proof savings_add_up(old day, searched, day, total.saved_cents, swept.saved_cents)
     total.add(swept)
@@ -146,6 +140,30 @@ pub fn plan(
   }
 
   Outcome { left_out, improvement: total }
+}
+
+// Tries each of the searches that never stop early, until one of them saves something. A search of
+// the shots that has settled needs no sweep.
+fn sweep(
+  edit day: Shoot,
+  as_found: Timetable,
+  availability: Availability,
+  are_shots_settled: Bool,
+  edit effort: Int,
+) -> Improvement {
+  claim is_fair_plan(old day, day, result.saved_cents) and result.saved_cents >= 0
+  claim result.saved_cents > 0
+    or (result.exchanges == 0 and identical(day.timetable, old day.timetable))
+  claim day.timetable.shots.size == old day.timetable.shots.size
+
+  var swept = improve(edit day, as_found, availability, :models, edit effort)
+  if swept.saved_cents > 0 { return swept }
+  if not are_shots_settled {
+    swept = improve(edit day, as_found, availability, :shots_once, edit effort)
+    if swept.saved_cents > 0 { return swept }
+  }
+
+  improve(edit day, as_found, availability, :after_arrival, edit effort)
 }
 
 // Places candidates after a saving. Making room for one may free the time that a booked shot had
@@ -173,6 +191,9 @@ fn place_more(
 // Returns whether anything moved.
 fn put_back(edit day: Shoot, earlier: Timetable, availability: Availability) -> Bool {
   claim result or identical(day, old day)
+  claim calls.cost(day.timetable) <= calls.cost(old day.timetable)
+  claim shoot.differs_only_in_timetable(old day, day)
+  claim shoot.has_same_items(old day.timetable, day.timetable)
 
   timer = Timer(day.timetable.items(), usable_windows(day, availability))
   starts = timer.put_back(day.timetable.starts(), earlier.starts_of(timer.items))
@@ -201,7 +222,7 @@ fn place(
   placing: Placing,
 ) -> List<LeftOut> {
   claim explains(result, candidates, day, availability)
-  claim is_as_full(old day, day)
+  claim is_as_full(old day, day) and shoot.keeps_order(old day.timetable, day.timetable)
 
   usable = usable_windows(day, availability)
   most_items = timetable.max_shots + day.timetable.breaks.size
@@ -331,12 +352,10 @@ fn improve(
   claim result.saved_cents > 0 or identical(day.timetable, old day.timetable)
   claim result.exchanges == 0 or result.saved_cents > 0
   claim shoot.differs_only_in_timetable(old day, day)
-  claim day.timetable.shots.size == old day.timetable.shots.size
-  claim shoot.keeps_outfits(old day.timetable, day.timetable)
-  claim shoot.keeps_outfits(day.timetable, old day.timetable)
-  claim shoot.keeps_breaks(old day.timetable, day.timetable)
+  claim shoot.has_same_items(old day.timetable, day.timetable)
 
   before = day.timetable
+  cost_before = calls.cost(before)
   var usable = usable_windows(day, availability)
   if moving is :after_arrival { usable = from_arrivals(before, usable) }
   timer = Timer(before.items(), usable)
@@ -363,15 +382,18 @@ fn improve(
 
   // A shot that had to make room can't have its time from before the plan, but may keep its shift.
   searched = day.timetable.items()
+  prove calls.cost(day.timetable) < cost_before
   if not as_found.shots.is_empty() {
     _ = put_back(edit day, before, availability)
+    prove calls.cost(day.timetable) < cost_before
+    prove shoot.has_same_items(before, day.timetable)
     _ = put_back(edit day, as_found, availability)
   }
 
   order = day.timetable.items()
   Improvement {
     exchanges: if order == before.items() { 0 } else { max(best.exchanges, 1) },
-    saved_cents: calls.cost(before) - calls.cost(day.timetable),
+    saved_cents: cost_before - calls.cost(day.timetable),
     is_settled: best.is_settled and order == searched,
   }
 }
@@ -463,6 +485,8 @@ fn best_spot(
 
   timer = Timer(booked + [Item.look(look)], usable)
   openings = timer.openings(in_order(booked.size), booked.size)
+  if openings.is_empty() { return none }
+
   if placing is :gently {
     return timer.free_spot(starts)
       else timer.shifted_spot(starts, before.starts_of(timer.items), openings)
@@ -473,15 +497,13 @@ fn best_spot(
 
   // New times for the whole day could undo a saving of this plan's, which it would then make again.
   shifted = timer.shifted_spot(starts, before.starts_of(timer.items), [afresh.position])
-  if shifted is some(spot) and timer.cost_with(spot) < timer.cost_with(afresh) {
-    spot
-  } else {
-    afresh
-  }
+  if timer.cost_with(shifted) < timer.cost_with(afresh) { shifted } else { afresh }
 }
 
 // Times the whole day anew for each opening, and takes the best.
 fn afresh_spot(timer: Timer, openings: [Size], rank: fn(Timing, Size) -> Rank) -> Spot? {
+  claim if result is some(spot) { openings.has(spot.position) } else { openings.is_empty() }
+
   timings = openings.map(position => {
     (position, timer.time(timer.order_with_last_at(position)) else panic("it fits an opening"))
   })

@@ -49,6 +49,14 @@ pub spec fn keeps_breaks(before: Timetable, after: Timetable) -> Bool {
   }
 }
 
+// They have the same outfits and breaks, whatever their order and times.
+pub spec fn has_same_items(before: Timetable, after: Timetable) -> Bool {
+  keeps_outfits(before, after)
+    and keeps_outfits(after, before)
+    and keeps_breaks(before, after)
+    and after.shots.size == before.shots.size
+}
+
 // The shots and breaks of `before` are all in `after`, in the same order.
 pub spec fn keeps_order(before: Timetable, after: Timetable) -> Bool {
   spec kept = before.items()
@@ -216,10 +224,7 @@ pub fn Shoot.reorder(edit self, proposed: Timetable) -> Bool {
 pub fn Shoot.put_back(edit self, earlier: Timetable, proposed: Timetable) {
   claim @timetable == if succeeds { proposed } else { old @timetable }
   claim calls.cost(@timetable) <= calls.cost(old @timetable)
-  claim keeps_outfits(old @timetable, @timetable) and keeps_outfits(@timetable, old @timetable)
-  claim @timetable.shots.size == old @timetable.shots.size
-    and differs_only_in_timetable(old self, self)
-  claim keeps_breaks(old @timetable, @timetable)
+  claim has_same_items(old @timetable, @timetable) and differs_only_in_timetable(old self, self)
 
   @check_times(proposed)
   @check_same_items(proposed)
@@ -230,12 +235,7 @@ pub fn Shoot.put_back(edit self, earlier: Timetable, proposed: Timetable) {
 }
 
 fn Shoot.check_same_items(self, proposed: Timetable) {
-  claim if succeeds {
-    keeps_outfits(@timetable, proposed)
-      and keeps_outfits(proposed, @timetable)
-      and keeps_breaks(@timetable, proposed)
-      and proposed.shots.size == @timetable.shots.size
-  }
+  claim if succeeds { has_same_items(@timetable, proposed) }
 
   has_same_outfits = proposed.shots.all(shot => @timetable.has(shot.look))
     and @timetable.shots.all(shot => proposed.has(shot.look))

@@ -17,6 +17,8 @@ pub fn Timer.cost_with(self, spot: Spot) -> Int {
 
 // Returns the cheapest spot at which nothing else moves, and the earliest among equals.
 pub fn Timer.free_spot(self, starts: [Int]) -> Spot? {
+  claim if result is some(spot) { spot.position < @items.size }
+
   job = @jobs[starts.size]
   var paid_from = unneeded, paid_until = 0
   for at, start in starts {
@@ -57,11 +59,16 @@ fn Timer.free_starts(self, starts: [Int]) -> List<(Size, Int)> {
 // Makes room at one of the openings. An item's home is the time that it was booked for, if it was.
 // Of the spots that no other beats for every booked item, this takes the cheapest, and then the one
 // that moves them least in all.
-pub fn Timer.shifted_spot(self, starts: [Int], homes: [Int?], openings: [Size]) -> Spot? {
+pub fn Timer.shifted_spot(self, starts: [Int], homes: [Int?], openings: [Size]) -> Spot {
+  require not openings.is_empty()
+  claim result.position < @items.size
+
   shifts = openings
     .flat_map(position => @shifts_at(position, starts, homes))
     .sorted_by(shift => (shift.cost, shift.distances.sum()))
-  shifts.first_where(shift => not shifts.any(other => other.moves_less_than(shift)))?.spot
+  best = shifts.first_where(shift => not shifts.any(other => other.moves_less_than(shift)))
+    else panic("nothing moves less than the shift that moves least")
+  best.spot
 }
 
 // `distances` has how far each booked item is from its home.
@@ -75,6 +82,8 @@ fn Shift.moves_less_than(self, other: Shift) -> Bool {
 // One shift pushes what follows the new item later, and the other pulls what precedes it earlier.
 // Each does some of the other if it has to.
 fn Timer.shifts_at(self, position: Size, starts: [Int], homes: [Int?]) -> List<Shift> {
+  claim every shift in result { shift.spot.position < @items.size }
+
   order = @order_with_last_at(position)
   earliest = @earliest_after(order, List.filled(order.size, 0))
   latest = @latest_before(order, List.filled(order.size, unneeded))
