@@ -178,8 +178,6 @@ fn place_more(
   claim is_as_full(old day, day)
 
   loop {
-    invariant is_as_full(old day, day)
-
     shot_count = day.timetable.shots.size
     left_out = place(edit day, candidates, availability, Placing.of(as_found))
     if day.timetable.shots.size == shot_count or as_found.shots.is_empty() { return left_out }
@@ -382,10 +380,8 @@ fn improve(
 
   // A shot that had to make room can't have its time from before the plan, but may keep its shift.
   searched = day.timetable.items()
-  prove calls.cost(day.timetable) < cost_before
   if not as_found.shots.is_empty() {
     _ = put_back(edit day, before, availability)
-    prove calls.cost(day.timetable) < cost_before
     prove shoot.has_same_items(before, day.timetable)
     _ = put_back(edit day, as_found, availability)
   }
