@@ -164,7 +164,7 @@ test "a model's shots aren't moved to before her confirmed arrival" {
   expect summary(day) == if is_confirmed { "a1@640 a2@790" } else { "a1@550 a2@580" }
 }
 
-type Step = add(Sketch) | remove(Short) | improve(Moving) | confirm
+type Step = add(Sketch) | plan(Sketch) | remove(Short) | improve(Moving) | confirm
 
 test "whatever is done to a day, nobody is called earlier than they were told" (
   steps: List<Step>,
@@ -176,6 +176,7 @@ test "whatever is done to a day, nobody is called earlier than they were told" (
     match step {
       :add(sketch) =>
         _ = place_now(edit day, [samples.look_from("o{number}", sketch)], availability)
+      :plan(sketch) => _ = plan(edit day, [samples.look_from("o{number}", sketch)], availability)
       :remove(outfit) => day.remove("o{outfit}")
       :improve(moving) => _ = improve_fully(edit day, availability, moving)
       :confirm => {

@@ -1,7 +1,8 @@
 // Runs the built server at its limits: 10,000 outfits of 12 garments wait for two days. One day
 // takes the most shots allowed, and the other runs out of time just short of that, so that every
 // waiting outfit is tried in every position. Two more days each take 24 of those that are left, one
-// with six breaks and one with none. The short day then gets longer hours and six breaks.
+// with six breaks and one with none. The short day then gets longer hours and six breaks, and
+// a last day grows from one shot to 24, and then to the most allowed.
 import exec
 import json { Json }
 import random
@@ -138,8 +139,8 @@ fn main() {
   api.auth = web.bearer_from_secret(copy session.token, url)
 
   (long_day, short_day, usual_day) = ("2099-06-01", "2099-06-02", "2099-06-03")
-  paused_day = "2099-06-04"
-  models = add_models(api, [long_day, short_day, usual_day, paused_day])
+  (paused_day, last_day) = ("2099-06-04", "2099-06-05")
+  models = add_models(api, [long_day, short_day, usual_day, paused_day, last_day])
   _ = tasks.map_index(garment_count, max_tasks: 32, i => {
     put(
       api,
@@ -181,9 +182,12 @@ fn main() {
   began = Clock.monotonic()
   add_breaks(api, short_day, 6)
   Console.print("6 breaks in {Clock.monotonic() - began}")
-  if plan(api, short_day, "24:00").shoot.shots.size != 200 {
-    panic("the day with breaks isn't full")
-  }
+  longer = plan(api, short_day, "24:00")
+  if longer.shoot.shots.size != 200 { panic("the day with breaks isn't full") }
+
+  check_usual_day(api, last_day, longer.left_out[..1].map(it => it.outfit), 6)
+  check_usual_day(api, last_day, longer.left_out[1..24].map(it => it.outfit), 0)
+  if plan(api, last_day, "24:00").shoot.shots.size != 200 { panic("the last day isn't full") }
 
   if exec.stop(server, :term, 10s) is not :exited(0) { panic("the server didn't stop cleanly") }
 }
