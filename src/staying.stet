@@ -10,10 +10,7 @@ pub fn Timer.put_back(self, take starts: List<Int>, homes: [Int?]) -> List<Int> 
   while not is_done {
     is_done = true
     for model in 0..@models.size {
-      tried = List.filled_by(best.size, i => {
-        if @jobs[i].model == model and homes[i] is some(home) { home } else { best[i] }
-      })
-
+      tried = @sent_home(model, best, homes)
       if tried != best and @cost_at(tried) is some(found) and found <= cost {
         (best, cost, is_done) = (tried, found, false)
       }
@@ -21,6 +18,26 @@ pub fn Timer.put_back(self, take starts: List<Int>, homes: [Int?]) -> List<Int> 
   }
 
   best
+}
+
+// Sends a model's shots home, and then those of anyone who has the set at those times, and so on.
+// Two models who have changed places can only go back together.
+fn Timer.sent_home(self, first: Size, starts: [Int], homes: [Int?]) -> List<Int> {
+  var sent = copy starts, going: List<Size> = [first]
+  while going.pop() is some(model) {
+    for i, job in @jobs {
+      home = homes[i] else continue
+      if job.model != model or sent[i] == home { continue }
+
+      sent[i] = home
+      for j, other in @jobs {
+        overlaps = sent[j] < home + job.shot_minutes and home < sent[j] + other.shot_minutes
+        if overlaps and other.model != model { going.push(other.model) }
+      }
+    }
+  }
+
+  sent
 }
 
 // Returns none unless each item can be worked at just that start.

@@ -113,3 +113,10 @@ test "the openings for an item are just the positions at which it can be timed" 
     if not workable.is_empty() { order.insert(workable[extra % workable.size], extra) }
   }
 }
+
+test "two models who have changed places go back together, and one who'd cost more doesn't" {
+  looks = [look("a", "ada"), look("b", "bea"), look("c1", "cleo"), look("c2", "cleo")]
+  free: List<Window> = [Window { from: 540, until: 1_080 }]
+  timer = Timer(samples.items_of(looks), Map.of(looks, it => (it.model, free)))
+  expect timer.put_back([570, 550, 700, 730], [550, 570, 700, 900]) == [550, 570, 700, 730]
+}
