@@ -1,23 +1,24 @@
 # Notes
 
 ## Open questions about the spec
-- What should happen when a booked outfit is given a garment that another shot of its day needs too soon before or after? The ticket on swapping garments keeps the outfit booked at the same time and moves nothing, which would break rule 1. So that change gets 409 `garment_clash`, and nothing changes. A producer can take either outfit off, change the garments and plan again.
+- Is a shot in a new outfit's way if only the day's order makes it so? When a shift pushes one shot past another's time, say into its model's next window, the other is pushed too, though it could stay if the two changed places. That would be a reordering, so rule 2 allows it only if it's cheaper.
 
 ## Rules that must always hold
 1. A sample garment is never needed by two models at once, including while they dress, and there is time to steam it between a day's outfits.
-2. A reordering is adopted only if it lowers the cost in whole cents, and it never loses or adds an outfit. Moving a break to another place is a reordering.
+2. A reordering is adopted only if it lowers the cost in whole cents, and it never loses or adds an outfit. Moving a break to another place is a reordering. Putting shots or breaks back after one, at no more cost, is part of it.
 3. Once arrival times are confirmed, nobody is asked to come earlier.
 4. The day can be worked: one shot at a time, with time to dress, within the studio's hours and the model's availability.
 5. A model is paid from their first shot to their last, once, to the nearest cent.
 6. An outfit is booked at most once, on a day before its launch.
 7. An agent sees and changes only their own models, and a merchandiser sees no rates. Of the breaks, an agent sees only the times of those in their model's paid time.
 8. An outfit or a break gets `no_room` only if it fits nowhere in the day's order of shots and breaks, or, for an outfit, the day has 200 shots.
-9. No settled day gets cheaper by moving one model's shots together, or one break, as README.md describes.
+9. No settled day gets cheaper by swapping two shots, or by moving one shot, one break or one model's shots together, as README.md describes.
 10. Every break is taken whole, within its range, free of the work that it stops. Nothing drops or shortens one to save money or make room.
 11. Adding or moving a break loses no outfit, and keeps rules 1 and 3.
-12. Changing an outfit's garments moves no shot or break, and alters no arrival or fee.
-13. A call sheet stays as it was issued until the day is confirmed again.
+12. Changing an outfit's garments moves no shot or break, and alters no arrival or fee. If that would break rule 1, it gets 409 `garment_clash`, and nothing changes.
+13. A call sheet stays as it was issued, names included, until the day is confirmed again.
 14. Only whoever requested an outfit, or a producer, changes its garments, and nobody changes the rest of it.
+15. A plan moves a booked shot only to make room or to lower the cost, and reports no saving twice.
 
 ## Other rules
 - An outfit has one model, whom the merchandiser names. A picture of two models together can't be booked.
@@ -28,7 +29,7 @@
 - Steaming between two days is left to the night, and no gap is required between shoots.
 - A confirmed day can change until it opens, and is then confirmed again. Nothing is owed to a model who is dropped from it.
 - A day begins when its shoot opens. From then on its hours, its breaks, its plan and its models' availability can't change, and it can't be confirmed. An outfit that wasn't shot can still be taken off, and a draft canceled, so that the outfits can be booked again.
-- A day that changes keeps its last call sheet, and agents go on seeing that, until it's confirmed again. Confirming an unchanged day makes no new revision, and a draft with no shots can't be confirmed, even if it has breaks.
+- A day that changes keeps its last call sheet, and agents go on seeing that, until it's confirmed again. Confirming an unchanged day makes no new revision, unless one of its models has another name than on the sheet, and a draft with no shots can't be confirmed, even if it has breaks.
 - A new confirmation may make an arrival later, and that time then binds. It still binds if the model is dropped and booked again on that day.
 - A day on which arrivals were confirmed can't be canceled. Take its outfits off and confirm it again, and each agent sees a `call` of null.
 - When a model's availability shrinks, their shots that no longer fit go back to waiting, even on a confirmed day. The reply lists them as `released_outfits`. Taking a shot off moves no other, and no break.
@@ -40,12 +41,17 @@
 - A change of garments is refused for the first of these that applies: 400, 404, `not_yours`, `begun` and `garment_clash`. So the list that an outfit already has can get `begun` too. An outfit that isn't booked can be changed even after its launch.
 - The same garments in another order make a confirmed day `changed`. So does a garment that was dropped, and is put back with another steaming time than it was confirmed with.
 - A booked outfit is never pushed out by a more urgent one, even if the same plan booked it.
+- An outfit that needs a shift pushes later shots back or pulls earlier ones forward, and those that the same plan has just booked give way first. A shift is passed over if another moves no booked shot or break further, and one less. Of the rest it takes the cheapest, and then the one with the fewest minutes moved.
+- A cheaper day also puts back models and breaks that have taken each other's times on the set, if that costs no more. Those that block each other only through a garment or dressing stay moved. On a day that had no shots, a plan may move any break within its range.
+- A plan doesn't keep room for later outfits by giving an earlier one a dearer time, or by moving a booked shot for it. So a day that's planned in stages may hold fewer outfits than one that's planned at once.
 - Closing a gap or postponing a shot is adopted only if it's cheaper, and counts in `saved_cents` with 0 `exchanges`. Moving all of a model's shots is one exchange, unless it keeps the order, and so only postpones them.
 - A plan's search for exchanges has a fixed effort, which only a large day uses up. If it has changed nothing by then, the day is settled unless one exchange or one model's move would make it cheaper. A very large day needn't search for longer, though that might save a little.
 - A break that has to shift others takes the cheapest place. Among equals it takes the one whose last shot ends soonest, and then the first. The whole day is timed afresh, so the next plan may find a saving.
 - A break may fall before the first shot or after the last, if its range allows. It isn't tied to any outfit.
 - Two breaks may have the same name. One that's deleted and added again has a new id, so a confirmed day stays `changed`.
 - A request about a break is refused for the first of these that applies: 400, 404, `begun`, `break_outside`, `too_many_breaks` and `no_room`.
+- A draft that's never confirmed keeps its outfits from later plans, until they're taken off or it's canceled. An outfit that's taken off a confirmed day and confirmed on another is on both call sheets, until the first is confirmed again.
+- A model's new agent sees her confirmed calls, with the fees that the old one agreed.
 - A plan whose reasons for leaving outfits out went out of date gets 409 `changed_meanwhile`, even if an agent's or a merchandiser's edits cause that repeatedly.
 - Nobody is shown what's private to others. What they can guess from a shared day, by their call times, the `revision` or which outfits are booked, is accepted.
 - A producer can't disable their own account, and a disabled account stays disabled.

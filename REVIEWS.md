@@ -1,5 +1,7 @@
 # Reviews
 
+Bugs 1 to 5 have been fixed since. On all nine points that were left to the owner, the behavior stands.
+
 ## 2027-01-08, at b71a815
 
 Three bugs were found. None breaks the three rules in SPEC.md.
