@@ -5,6 +5,7 @@ import random
 import /src/planner
 import /src/shoot { Shoot }
 import /src/timetable { Look, Piece, Window }
+import /src/timing { Availability }
 
 fn draw_look(edit rng: random.Rng, number: Int, model: Int) -> Look {
   garment = rng.below(2_000)
@@ -27,8 +28,9 @@ fn settle(seed: u64, model_count: Int) -> Bool {
     looks.push(draw_look(edit rng, number, rng.below(model_count)))
   }
 
-  var day = Shoot(Window { from: 0, until: 1_440 }), times = List<Int>()
+  var day = Shoot(Window { from: 0, until: 1_440 }), times = List<Int>(), days = List<Shoot>()
   loop {
+    days.push(day)
     began = Clock.monotonic()
     outcome = planner.plan(edit day, looks, availability)
     times.push((Clock.monotonic() - began).ms())
@@ -36,7 +38,33 @@ fn settle(seed: u64, model_count: Int) -> Bool {
   }
 
   Console.print("seed {seed}, {model_count} models, in ms: {times}")
-  times.all(it => it <= 2 * times[0])
+  var is_in_time = true
+  for at, ms in times {
+    if ms > 2 * times[0] and is_twice_as_slow(days[at], days[0], looks, availability) {
+      is_in_time = false
+    }
+  }
+
+  is_in_time
+}
+
+// A machine's speed drifts between plans, so this times the two in turn, and compares the totals.
+fn is_twice_as_slow(later: Shoot, first: Shoot, looks: [Look], availability: Availability) -> Bool {
+  var later_ms = 0, first_ms = 0
+  for _ in 0..5 {
+    later_ms += ms_to_plan(later, looks, availability)
+    first_ms += ms_to_plan(first, looks, availability)
+  }
+
+  Console.print("  five times in turn with the first, in ms: {later_ms} and {first_ms}")
+  later_ms > 2 * first_ms
+}
+
+fn ms_to_plan(given: Shoot, looks: [Look], availability: Availability) -> Int {
+  var day = copy given
+  began = Clock.monotonic()
+  _ = planner.plan(edit day, looks, availability)
+  (Clock.monotonic() - began).ms()
 }
 
 fn main() -> u8 {
