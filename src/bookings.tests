@@ -1,11 +1,8 @@
 import tasks
 import server/scenarios { Reply, wait }
-import ./scenes { House, is_refused, model_body, span, with_house }
+import ./scenes { House, garment_body, is_refused, model_body, monday, span, today, with_house }
 
 with scenarios
-
-const today = "2027-03-01"
-const monday = "2027-03-08"
 
 test "a booked outfit has to be taken off before it's withdrawn" {
   with_house(house => {
@@ -44,25 +41,19 @@ test "hours and steaming times can't change under a coming shoot" {
     winter = house.request("Winter", house.ada, ["COAT"])
     _ = house.request("Spring", house.bea, ["COAT"])
     _ = house.plan(monday)
-    slower = `{"name":"Coat","steam_minutes":30}`
     expect is_refused(
       house.producer.put("/shoots/{monday}", span("09:01", "18:00")),
       409,
       "shots_outside",
     )
-    expect is_refused(house.merchandiser.put("/garments/COAT", slower), 409, "booked")
-    expect house.merchandiser.put("/garments/COAT", `{"name":"Coat","steam_minutes":15}`).status()
-      == 200
+    expect is_refused(house.set_steaming("COAT", 30), 409, "booked")
+    expect house.merchandiser.put("/garments/COAT", garment_body(15, "Coat")).status() == 200
 
     // Afterward, an outfit that wasn't shot can still be freed for another day.
     wait(8 * 24h)
-    expect house.merchandiser.put("/garments/COAT", slower).status() == 200
+    expect house.set_steaming("COAT", 30).status() == 200
     expect house.producer.delete("/shoots/{monday}/outfits/{winter}").status() == 200
   })
-}
-
-fn House.steam_longer(self, code: Str) -> Reply {
-  @merchandiser.put("/garments/{code}", `{"name":"A sample","steam_minutes":30}`)
 }
 
 // Books an outfit on today's shoot, which opens in an hour.
@@ -78,7 +69,7 @@ test "each garment of a booked outfit keeps its steaming time" {
     house.open(monday)
     _ = house.request("Winter", house.ada, ["SKIRT", "COAT"])
     _ = house.plan(monday)
-    expect is_refused(house.steam_longer("COAT"), 409, "booked")
+    expect is_refused(house.set_steaming("COAT", 30), 409, "booked")
     expect house.merchandiser.get("/garments").json_at("items.0")
       == `{"code":"COAT","name":"A sample","steam_minutes":15}`
   })
@@ -87,11 +78,11 @@ test "each garment of a booked outfit keeps its steaming time" {
 test "a garment keeps its steaming time until today's shoot opens" {
   with_house(house => {
     house.book_today(["SKIRT", "COAT"])
-    expect is_refused(house.steam_longer("SKIRT"), 409, "booked")
+    expect is_refused(house.set_steaming("SKIRT", 30), 409, "booked")
     wait(59m)
-    expect is_refused(house.steam_longer("SKIRT"), 409, "booked")
+    expect is_refused(house.set_steaming("SKIRT", 30), 409, "booked")
     wait(1m)
-    expect house.steam_longer("SKIRT").status() == 200
+    expect house.set_steaming("SKIRT", 30).status() == 200
   })
 }
 
@@ -103,9 +94,9 @@ test "a garment keeps its steaming time for a later shoot, though today's has op
     _ = house.plan(monday)
     wait(1h)
     expect is_refused(house.plan(today), 409, "begun")
-    expect is_refused(house.steam_longer("COAT"), 409, "booked")
+    expect is_refused(house.set_steaming("COAT", 30), 409, "booked")
     expect house.producer.delete("/shoots/{monday}/outfits/{later}").status() == 200
-    expect house.steam_longer("COAT").status() == 200
+    expect house.set_steaming("COAT", 30).status() == 200
   })
 }
 
@@ -144,7 +135,7 @@ test "a model isn't booked at a rate that changed while the plan was worked out"
     replies = simulate(only: [], () => tasks.map_index(2, i => {
       if i == 0 { return house.plan(monday) }
       _ = house.producer.put("/models/{house.ada}", model_body("Ada", house.agent.id, 9_000))
-      house.producer.get("/shoots/{monday}")
+      house.shoot(monday)
     }))
 
     expect replies[0].status() == 200 or is_refused(replies[0], 409, "changed_meanwhile")

@@ -1,12 +1,11 @@
 import tasks
 import server/scenarios { Reply, kill, start, wait }
 import ./scenes {
-  House, add_person, break_body, is_refused, model_body, outfit_body, span, with_house,
+  House, add_person, break_body, garment_body, is_refused, model_body, monday, outfit_body, span,
+  tuesday, with_house,
 }
 
 with scenarios
-
-const monday = "2027-03-08"
 
 // Ada and then Bea wear the coat. Returns the id of Ada's outfit.
 fn House.plan_coats(self) -> Text {
@@ -20,7 +19,7 @@ fn House.plan_coats(self) -> Text {
 test "confirming a day gives its arrivals, garment movements and cost" {
   with_house(house => {
     _ = house.plan_coats()
-    expect house.producer.get("/shoots/{monday}/call-sheet").status() == 404
+    expect house.sheet(monday).status() == 404
     expect house.merchandiser.post("/shoots/{monday}/confirm", "").status() == 403
 
     sheet = house.confirm(monday)
@@ -38,7 +37,7 @@ test "confirming a day gives its arrivals, garment movements and cost" {
     kill()
     start([])
     expect house.confirm(monday).body == sheet.body
-    expect house.producer.get("/shoots/{monday}/call-sheet").body == sheet.body
+    expect house.sheet(monday).body == sheet.body
   })
 }
 
@@ -48,7 +47,7 @@ test "a call sheet's JSON names each garment, and stays as issued while the day 
     _ = house.confirm(monday)
     _ = house.producer.delete("/shoots/{monday}/outfits/{winter}")
 
-    sheet = house.producer.get("/shoots/{monday}/call-sheet")
+    sheet = house.sheet(monday)
     steamed = json.object()
       .put("at", "09:30")
       .put("garment", "COAT")
@@ -58,14 +57,14 @@ test "a call sheet's JSON names each garment, and stays as issued while the day 
       .put("model", house.ada)
     expect sheet.json_at("movements.1") == steamed.finish() and sheet.int_at("movements.size") == 5
     expect sheet.int_at("shots.size") == 2 and sheet.int_at("cost_cents") == 4_000
-    expect house.producer.get("/shoots/{monday}").int_at("cost_cents") == 2_000
+    expect house.shoot(monday).int_at("cost_cents") == 2_000
   })
 }
 
 test "an empty day isn't confirmed, and nor is one that has begun" {
   with_house(house => {
-    house.open("2027-03-09")
-    expect is_refused(house.confirm("2027-03-09"), 409, "nothing_booked")
+    house.open(tuesday)
+    expect is_refused(house.confirm(tuesday), 409, "nothing_booked")
     _ = house.plan_coats()
     wait(7 * 24h)
     expect is_refused(house.confirm(monday), 409, "begun")
@@ -81,7 +80,7 @@ test "a model isn't called earlier when the morning frees up" {
     _ = house.request("Summer", house.bea, ["HAT"])
     _ = house.plan(monday)
 
-    stale = house.producer.get("/shoots/{monday}/call-sheet")
+    stale = house.sheet(monday)
     expect stale.text_at("status") == "changed" and stale.int_at("calls.size") == 2
     sheet = house.confirm(monday)
     expect sheet.int_at("revision") == 2 and sheet.int_at("calls.size") == 1
@@ -133,8 +132,7 @@ test "a confirmation isn't lost to a plan that's made at the same time" {
     }))
 
     expect replies[1].status() == 200 or is_refused(replies[1], 409, "changed_meanwhile")
-    expect house.producer.get("/shoots/{monday}/call-sheet").json_at("calls")
-      == replies[0].json_at("calls")
+    expect house.sheet(monday).json_at("calls") == replies[0].json_at("calls")
   })
 }
 
@@ -154,10 +152,6 @@ fn House.rename_ada(self, name: Str) {
   expect @producer.put("/models/{@ada}", model_body(name, @agent.id, 12_000)).status() == 200
 }
 
-fn House.sheet(self) -> Reply { @producer.get("/shoots/{monday}/call-sheet") }
-
-fn House.calls_for(self, model: Str) -> Reply { @agent.client.get("/models/{model}/calls") }
-
 test "a call sheet keeps the names of a renamed model and a withdrawn outfit" {
   with_house(house => {
     (hat, issued) = house.confirm_hat()
@@ -168,7 +162,7 @@ test "a call sheet keeps the names of a renamed model and a withdrawn outfit" {
     _ = house.producer.delete("/shoots/{monday}/outfits/{hat}")
     expect house.merchandiser.delete("/outfits/{hat}").status() == 204
     for _ in 0..2 {
-      expect house.sheet().body == issued.body.replace(`"confirmed"`, `"changed"`)
+      expect house.sheet(monday).body == issued.body.replace(`"confirmed"`, `"changed"`)
       expect house.calls_for(house.ada).text_at("items.0.call.name") == "Ada"
       kill()
       start([])
@@ -180,9 +174,9 @@ test "a model's new name reaches the call sheet only in a new revision" {
   with_house(house => {
     (_, issued) = house.confirm_hat()
     house.rename_ada("Carla")
-    day = house.producer.get("/shoots/{monday}")
+    day = house.shoot(monday)
     expect day.text_at("calls.0.name") == "Carla" and day.text_at("status") == "confirmed"
-    expect house.sheet().body == issued.body
+    expect house.sheet(monday).body == issued.body
 
     second = house.confirm(monday)
     expect second.int_at("revision") == 2 and second.text_at("calls.0.name") == "Carla"
@@ -218,10 +212,10 @@ fn House.make(self, change: Edit, number: Int, outfit: Str) -> Reply {
       @merchandiser.delete("/outfits/{outfit}")
     }
     :restyle => @merchandiser.put("/outfits/{outfit}/garments", `{"garments":["HAT"]}`)
-    :resteam => @producer.put("/garments/COAT", `{"name":"A cape","steam_minutes":5}`)
+    :resteam => @producer.put("/garments/COAT", garment_body(5, "A cape"))
     :release => @set_free(@bea, monday, [])
     :lengthen => @producer.put(day, span("08:00", "19:00"))
-    :add_break => @producer.post("{day}/breaks", break_body("Tea", 10, "09:00", "11:00"))
+    :add_break => @add_break(monday, break_body("Tea", 10, "09:00", "11:00"))
     :plan => @plan(monday)
     :confirm => @confirm(monday)
   }
@@ -229,7 +223,7 @@ fn House.make(self, change: Edit, number: Int, outfit: Str) -> Reply {
 
 // Returns the call sheet, whatever its status, and the calls that the agent sees.
 fn House.copies(self) -> List<Text> {
-  sheet = @sheet().body.replace(`"changed"`, `"confirmed"`)
+  sheet = @sheet(monday).body.replace(`"changed"`, `"confirmed"`)
   [sheet, @calls_for(@ada).body, @calls_for(@bea).body]
 }
 

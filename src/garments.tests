@@ -1,15 +1,15 @@
 import server/scenarios { anonymous, kill, start }
-import ./scenes { add_person, signed_in, with_server }
+import ./scenes { add_person, garment_body, signed_in, with_server }
 
 with scenarios
 
 test "a garment is saved under one spelling of its code, and survives a crash" {
   with_server(() => {
-    (producer, coat) = (signed_in("paola"), `{"name":"Wool coat","steam_minutes":10}`)
+    (producer, coat) = (signed_in("paola"), garment_body(10, "Wool coat"))
     expect anonymous().put("/garments/COAT-1", coat).status() == 401
     expect producer.put("/garments/coat-1", coat).status() == 404
-    expect producer.put("/garments/COAT-1", `{"name":" ","steam_minutes":10}`).status() == 400
-    expect producer.put("/garments/COAT-1", `{"name":"Coat","steam_minutes":-1}`).status() == 400
+    expect producer.put("/garments/COAT-1", garment_body(10, " ")).status() == 400
+    expect producer.put("/garments/COAT-1", garment_body(-1, "Coat")).status() == 400
     expect producer.put("/garments/COAT-1", coat).status() == 201
 
     kill()
@@ -23,7 +23,7 @@ test "merchandisers keep the garments, and agents can't see them" {
     producer = signed_in("paola")
     merchandiser = add_person(producer, "marta", "merchandiser").client
     agent = add_person(producer, "aldo", "agent").client
-    body = `{"name":"Silk scarf","steam_minutes":5}`
+    body = garment_body(5, "Silk scarf")
     for code in ["B", "A", "C"] {
       expect merchandiser.put("/garments/{code}", body).status() == 201
     }

@@ -4,12 +4,11 @@ import server/access_test { Customer }
 import server/request_search
 import server/scenarios { Reply }
 import ./scenes {
-  House, add_person, break_body, model_body, outfit_body, signed_in, span, with_house, with_server,
+  House, add_person, break_body, garment_body, model_body, monday, outfit_body, signed_in, span,
+  with_house, with_server,
 }
 
 with scenarios
-
-const monday = "2027-03-08"
 
 fn House.request_once(self) -> Reply {
   @merchandiser.with_header("idempotency-key", "k")
@@ -27,9 +26,7 @@ test "whatever fails, a confirmed arrival stands and a retry books nothing twice
       house.confirm(monday)
     })
 
-    if sheet.end is :status(200) {
-      expect house.producer.get("/shoots/{monday}/call-sheet").body == sheet.body
-    }
+    if sheet.end is :status(200) { expect house.sheet(monday).body == sheet.body }
 
     expect house.request_once().status() == 201 and house.plan(monday).status() == 200
     expect house.confirm(monday).int_at("cost_cents") == 4_000
@@ -56,9 +53,7 @@ fn set_up_agent(name: Str) -> Customer {
     `{"windows":[` + span("09:00", "12:00") + "]}",
   )
   _ = producer.post("/models", model_body("{name} spare's model", spare.id, 6_000))
-  for code in ["COAT", "HAT"] {
-    _ = merchandiser.put("/garments/{code}", `{"name":"A sample","steam_minutes":15}`)
-  }
+  for code in ["COAT", "HAT"] { _ = merchandiser.put("/garments/{code}", garment_body(15)) }
 
   ids = List.filled_by(
     3,

@@ -3,13 +3,11 @@ import server/scenarios { Reply, wait }
 import ./state { Garment, Model, Outfit }
 import ./timetable { Window }
 import ./scenes {
-  House, expect_no_change, is_refused, left_out, model_body, span, tight_day, with_house,
+  House, expect_no_change, is_refused, left_out, model_body, monday, span, tuesday, with_house,
+  with_open_day,
 }
 
 with scenarios
-
-const monday = "2027-03-08"
-const tuesday = "2027-03-09"
 
 test "a shared garment is steamed between two models" {
   with_house(house => {
@@ -144,16 +142,16 @@ test "a plan isn't saved if an outfit that it books or leaves out has other garm
 // The tests from here on are about days that have room for more only once they're reordered.
 
 // The studio opens at 09:00, Bea is free until it closes, and both models earn 2 euros a minute.
-fn House.open_tight_day(self, until: Str, ada_until: Str) {
-  expect @producer.put("/shoots/{tight_day}", span("09:00", until)).status() == 201
+fn House.open_short_day(self, until: Str, ada_until: Str) {
+  @open(monday, until)
   for (model, name, leaves) in [(@ada, "Ada", ada_until), (@bea, "Bea", until)] {
     expect @producer.put("/models/{model}", model_body(name, @agent.id, 12_000)).status() == 200
-    expect @set_free(model, tight_day, [span("09:00", leaves)]).status() == 200
+    expect @set_free(model, monday, [span("09:00", leaves)]).status() == 200
   }
 }
 
 // Requests A1, B1, B2 and A2, and returns their ids.
-fn House.request_two_each(self, a2_launch: Str = "2031-04-01") -> List<Text> {
+fn House.request_two_each(self, a2_launch: Str = "2027-04-01") -> List<Text> {
   [
     @request_short("A1", @ada),
     @request_short("B1", @bea),
@@ -172,9 +170,9 @@ fn booked(planned: Reply) -> Text {
 
 test "room that a reordering makes is used by the same plan" {
   with_house(house => {
-    house.open_tight_day("11:00", ada_until: "09:50")
+    house.open_short_day("11:00", ada_until: "09:50")
     _ = house.request_two_each()
-    planned = house.plan(tight_day)
+    planned = house.plan(monday)
     expect booked(planned) == "A1 A2 B1 B2" and left_out(planned) == []
     for (at, starts) in [(0, "09:10"), (1, "09:35")] {
       expect planned.text_at("shoot.shots.{at}.model") == house.ada
@@ -182,40 +180,40 @@ test "room that a reordering makes is used by the same plan" {
     }
 
     expect planned.int_at("shoot.cost_cents") == 16_000
-    expect_no_change(planned, house.plan(tight_day))
+    expect_no_change(planned, house.plan(monday))
   })
 }
 
 test "room that a reordering makes is used for a chosen list" {
   with_house(house => {
-    house.open_tight_day("11:00", ada_until: "09:50")
+    house.open_short_day("11:00", ada_until: "09:50")
     ids = house.request_two_each()
-    planned = house.plan_only(tight_day, ids)
+    planned = house.plan_only(monday, ids)
     expect booked(planned) == "A1 A2 B1 B2" and planned.int_at("shoot.cost_cents") == 16_000
-    expect_no_change(planned, house.plan_only(tight_day, ids))
+    expect_no_change(planned, house.plan_only(monday, ids))
   })
 }
 
 test "room that a reordering makes around a shared garment is used" {
   with_house(house => {
-    house.open_tight_day("11:05", ada_until: "11:05")
+    house.open_short_day("11:05", ada_until: "11:05")
     _ = house.request_short("B1", house.bea, shares: "COAT")
     _ = house.request_short("B2", house.bea)
     _ = house.request_short("B3", house.bea)
     _ = house.request_short("A1", house.ada)
     _ = house.request_short("B4", house.bea, shares: "COAT")
     _ = house.request_short("A2", house.ada, shares: "COAT")
-    planned = house.plan(tight_day)
+    planned = house.plan(monday)
     expect booked(planned) == "A1 A2 B1 B2 B3 B4" and planned.int_at("shoot.cost_cents") == 28_000
   })
 }
 
 test "room that a reordering makes goes to the soonest launch" {
   with_house(house => {
-    house.open_tight_day("11:00", ada_until: "09:50")
-    a2 = house.request_two_each(a2_launch: "2031-05-01")[3]
-    _ = house.request_short("A3", house.ada, "2031-04-15")
-    planned = house.plan(tight_day)
+    house.open_short_day("11:00", ada_until: "09:50")
+    a2 = house.request_two_each(a2_launch: "2027-05-01")[3]
+    _ = house.request_short("A3", house.ada, "2027-04-15")
+    planned = house.plan(monday)
     expect booked(planned) == "A1 A3 B1 B2" and planned.int_at("shoot.cost_cents") == 16_000
     expect left_out(planned) == ["{a2} no_room"]
   })
@@ -223,36 +221,36 @@ test "room that a reordering makes goes to the soonest launch" {
 
 test "room that a reordering makes goes to the first of a chosen list" {
   with_house(house => {
-    house.open_tight_day("11:00", ada_until: "09:50")
-    ids = house.request_two_each(a2_launch: "2031-05-01")
-    a3 = house.request_short("A3", house.ada, "2031-04-15")
-    planned = house.plan_only(tight_day, ids + [a3])
+    house.open_short_day("11:00", ada_until: "09:50")
+    ids = house.request_two_each(a2_launch: "2027-05-01")
+    a3 = house.request_short("A3", house.ada, "2027-04-15")
+    planned = house.plan_only(monday, ids + [a3])
     expect booked(planned) == "A1 A2 B1 B2" and left_out(planned) == ["{a3} no_room"]
   })
 }
 
 test "an outfit that misses by a minute has no room, however often it's planned" {
   with_house(house => {
-    house.open_tight_day("11:00", ada_until: "09:49")
+    house.open_short_day("11:00", ada_until: "09:49")
     a2 = house.request_two_each()[3]
     cleo = house.producer.post("/models", model_body("Cleo", house.agent.id, 12_000)).text_at("id")
     c1 = house.request_short("C1", cleo)
-    planned = house.plan(tight_day)
+    planned = house.plan(monday)
     expect booked(planned) == "A1 B1 B2" and planned.int_at("shoot.cost_cents") == 11_000
     expect left_out(planned) == ["{a2} no_room", "{c1} model_unavailable"]
-    expect_no_change(planned, house.plan(tight_day))
+    expect_no_change(planned, house.plan(monday))
   })
 }
 
 test "a confirmed day makes room by calling a model later" {
   with_house(house => {
-    house.open_tight_day("11:00", ada_until: "09:50")
-    _ = house.plan_only(tight_day, copy house.request_two_each()[..3])
-    sheet = house.confirm(tight_day)
+    house.open_short_day("11:00", ada_until: "09:50")
+    _ = house.plan_only(monday, copy house.request_two_each()[..3])
+    sheet = house.confirm(monday)
     expect sheet.text_at("calls.0.arrives") == "09:00" and sheet.text_at("calls.0.name") == "Ada"
     expect sheet.text_at("calls.1.arrives") == "09:15"
 
-    planned = house.plan(tight_day)
+    planned = house.plan(monday)
     expect booked(planned) == "A1 A2 B1 B2" and planned.int_at("shoot.cost_cents") == 16_000
     expect planned.text_at("shoot.status") == "changed"
     expect planned.text_at("shoot.calls.0.name") == "Ada"
@@ -267,31 +265,31 @@ type Relief = own_availability | other_availability | steaming
 
 fn House.relieve(self, relief: Relief) -> Reply {
   match relief {
-    :own_availability => @set_free(@ada, tight_day, [span("09:00", "10:06")])
-    :other_availability => @set_free(@bea, tight_day, [span("09:00", "09:30")])
-    :steaming => @producer.put("/garments/COAT", `{"name":"A sample","steam_minutes":14}`)
+    :own_availability => @set_free(@ada, monday, [span("09:00", "10:06")])
+    :other_availability => @set_free(@bea, monday, [span("09:00", "09:30")])
+    :steaming => @set_steaming("COAT", 14)
   }
 }
 
 test "whatever makes room while a day is planned, the plan doesn't say that there's none" {
   relief = each(Relief.all)
   with_house(house => {
-    house.open_tight_day("11:00", ada_until: "10:05")
-    _ = house.set_free(house.bea, tight_day, [span("09:01", "09:30")])
+    house.open_short_day("11:00", ada_until: "10:05")
+    _ = house.set_free(house.bea, monday, [span("09:01", "09:30")])
     _ = house.request_short("B1", house.bea, shares: "COAT")
     _ = house.request_short("A1", house.ada, shares: "COAT")
     replies = simulate(only: [], () => tasks.map_index(2, i => {
-      if i == 0 { return house.plan(tight_day) }
+      if i == 0 { return house.plan(monday) }
       _ = house.relieve(relief)
-      house.producer.get("/shoots/{tight_day}")
+      house.shoot(monday)
     }))
 
     (planned, was_saved_first) = (replies[0], replies[1].int_at("shots.size") > 0)
     if planned.status() == 200 {
       expect was_saved_first or booked(planned) == "A1 B1"
     } else {
-      expect is_refused(planned, 409, "changed_meanwhile") and house.shots(tight_day) == ""
-      expect booked(house.plan(tight_day)) == "A1 B1"
+      expect is_refused(planned, 409, "changed_meanwhile") and house.shots(monday) == ""
+      expect booked(house.plan(monday)) == "A1 B1"
     }
   })
 }
@@ -299,8 +297,7 @@ test "whatever makes room while a day is planned, the plan doesn't say that ther
 // The tests from here on are about days that get cheaper only if all of a model's shots move.
 
 test "all of a model's shots move after her break, and behind another model" {
-  with_house(house => {
-    house.open_nine_to_six()
+  with_open_day(house => {
     _ = house.cast("Ada", 1, [span("09:00", "14:00")])
     _ = house.cast("Bea", 3, [span("09:00", "10:00"), span("13:00", "18:00")])
     _ = house.expect_to_settle_at(16_000)
@@ -308,8 +305,7 @@ test "all of a model's shots move after her break, and behind another model" {
 }
 
 test "three models, one with a break, get the cheapest day" {
-  with_house(house => {
-    house.open_nine_to_six()
+  with_open_day(house => {
     _ = house.cast("Ada", 3, [span("09:00", "18:00")])
     _ = house.cast("Bea", 5, [span("09:00", "11:00"), span("13:00", "18:00")])
     _ = house.cast("Cleo", 4, [span("09:00", "14:00")])
@@ -318,8 +314,7 @@ test "three models, one with a break, get the cheapest day" {
 }
 
 test "four models, two with a break and one who comes late, get the cheapest day" {
-  with_house(house => {
-    house.open_nine_to_six()
+  with_open_day(house => {
     _ = house.cast("Ada", 6, [span("09:00", "14:00"), span("17:00", "18:00")])
     _ = house.cast("Bea", 3, [span("13:00", "18:00")])
     _ = house.cast("Cleo", 7, [span("09:00", "11:00"), span("13:00", "18:00")])
@@ -329,8 +324,7 @@ test "four models, two with a break and one who comes late, get the cheapest day
 }
 
 test "four models, two with a break and two free all day, get the cheapest day" {
-  with_house(house => {
-    house.open_nine_to_six()
+  with_open_day(house => {
     _ = house.cast("Ada", 4, [span("09:00", "18:00")])
     _ = house.cast("Bea", 5, [span("09:00", "18:00")])
     _ = house.cast("Cleo", 5, [span("09:00", "11:00"), span("13:00", "18:00")])
@@ -340,15 +334,14 @@ test "four models, two with a break and two free all day, get the cheapest day" 
 }
 
 test "moving a model's shots on a confirmed day calls nobody earlier" {
-  with_house(house => {
-    house.open_nine_to_six()
+  with_open_day(house => {
     ada = house.cast("Ada", 1, [span("12:45", "14:00")])
     bea = house.cast("Bea", 2, [span("09:00", "10:00")])
-    _ = house.plan(tight_day)
-    expect house.confirm(tight_day).int_at("cost_cents") == 11_000
+    _ = house.plan(monday)
+    expect house.confirm(monday).int_at("cost_cents") == 11_000
 
-    _ = house.set_free(ada, tight_day, [span("09:00", "14:00")])
-    _ = house.set_free(bea, tight_day, [span("09:00", "10:00"), span("13:00", "18:00")])
+    _ = house.set_free(ada, monday, [span("09:00", "14:00")])
+    _ = house.set_free(bea, monday, [span("09:00", "10:00"), span("13:00", "18:00")])
     _ = house.request_short("BEA-3", bea)
     planned = house.expect_to_settle_at(16_000)
     expect planned.text_at("shoot.status") == "changed"

@@ -3,13 +3,11 @@
 import server/scenarios { anonymous }
 import server/two_worlds
 import ./scenes {
-  House, add_person, break_body, model_body, new_house, outfit_body, span, with_server,
+  House, add_person, break_body, model_body, monday, new_house, outfit_body, span, tuesday,
+  with_server,
 }
 
 with scenarios
-
-const monday = "2027-03-08"
-const tuesday = "2027-03-09"
 
 fn House.confirm_a_day(self, date: Str) {
   @open(date)
@@ -66,12 +64,11 @@ test "an agent can't tell a break's name, its range or what it stops" {
     _ = house.set_free(house.ada, monday, [span("11:30", "12:00"), span("13:00", "13:30")])
     for code in ["COAT", "HAT"] { _ = house.request(code, house.ada, [code]) }
     _ = house.plan(monday)
-    path = "/shoots/{monday}/breaks"
     _ = worlds.secretly_either(
       owner: house.producer,
       outsiders: [house.agent.client, anonymous()],
-      () => house.producer.post(path, break_body("Lunch", 60, "12:00", "13:00")),
-      () => house.producer.post(path, break_body("Backdrop", 60, "11:00", "15:00", "set")),
+      () => house.add_break(monday, break_body("Lunch", 60, "12:00", "13:00")),
+      () => house.add_break(monday, break_body("Backdrop", 60, "11:00", "15:00", "set")),
     )
     expect house.confirm(monday).int_at("calls.0.breaks.size") == 1
     expect house.agent.client.delete("/shoots/{monday}").status() == 403

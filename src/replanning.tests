@@ -1,22 +1,8 @@
 // Scenes in which a day is planned again, and what's booked has to stay where it can.
-import json
 import server/scenarios { Reply }
-import ./scenes { House, expect_no_change, left_out, span, tight_day, with_house }
+import ./scenes { House, expect_no_change, left_out, monday, span, with_rail }
 
 with scenarios
-
-// The studio is open from 09:00 to 18:00, and only COAT is steamed, for 30 minutes.
-fn with_open_day(scene: fn(House)) {
-  with_house(house => {
-    house.open_nine_to_six()
-    for (code, minutes) in [("COAT", 30), ("HAT", 0), ("JACKET", 0), ("SKIRT", 0)] {
-      body = json.object().put("name", "A sample").put("steam_minutes", minutes)
-      _ = house.producer.put("/garments/{code}", body.finish())
-    }
-
-    scene(house)
-  })
-}
 
 // Requests an outfit of each garment, named after its model.
 fn House.dress(self, name: Str, model: Str, garments: [Str]) {
@@ -34,28 +20,28 @@ fn House.cast_in(self, name: Str, garments: [Str], spans: [Text]) -> Text {
 
 // The plan books all that's waiting, and is settled.
 fn House.expect_plan(self, shots: Str, cost_cents: Int, saved_cents: Int) -> Reply {
-  planned = @plan(tight_day)
-  expect @shots(tight_day) == shots and left_out(planned) == []
+  planned = @plan(monday)
+  expect @shots(monday) == shots and left_out(planned) == []
   expect planned.int_at("shoot.cost_cents") == cost_cents
   expect planned.int_at("improvement.saved_cents") == saved_cents
-  expect_no_change(planned, @plan(tight_day))
+  expect_no_change(planned, @plan(monday))
   planned
 }
 
 test "an outfit that fits with nothing moved doesn't upset the day" {
-  with_open_day(house => {
+  with_rail(house => {
     ada = house.cast_in("Ada", ["HAT", "HAT", "HAT"], [span("16:00", "17:15")])
     bea = house.cast_in("Bea", ["JACKET", "JACKET"], [span("09:00", "09:50")])
     cleo = house.cast_in("Cleo", ["SKIRT"], [span("15:45", "16:10")])
     _ = house.expect_to_settle_at(24_000)
     booked = "BEA-JACKET 09:10, BEA-JACKET 09:35, CLEO-SKIRT 15:55, "
       + "ADA-HAT 16:10, ADA-HAT 16:35, ADA-HAT 17:00"
-    expect house.shots(tight_day) == booked
+    expect house.shots(monday) == booked
 
     adas = [span("09:00", "10:00"), span("12:00", "13:00"), span("16:00", "18:00")]
-    _ = house.set_free(ada, tight_day, adas)
-    _ = house.set_free(bea, tight_day, [span("09:00", "11:00"), span("14:00", "17:00")])
-    _ = house.set_free(cleo, tight_day, [span("10:00", "17:00")])
+    _ = house.set_free(ada, monday, adas)
+    _ = house.set_free(bea, monday, [span("09:00", "11:00"), span("14:00", "17:00")])
+    _ = house.set_free(cleo, monday, [span("10:00", "17:00")])
     house.dress("Ada", ada, ["HAT"])
     _ = house.expect_plan("{booked}, ADA-HAT 17:25", cost_cents: 29_000, saved_cents: 0)
   })
@@ -65,16 +51,16 @@ test "an outfit that fits with nothing moved doesn't upset the day" {
 fn House.confirm_ada(self) -> Text {
   ada = @cast_in("Ada", ["SKIRT"], [span("09:00", "18:00")])
   _ = @expect_plan("ADA-SKIRT 09:10", cost_cents: 3_000, saved_cents: 0)
-  expect @confirm(tight_day).status() == 200
+  expect @confirm(monday).status() == 200
   ada
 }
 
 test "a confirmed shot isn't postponed for an outfit that fits without that" {
-  with_open_day(house => {
+  with_rail(house => {
     ada = house.confirm_ada()
     _ = house.cast_in("Bea", ["JACKET"], [span("17:35", "18:00")])
     _ = house.expect_plan("ADA-SKIRT 09:10, BEA-JACKET 17:45", cost_cents: 6_000, saved_cents: 0)
-    expect house.confirm(tight_day).status() == 200
+    expect house.confirm(monday).status() == 200
 
     house.dress("Ada", ada, ["HAT"])
     shots = "ADA-SKIRT 09:10, ADA-HAT 09:35, BEA-JACKET 17:45"
@@ -83,7 +69,7 @@ test "a confirmed shot isn't postponed for an outfit that fits without that" {
 }
 
 test "a saving on one model's shots leaves another's where it was" {
-  with_open_day(house => {
+  with_rail(house => {
     _ = house.confirm_ada()
     _ = house.cast_in("Bea", ["HAT", "COAT", "COAT"], [span("15:00", "18:00")])
     shots = "ADA-SKIRT 09:10, BEA-COAT 15:10, BEA-HAT 15:40, BEA-COAT 16:05"
@@ -104,7 +90,7 @@ fn House.plan_ada_then_bea(self) -> Text {
 }
 
 test "an outfit that needs a shift moves only the shot in its way" {
-  with_open_day(house => {
+  with_rail(house => {
     _ = house.plan_ada_then_bea()
     _ = house.cast_in("Cleo", ["SKIRT"], [span("17:00", "17:25")])
     shots = "{adas_hats}, CLEO-SKIRT 17:10, BEA-JACKET 17:25"
@@ -113,7 +99,7 @@ test "an outfit that needs a shift moves only the shot in its way" {
 }
 
 test "later plans don't report an earlier plan's saving" {
-  with_open_day(house => {
+  with_rail(house => {
     house.dress("Bea", house.plan_ada_then_bea(), ["JACKET"])
     shots = "{adas_hats}, BEA-JACKET 17:10, BEA-JACKET 17:35"
     planned = house.expect_plan(shots, cost_cents: 16_000, saved_cents: 0)
@@ -122,10 +108,10 @@ test "later plans don't report an earlier plan's saving" {
 }
 
 test "two shots are swapped to save money, though their model has an unused morning" {
-  with_open_day(house => {
+  with_rail(house => {
     free = [span("09:00", "10:00"), span("14:00", "18:00")]
     _ = house.cast_in("Ada", ["HAT", "COAT", "COAT"], free)
     _ = house.expect_to_settle_at(14_000)
-    expect house.shots(tight_day) == "ADA-COAT 14:10, ADA-HAT 14:40, ADA-COAT 15:05"
+    expect house.shots(monday) == "ADA-COAT 14:10, ADA-HAT 14:40, ADA-COAT 15:05"
   })
 }

@@ -3,28 +3,10 @@ import json
 import tasks
 import server/scenarios { Reply, TestClient, kill, start, wait }
 import ./scenes {
-  House, add_person, break_body, is_refused, left_out, model_body, span, tight_day, with_house,
+  House, add_person, break_body, is_refused, left_out, model_body, monday, span, with_rail,
 }
 
 with scenarios
-
-fn House.set_steaming(self, code: Str, minutes: Int) -> Reply {
-  body = json.object().put("name", "A sample").put("steam_minutes", minutes)
-  @merchandiser.put("/garments/{code}", body.finish())
-}
-
-// The studio is open from 09:00 to 18:00, and of the COAT, the JACKET and the HAT, only the COAT is
-// steamed.
-fn with_rail(scene: fn(House)) {
-  with_house(house => {
-    house.open_nine_to_six()
-    for (code, minutes) in [("COAT", 30), ("JACKET", 0), ("HAT", 0)] {
-      _ = house.set_steaming(code, minutes)
-    }
-
-    scene(house)
-  })
-}
 
 fn House.model_free(self, name: Str, from: Str, until: Str) -> Text {
   @cast(name, 0, [span(from, until)])
@@ -43,13 +25,11 @@ fn House.restyle(self, id: Str, garments: List<Text>) -> Reply {
 }
 
 fn House.outfit(self, id: Str) -> Reply { @merchandiser.get("/outfits/{id}") }
-fn House.shoot(self) -> Reply { @producer.get("/shoots/{tight_day}") }
-fn House.sheet(self) -> Reply { @producer.get("/shoots/{tight_day}/call-sheet") }
 
 // Confirms a day on which Ada has just the time for one outfit of COAT, and returns its id.
 fn House.confirm_coat(self) -> Text {
   id = @outfit_of("A1", @model_free("Ada", "09:00", "09:25"), "COAT")
-  expect @plan(tight_day).status() == 200 and @confirm(tight_day).status() == 200
+  expect @plan(monday).status() == 200 and @confirm(monday).status() == 200
   id
 }
 
@@ -71,8 +51,8 @@ test "a waiting outfit gets other garments, and keeps the rest and its priority"
     expect changed.status() == 200 and changed.json_at("shoot") == "null"
     expect changed.body == before.body.replace(`["COAT"]`, `["JACKET","HAT"]`)
 
-    planned = house.plan(tight_day)
-    expect house.shots(tight_day) == "A1 09:10" and left_out(planned) == ["{second} no_room"]
+    planned = house.plan(monday)
+    expect house.shots(monday) == "A1 09:10" and left_out(planned) == ["{second} no_room"]
     expect planned.json_at("shoot.shots.0.garments") == `["JACKET","HAT"]`
     expect planned.int_at("shoot.cost_cents") == 3_000
   })
@@ -81,21 +61,20 @@ test "a waiting outfit gets other garments, and keeps the rest and its priority"
 test "a shoot shows new garments at once, and its call sheet when it's confirmed again" {
   with_rail(house => {
     id = house.confirm_coat()
-    issued = house.sheet()
+    issued = house.sheet(monday)
     expect issued.json_at("shots.0.garments") == `["COAT"]` and issued.int_at("revision") == 1
-    expect house.restyle(id, ["JACKET"]).text_at("shoot") == tight_day
+    expect house.restyle(id, ["JACKET"]).text_at("shoot") == monday
     for _ in 0..2 {
-      day = house.shoot()
-      expect house.shots(tight_day) == "A1 09:10"
-        and day.json_at("shots.0.garments") == `["JACKET"]`
+      day = house.shoot(monday)
+      expect house.shots(monday) == "A1 09:10" and day.json_at("shots.0.garments") == `["JACKET"]`
       expect day.int_at("cost_cents") == 3_000 and day.text_at("status") == "changed"
-      expect house.sheet().body == issued.body.replace(`"confirmed"`, `"changed"`)
+      expect house.sheet(monday).body == issued.body.replace(`"confirmed"`, `"changed"`)
       expect house.outfit(id).json_at("garments") == `["JACKET"]`
       kill()
       start([])
     }
 
-    sheet = house.confirm(tight_day)
+    sheet = house.confirm(monday)
     expect sheet.int_at("revision") == 2 and sheet.text_at("calls.0.arrives") == "09:00"
     expect movements_in(sheet) == ["09:00 JACKET rail model", "09:25 JACKET model rail"]
   })
@@ -105,14 +84,15 @@ test "a day is changed only while its garments differ from its call sheet's" {
   with_rail(house => {
     id = house.confirm_coat()
     same = house.restyle(id, ["COAT"])
-    expect same.status() == 200 and house.shoot().text_at("status") == "confirmed"
+    expect same.status() == 200 and house.shoot(monday).text_at("status") == "confirmed"
 
     changed = restyle_as(house.producer, id, ["JACKET"])
     expect changed.text_at("requested_by") == same.text_at("requested_by")
-    expect house.shoot().text_at("status") == "changed"
+    expect house.shoot(monday).text_at("status") == "changed"
 
     _ = house.restyle(id, ["COAT"])
-    expect house.shoot().text_at("status") == "confirmed" and house.sheet().int_at("revision") == 1
+    expect house.shoot(monday).text_at("status") == "confirmed"
+      and house.sheet(monday).int_at("revision") == 1
   })
 }
 
@@ -120,9 +100,9 @@ test "the same garments in another order change a day" {
   with_rail(house => {
     id = house.confirm_coat()
     _ = house.restyle(id, ["COAT", "HAT"])
-    _ = house.confirm(tight_day)
+    _ = house.confirm(monday)
     _ = house.restyle(id, ["HAT", "COAT"])
-    day = house.shoot()
+    day = house.shoot(monday)
     expect day.json_at("shots.0.garments") == `["HAT","COAT"]`
       and day.text_at("status") == "changed"
   })
@@ -137,7 +117,7 @@ test "a new garment's steaming time is locked, and a dropped one's is free" {
 
     // The call sheet was worked out with the old steaming time.
     expect house.restyle(id, ["COAT"]).status() == 200
-    expect house.shoot().text_at("status") == "changed"
+    expect house.shoot(monday).text_at("status") == "changed"
   })
 }
 
@@ -145,12 +125,12 @@ test "dropping a shared garment moves nothing, and the next plan closes the gap"
   with_rail(house => {
     ada = house.model_free("Ada", "09:00", "18:00")
     ids = ["A1", "A2"].map(name => house.outfit_of(name, ada, "COAT"))
-    expect house.plan(tight_day).int_at("shoot.cost_cents") == 14_000
-    expect house.shots(tight_day) == "A1 09:10, A2 10:05"
+    expect house.plan(monday).int_at("shoot.cost_cents") == 14_000
+    expect house.shots(monday) == "A1 09:10, A2 10:05"
 
     expect house.restyle(ids[1], ["JACKET"]).status() == 200
-    expect house.shots(tight_day) == "A1 09:10, A2 10:05"
-      and house.shoot().int_at("cost_cents") == 14_000
+    expect house.shots(monday) == "A1 09:10, A2 10:05"
+      and house.shoot(monday).int_at("cost_cents") == 14_000
     expect is_refused(house.set_steaming("COAT", 5), 409, "booked")
     expect house.expect_to_settle_at(8_000).int_at("improvement.saved_cents") == 6_000
   })
@@ -162,17 +142,17 @@ test "a garment that's now shared is steamed, and no time or fee changes" {
       (house.model_free("Ada", "09:00", "09:25"), house.model_free("Bea", "15:00", "15:25"))
     _ = house.outfit_of("A1", ada, "COAT")
     id = house.outfit_of("B1", bea, "JACKET")
-    _ = house.add_break(break_body("Lunch", 60, "12:00", "13:00"))
-    expect house.plan(tight_day).int_at("shoot.cost_cents") == 6_000
-    expect house.shots(tight_day) == "A1 09:10, B1 15:10"
+    _ = house.add_break(monday, break_body("Lunch", 60, "12:00", "13:00"))
+    expect house.plan(monday).int_at("shoot.cost_cents") == 6_000
+    expect house.shots(monday) == "A1 09:10, B1 15:10"
 
     // She keeps the rate at which she was booked.
     _ = house.producer.put("/models/{bea}", model_body("Bea", house.agent.id, 99_000))
-    before = house.shoot()
+    before = house.shoot(monday)
     expect house.restyle(id, ["COAT"]).status() == 200
-    expect house.shoot().body == before.body.replace("JACKET", "COAT")
+    expect house.shoot(monday).body == before.body.replace("JACKET", "COAT")
 
-    sheet = house.confirm(tight_day)
+    sheet = house.confirm(monday)
     expect movements_in(sheet) == [
       "09:00 COAT rail model",
       "09:25 COAT model steamer",
@@ -192,16 +172,16 @@ test "a garment that another shot needs too soon is refused, and nothing changes
     models = [house.model_free("Ada", "09:00", "09:25"), house.model_free("Bea", dresses, "18:00")]
     _ = house.outfit_of("WINTER", models[has_coat], "COAT")
     id = house.outfit_of("SPRING", models[1 - has_coat], "JACKET")
-    _ = house.plan(tight_day)
-    expect house.confirm(tight_day).text_at("shots.1.dresses") == dresses
+    _ = house.plan(monday)
+    expect house.confirm(monday).text_at("shots.1.dresses") == dresses
 
-    (day, outfit) = (house.shoot(), house.outfit(id))
+    (day, outfit) = (house.shoot(monday), house.outfit(id))
     changed = house.restyle(id, ["HAT", "COAT"])
     if fits {
       expect changed.status() == 200
     } else {
       expect is_refused(changed, 409, "garment_clash")
-      expect house.shoot().body == day.body and house.outfit(id).body == outfit.body
+      expect house.shoot(monday).body == day.body and house.outfit(id).body == outfit.body
     }
   })
 }
@@ -224,7 +204,7 @@ test "a bad list, the wrong person or a shoot that has opened changes nothing" {
     wait(23h)
     for code in ["HAT", "COAT"] { expect is_refused(house.restyle(id, [code]), 409, "begun") }
     expect house.outfit(id).json_at("garments") == `["COAT"]`
-    expect house.producer.get("/shoots/{tomorrow}").json_at("shots.0.garments") == `["COAT"]`
+    expect house.shoot(tomorrow).json_at("shots.0.garments") == `["COAT"]`
 
     _ = house.producer.delete("/shoots/{tomorrow}/outfits/{id}")
     expect house.restyle(id, ["HAT"]).status() == 200
@@ -235,11 +215,11 @@ test "of two shots that ask for one garment at once, just one gets it" {
   with_rail(house => {
     ada = house.model_free("Ada", "09:00", "09:50")
     ids = ["JACKET", "HAT"].map(code => house.outfit_of(code, ada, code))
-    _ = house.plan(tight_day)
+    _ = house.plan(monday)
     replies = simulate(only: [], () => tasks.map_index(2, i => house.restyle(ids[i], ["COAT"])))
     expect replies.count(reply => reply.status() == 200) == 1
     expect replies.count(reply => is_refused(reply, 409, "garment_clash")) == 1
-    expect house.shoot().body.count("COAT") == 1
+    expect house.shoot(monday).body.count("COAT") == 1
   })
 }
 
@@ -249,11 +229,11 @@ test "a plan neither books an outfit nor leaves it out by garments that changed 
     // There's time for both, but not for steaming the coat between them.
     ada = house.model_free("Ada", "09:00", "09:50")
     ids = ["A1", "A2"].map(name => house.outfit_of(name, ada, "COAT"))
-    if is_planned { _ = house.plan(tight_day) }
+    if is_planned { _ = house.plan(monday) }
     replies = simulate(only: [], () => tasks.map_index(2, i => {
-      if i == 0 { return house.plan(tight_day) }
+      if i == 0 { return house.plan(monday) }
       expect house.restyle(ids[changed], ["JACKET"]).status() == 200
-      house.shoot()
+      house.shoot(monday)
     }))
 
     (planned, was_saved_first) = (replies[0], replies[1].int_at("shots.size") > 0)
@@ -263,7 +243,7 @@ test "a plan neither books an outfit nor leaves it out by garments that changed 
       expect is_refused(planned, 409, "changed_meanwhile")
     }
 
-    expect left_out(house.plan(tight_day)) == [] and house.shoot().body.count("JACKET") == 1
+    expect left_out(house.plan(monday)) == [] and house.shoot(monday).body.count("JACKET") == 1
   })
 }
 
@@ -272,7 +252,7 @@ test "whatever fails, an outfit and its shot change together" {
     id = house.confirm_coat()
     reply = simulate(() => house.restyle(id, ["JACKET"]))
     garments = house.outfit(id).json_at("garments")
-    expect house.shoot().json_at("shots.0.garments") == garments
+    expect house.shoot(monday).json_at("shots.0.garments") == garments
     if reply.end is :status(200) { expect garments == `["JACKET"]` }
   })
 }

@@ -1,11 +1,9 @@
 // Each write to the house's tables is repeated under its idempotency key, once the day has begun
 // and a new request like it would mostly be refused.
 import server/scenarios { wait }
-import ./scenes { break_body, model_body, outfit_body, span, with_house }
+import ./scenes { break_body, garment_body, model_body, outfit_body, span, today, with_house }
 
 with scenarios
-
-const today = "2027-03-01"
 
 test "a write that was saved gives its first reply to a retry, whatever has happened since" {
   with_house(house => {
@@ -14,10 +12,10 @@ test "a write that was saved gives its first reply to a retry, whatever has happ
     booked = house.request("Winter", house.ada, ["COAT"])
     _ = house.plan(today)
     waiting = house.request("Spring", house.ada, ["HAT"])
-    tea = house.producer.post("/shoots/{today}/breaks", break_body("Tea", 10, "16:00", "17:00"))
+    tea = house.add_break(today, break_body("Tea", 10, "16:00", "17:00"))
 
     (method, path, body): (Str, Text, Text) = each(
-      ("PUT", "/garments/CAPE", `{"name":"Cape","steam_minutes":5}`),
+      ("PUT", "/garments/CAPE", garment_body(5, "Cape")),
       ("POST", "/models", model_body("Cloe", house.agent.id, 6_000)),
       ("PUT", "/models/{house.ada}", model_body("Ada", house.agent.id, 9_000)),
       ("PUT", "/models/{house.ada}/availability/{today}", `{"windows":[]}`),

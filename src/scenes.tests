@@ -4,6 +4,10 @@ import json
 import server/scenarios { Reply, TestClient, anonymous, as_user }
 import ./main
 
+pub const today = "2027-03-01"
+pub const monday = "2027-03-08"
+pub const tuesday = "2027-03-09"
+
 pub fn with_server(scene: fn()) {
   settings = ["PRODUCER_NAME=paola", "PRODUCER_PASSWORD=paola password"]
   scenarios.run(main.main, settings: settings, scene)
@@ -32,6 +36,10 @@ pub fn model_body(name: Str, agent_id: Str, hourly_cents: Int) -> Text {
   json.object().put("name", name).put("agent", agent_id).put("hourly_cents", hourly_cents).finish()
 }
 
+pub fn garment_body(steam_minutes: Int, name: Str = "A sample") -> Text {
+  json.object().put("name", name).put("steam_minutes", steam_minutes).finish()
+}
+
 // One person in each role, and the ids of the agent's two models, who each earn a euro a minute.
 // There is a COAT, a HAT and a SKIRT, which each take 15 minutes to steam.
 pub data House {
@@ -45,9 +53,7 @@ pub data House {
 pub fn new_house() -> House {
   producer = signed_in("paola")
   agent = add_person(producer, "aldo", "agent")
-  for code in ["COAT", "HAT", "SKIRT"] {
-    _ = producer.put("/garments/{code}", `{"name":"A sample","steam_minutes":15}`)
-  }
+  for code in ["COAT", "HAT", "SKIRT"] { _ = producer.put("/garments/{code}", garment_body(15)) }
 
   ada = producer.post("/models", model_body("Ada", agent.id, 6_000)).text_at("id")
   bea = producer.post("/models", model_body("Bea", agent.id, 6_000)).text_at("id")
@@ -61,6 +67,30 @@ pub fn new_house() -> House {
 }
 
 pub fn with_house(scene: fn(House)) { with_server(() => scene(new_house())) }
+
+// The studio is open on Monday from 09:00 to 18:00.
+pub fn with_open_day(scene: fn(House)) {
+  with_house(house => {
+    house.open(monday)
+    scene(house)
+  })
+}
+
+// The same, and of the COAT, HAT, JACKET and SKIRT, only the COAT is steamed, for 30 minutes.
+pub fn with_rail(scene: fn(House)) {
+  with_open_day(house => {
+    for (code, minutes) in [("COAT", 30), ("HAT", 0), ("JACKET", 0), ("SKIRT", 0)] {
+      _ = house.set_steaming(code, minutes)
+    }
+
+    scene(house)
+  })
+}
+
+// Adds the garment if it's new.
+pub fn House.set_steaming(self, code: Str, minutes: Int) -> Reply {
+  @merchandiser.put("/garments/{code}", garment_body(minutes))
+}
 
 pub fn span(from: Str, until: Str) -> Text {
   json.object().put("from", from).put("until", until).finish()
@@ -107,9 +137,11 @@ pub fn House.open(self, date: Str, until: Str = "18:00") {
 
 pub fn House.plan(self, date: Str) -> Reply { @producer.post("/shoots/{date}/plan", `{}`) }
 
+pub fn House.shoot(self, date: Str) -> Reply { @producer.get("/shoots/{date}") }
+
 // Returns a day's shots, as in "Winter 09:10, Spring 09:40".
 pub fn House.shots(self, date: Str) -> Text {
-  day = @producer.get("/shoots/{date}")
+  day = @shoot(date)
   List
     .filled_by(
       day.int_at("shots.size"),
@@ -120,8 +152,10 @@ pub fn House.shots(self, date: Str) -> Text {
 
 pub fn House.confirm(self, date: Str) -> Reply { @producer.post("/shoots/{date}/confirm", "") }
 
-// The helpers from here on all work on this date.
-pub const tight_day = "2031-03-04"
+pub fn House.sheet(self, date: Str) -> Reply { @producer.get("/shoots/{date}/call-sheet") }
+
+// What the house's agent sees.
+pub fn House.calls_for(self, model: Str) -> Reply { @agent.client.get("/models/{model}/calls") }
 
 // It takes 10 minutes to put on and 15 to shoot. Unless it shares a garment, it has one of its own
 // that needs no steaming.
@@ -129,10 +163,10 @@ pub fn House.request_short(
   self,
   name: Str,
   model: Str,
-  launch: Str = "2031-04-01",
+  launch: Str = "2027-04-01",
   shares: Str? = none,
 ) -> Text {
-  _ = @producer.put("/garments/{name}", `{"name":"A sample","steam_minutes":0}`)
+  _ = @set_steaming(name, 0)
   garments: List<Text> = [shares else name]
   body = json.object()
     .put("name", name)
@@ -145,13 +179,9 @@ pub fn House.request_short(
 // Adds a model who earns 2 euros a minute, requests their outfits, and returns the model's id.
 pub fn House.cast(self, name: Str, outfit_count: Int, spans: [Text]) -> Text {
   model = @producer.post("/models", model_body(name, @agent.id, 12_000)).text_at("id")
-  expect @set_free(model, tight_day, spans).status() == 200
+  expect @set_free(model, monday, spans).status() == 200
   for number in 1..=outfit_count { _ = @request_short("{name.upper_ascii()}-{number}", model) }
   model
-}
-
-pub fn House.open_nine_to_six(self) {
-  expect @producer.put("/shoots/{tight_day}", span("09:00", "18:00")).status() == 201
 }
 
 pub fn left_out(planned: Reply) -> List<Text> {
@@ -169,9 +199,9 @@ pub fn expect_no_change(first: Reply, second: Reply) {
 
 // Returns the plan.
 pub fn House.expect_to_settle_at(self, cost_cents: Int) -> Reply {
-  planned = @plan(tight_day)
+  planned = @plan(monday)
   expect planned.int_at("shoot.cost_cents") == cost_cents and left_out(planned) == []
-  expect_no_change(planned, @plan(tight_day))
+  expect_no_change(planned, @plan(monday))
   planned
 }
 
@@ -181,6 +211,6 @@ pub fn break_body(name: Str, minutes: Int, from: Str, until: Str, stops: Str? = 
   if stops is some(given) { body.put("stops", given).finish() } else { body.finish() }
 }
 
-pub fn House.add_break(self, body: Str) -> Reply {
-  @producer.post("/shoots/{tight_day}/breaks", body)
+pub fn House.add_break(self, date: Str, body: Str) -> Reply {
+  @producer.post("/shoots/{date}/breaks", body)
 }

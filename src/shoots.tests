@@ -1,11 +1,11 @@
 import server/scenarios { wait }
-import ./scenes { is_refused, span, with_house }
+import ./scenes { is_refused, monday, span, today, with_house }
 
 with scenarios
 
 test "a producer opens a day, changes its hours and cancels it" {
   with_house(house => {
-    (producer, path) = (house.producer, "/shoots/2027-03-08")
+    (producer, path) = (house.producer, "/shoots/{monday}")
     expect house.merchandiser.put(path, span("09:00", "18:00")).status() == 403
     expect is_refused(producer.put(path, span("18:00", "09:00")), 400, "backwards")
     expect producer.put(path, span("09:00", "18:00")).status() == 201
@@ -18,12 +18,12 @@ test "a producer opens a day, changes its hours and cancels it" {
 
 test "a day can be arranged until the studio opens" {
   with_house(house => {
-    (producer, path) = (house.producer, "/shoots/2027-03-01")
+    (producer, path) = (house.producer, "/shoots/{today}")
     expect is_refused(producer.put(path, span("10:00", "18:00")), 409, "begun")
     expect producer.put(path, span("11:00", "18:00")).status() == 201
     wait(1h)
     expect is_refused(producer.put(path, span("12:00", "18:00")), 409, "begun")
-    expect is_refused(house.set_free(house.ada, "2027-03-01", []), 409, "begun")
+    expect is_refused(house.set_free(house.ada, today, []), 409, "begun")
   })
 }
 
