@@ -7,8 +7,8 @@ with scenarios
 test "a booked outfit has to be taken off before it's withdrawn" {
   with_house(house => {
     house.open(monday)
-    winter = house.request("Winter", house.ada, ["COAT"])
-    _ = house.request("Spring", house.bea, ["HAT"])
+    winter = house.request("Winter", house.ada, ["COAT"], shot_minutes: 20)
+    _ = house.request("Spring", house.bea, ["HAT"], shot_minutes: 20)
     _ = house.plan(monday)
     expect house.merchandiser.get("/outfits/{winter}").text_at("shoot") == monday
     expect is_refused(house.merchandiser.delete("/outfits/{winter}"), 409, "booked")
@@ -23,8 +23,8 @@ test "a booked outfit has to be taken off before it's withdrawn" {
 test "a model who has to leave early loses just the shots that no longer fit" {
   with_house(house => {
     house.open(monday)
-    _ = house.request("Winter", house.ada, ["COAT"])
-    spring = house.request("Spring", house.ada, ["HAT"])
+    _ = house.request("Winter", house.ada, ["COAT"], shot_minutes: 20)
+    spring = house.request("Spring", house.ada, ["HAT"], shot_minutes: 20)
     _ = house.plan(monday)
     expect house.set_free(house.ada, monday, [span("09:00", "10:00")]).json_at("released_outfits")
       == "[]"
@@ -131,7 +131,7 @@ test "a plan isn't saved over a change that was made while it was worked out" {
 test "a model isn't booked at a rate that changed while the plan was worked out" {
   with_house(house => {
     house.open(monday)
-    _ = house.request("Winter", house.ada, ["COAT"])
+    _ = house.request("Winter", house.ada, ["COAT"], shot_minutes: 20)
     replies = simulate(only: [], () => tasks.map_index(2, i => {
       if i == 0 { return house.plan(monday) }
       _ = house.producer.put("/models/{house.ada}", model_body("Ada", house.agent.id, 9_000))

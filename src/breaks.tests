@@ -30,7 +30,7 @@ fn shot_times(day: Reply) -> Text {
 
 test "lunch is timed between two models, so that neither is paid through it" {
   with_open_day(house => {
-    for name in ["Ada", "Bea"] { _ = house.cast(name, 8, [span("09:00", "18:00")]) }
+    for name in ["Ada", "Bea"] { _ = house.cast(name, [span("09:00", "18:00")], outfits: 8) }
     added = house.add_lunch("12:00", "14:00")
     lunch = json.object()
       .put("id", added.text_at("breaks.0.id"))
@@ -53,10 +53,10 @@ test "lunch is timed between two models, so that neither is paid through it" {
 test "a garment is steamed through lunch, and only the day's order gives no room" {
   with_open_day(house => {
     _ = house.set_steaming("COAT", 60)
-    _ = house.request_short("A", house.cast("Ada", 0, [span("11:35", "12:00")]), shares: "COAT")
-    _ = house.request_short("B", house.cast("Bea", 0, [span("13:00", "13:25")]), shares: "COAT")
-    cleos = house.request_short("C", house.cast("Cleo", 0, [span("12:00", "13:00")]))
-    doras = house.request_short("D", house.cast("Dora", 0, []))
+    _ = house.request("A", house.cast("Ada", [span("11:35", "12:00")]), ["COAT"])
+    _ = house.request("B", house.cast("Bea", [span("13:00", "13:25")]), ["COAT"])
+    cleos = house.request("C", house.cast("Cleo", [span("12:00", "13:00")]))
+    doras = house.request("D", house.cast("Dora", []))
     expect breaks_in(house.add_lunch("11:00", "14:00")) == "Lunch 11:00"
 
     planned = house.plan(monday)
@@ -75,7 +75,7 @@ test "a garment is steamed through lunch, and only the day's order gives no room
 
 test "moving lunch from between a model's shots is an exchange" {
   with_open_day(house => {
-    ada = house.cast("Ada", 2, [span("11:35", "12:00"), span("13:00", "13:25")])
+    ada = house.cast("Ada", [span("11:35", "12:00"), span("13:00", "13:25")], outfits: 2)
     _ = house.add_lunch("12:00", "14:00")
     _ = house.expect_to_settle_at(20_000)
     expect shot_times(house.shoot(monday)) == "11:45 13:10"
@@ -91,7 +91,7 @@ test "moving lunch from between a model's shots is an exchange" {
 
 test "lunch makes a confirmed model come later, but never earlier" {
   with_open_day(house => {
-    ada = house.cast("Ada", 2, [span("12:00", "12:50")])
+    ada = house.cast("Ada", [span("12:00", "12:50")], outfits: 2)
     _ = house.plan(monday)
     expect house.confirm(monday).text_at("calls.0.arrives") == "12:00"
 
@@ -142,7 +142,7 @@ test "a break needs a name, a length that fits its range, and a range within the
 
 test "a model dresses during a change of set but not lunch, and deleting it moves nothing" {
   with_open_day(house => {
-    _ = house.cast("Ada", 2, [span("11:35", "13:15")])
+    _ = house.cast("Ada", [span("11:35", "13:15")], outfits: 2)
     _ = house.add_lunch("12:00", "13:00")
     first = house.plan(monday)
     expect house.shots(monday) == "ADA-1 11:45" and first.int_at("shoot.cost_cents") == 3_000
@@ -163,7 +163,7 @@ test "a model dresses during a change of set but not lunch, and deleting it move
 
 test "a confirmed day is changed just while its breaks differ from its call sheet's" {
   with_open_day(house => {
-    _ = house.cast("Ada", 2, [span("09:00", "09:50")])
+    _ = house.cast("Ada", [span("09:00", "09:50")], outfits: 2)
     _ = house.plan(monday)
     sheet = house.confirm(monday)
     _ = house.add_break(monday, break_body("Coffee", 15, "09:00", "11:00"))
@@ -213,7 +213,7 @@ test "a day has up to six breaks, which only a producer changes, and only until 
 
 test "losing a shot moves no break, and canceling a draft removes its breaks" {
   with_open_day(house => {
-    ada = house.cast("Ada", 2, [span("11:35", "12:25")])
+    ada = house.cast("Ada", [span("11:35", "12:25")], outfits: 2)
     _ = house.add_lunch("12:00", "14:00")
     last = house.plan(monday).text_at("shoot.shots.1.outfit")
     expect breaks_in(house.producer.delete("{day_path}/outfits/{last}")) == "Lunch 12:25"
@@ -229,7 +229,7 @@ test "losing a shot moves no break, and canceling a draft removes its breaks" {
 
 test "an agent sees the times of the confirmed breaks that their model is paid through" {
   with_open_day(house => {
-    ada = house.cast("Ada", 2, [span("11:35", "13:25")])
+    ada = house.cast("Ada", [span("11:35", "13:25")], outfits: 2)
     _ = house.add_lunch("12:00", "13:00")
     _ = house.add_break(monday, break_body("Lights", 10, "11:35", "11:45", "set"))
     _ = house.add_break(monday, break_body("Backdrop", 10, "13:00", "13:10", "set"))
@@ -246,7 +246,7 @@ test "an agent sees the times of the confirmed breaks that their model is paid t
 
 test "a plan neither loses a break that's added meanwhile, nor brings back one that's deleted" {
   with_open_day(house => {
-    _ = house.cast("Ada", 2, [span("09:00", "18:00")])
+    _ = house.cast("Ada", [span("09:00", "18:00")], outfits: 2)
     _ = house.add_break(monday, break_body("Coffee", 10, "09:00", "09:10"))
     replies = simulate(only: [], () => tasks.map_index(3, i => match i {
       0 => house.plan(monday)

@@ -1,8 +1,8 @@
 import tasks
 import server/scenarios { Reply, kill, start, wait }
 import ./scenes {
-  House, add_person, break_body, garment_body, is_refused, model_body, monday, outfit_body, span,
-  tuesday, with_house,
+  House, add_person, break_body, garment_body, is_refused, model_body, monday, span, tuesday,
+  with_house,
 }
 
 with scenarios
@@ -10,8 +10,8 @@ with scenarios
 // Ada and then Bea wear the coat. Returns the id of Ada's outfit.
 fn House.plan_coats(self) -> Text {
   @open(monday)
-  winter = @request("Winter", @ada, ["COAT"])
-  _ = @request("Spring", @bea, ["COAT"])
+  winter = @request("Winter", @ada, ["COAT"], shot_minutes: 20)
+  _ = @request("Spring", @bea, ["COAT"], shot_minutes: 20)
   expect @plan(monday).status() == 200
   winter
 }
@@ -140,10 +140,7 @@ test "a confirmation isn't lost to a plan that's made at the same time" {
 fn House.confirm_hat(self) -> (Text, Reply) {
   @open(monday)
   @rename_ada("Ada")
-  hat = @merchandiser.post(
-    "/outfits",
-    outfit_body("Hat", @ada, ["HAT"]).replace(`"shot_minutes":20`, `"shot_minutes":15`),
-  ).text_at("id")
+  hat = @request("Hat", @ada, ["HAT"])
   expect @plan(monday).status() == 200
   (hat, @confirm(monday))
 }

@@ -12,14 +12,14 @@ with scenarios
 
 fn House.request_once(self) -> Reply {
   @merchandiser.with_header("idempotency-key", "k")
-    .post("/outfits", outfit_body("Spring", @bea, ["COAT"]))
+    .post("/outfits", outfit_body("Spring", @bea, ["COAT"], shot_minutes: 20))
 }
 
 // This runs many times, each with a different crash, power loss or disk fault.
 test "whatever fails, a confirmed arrival stands and a retry books nothing twice" {
   with_house(house => {
     house.open(monday)
-    _ = house.request("Winter", house.ada, ["COAT"])
+    _ = house.request("Winter", house.ada, ["COAT"], shot_minutes: 20)
     sheet = simulate(() => {
       _ = house.request_once()
       _ = house.plan(monday)
@@ -57,7 +57,10 @@ fn set_up_agent(name: Str) -> Customer {
 
   ids = List.filled_by(
     3,
-    _ => merchandiser.post("/outfits", outfit_body("Winter", model, ["COAT", "HAT"])).text_at("id"),
+    _ => merchandiser.post(
+      "/outfits",
+      outfit_body("Winter", model, ["COAT", "HAT"], shot_minutes: 20),
+    ).text_at("id"),
   )
 
   _ = merchandiser.put("/outfits/{ids[2]}/garments", `{"garments":["HAT","COAT"]}`)

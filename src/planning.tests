@@ -12,8 +12,8 @@ with scenarios
 test "a shared garment is steamed between two models" {
   with_house(house => {
     house.open(monday)
-    _ = house.request("Winter", house.ada, ["COAT", "HAT"])
-    _ = house.request("Spring", house.bea, ["COAT", "SKIRT"])
+    _ = house.request("Winter", house.ada, ["COAT", "HAT"], shot_minutes: 20)
+    _ = house.request("Spring", house.bea, ["COAT", "SKIRT"], shot_minutes: 20)
     expect house.merchandiser.post("/shoots/{monday}/plan", `{}`).status() == 403
     expect house.plan(tuesday).status() == 404
     expect house.plan(monday).int_at("shoot.cost_cents") == 4_000
@@ -25,7 +25,9 @@ test "the order is improved, and planning again changes nothing" {
   with_house(house => {
     house.open(monday)
     for (model, code) in [(house.ada, "COAT"), (house.bea, "HAT")] {
-      for garment in [code, "SKIRT"] { _ = house.request(garment, model, [garment]) }
+      for garment in [code, "SKIRT"] {
+        _ = house.request(garment, model, [garment], shot_minutes: 20)
+      }
     }
 
     (first, second) = (house.plan(monday), house.plan(monday))
@@ -40,8 +42,8 @@ test "a model isn't paid through a break if all her shots fit after it" {
   with_house(house => {
     house.open(monday)
     _ = house.set_free(house.ada, monday, [span("09:00", "09:30"), span("14:00", "18:00")])
-    _ = house.request("Winter", house.ada, ["COAT"])
-    _ = house.request("Spring", house.ada, ["HAT"])
+    _ = house.request("Winter", house.ada, ["COAT"], shot_minutes: 20)
+    _ = house.request("Spring", house.ada, ["HAT"], shot_minutes: 20)
     planned = house.plan(monday)
     expect planned.int_at("shoot.cost_cents") == 5_000
     expect house.shots(monday) == "Winter 14:10, Spring 14:40"
@@ -153,10 +155,10 @@ fn House.open_short_day(self, until: Str, ada_until: Str) {
 // Requests A1, B1, B2 and A2, and returns their ids.
 fn House.request_two_each(self, a2_launch: Str = "2027-04-01") -> List<Text> {
   [
-    @request_short("A1", @ada),
-    @request_short("B1", @bea),
-    @request_short("B2", @bea),
-    @request_short("A2", @ada, a2_launch),
+    @request("A1", @ada),
+    @request("B1", @bea),
+    @request("B2", @bea),
+    @request("A2", @ada, launch: a2_launch),
   ]
 }
 
@@ -197,12 +199,12 @@ test "room that a reordering makes is used for a chosen list" {
 test "room that a reordering makes around a shared garment is used" {
   with_house(house => {
     house.open_short_day("11:05", ada_until: "11:05")
-    _ = house.request_short("B1", house.bea, shares: "COAT")
-    _ = house.request_short("B2", house.bea)
-    _ = house.request_short("B3", house.bea)
-    _ = house.request_short("A1", house.ada)
-    _ = house.request_short("B4", house.bea, shares: "COAT")
-    _ = house.request_short("A2", house.ada, shares: "COAT")
+    _ = house.request("B1", house.bea, ["COAT"])
+    _ = house.request("B2", house.bea)
+    _ = house.request("B3", house.bea)
+    _ = house.request("A1", house.ada)
+    _ = house.request("B4", house.bea, ["COAT"])
+    _ = house.request("A2", house.ada, ["COAT"])
     planned = house.plan(monday)
     expect booked(planned) == "A1 A2 B1 B2 B3 B4" and planned.int_at("shoot.cost_cents") == 28_000
   })
@@ -212,7 +214,7 @@ test "room that a reordering makes goes to the soonest launch" {
   with_house(house => {
     house.open_short_day("11:00", ada_until: "09:50")
     a2 = house.request_two_each(a2_launch: "2027-05-01")[3]
-    _ = house.request_short("A3", house.ada, "2027-04-15")
+    _ = house.request("A3", house.ada, launch: "2027-04-15")
     planned = house.plan(monday)
     expect booked(planned) == "A1 A3 B1 B2" and planned.int_at("shoot.cost_cents") == 16_000
     expect left_out(planned) == ["{a2} no_room"]
@@ -223,7 +225,7 @@ test "room that a reordering makes goes to the first of a chosen list" {
   with_house(house => {
     house.open_short_day("11:00", ada_until: "09:50")
     ids = house.request_two_each(a2_launch: "2027-05-01")
-    a3 = house.request_short("A3", house.ada, "2027-04-15")
+    a3 = house.request("A3", house.ada, launch: "2027-04-15")
     planned = house.plan_only(monday, ids + [a3])
     expect booked(planned) == "A1 A2 B1 B2" and left_out(planned) == ["{a3} no_room"]
   })
@@ -234,7 +236,7 @@ test "an outfit that misses by a minute has no room, however often it's planned"
     house.open_short_day("11:00", ada_until: "09:49")
     a2 = house.request_two_each()[3]
     cleo = house.producer.post("/models", model_body("Cleo", house.agent.id, 12_000)).text_at("id")
-    c1 = house.request_short("C1", cleo)
+    c1 = house.request("C1", cleo)
     planned = house.plan(monday)
     expect booked(planned) == "A1 B1 B2" and planned.int_at("shoot.cost_cents") == 11_000
     expect left_out(planned) == ["{a2} no_room", "{c1} model_unavailable"]
@@ -276,8 +278,8 @@ test "whatever makes room while a day is planned, the plan doesn't say that ther
   with_house(house => {
     house.open_short_day("11:00", ada_until: "10:05")
     _ = house.set_free(house.bea, monday, [span("09:01", "09:30")])
-    _ = house.request_short("B1", house.bea, shares: "COAT")
-    _ = house.request_short("A1", house.ada, shares: "COAT")
+    _ = house.request("B1", house.bea, ["COAT"])
+    _ = house.request("A1", house.ada, ["COAT"])
     replies = simulate(only: [], () => tasks.map_index(2, i => {
       if i == 0 { return house.plan(monday) }
       _ = house.relieve(relief)
@@ -298,51 +300,51 @@ test "whatever makes room while a day is planned, the plan doesn't say that ther
 
 test "all of a model's shots move after her break, and behind another model" {
   with_open_day(house => {
-    _ = house.cast("Ada", 1, [span("09:00", "14:00")])
-    _ = house.cast("Bea", 3, [span("09:00", "10:00"), span("13:00", "18:00")])
+    _ = house.cast("Ada", [span("09:00", "14:00")], outfits: 1)
+    _ = house.cast("Bea", [span("09:00", "10:00"), span("13:00", "18:00")], outfits: 3)
     _ = house.expect_to_settle_at(16_000)
   })
 }
 
 test "three models, one with a break, get the cheapest day" {
   with_open_day(house => {
-    _ = house.cast("Ada", 3, [span("09:00", "18:00")])
-    _ = house.cast("Bea", 5, [span("09:00", "11:00"), span("13:00", "18:00")])
-    _ = house.cast("Cleo", 4, [span("09:00", "14:00")])
+    _ = house.cast("Ada", [span("09:00", "18:00")], outfits: 3)
+    _ = house.cast("Bea", [span("09:00", "11:00"), span("13:00", "18:00")], outfits: 5)
+    _ = house.cast("Cleo", [span("09:00", "14:00")], outfits: 4)
     _ = house.expect_to_settle_at(54_000)
   })
 }
 
 test "four models, two with a break and one who comes late, get the cheapest day" {
   with_open_day(house => {
-    _ = house.cast("Ada", 6, [span("09:00", "14:00"), span("17:00", "18:00")])
-    _ = house.cast("Bea", 3, [span("13:00", "18:00")])
-    _ = house.cast("Cleo", 7, [span("09:00", "11:00"), span("13:00", "18:00")])
-    _ = house.cast("Dora", 3, [span("09:00", "18:00")])
+    _ = house.cast("Ada", [span("09:00", "14:00"), span("17:00", "18:00")], outfits: 6)
+    _ = house.cast("Bea", [span("13:00", "18:00")], outfits: 3)
+    _ = house.cast("Cleo", [span("09:00", "11:00"), span("13:00", "18:00")], outfits: 7)
+    _ = house.cast("Dora", [span("09:00", "18:00")], outfits: 3)
     _ = house.expect_to_settle_at(87_000)
   })
 }
 
 test "four models, two with a break and two free all day, get the cheapest day" {
   with_open_day(house => {
-    _ = house.cast("Ada", 4, [span("09:00", "18:00")])
-    _ = house.cast("Bea", 5, [span("09:00", "18:00")])
-    _ = house.cast("Cleo", 5, [span("09:00", "11:00"), span("13:00", "18:00")])
-    _ = house.cast("Dora", 6, [span("09:00", "15:00"), span("16:00", "18:00")])
+    _ = house.cast("Ada", [span("09:00", "18:00")], outfits: 4)
+    _ = house.cast("Bea", [span("09:00", "18:00")], outfits: 5)
+    _ = house.cast("Cleo", [span("09:00", "11:00"), span("13:00", "18:00")], outfits: 5)
+    _ = house.cast("Dora", [span("09:00", "15:00"), span("16:00", "18:00")], outfits: 6)
     _ = house.expect_to_settle_at(92_000)
   })
 }
 
 test "moving a model's shots on a confirmed day calls nobody earlier" {
   with_open_day(house => {
-    ada = house.cast("Ada", 1, [span("12:45", "14:00")])
-    bea = house.cast("Bea", 2, [span("09:00", "10:00")])
+    ada = house.cast("Ada", [span("12:45", "14:00")], outfits: 1)
+    bea = house.cast("Bea", [span("09:00", "10:00")], outfits: 2)
     _ = house.plan(monday)
     expect house.confirm(monday).int_at("cost_cents") == 11_000
 
     _ = house.set_free(ada, monday, [span("09:00", "14:00")])
     _ = house.set_free(bea, monday, [span("09:00", "10:00"), span("13:00", "18:00")])
-    _ = house.request_short("BEA-3", bea)
+    _ = house.request("BEA-3", bea)
     planned = house.expect_to_settle_at(16_000)
     expect planned.text_at("shoot.status") == "changed"
     for at in 0..2 {

@@ -62,7 +62,7 @@ test "an agent can't tell a break's name, its range or what it stops" {
     house = new_house()
     house.open(monday)
     _ = house.set_free(house.ada, monday, [span("11:30", "12:00"), span("13:00", "13:30")])
-    for code in ["COAT", "HAT"] { _ = house.request(code, house.ada, [code]) }
+    for code in ["COAT", "HAT"] { _ = house.request(code, house.ada, [code], shot_minutes: 20) }
     _ = house.plan(monday)
     _ = worlds.secretly_either(
       owner: house.producer,

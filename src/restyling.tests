@@ -8,14 +8,6 @@ import ./scenes {
 
 with scenarios
 
-fn House.model_free(self, name: Str, from: Str, until: Str) -> Text {
-  @cast(name, 0, [span(from, until)])
-}
-
-fn House.outfit_of(self, name: Str, model: Str, garment: Str) -> Text {
-  @request_short(name, model, shares: garment)
-}
-
 fn restyle_as(client: TestClient, id: Str, garments: List<Text>) -> Reply {
   client.put("/outfits/{id}/garments", json.object().put("garments", garments).finish())
 }
@@ -28,7 +20,7 @@ fn House.outfit(self, id: Str) -> Reply { @merchandiser.get("/outfits/{id}") }
 
 // Confirms a day on which Ada has just the time for one outfit of COAT, and returns its id.
 fn House.confirm_coat(self) -> Text {
-  id = @outfit_of("A1", @model_free("Ada", "09:00", "09:25"), "COAT")
+  id = @request("A1", @cast("Ada", [span("09:00", "09:25")]), ["COAT"])
   expect @plan(monday).status() == 200 and @confirm(monday).status() == 200
   id
 }
@@ -44,8 +36,8 @@ fn movements_in(sheet: Reply) -> List<Text> {
 
 test "a waiting outfit gets other garments, and keeps the rest and its priority" {
   with_rail(house => {
-    ada = house.model_free("Ada", "09:00", "09:25")
-    (first, second) = (house.outfit_of("A1", ada, "COAT"), house.outfit_of("A2", ada, "COAT"))
+    ada = house.cast("Ada", [span("09:00", "09:25")])
+    (first, second) = (house.request("A1", ada, ["COAT"]), house.request("A2", ada, ["COAT"]))
     before = house.outfit(first)
     changed = house.restyle(first, ["JACKET", "HAT"])
     expect changed.status() == 200 and changed.json_at("shoot") == "null"
@@ -123,8 +115,8 @@ test "a new garment's steaming time is locked, and a dropped one's is free" {
 
 test "dropping a shared garment moves nothing, and the next plan closes the gap" {
   with_rail(house => {
-    ada = house.model_free("Ada", "09:00", "18:00")
-    ids = ["A1", "A2"].map(name => house.outfit_of(name, ada, "COAT"))
+    ada = house.cast("Ada", [span("09:00", "18:00")])
+    ids = ["A1", "A2"].map(name => house.request(name, ada, ["COAT"]))
     expect house.plan(monday).int_at("shoot.cost_cents") == 14_000
     expect house.shots(monday) == "A1 09:10, A2 10:05"
 
@@ -139,9 +131,9 @@ test "dropping a shared garment moves nothing, and the next plan closes the gap"
 test "a garment that's now shared is steamed, and no time or fee changes" {
   with_rail(house => {
     (ada, bea) =
-      (house.model_free("Ada", "09:00", "09:25"), house.model_free("Bea", "15:00", "15:25"))
-    _ = house.outfit_of("A1", ada, "COAT")
-    id = house.outfit_of("B1", bea, "JACKET")
+      (house.cast("Ada", [span("09:00", "09:25")]), house.cast("Bea", [span("15:00", "15:25")]))
+    _ = house.request("A1", ada, ["COAT"])
+    id = house.request("B1", bea, ["JACKET"])
     _ = house.add_break(monday, break_body("Lunch", 60, "12:00", "13:00"))
     expect house.plan(monday).int_at("shoot.cost_cents") == 6_000
     expect house.shots(monday) == "A1 09:10, B1 15:10"
@@ -169,9 +161,12 @@ test "a garment that another shot needs too soon is refused, and nothing changes
   (dresses, fits) = each(("09:15", false), ("09:54", false), ("09:55", true))
   has_coat = each(0, 1)
   with_rail(house => {
-    models = [house.model_free("Ada", "09:00", "09:25"), house.model_free("Bea", dresses, "18:00")]
-    _ = house.outfit_of("WINTER", models[has_coat], "COAT")
-    id = house.outfit_of("SPRING", models[1 - has_coat], "JACKET")
+    models = [
+      house.cast("Ada", [span("09:00", "09:25")]),
+      house.cast("Bea", [span(dresses, "18:00")]),
+    ]
+    _ = house.request("WINTER", models[has_coat], ["COAT"])
+    id = house.request("SPRING", models[1 - has_coat], ["JACKET"])
     _ = house.plan(monday)
     expect house.confirm(monday).text_at("shots.1.dresses") == dresses
 
@@ -190,7 +185,7 @@ test "a bad list, the wrong person or a shoot that has opened changes nothing" {
   with_rail(house => {
     tomorrow = "2027-03-02"
     house.open(tomorrow)
-    id = house.outfit_of("A1", house.ada, "COAT")
+    id = house.request("A1", house.ada, ["COAT"])
     _ = house.plan(tomorrow)
     bad_lists: List<List<Text>> = [[], ["HAT", "HAT"], ["hat"]]
     for garments in bad_lists { expect house.restyle(id, garments).status() == 400 }
@@ -213,8 +208,8 @@ test "a bad list, the wrong person or a shoot that has opened changes nothing" {
 
 test "of two shots that ask for one garment at once, just one gets it" {
   with_rail(house => {
-    ada = house.model_free("Ada", "09:00", "09:50")
-    ids = ["JACKET", "HAT"].map(code => house.outfit_of(code, ada, code))
+    ada = house.cast("Ada", [span("09:00", "09:50")])
+    ids = ["JACKET", "HAT"].map(code => house.request(code, ada, [code]))
     _ = house.plan(monday)
     replies = simulate(only: [], () => tasks.map_index(2, i => house.restyle(ids[i], ["COAT"])))
     expect replies.count(reply => reply.status() == 200) == 1
@@ -227,8 +222,8 @@ test "a plan neither books an outfit nor leaves it out by garments that changed 
   (changed, is_planned) = (each(0, 1), each(true, false))
   with_rail(house => {
     // There's time for both, but not for steaming the coat between them.
-    ada = house.model_free("Ada", "09:00", "09:50")
-    ids = ["A1", "A2"].map(name => house.outfit_of(name, ada, "COAT"))
+    ada = house.cast("Ada", [span("09:00", "09:50")])
+    ids = ["A1", "A2"].map(name => house.request(name, ada, ["COAT"]))
     if is_planned { _ = house.plan(monday) }
     replies = simulate(only: [], () => tasks.map_index(2, i => {
       if i == 0 { return house.plan(monday) }

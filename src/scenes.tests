@@ -100,31 +100,47 @@ pub fn House.set_free(self, model: Str, date: Str, spans: [Text]) -> Reply {
   @agent.client.put("/models/{model}/availability/{date}", `{"windows":[` + spans.join(",") + "]}")
 }
 
-// It takes 10 minutes to put on, and 20 to shoot.
+const usual_launch = "2027-04-01"
+
+// It takes 10 minutes to put on, and 15 to shoot unless `shot_minutes` is given.
 pub fn outfit_body(
   name: Str,
   model: Str,
   garments: List<Text>,
-  launch: Str = "2027-04-01",
+  launch: Str = usual_launch,
+  shot_minutes: Int? = none,
 ) -> Text {
-  json.object()
+  body = json.object()
     .put("name", name)
     .put("model", model)
     .put("garments", garments)
     .put("launch", launch)
-    .put("shot_minutes", 20)
-    .finish()
+  if shot_minutes is some(given) { body.put("shot_minutes", given).finish() } else { body.finish() }
 }
 
-// Returns the outfit's id.
+// Returns the outfit's id. If no garments are given, it has one of its own that isn't steamed.
 pub fn House.request(
   self,
   name: Str,
   model: Str,
-  garments: List<Text>,
-  launch: Str = "2027-04-01",
+  garments: List<Text>? = none,
+  launch: Str = usual_launch,
+  shot_minutes: Int? = none,
 ) -> Text {
-  @merchandiser.post("/outfits", outfit_body(name, model, garments, launch)).text_at("id")
+  if garments is none { _ = @set_steaming(name, 0) }
+  body = outfit_body(name, model, garments else [name], launch, shot_minutes)
+  @merchandiser.post("/outfits", body).text_at("id")
+}
+
+// Adds a model who earns 2 euros a minute and is free at those times on Monday, and returns her id.
+// She gets that many outfits with garments of their own, named like "ADA-1", and one for each
+// garment that she's `wearing`, named like "ADA-HAT".
+pub fn House.cast(self, name: Str, spans: [Text], outfits: Int = 0, wearing: [Str] = []) -> Text {
+  model = @producer.post("/models", model_body(name, @agent.id, 12_000)).text_at("id")
+  expect @set_free(model, monday, spans).status() == 200
+  for number in 1..=outfits { _ = @request("{name.upper_ascii()}-{number}", model) }
+  for code in wearing { _ = @request("{name.upper_ascii()}-{code}", model, [code]) }
+  model
 }
 
 // Opens the studio from 09:00, with both models free all day.
@@ -156,33 +172,6 @@ pub fn House.sheet(self, date: Str) -> Reply { @producer.get("/shoots/{date}/cal
 
 // What the house's agent sees.
 pub fn House.calls_for(self, model: Str) -> Reply { @agent.client.get("/models/{model}/calls") }
-
-// It takes 10 minutes to put on and 15 to shoot. Unless it shares a garment, it has one of its own
-// that needs no steaming.
-pub fn House.request_short(
-  self,
-  name: Str,
-  model: Str,
-  launch: Str = "2027-04-01",
-  shares: Str? = none,
-) -> Text {
-  _ = @set_steaming(name, 0)
-  garments: List<Text> = [shares else name]
-  body = json.object()
-    .put("name", name)
-    .put("model", model)
-    .put("garments", garments)
-    .put("launch", launch)
-  @merchandiser.post("/outfits", body.finish()).text_at("id")
-}
-
-// Adds a model who earns 2 euros a minute, requests their outfits, and returns the model's id.
-pub fn House.cast(self, name: Str, outfit_count: Int, spans: [Text]) -> Text {
-  model = @producer.post("/models", model_body(name, @agent.id, 12_000)).text_at("id")
-  expect @set_free(model, monday, spans).status() == 200
-  for number in 1..=outfit_count { _ = @request_short("{name.upper_ascii()}-{number}", model) }
-  model
-}
 
 pub fn left_out(planned: Reply) -> List<Text> {
   List.filled_by(
