@@ -89,6 +89,24 @@ test "moving lunch from between a model's shots is an exchange" {
   })
 }
 
+// Ada is free all day and is shot at 09:10, and then lunch is asked for. Returns the shoot.
+fn House.plan_ada_then_lunch(self) -> Reply {
+  _ = @cast("Ada", [span("09:00", "18:00")], outfits: 1)
+  _ = @expect_to_book(monday, "ADA-1 09:10")
+  added = @add_lunch("12:00", "14:00")
+  expect breaks_in(added) == "Lunch 12:00"
+  added
+}
+
+test "a new outfit shifts lunch, and leaves the shot that isn't in its way" {
+  with_open_day(house => {
+    _ = house.plan_ada_then_lunch()
+    _ = house.cast("Bea", [span("12:00", "12:25")], outfits: 1)
+    expect house.expect_to_book(monday, "ADA-1 09:10, BEA-1 12:10") == 6_000
+    expect breaks_in(house.shoot(monday)) == "Lunch 12:25"
+  })
+}
+
 test "lunch makes a confirmed model come later, but never earlier" {
   with_open_day(house => {
     ada = house.cast("Ada", [span("12:00", "12:50")], outfits: 2)
@@ -179,6 +197,32 @@ test "a confirmed day is changed just while its breaks differ from its call shee
     expect breaks_in(house.delete_first_break()) == "Lights 10:05"
     expect house.delete_first_break().text_at("status") == "confirmed"
     expect house.confirm(monday).body == sheet.body and sheet.int_at("revision") == 1
+  })
+}
+
+test "a break that's deleted and asked for again is another break" {
+  with_open_day(house => {
+    first = house.plan_ada_then_lunch()
+    _ = house.confirm(monday)
+    _ = house.delete_first_break()
+    second = house.add_lunch("12:00", "14:00")
+    expect breaks_in(second) == "Lunch 12:00" and second.text_at("status") == "changed"
+    expect second.text_at("breaks.0.id") != first.text_at("breaks.0.id")
+
+    sheet = house.confirm(monday)
+    expect sheet.int_at("revision") == 2 and sheet.int_at("cost_cents") == 3_000
+    expect sheet.text_at("calls.0.arrives") == "09:00"
+  })
+}
+
+test "a seventh break is refused for its range, then for being the seventh, and not for room" {
+  with_open_day(house => {
+    tea = break_body("Tea", 10, "09:00", "10:00")
+    for _ in 0..6 { expect house.add_break(monday, tea).status() == 201 }
+
+    late = break_body("Tea", 10, "17:30", "18:30")
+    expect is_refused(house.add_break(monday, late), 409, "break_outside")
+    expect is_refused(house.add_break(monday, tea), 409, "too_many_breaks")
   })
 }
 

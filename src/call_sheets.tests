@@ -136,17 +136,18 @@ test "a confirmation isn't lost to a plan that's made at the same time" {
   })
 }
 
-// Ada's one outfit is named Hat, and she earns 2 euros a minute. Returns its id and the call sheet.
+// Ada is free all day, earns 2 euros a minute, and has one outfit named Hat. Returns its id and the
+// call sheet.
 fn House.confirm_hat(self) -> (Text, Reply) {
   @open(monday)
-  @rename_ada("Ada")
+  @rename(@ada, "Ada")
   hat = @request("Hat", @ada, ["HAT"])
-  expect @plan(monday).status() == 200
+  _ = @expect_to_book(monday, "Hat 09:10")
   (hat, @confirm(monday))
 }
 
-fn House.rename_ada(self, name: Str) {
-  expect @producer.put("/models/{@ada}", model_body(name, @agent.id, 12_000)).status() == 200
+fn House.rename(self, model: Str, name: Str) {
+  expect @producer.put("/models/{model}", model_body(name, @agent.id, 12_000)).status() == 200
 }
 
 test "a call sheet keeps the names of a renamed model and a withdrawn outfit" {
@@ -155,7 +156,7 @@ test "a call sheet keeps the names of a renamed model and a withdrawn outfit" {
     expect issued.text_at("calls.0.name") == "Ada" and issued.text_at("shots.0.name") == "Hat"
     expect issued.int_at("revision") == 1
 
-    house.rename_ada("Carla")
+    house.rename(house.ada, "Carla")
     _ = house.producer.delete("/shoots/{monday}/outfits/{hat}")
     expect house.merchandiser.delete("/outfits/{hat}").status() == 204
     for _ in 0..2 {
@@ -170,7 +171,7 @@ test "a call sheet keeps the names of a renamed model and a withdrawn outfit" {
 test "a model's new name reaches the call sheet only in a new revision" {
   with_house(house => {
     (_, issued) = house.confirm_hat()
-    house.rename_ada("Carla")
+    house.rename(house.ada, "Carla")
     day = house.shoot(monday)
     expect day.text_at("calls.0.name") == "Carla" and day.text_at("status") == "confirmed"
     expect house.sheet(monday).body == issued.body
@@ -182,6 +183,52 @@ test "a model's new name reaches the call sheet only in a new revision" {
     agents = house.calls_for(house.ada)
     expect agents.int_at("items.0.revision") == 2 and agents.text_at("items.0.call.name") == "Carla"
     expect house.confirm(monday).body == second.body
+  })
+}
+
+test "a name that's changed back, or one that isn't on the sheet, makes no new revision" {
+  with_house(house => {
+    (_, issued) = house.confirm_hat()
+    for name in ["Carla", "Ada"] { house.rename(house.ada, name) }
+    house.rename(house.bea, "Dora")
+    expect house.confirm(monday).body == issued.body and issued.int_at("revision") == 1
+  })
+}
+
+test "an outfit that's confirmed on another day is on both sheets, until the first is confirmed" {
+  with_house(house => {
+    (hat, _) = house.confirm_hat()
+    _ = house.producer.delete("/shoots/{monday}/outfits/{hat}")
+    house.open(tuesday)
+    _ = house.expect_to_book(tuesday, "Hat 09:10")
+    _ = house.confirm(tuesday)
+    for (date, status) in [(monday, "changed"), (tuesday, "confirmed")] {
+      sheet = house.sheet(date)
+      expect sheet.text_at("shots.0.outfit") == hat and sheet.text_at("status") == status
+    }
+
+    expect house.merchandiser.get("/outfits/{hat}").text_at("shoot") == tuesday
+
+    emptied = house.confirm(monday)
+    expect emptied.int_at("revision") == 2 and emptied.json_at("shots") == "[]"
+    expect emptied.int_at("cost_cents") == 0
+    agents = house.calls_for(house.ada)
+    expect agents.json_at("items.0.call") == "null"
+    expect agents.text_at("items.1.call.arrives") == "09:00"
+  })
+}
+
+test "a model's new agent sees her call, at the fee that the old one agreed" {
+  with_house(house => {
+    _ = house.confirm_hat()
+    rita = add_person(house.producer, "rita", "agent")
+    _ = house.producer.put("/models/{house.ada}", model_body("Ada", rita.id, 24_000))
+
+    ritas = rita.client.get("/models/{house.ada}/calls")
+    expect ritas.int_at("items.0.revision") == 1 and ritas.int_at("items.0.call.fee_cents") == 3_000
+    expect ritas.text_at("items.0.call.arrives") == "09:00"
+    expect house.calls_for(house.ada).status() == 404
+    expect house.shoot(monday).text_at("status") == "confirmed"
   })
 }
 

@@ -1,6 +1,6 @@
 // Scenes in which a day is planned again, and what's booked has to stay where it can.
 import server/scenarios { Reply }
-import ./scenes { House, expect_no_change, left_out, monday, span, with_rail }
+import ./scenes { House, expect_no_change, left_out, monday, span, with_open_day, with_rail }
 
 with scenarios
 
@@ -81,6 +81,17 @@ test "an outfit that needs a shift moves only the shot in its way" {
     _ = house.cast("Cleo", [span("17:00", "17:25")], wearing: ["SKIRT"])
     shots = "{adas_hats}, CLEO-SKIRT 17:10, BEA-JACKET 17:25"
     _ = house.expect_plan(shots, cost_cents: 14_000, saved_cents: 0)
+  })
+}
+
+test "a shift keeps the day's order, though a shot could stay by changing places" {
+  with_open_day(house => {
+    _ = house.cast("Ada", [span("09:00", "09:25"), span("11:00", "11:25")], outfits: 1)
+    _ = house.expect_to_book(monday, "ADA-1 09:10")
+    _ = house.cast("Bea", [span("10:00", "18:00")], outfits: 1)
+    _ = house.expect_to_book(monday, "ADA-1 09:10, BEA-1 10:10")
+    _ = house.cast("Cleo", [span("09:00", "09:25")], outfits: 1)
+    expect house.expect_to_book(monday, "CLEO-1 09:10, ADA-1 11:10, BEA-1 11:25") == 9_000
   })
 }
 

@@ -180,13 +180,23 @@ pub fn left_out(planned: Reply) -> List<Text> {
   )
 }
 
+const no_improvement = `{"exchanges":0,"saved_cents":0,"is_settled":true}`
+
 pub fn expect_no_change(first: Reply, second: Reply) {
   expect first.json_at("improvement.is_settled") == "true"
   expect second.json_at("shoot") == first.json_at("shoot") and left_out(second) == left_out(first)
-  expect second.json_at("improvement") == `{"exchanges":0,"saved_cents":0,"is_settled":true}`
+  expect second.json_at("improvement") == no_improvement
 }
 
-// Returns the plan.
+// The plan books all that's waiting, and is settled with nothing to save. Returns its cost.
+pub fn House.expect_to_book(self, date: Str, shots: Str) -> Int {
+  planned = @plan(date)
+  expect @shots(date) == shots and left_out(planned) == []
+  expect planned.json_at("improvement") == no_improvement
+  planned.int_at("shoot.cost_cents")
+}
+
+// Returns Monday's plan.
 pub fn House.expect_to_settle_at(self, cost_cents: Int) -> Reply {
   planned = @plan(monday)
   expect planned.int_at("shoot.cost_cents") == cost_cents and left_out(planned) == []
