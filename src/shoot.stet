@@ -107,17 +107,23 @@ pub fn Shoot.status(self) -> Status {
   if confirmation.timetable == @timetable { :confirmed } else { :changed }
 }
 
-// Returns false if a shot or a break's range wouldn't fit.
-pub fn Shoot.set_hours(edit self, hours: Window) -> Bool {
-  claim result
-    == (@timetable.shots.all(shot => shot.fits(hours)) and has_ranges_in(@timetable, hours))
-  claim identical(self, Shoot { ..old self, hours: @hours })
-  claim @hours == if result { hours } else { old @hours }
+// What new hours would shut out.
+pub type ShutOut = shot | break_range
 
-  if not @timetable.shots.all(shot => shot.fits(hours)) { return false }
-  if not has_ranges_in(@timetable, hours) { return false }
+// If the hours would shut out both a shot and a break's range, this fails for the shot.
+pub fn Shoot.set_hours(edit self, hours: Window) {
+  spec shots_fit = (old @timetable).shots.all(shot => shot.fits(hours))
+  claim succeeds == (shots_fit and has_ranges_in(@timetable, hours))
+  claim if fails reason {
+    reason == if shots_fit { ShutOut.break_range } else { ShutOut.shot }
+  }
+
+  claim identical(self, Shoot { ..old self, hours: @hours })
+  claim @hours == if succeeds { hours } else { old @hours }
+
+  if not @timetable.shots.all(shot => shot.fits(hours)) { fail ShutOut.shot }
+  if not has_ranges_in(@timetable, hours) { fail ShutOut.break_range }
   @hours = hours
-  true
 }
 
 pub fn Shoot.remove(edit self, outfit: Str) { @timetable.remove(outfit) }
@@ -200,17 +206,7 @@ pub fn Shoot.reorder(edit self, proposed: Timetable) -> Bool {
   claim @timetable == old @timetable
     or calls.of(@timetable).sum(call => call.fee_cents)
       < calls.of(old @timetable).sum(call => call.fee_cents)
-  claim every shot in old @timetable.shots {
-    any kept in @timetable.shots { kept.look == shot.look }
-  }
-
-  claim every shot in @timetable.shots {
-    any was in old @timetable.shots { was.look == shot.look }
-  }
-
-  claim @timetable.shots.size == old @timetable.shots.size
-    and differs_only_in_timetable(old self, self)
-  claim keeps_breaks(old @timetable, @timetable)
+  claim has_same_items(old @timetable, @timetable) and differs_only_in_timetable(old self, self)
 
   @check_times(proposed)
   @check_same_items(proposed)

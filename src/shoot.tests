@@ -46,9 +46,9 @@ test "a reordering can't lose an outfit, and a booking can't reorder" {
 
 test "the hours can't shut out a shot or its dressing" {
   var shoot = booked([shot(600, "a", "ada")])
-  expect not shoot.set_hours(Window { from: 591, until: 620 })
-  expect not shoot.set_hours(Window { from: 590, until: 619 })
-  expect shoot.set_hours(Window { from: 590, until: 620 })
+  expect shoot.set_hours(Window { from: 591, until: 620 }) fails :shot
+  expect shoot.set_hours(Window { from: 590, until: 619 }) fails :shot
+  expect shoot.set_hours(Window { from: 590, until: 620 }) succeeds
 }
 
 test "a day that changes is confirmed again, under a new revision" {
@@ -114,8 +114,8 @@ test "adding a break can't lose or reorder anything, or call a model earlier" {
 
 test "the hours can't shut out any of a break's range" {
   var shoot = with_lunch()
-  expect not shoot.set_hours(Window { from: 540, until: 839 })
-  expect shoot.set_hours(Window { from: 540, until: 840 })
+  expect shoot.set_hours(Window { from: 540, until: 839 }) fails :break_range
+  expect shoot.set_hours(Window { from: 540, until: 840 }) succeeds
 }
 
 test "other garments change one shot, and leave the times and the call sheet alone" {

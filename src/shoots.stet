@@ -66,12 +66,12 @@ fn set_hours(producer: Producer, request: Request, date: Date, span: Span) -> Re
 
     is_new = not state.shoots.has(date)
     var day = state.shoots.get(date) else Shoot(hours)
-    if not day.timetable.shots.all(shot => shot.fits(hours)) {
-      fail error.conflict("a booked shot is outside those hours", code: "shots_outside")
-    }
-
-    if not day.set_hours(hours) {
-      fail error.conflict("a break's range is outside those hours", code: "break_outside")
+    day.set_hours(hours) catch shut_out {
+      fail match shut_out {
+        :shot => error.conflict("a booked shot is outside those hours", code: "shots_outside")
+        :break_range =>
+          error.conflict("a break's range is outside those hours", code: "break_outside")
+      }
     }
 
     state.shoots.put(date, day)
