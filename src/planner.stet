@@ -8,7 +8,7 @@ import ./exchanges { Search }
 import ./room { Fit }
 import ./shoot { Shoot }
 import ./timetable { BreakTerms, Item, Look, Timetable, Window }
-import ./timing { Availability, Spot, Timer, Timing }
+import ./timing { Availability, Spot, Timer, Timing, in_order }
 
 pub type Obstacle = model_unavailable | no_room
 
@@ -507,5 +507,3 @@ fn afresh_spot(timer: Timer, openings: [Size], rank: fn(Timing, Size) -> Rank) -
   (position, timing) = try timings.min_by(((at, timing)) => rank(timing, at))
   Spot { position, starts: timing.starts }
 }
-
-fn in_order(size: Size) -> List<Size> { List.filled_by(size, i => Size(i)) }

@@ -6,7 +6,7 @@ part of timing
 pub data Spot { position: Size, starts: List<Int> }
 
 pub fn Timer.order_with_last_at(self, position: Size) -> List<Size> {
-  var order = List.filled_by(@items.size - 1, i => Size(i))
+  var order = in_order(@items.size - 1)
   order.insert(position, order.size)
   order
 }

@@ -47,6 +47,4 @@ fn Timer.cost_at(self, starts: [Int]) -> Int? {
 }
 
 // The order in which items with these starts are taken.
-pub fn order_of(starts: [Int]) -> List<Size> {
-  List.filled_by(starts.size, i => Size(i)).sorted_by(i => starts[i])
-}
+pub fn order_of(starts: [Int]) -> List<Size> { in_order(starts.size).sorted_by(i => starts[i]) }

@@ -1,7 +1,7 @@
 // Gives times to shots and breaks in a given order. The planner tries many orders, so models and
 // garments are numbered once, and an order is timed in two passes over it. A break is timed as the
 // only shot of an unpaid model of its own, who is free just during its range.
-part model_moves, spots, staying, proofs/timing
+part early_costs, model_moves, spots, staying, proofs/timing
 
 import ./calls
 import ./room { Fit }
@@ -41,6 +41,9 @@ pub type Timer {
       shares_only_as_looks_do(@jobs[i], @items[i], @jobs[j], @items[j])
     }
   }
+
+// The order that takes the first `size` items as they're listed.
+pub fn in_order(size: Size) -> List<Size> { List.filled_by(size, i => Size(i)) }
 
 // The start of each item of an order, when its last shot ends, and what it costs in cents.
 pub data Timing { starts: List<Int>, end: Int, cost: Int }

@@ -10,7 +10,7 @@ fn item_starts(take items: List<Item>, windows: [(Str, Int, Int)]) -> List<Int>?
     availability.get_or_insert(model, []).push(Window { from, until })
   }
 
-  order = List.filled_by(items.size, i => Size(i))
+  order = in_order(items.size)
   Timer(items, availability).time(order)?.starts
 }
 
@@ -84,7 +84,7 @@ test "an order is timed whenever it can be, and costs no more than at its earlie
 ) {
   items = samples.items_from(sketches, breaks[..each(0, 3)])
   availability = samples.availability_from(diaries)
-  (timer, order) = (Timer(items, availability), List.filled_by(items.size, i => Size(i)))
+  (timer, order) = (Timer(items, availability), in_order(items.size))
   earliest = slow_earliest(items, availability) else {
     expect timer.time(order) is none
     return
@@ -106,8 +106,7 @@ test "the openings for an item are just the positions at which it can be timed" 
   timer = Timer(items, samples.availability_from(diaries))
   var order = List<Size>()
   for extra in 0..items.size {
-    workable = List
-      .filled_by(order.size + 1, i => Size(i))
+    workable = in_order(order.size + 1)
       .filter(at => timer.time(order[..at] + [extra] + order[at..]) is not none)
     expect timer.openings(order, extra) == workable
     if not workable.is_empty() { order.insert(workable[extra % workable.size], extra) }
