@@ -21,7 +21,7 @@ pub fn Timer.cheapest_move(self, order: [Size], model: Size, cost: Int, edit eff
 
       held_until = window.from + @jobs[own[0]].dress_minutes
       var held = copy before
-      held.forward.set_free_at = max(held.forward.set_free_at, held_until)
+      held.forward.hold_until(held_until)
 
       // If the day can't be worked from this window, it can't from a later one.
       found = @cost_up_to(to_beat, held, rest, edit effort) else break
@@ -41,9 +41,9 @@ pub fn Timer.cheapest_move(self, order: [Size], model: Size, cost: Int, edit eff
 
 // Times an order whose shot at that position starts no earlier than `held_until`.
 fn Timer.held_move(self, take order: List<Size>, at: Size, held_until: Int) -> Move {
-  var wanted = List.filled(order.size, 0)
-  wanted[at] = held_until
-  starts = @starts_from(order, wanted) else panic("the move has been tried")
+  var floors = List.filled(order.size, no_floor)
+  floors[at] = held_until
+  starts = @pushed_later(order, floors) else panic("the move has been tried")
   timing = @timing_from(order, starts)
   Move { order, timing }
 }

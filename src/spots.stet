@@ -20,7 +20,7 @@ pub fn Timer.free_spot(self, starts: [Int]) -> Spot? {
   claim if result is some(spot) { spot.position < @items.size }
 
   job = @jobs[starts.size]
-  var paid_from = unneeded, paid_until = 0
+  var paid_from = timetable.minutes_per_day, paid_until = 0
   for at, start in starts {
     if @jobs[at].model != job.model { continue }
     (paid_from, paid_until) = (min(paid_from, start), start + @jobs[at].shot_minutes)
@@ -47,7 +47,7 @@ fn Timer.free_starts(self, starts: [Int]) -> List<(Size, Int)> {
   for position, last in latest.reversed() {
     while last is some(limit) and @earliest_start(forward, job) is some(start) and start <= limit {
       found.push((position, start))
-      forward.set_free_at = start + 1
+      forward.hold_until(start + 1)
     }
 
     if starts.get(position) is some(start) { forward.add(@jobs[position], start) }
@@ -56,22 +56,22 @@ fn Timer.free_starts(self, starts: [Int]) -> List<(Size, Int)> {
   found
 }
 
-// Makes room at one of the openings. An item's home is the time that it was booked for, if it was.
-// Of the spots that no other beats for every booked item, this takes the cheapest, and then the one
-// that moves them least in all.
-pub fn Timer.shifted_spot(self, starts: [Int], homes: [Int?], openings: [Size]) -> Spot {
+// Makes room at one of the openings. `booked` has each item's start when the placing began, and
+// none for those that it has added. Of the spots that no other beats for every booked item, this
+// takes the cheapest, and then the one that moves them least in all.
+pub fn Timer.shifted_spot(self, starts: [Int], booked: [Int?], openings: [Size]) -> Spot {
   require not openings.is_empty()
   claim result.position < @items.size
 
   shifts = openings
-    .flat_map(position => @shifts_at(position, starts, homes))
+    .flat_map(position => @shifts_at(position, starts, booked))
     .sorted_by(shift => (shift.cost, shift.distances.sum()))
   best = shifts.first_where(shift => not shifts.any(other => other.moves_less_than(shift)))
     else panic("nothing moves less than the shift that moves least")
   best.spot
 }
 
-// `distances` has how far each booked item is from its home.
+// `distances` has how far each booked item is from its booked start.
 data Shift { spot: Spot, cost: Int, distances: List<Int> }
 
 fn Shift.moves_less_than(self, other: Shift) -> Bool {
@@ -81,48 +81,54 @@ fn Shift.moves_less_than(self, other: Shift) -> Bool {
 
 // One shift pushes what follows the new item later, and the other pulls what precedes it earlier.
 // Each does some of the other if it has to.
-fn Timer.shifts_at(self, position: Size, starts: [Int], homes: [Int?]) -> List<Shift> {
+fn Timer.shifts_at(self, position: Size, starts: [Int], booked: [Int?]) -> List<Shift> {
   claim every shift in result { shift.spot.position < @items.size }
 
   order = @order_with_last_at(position)
-  earliest = @earliest_after(order, List.filled(order.size, 0))
-  latest = @latest_before(order, List.filled(order.size, unneeded))
-  floors = List.filled_by(order.size, at => min(starts.get(order[at]) else 0, latest[at]))
-  caps = List.filled_by(order.size, at => max(starts.get(order[at]) else unneeded, earliest[at]))
-  placed_homes = order.map(index => homes[index])
-  [@earliest_after(order, floors), @latest_before(order, caps)].map(pushed => {
-    drawn = @drawn_home(order, pushed, placed_homes)
+  size = order.size
+  earliest = @pushed_later(order, List.filled(size, no_floor)) else panic("it fits an opening")
+  latest = @pulled_earlier(order, List.filled(size, no_cap)) else panic("it fits an opening")
+
+  // An item's floor is its start, so it's pushed only as far as those before it need. If no
+  // workable times have it that late, its floor is the latest that any do, which is the least that
+  // it can be pulled. The new item has no floor, so it pushes as little as it can.
+  floors = List.filled_by(size, at => min(starts.get(order[at]) else no_floor, latest[at]))
+  pushed = @pushed_later(order, floors) else panic("`latest` is above the floors")
+
+  // The caps are the same in a mirror.
+  caps = List.filled_by(size, at => max(starts.get(order[at]) else no_cap, earliest[at]))
+  pulled = @pulled_earlier(order, caps) else panic("`earliest` is below the caps")
+
+  booked_in_order = order.map(index => booked[index])
+  [pushed, pulled].map(shifted => {
+    near = @nearest_to_booked(order, shifted, booked_in_order)
     var distances = List<Int>()
-    for at, home in placed_homes { distances.push((drawn[at] - (home else continue)).abs()) }
-    Shift { cost: @cost(order, drawn), spot: Spot { position, starts: drawn }, distances }
+    for at, start in booked_in_order { distances.push((near[at] - (start else continue)).abs()) }
+    Shift { cost: @cost(order, near), spot: Spot { position, starts: near }, distances }
   })
 }
 
-// Brings each booked item as near to its home as the order allows. The others give way, and then
-// go back as near to these starts as they can.
-fn Timer.drawn_home(self, order: [Size], starts: [Int], homes: [Int?]) -> List<Int> {
+// A shift spares all of the day's items alike, but those that this placing added should give way to
+// the booked ones. So this brings each booked item as near to its booked start as the order allows.
+fn Timer.nearest_to_booked(self, order: [Size], starts: [Int], booked: [Int?]) -> List<Int> {
   size = order.size
-  early = @earliest_after(order, List.filled_by(size, at => min(starts[at], homes[at] else 0)))
-  late = @latest_before(order, List.filled_by(size, at => max(early[at], homes[at] else unneeded)))
-  floors =
-    List.filled_by(size, at => if homes[at] is none { min(starts[at], late[at]) } else { late[at] })
-  @earliest_after(order, floors)
-}
 
-fn Timer.earliest_after(self, order: [Size], floors: [Int]) -> List<Int> {
-  @starts_from(order, floors) else panic("no floor is later than a workable start")
-}
+  // The added items go as early as they can, so that a booked one that's late can come back. None
+  // gets earlier than both its booked start and its start now.
+  floors = List.filled_by(size, at => min(starts[at], booked[at] else no_floor))
+  early = @pushed_later(order, floors) else panic("`starts` is above the floors")
 
-fn Timer.latest_before(self, order: [Size], caps: [Int]) -> List<Int> {
-  var starts = copy caps, backward = @backward()
-  for at, index in reverse order {
-    job = @jobs[index]
-    due = min(caps[at], timetable.minutes_per_day) + job.shot_minutes
-    backward.set_needed_at = min(backward.set_needed_at, due)
-    backward.rooms_needed_at = min(backward.rooms_needed_at, due)
-    starts[at] = @latest_start(backward, job) else panic("no cap is earlier than a workable start")
-    backward.add(job, starts[at])
-  }
+  // Then they go as late as they can, so that one that's early can come back. The caps keep what
+  // the first pass won, and stop each booked item at its booked start.
+  caps = List.filled_by(size, at => max(early[at], booked[at] else no_cap))
+  late = @pulled_earlier(order, caps) else panic("`early` is below the caps")
 
-  starts
+  // The booked items stay there, and the added ones go back toward the starts that they had.
+  kept = List.filled_by(size, at => if booked[at] is none {
+    min(starts[at], late[at])
+  } else {
+    late[at]
+  })
+
+  @pushed_later(order, kept) else panic("`late` is above the floors")
 }

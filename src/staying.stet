@@ -43,7 +43,7 @@ fn Timer.sent_home(self, first: Size, starts: [Int], homes: [Int?]) -> List<Int>
 // Returns none unless each item can be worked at just that start.
 fn Timer.cost_at(self, starts: [Int]) -> Int? {
   (order, rising) = (order_of(starts), starts.sorted())
-  if @starts_from(order, rising) == some(rising) { @cost(order, rising) } else { none }
+  if @pushed_later(order, rising) == some(rising) { @cost(order, rising) } else { none }
 }
 
 // The order in which items with these starts are taken.

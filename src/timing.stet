@@ -1,7 +1,7 @@
 // Gives times to shots and breaks in a given order. The planner tries many orders, so models and
 // garments are numbered once, and an order is timed in two passes over it. A break is timed as the
 // only shot of an unpaid model of its own, who is free just during its range.
-part early_costs, model_moves, spots, staying, proofs/timing
+part early_costs, model_moves, pushing, spots, staying, proofs/timing
 
 import ./calls
 import ./room { Fit }
@@ -175,23 +175,11 @@ pub fn Timer.postponements(self, order: [Size], timing: Timing, at: Size) -> Lis
   for window in @models[job.model].windows {
     if window.from + job.dress_minutes <= starts[at] { continue }
     starts[at] = window.from + job.dress_minutes
-    starts = @starts_from(order, starts) else break
+    starts = @pushed_later(order, starts) else break
     found.push(@timing_from(order, starts))
   }
 
   found
-}
-
-// Returns the earliest starts that are no earlier than these.
-fn Timer.starts_from(self, order: [Size], wanted: [Int]) -> List<Int>? {
-  var starts = copy wanted, forward = @forward()
-  for at, index in order {
-    forward.set_free_at = max(forward.set_free_at, wanted[at])
-    starts[at] = try @earliest_start(forward, @jobs[index])
-    forward.add(@jobs[index], starts[at])
-  }
-
-  starts
 }
 
 fn Timer.timing_from(self, order: [Size], take workable: List<Int>) -> Timing {
@@ -303,6 +291,10 @@ fn Forward.add(edit self, job: Job, start: Int) {
   for need in job.needs { @free_at[need.resource] = @set_free_at + need.rest }
 }
 
+// Nothing that's added from now on starts before this minute. Every job waits for the set, so
+// keeping the set busy holds it back, and costs the timer's inner loop nothing.
+fn Forward.hold_until(edit self, minute: Int) { @set_free_at = max(@set_free_at, minute) }
+
 fn Timer.earliest_start(self, forward: Forward, job: Job) -> Int? {
   claim @is_earliest(result, forward, job)
   claim if result is some(start) { @is_in_window(job, start) }
@@ -319,6 +311,7 @@ fn Timer.earliest_start(self, forward: Forward, job: Job) -> Int? {
 // A pass from the end of the day knows when they're next needed.
 data Backward { set_needed_at: Int, rooms_needed_at: Int, needed_at: List<Int> }
 
+// When something is next needed, if it never is.
 const unneeded = Int.max_value()
 
 fn Timer.backward(self) -> Backward {
@@ -335,6 +328,13 @@ fn Backward.add(edit self, job: Job, start: Int) {
   @set_needed_at = start
   @rooms_needed_at = min(@rooms_needed_at, start - job.dress_minutes)
   for need in job.needs { @needed_at[need.resource] = start - job.dress_minutes }
+}
+
+// Nothing that's added from now on ends after this minute. A break that stops dressing has to end
+// before the rooms are needed, and any other job before the set is.
+fn Backward.end_by(edit self, minute: Int) {
+  @set_needed_at = min(@set_needed_at, minute)
+  @rooms_needed_at = min(@rooms_needed_at, minute)
 }
 
 fn Timer.latest_start(self, backward: Backward, job: Job) -> Int? {
