@@ -1,6 +1,7 @@
 // Plans days from 10,000 outfits, and checks that six breaks don't make a plan take over twice as
 // long. Build it with `stet build`, and run it on a quiet machine.
 import random
+import /src/break_placing
 import /src/planner
 import /src/shoot { Shoot }
 import /src/timetable { BreakTerms, Look, Piece, Window }
@@ -35,7 +36,7 @@ fn with_breaks(hours: Window, minutes: Int, slack: Int) -> Shoot {
       stops: if number % 2 == 0 { :all } else { :set },
     }
 
-    if not planner.add_break(edit day, terms, Map()) { panic("an empty day has room") }
+    if not break_placing.add_break(edit day, terms, Map()) { panic("an empty day has room") }
   }
 
   day

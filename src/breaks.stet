@@ -6,7 +6,7 @@ import server/http { Request, Response }
 import server/verbs { Verbs }
 import ./access { Producer }
 import ./bookings
-import ./planner
+import ./break_placing
 import ./shoot_views
 import ./state { database, Name }
 import ./studio_time { ClockTime, Span }
@@ -49,7 +49,7 @@ fn add(producer: Producer, request: Request, date: Date, form: BreakForm) -> Res
 
     terms = BreakTerms { id: tx.new_id(), name, minutes, range, stops }
     availability = bookings.availability_for(state, date, day.timetable.looks())
-    if not planner.add_break(edit day, terms, availability) {
+    if not break_placing.add_break(edit day, terms, availability) {
       fail error.conflict("the break fits nowhere in the day's order", code: "no_room")
     }
 

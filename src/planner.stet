@@ -1,14 +1,15 @@
-// Places outfits and breaks in a shoot, and improves their order. The planner only proposes
+// Places outfits in a shoot, and improves their order. The planner only proposes
 // timetables, and the shoot decides whether to adopt them.
 part proofs/planner
 
 import json { Json }
 import ./calls
 import ./exchanges { Search }
-import ./room { Fit }
+import ./cutting { are_cut_to_hours, from_arrivals, usable_windows }
+import ./room { Fit, has_no_fit }
 import ./shoot { Shoot }
-import ./timetable { BreakTerms, Item, Look, Timetable, Window }
-import ./timing { Availability, Spot, Timer, Timing, in_order }
+import ./timetable { Item, Look, Timetable, Window }
+import ./timing { Availability, Rank, Spot, Timer, Timing, in_order }
 
 pub type Obstacle = model_unavailable | no_room
 
@@ -297,32 +298,6 @@ fn place(
   left_out
 }
 
-// Gives a break a time, and shifts the rest of the day only if it has to. Returns false if it fits
-// nowhere. The shots that are booked have to fit `availability`.
-pub fn add_break(edit day: Shoot, terms: BreakTerms, availability: Availability) -> Bool {
-  require day.hours.covers(terms.range), day.timetable.breaks.size < timetable.max_breaks
-  claim shoot.differs_only_in_timetable(old day, day)
-  claim if result {
-    shoot.adds_break(old day.timetable, day.timetable, terms)
-  } else {
-    identical(day, old day) and room.fits_nowhere(:pause(terms), day, availability)
-  }
-
-  usable = usable_windows(day, availability)
-  proposed = day.timetable.with_break(terms) else shifted_for(terms, day.timetable.items(), usable)
-  fuller = proposed else return false
-  day.add_break(terms, fuller) catch fault { panic("a break was refused: {fault}") }
-  true
-}
-
-fn shifted_for(terms: BreakTerms, booked: [Item], usable: Availability) -> Timetable? {
-  claim if result is none { has_no_fit(:pause(terms), booked, usable) }
-
-  timer = Timer(booked + [Item.pause(terms)], usable)
-  spot = try afresh_spot(timer, timer.openings(in_order(booked.size), booked.size), break_rank)
-  timer.timetable(timer.order_with_last_at(spot.position), spot.starts)
-}
-
 // It's settled unless the search was cut short, in which case another may save more.
 pub data Improvement is Json { exchanges: Int, saved_cents: Int, is_settled: Bool }
 
@@ -394,30 +369,6 @@ fn improve(
   }
 }
 
-// Cuts each model's windows to the studio's hours, and to after their confirmed arrival.
-fn usable_windows(day: Shoot, availability: Availability) -> Availability {
-  claim are_cut_to_hours(result, availability, day)
-
-  var usable = Map<Text, List<Window>>()
-  for model, windows in availability {
-    earliest = max(day.hours.from, day.arrivals.get(model) else 0)
-    usable[model] = windows.filter_map(window => {
-      (from, until) = (max(window.from, earliest), min(window.until, day.hours.until))
-      if from < until { Window { from, until } } else { none }
-    })
-  }
-
-  usable
-}
-
-// Cuts each booked model's windows to after their arrival on this day.
-fn from_arrivals(day: Timetable, usable: Availability) -> Availability {
-  Map.of(calls.of(day), call => {
-    windows = usable[call.model].filter(window => call.arrives < window.until)
-    (call.model, windows.map(window => Window { ..window, from: max(window.from, call.arrives) }))
-  })
-}
-
 // A model keeps the rate at which they were booked for the day.
 fn at_booked_rate(look: Look, booked: [Item]) -> Look {
   for item in booked {
@@ -454,15 +405,9 @@ fn count_without_room(booked: [Item], looks: [Look], usable: Availability) -> Si
   looks.size
 }
 
-// Of the positions at which an item fits, the one with the lowest rank is best.
-type Rank = (Int, Int, Int)
-
 // Prefers the position that ends the shots soonest, which leaves room for other outfits. Among
 // those it takes the cheapest, and then the last.
 fn outfit_rank(timing: Timing, position: Size) -> Rank { (timing.end, timing.cost, -position) }
-
-// No search follows the adding of a break, so the cost comes first.
-fn break_rank(timing: Timing, position: Size) -> Rank { (timing.cost, timing.end, position) }
 
 // `booked` and `starts` are the day so far, and `before` is the day that the placing began with.
 fn best_spot(
@@ -488,22 +433,10 @@ fn best_spot(
       else timer.shifted_spot(starts, before.starts_of(timer.items), openings)
   }
 
-  afresh = try afresh_spot(timer, openings, outfit_rank)
+  afresh = try timer.afresh_spot(openings, outfit_rank)
   if before.shots.is_empty() { return afresh }
 
   // New times for the whole day could undo a saving of this plan's, which it would then make again.
   shifted = timer.shifted_spot(starts, before.starts_of(timer.items), [afresh.position])
   if timer.cost_with(shifted) < timer.cost_with(afresh) { shifted } else { afresh }
-}
-
-// Times the whole day anew for each opening, and takes the best.
-fn afresh_spot(timer: Timer, openings: [Size], rank: fn(Timing, Size) -> Rank) -> Spot? {
-  claim if result is some(spot) { openings.has(spot.position) } else { openings.is_empty() }
-
-  timings = openings.map(position => {
-    (position, timer.time(timer.order_with_last_at(position)) else panic("it fits an opening"))
-  })
-
-  (position, timing) = try timings.min_by(((at, timing)) => rank(timing, at))
-  Spot { position, starts: timing.starts }
 }

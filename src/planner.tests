@@ -1,6 +1,7 @@
 import random
+import ./break_placing { add_break }
 import ./samples { Diary, Short, Sketch, look }
-import ./timetable { Break, Piece, Shot, Slot }
+import ./timetable { Break, BreakTerms, Piece, Shot, Slot }
 
 fn new_day(from: Int, until: Int) -> Shoot { Shoot(Window { from, until }) }
 

@@ -60,6 +60,10 @@ pub spec fn is_fit(fit: Fit, booked: [Item], item: Item, availability: Availabil
     and every i in fit.at..booked.size { leaves_time(item, fit.start, booked[i], fit.starts[i]) }
 }
 
+pub spec fn has_no_fit(item: Item, booked: [Item], usable: Availability) -> Bool {
+  every fit: Fit { not is_fit(fit, booked, item, usable) }
+}
+
 // A shot and its dressing lie within the studio's hours, and after any confirmed arrival. A break's
 // range is within them already.
 pub spec fn is_in_hours(item: Item, start: Int, day: Shoot) -> Bool {

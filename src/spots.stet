@@ -1,5 +1,5 @@
-// Finds a time for one more shot on a day that has its times already. The timer's items are those
-// of the day, in order, and then the new one.
+// Finds a time for one more item on a day. The timer's items are those of the day, in order, and
+// then the new one.
 part of timing
 
 // The new item's place in the order, and the start of each item once it's there.
@@ -13,6 +13,21 @@ pub fn Timer.order_with_last_at(self, position: Size) -> List<Size> {
 
 pub fn Timer.cost_with(self, spot: Spot) -> Int {
   @cost(@order_with_last_at(spot.position), spot.starts)
+}
+
+// Of the positions at which an item fits, the one with the lowest rank is best.
+pub type Rank = (Int, Int, Int)
+
+// Times the whole day anew for each opening, and takes the best.
+pub fn Timer.afresh_spot(self, openings: [Size], rank: fn(Timing, Size) -> Rank) -> Spot? {
+  claim if result is some(spot) { openings.has(spot.position) } else { openings.is_empty() }
+
+  timings = openings.map(position => {
+    (position, @time(@order_with_last_at(position)) else panic("it fits an opening"))
+  })
+
+  (position, timing) = try timings.min_by(((at, timing)) => rank(timing, at))
+  Spot { position, starts: timing.starts }
 }
 
 // Returns the cheapest spot at which nothing else moves, and the earliest among equals.

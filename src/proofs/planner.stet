@@ -2,21 +2,8 @@
 // to the day's hours, so these are `room`'s rules in those terms.
 part of planner
 
-spec fn are_cut_to_hours(usable: Availability, availability: Availability, day: Shoot) -> Bool {
-  every item: Item {
-    every start: Int {
-      room.is_free(item, start, usable)
-        == (room.is_free(item, start, availability) and room.is_in_hours(item, start, day))
-    }
-  }
-}
-
 spec fn has_a_window(look: Look, usable: Availability) -> Bool {
   any start: Int { room.is_free(:look(look), start, usable) }
-}
-
-spec fn has_no_fit(item: Item, booked: [Item], usable: Availability) -> Bool {
-  every fit: Fit { not room.is_fit(fit, booked, item, usable) }
 }
 
 // Times that fit the item in beside the new booking would also do without that booking.
