@@ -3,6 +3,7 @@
 part proofs/planner
 
 import json { Json }
+import ./approach { Approach }
 import ./calls
 import ./exchanges { Search }
 import ./cutting { are_cut_to_hours, from_arrivals, usable_windows }
@@ -92,8 +93,9 @@ pub fn plan(
     or day.timetable.shots.size > old day.timetable.shots.size
     or calls.cost(day.timetable) < calls.cost(old day.timetable)
 
-  as_found = day.timetable
-  var left_out = place(edit day, candidates, availability, Placing.of(as_found))
+  before_plan = day.timetable
+  approach = Approach.of(before_plan)
+  var left_out = place(edit day, candidates, availability, approach)
   var total = Improvement { exchanges: 0, saved_cents: 0, is_settled: false }
   var effort_left = effort
 
@@ -101,18 +103,18 @@ pub fn plan(
   // turns until neither changes it. The effort never stops a placing, only the search after it.
   loop {
     invariant is_fair_plan(old day, day, total.saved_cents)
-    invariant total.saved_cents > 0 or shoot.keeps_order(as_found, day.timetable)
+    invariant total.saved_cents > 0 or shoot.keeps_order(before_plan, day.timetable)
     invariant total.saved_cents >= 0 and (total.exchanges == 0 or total.saved_cents > 0)
 
     // A reordering would make the list stale, so each one is followed by a placing.
     invariant explains(left_out, candidates, day, availability)
 
     order = day.timetable.items()
-    step = improve(edit day, as_found, availability, :shots, edit effort_left)
+    step = improve(edit day, approach, availability, :shots, edit effort_left)
     total.add(step)
     shot_count = day.timetable.shots.size
     if day.timetable.items() != order {
-      left_out = place_more(edit day, as_found, candidates, availability)
+      left_out = place_more(edit day, approach, candidates, availability)
       effort_left -= placing_effort * left_out.size * shot_count
       if day.timetable.shots.size > shot_count { continue }
     }
@@ -124,11 +126,11 @@ pub fn plan(
     if step.saved_cents > 0 and not step.is_settled and effort_left > 0 { continue }
 
     // If the day is as it was, the next plan would stop at the same place, so this one goes on.
-    if not total.is_settled and effort_left <= 0 and day.timetable != as_found { break }
+    if not total.is_settled and effort_left <= 0 and day.timetable != before_plan { break }
 
     // Whole models are moved last, so that this can't cost an outfit room that exchanges make.
     spec searched = day
-    swept = sweep(edit day, as_found, availability, total.is_settled, edit effort_left)
+    swept = sweep(edit day, approach, availability, total.is_settled, edit effort_left)
     prove is_fair_plan(searched, day, swept.saved_cents)
     proof savings_add_up(old day, searched, day, total.saved_cents, swept.saved_cents)
     total.add(swept)
@@ -136,7 +138,7 @@ pub fn plan(
     prove is_fair_plan(old day, day, total.saved_cents)
     if total.is_settled { break }
 
-    left_out = place_more(edit day, as_found, candidates, availability)
+    left_out = place_more(edit day, approach, candidates, availability)
     effort_left -= placing_effort * left_out.size * shot_count
   }
 
@@ -147,7 +149,7 @@ pub fn plan(
 // the shots that has settled needs no sweep.
 fn sweep(
   edit day: Shoot,
-  as_found: Timetable,
+  approach: Approach,
   availability: Availability,
   are_shots_settled: Bool,
   edit effort: Int,
@@ -157,59 +159,55 @@ fn sweep(
     or (result.exchanges == 0 and identical(day.timetable, old day.timetable))
   claim day.timetable.shots.size == old day.timetable.shots.size
 
-  var swept = improve(edit day, as_found, availability, :models, edit effort)
+  var swept = improve(edit day, approach, availability, :models, edit effort)
   if swept.saved_cents > 0 { return swept }
   if not are_shots_settled {
-    swept = improve(edit day, as_found, availability, :shots_once, edit effort)
+    swept = improve(edit day, approach, availability, :shots_once, edit effort)
     if swept.saved_cents > 0 { return swept }
   }
 
-  improve(edit day, as_found, availability, :after_arrival, edit effort)
+  improve(edit day, approach, availability, :after_arrival, edit effort)
 }
 
 // Places candidates after a saving. Making room for one may free the time that a booked shot had
 // before the plan, and putting that back may make room for another.
 fn place_more(
   edit day: Shoot,
-  as_found: Timetable,
+  approach: Approach,
   candidates: [Look],
   availability: Availability,
 ) -> List<LeftOut> {
   claim explains(result, candidates, day, availability)
   claim is_as_full(old day, day)
 
+  :around_booked(before_plan) =
+    approach else return place(edit day, candidates, availability, :keeping_savings)
+
   loop {
     shot_count = day.timetable.shots.size
-    left_out = place(edit day, candidates, availability, Placing.of(as_found))
-    if day.timetable.shots.size == shot_count or as_found.shots.is_empty() { return left_out }
-    if not put_back(edit day, as_found, availability) { return left_out }
+    left_out = place(edit day, candidates, availability, approach)
+    if day.timetable.shots.size == shot_count { return left_out }
+    if not put_back(edit day, before_plan, availability) { return left_out }
   }
 }
 
-// Gives models and breaks the times that they had in `earlier`, where that works and costs no more.
-// Returns whether anything moved.
-fn put_back(edit day: Shoot, earlier: Timetable, availability: Availability) -> Bool {
+// Gives models and breaks the times that they have in `back_to`, where that works and costs no
+// more. Returns whether anything moved.
+fn put_back(edit day: Shoot, back_to: Timetable, availability: Availability) -> Bool {
   claim result or identical(day, old day)
   claim calls.cost(day.timetable) <= calls.cost(old day.timetable)
   claim shoot.differs_only_in_timetable(old day, day)
   claim shoot.has_same_items(old day.timetable, day.timetable)
 
   timer = Timer(day.timetable.items(), usable_windows(day, availability))
-  starts = timer.put_back(day.timetable.starts(), earlier.starts_of(timer.items))
+  starts = timer.put_back(day.timetable.starts(), back_to.starts_of(timer.items))
   if starts == day.timetable.starts() { return false }
 
-  day.put_back(earlier, timer.timetable(timing.order_of(starts), starts.sorted())) catch fault {
+  day.put_back(back_to, timer.timetable(timing.order_of(starts), starts.sorted())) catch fault {
     panic("putting shots back was refused: {fault}")
   }
 
   true
-}
-
-// A plan is free to arrange a day that it finds with no shots. On any other, it works around them.
-type Placing = afresh | gently
-
-fn Placing.of(as_found: Timetable) -> Placing {
-  if as_found.shots.is_empty() { :afresh } else { :gently }
 }
 
 // Books each waiting candidate that fits, in the order given, and returns the others. A booking
@@ -218,7 +216,7 @@ fn place(
   edit day: Shoot,
   candidates: [Look],
   availability: Availability,
-  placing: Placing,
+  approach: Approach,
 ) -> List<LeftOut> {
   claim explains(result, candidates, day, availability)
   claim is_as_full(old day, day) and shoot.keeps_order(old day.timetable, day.timetable)
@@ -258,7 +256,7 @@ fn place(
     } else if items.size >= most_items or done < crowded_until {
       spec refused = refused + [candidate]
       left_out.push(LeftOut { outfit: look.outfit, reason: :no_room })
-    } else if best_spot(look, items, starts, day.timetable, usable, placing) is some(spot) {
+    } else if best_spot(look, items, starts, day.timetable, usable, approach) is some(spot) {
       position = spot.position
       prove every i in 0..refused.size {
         has_no_fit(
@@ -315,7 +313,7 @@ type Moving = shots | shots_once | models | after_arrival
 
 fn improve(
   edit day: Shoot,
-  as_found: Timetable,
+  approach: Approach,
   availability: Availability,
   moving: Moving,
   edit effort: Int,
@@ -327,11 +325,11 @@ fn improve(
   claim shoot.differs_only_in_timetable(old day, day)
   claim shoot.has_same_items(old day.timetable, day.timetable)
 
-  before = day.timetable
-  cost_before = calls.cost(before)
+  before_search = day.timetable
+  cost_before = calls.cost(before_search)
   var usable = usable_windows(day, availability)
-  if moving is :after_arrival { usable = from_arrivals(before, usable) }
-  timer = Timer(before.items(), usable)
+  if moving is :after_arrival { usable = from_arrivals(before_search, usable) }
+  timer = Timer(before_search.items(), usable)
   current = Search { order: in_order(timer.items.size), timing: Timing.of(day.timetable) }
   best = match moving {
     :shots => exchanges.search(timer, current.order, edit effort)
@@ -355,15 +353,15 @@ fn improve(
 
   // A shot that had to make room can't have its time from before the plan, but may keep its shift.
   searched = day.timetable.items()
-  if not as_found.shots.is_empty() {
-    _ = put_back(edit day, before, availability)
-    prove shoot.has_same_items(before, day.timetable)
-    _ = put_back(edit day, as_found, availability)
+  if approach is :around_booked(before_plan) {
+    _ = put_back(edit day, before_search, availability)
+    prove shoot.has_same_items(before_search, day.timetable)
+    _ = put_back(edit day, before_plan, availability)
   }
 
   order = day.timetable.items()
   Improvement {
-    exchanges: if order == before.items() { 0 } else { max(best.exchanges, 1) },
+    exchanges: if order == before_search.items() { 0 } else { max(best.exchanges, 1) },
     saved_cents: cost_before - calls.cost(day.timetable),
     is_settled: best.is_settled and order == searched,
   }
@@ -372,8 +370,8 @@ fn improve(
 // A model keeps the rate at which they were booked for the day.
 fn at_booked_rate(look: Look, booked: [Item]) -> Look {
   for item in booked {
-    if item is :look(earlier) and earlier.model == look.model {
-      return Look { ..look, hourly_cents: earlier.hourly_cents }
+    if item is :look(other) and other.model == look.model {
+      return Look { ..look, hourly_cents: other.hourly_cents }
     }
   }
 
@@ -409,14 +407,14 @@ fn count_without_room(booked: [Item], looks: [Look], usable: Availability) -> Si
 // those it takes the cheapest, and then the last.
 fn outfit_rank(timing: Timing, position: Size) -> Rank { (timing.end, timing.cost, -position) }
 
-// `booked` and `starts` are the day so far, and `before` is the day that the placing began with.
+// `booked` and `starts` are the day so far, with the outfits that this placing has added.
 fn best_spot(
   look: Look,
   booked: [Item],
   starts: [Int],
-  before: Timetable,
+  before_placing: Timetable,
   usable: Availability,
-  placing: Placing,
+  approach: Approach,
 ) -> Spot? {
   claim if result is some(spot) {
     spot.position <= booked.size
@@ -428,15 +426,15 @@ fn best_spot(
   openings = timer.openings(in_order(booked.size), booked.size)
   if openings.is_empty() { return none }
 
-  if placing is :gently {
-    return timer.free_spot(starts)
-      else timer.shifted_spot(starts, before.starts_of(timer.items), openings)
+  match approach {
+    :afresh => timer.afresh_spot(openings, outfit_rank)
+    :around_booked(_) => timer.free_spot(starts)
+      else timer.shifted_spot(starts, before_placing.starts_of(timer.items), openings)
+    :keeping_savings => {
+      // If new times undid a saving, the search would make it again, and count it twice.
+      afresh = try timer.afresh_spot(openings, outfit_rank)
+      shifted = timer.shifted_spot(starts, before_placing.starts_of(timer.items), [afresh.position])
+      if timer.cost_with(shifted) < timer.cost_with(afresh) { shifted } else { afresh }
+    }
   }
-
-  afresh = try timer.afresh_spot(openings, outfit_rank)
-  if before.shots.is_empty() { return afresh }
-
-  // New times for the whole day could undo a saving of this plan's, which it would then make again.
-  shifted = timer.shifted_spot(starts, before.starts_of(timer.items), [afresh.position])
-  if timer.cost_with(shifted) < timer.cost_with(afresh) { shifted } else { afresh }
 }

@@ -17,17 +17,17 @@ fn summary(day: Shoot) -> Text {
 
 // Does what a plan begins with.
 fn place_now(edit day: Shoot, looks: [Look], availability: Availability) -> List<LeftOut> {
-  place(edit day, looks, availability, Placing.of(day.timetable))
+  place(edit day, looks, availability, Approach.of(day.timetable))
 }
 
 fn improve_fully(
   edit day: Shoot,
   availability: Availability,
   moving: Moving = :shots,
-  as_found: Timetable = Timetable.empty(),
+  approach: Approach = :afresh,
 ) -> Improvement {
   var effort = exchanges.usual_effort
-  improve(edit day, as_found, availability, moving, edit effort)
+  improve(edit day, approach, availability, moving, edit effort)
 }
 
 test "one model dresses while another is shot" {
@@ -359,16 +359,16 @@ test "a plan counts the reorderings that its steps would adopt one at a time" (s
   Drawn { day: before, candidates, availability } = each_draw(seed)
   var day = copy before, stepped = copy before, exchange_count = 0, saved_cents = 0
   outcome = plan(edit day, candidates, availability)
-  as_found = before.timetable
+  approach = Approach.of(before.timetable)
   _ = place_now(edit stepped, candidates, availability)
   loop {
     was = copy stepped
-    _ = place_more(edit stepped, as_found, unbooked(stepped, candidates), availability)
+    _ = place_more(edit stepped, approach, unbooked(stepped, candidates), availability)
     placed_cost = calls.cost(stepped.timetable)
-    exchange_count += improve_fully(edit stepped, availability, :shots, as_found).exchanges
+    exchange_count += improve_fully(edit stepped, availability, :shots, approach).exchanges
     for moving in [Moving.models, :shots_once, :after_arrival] {
       if stepped == was {
-        exchange_count += improve_fully(edit stepped, availability, moving, as_found).exchanges
+        exchange_count += improve_fully(edit stepped, availability, moving, approach).exchanges
       }
     }
 

@@ -215,16 +215,16 @@ pub fn Shoot.reorder(edit self, proposed: Timetable) -> Bool {
   true
 }
 
-// Undoes some of what has moved since the `earlier` timetable. Each shot and break has to be at its
-// time then or now, and the day can't cost more.
-pub fn Shoot.put_back(edit self, earlier: Timetable, proposed: Timetable) {
+// Undoes some of what has moved since the timetable was `back_to`. Each shot and break has to be at
+// its time then or now, and the day can't cost more.
+pub fn Shoot.put_back(edit self, back_to: Timetable, proposed: Timetable) {
   claim @timetable == if succeeds { proposed } else { old @timetable }
   claim calls.cost(@timetable) <= calls.cost(old @timetable)
   claim has_same_items(old @timetable, @timetable) and differs_only_in_timetable(old self, self)
 
   @check_times(proposed)
   @check_same_items(proposed)
-  known = earlier.slots() + @timetable.slots()
+  known = back_to.slots() + @timetable.slots()
   only_goes_back = proposed.slots().all(slot => known.has(slot))
   if not only_goes_back or calls.cost(proposed) > calls.cost(@timetable) { fail Fault.not_put_back }
   @timetable = proposed

@@ -2,15 +2,16 @@
 // them back.
 part of timing
 
-// Takes a start for each of the timer's items, and returns others. For as long as it works and
-// costs no more, all of a model's shots that have a home go back there, and so does a break.
-pub fn Timer.put_back(self, take starts: List<Int>, homes: [Int?]) -> List<Int> {
+// Takes a start for each of the timer's items, and returns others. `back_to` has the start that
+// each would go back to, if it has one. For as long as it works and costs no more, all of a model's
+// shots go back, and so does a break.
+pub fn Timer.put_back(self, take starts: List<Int>, back_to: [Int?]) -> List<Int> {
   var best = starts, is_done = false
   var cost = @cost_at(best) else panic("the day can be worked")
   while not is_done {
     is_done = true
     for model in 0..@models.size {
-      tried = @sent_home(model, best, homes)
+      tried = @sent_back(model, best, back_to)
       if tried != best and @cost_at(tried) is some(found) and found <= cost {
         (best, cost, is_done) = (tried, found, false)
       }
@@ -20,18 +21,18 @@ pub fn Timer.put_back(self, take starts: List<Int>, homes: [Int?]) -> List<Int> 
   best
 }
 
-// Sends a model's shots home, and then those of anyone who has the set at those times, and so on.
+// Sends a model's shots back, and then those of anyone who has the set at those times, and so on.
 // Two models who have changed places can only go back together.
-fn Timer.sent_home(self, first: Size, starts: [Int], homes: [Int?]) -> List<Int> {
+fn Timer.sent_back(self, first: Size, starts: [Int], back_to: [Int?]) -> List<Int> {
   var sent = copy starts, going: List<Size> = [first]
   while going.pop() is some(model) {
     for i, job in @jobs {
-      home = homes[i] else continue
-      if job.model != model or sent[i] == home { continue }
+      start = back_to[i] else continue
+      if job.model != model or sent[i] == start { continue }
 
-      sent[i] = home
+      sent[i] = start
       for j, other in @jobs {
-        overlaps = sent[j] < home + job.shot_minutes and home < sent[j] + other.shot_minutes
+        overlaps = sent[j] < start + job.shot_minutes and start < sent[j] + other.shot_minutes
         if overlaps and other.model != model { going.push(other.model) }
       }
     }
