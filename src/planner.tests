@@ -1,105 +1,9 @@
 import random
 import ./break_placing { add_break }
+import ./days { all_day, improve_fully, new_day, place_now, summary }
+import ./improving { Moving }
 import ./samples { Diary, Short, Sketch, look }
-import ./timetable { Break, BreakTerms, Piece, Shot, Slot }
-
-fn new_day(from: Int, until: Int) -> Shoot { Shoot(Window { from, until }) }
-
-fn all_day(models: [Str]) -> Availability {
-  var availability = Map<Text, List<Window>>()
-  for model in models { availability[model] = [Window { from: 0, until: 1_440 }] }
-  availability
-}
-
-fn summary(day: Shoot) -> Text {
-  day.timetable.shots.map(shot => "{shot.look.outfit}@{shot.start}").join(" ")
-}
-
-// Does what a plan begins with.
-fn place_now(edit day: Shoot, looks: [Look], availability: Availability) -> List<LeftOut> {
-  place(edit day, looks, availability, Approach.of(day.timetable))
-}
-
-fn improve_fully(
-  edit day: Shoot,
-  availability: Availability,
-  moving: Moving = :shots,
-  approach: Approach = :afresh,
-) -> Improvement {
-  var effort = exchanges.usual_effort
-  improve(edit day, approach, availability, moving, edit effort)
-}
-
-test "one model dresses while another is shot" {
-  var day = new_day(540, 630)
-  looks = [look("a1", "ada"), look("a2", "ada"), look("b1", "bea"), look("b2", "bea")]
-  expect place_now(edit day, looks, all_day(["ada", "bea"])) == []
-  expect summary(day) == "a1@550 b1@570 a2@590 b2@610"
-}
-
-test "the first candidates get the room, and the others get a reason" {
-  var day = new_day(540, 600)
-  looks = [look("a1", "ada"), look("c1", "cloe"), look("a2", "ada"), look("a3", "ada")]
-  expect place_now(edit day, looks, all_day(["ada"])) == [
-    LeftOut { outfit: "c1", reason: :model_unavailable },
-    LeftOut { outfit: "a3", reason: :no_room },
-  ]
-  expect summary(day) == "a1@550 a2@580"
-}
-
-test "an outfit gets its room, however many were refused before it" {
-  var day = new_day(540, 590)
-  refused = each(1, batch_size, batch_size + 1, batch_size + 2)
-  looks = List.filled_by(1 + refused, i => look("a{i}", "ada")) + [look("b", "bea")]
-  expect place_now(edit day, looks, all_day(["ada", "bea"])).size == refused
-  expect summary(day) == "a0@550 b@570"
-}
-
-test "a model who has to leave early goes before those already booked" {
-  var day = new_day(540, 1_080), availability = all_day(["ada"])
-  availability["bea"] = [Window { from: 480, until: 570 }]
-  expect place_now(edit day, [look("a1", "ada"), look("b1", "bea")], availability) == []
-  expect summary(day) == "b1@550 a1@570"
-}
-
-test "a model keeps the rate at which they were booked" {
-  var day = new_day(540, 1_080)
-  _ = place_now(edit day, [look("a1", "ada")], all_day(["ada"]))
-  _ = place_now(edit day, [Look { ..look("a2", "ada"), hourly_cents: 9_000 }], all_day(["ada"]))
-  expect day.timetable.shots.map(shot => shot.look.hourly_cents) == [6_000, 6_000]
-}
-
-test "time that is freed before a confirmed arrival isn't used" {
-  var day = new_day(540, 1_080)
-  availability = all_day(["ada", "bea"])
-  _ = place_now(edit day, [look("a1", "ada"), look("b1", "bea")], availability)
-  day.confirm(Moment.epoch(), shoot.Names {})
-  day.remove("a1")
-  _ = place_now(edit day, [look("b2", "bea")], availability)
-  expect summary(day) == "b1@570 b2@600"
-}
-
-test "each candidate is booked within availability, or is left out" (
-  sketches: List<Sketch>,
-  diaries: [Diary; 3],
-) {
-  (looks, availability) = (samples.looks_from(sketches), samples.availability_from(diaries))
-  var day = new_day(5, 150)
-  left_out = place_now(edit day, looks, availability)
-  expect looks.all(it => day.timetable.has(it) != left_out.any(left => left.outfit == it.outfit))
-  expect day.timetable.shots.all(
-    shot => availability[shot.look.model].any(window => shot.fits(window))
-  )
-}
-
-test "with time to spare, models stop waiting for each other" {
-  var day = new_day(540, 1_080)
-  looks = [look("a1", "ada"), look("a2", "ada"), look("b1", "bea"), look("b2", "bea")]
-  _ = place_now(edit day, looks, all_day(["ada", "bea"]))
-  expect improve_fully(edit day, all_day(["ada", "bea"]))
-    == Improvement { exchanges: 1, saved_cents: 2_000, is_settled: true }
-  expect summary(day) == "a2@550 a1@580 b1@600 b2@630"
-}
+import ./timetable { Break, BreakTerms, Item, Piece, Shot, Slot, Timetable, Window }
 
 // Ada has to leave after an hour, so her second outfit fits only once Bea's have been moved. Her
 // rate has risen since she was booked.
@@ -153,16 +57,6 @@ test "moving a model's shots is one exchange, and the room that it makes is used
   expect outcome.left_out == []
   expect outcome.improvement == Improvement { exchanges: 1, saved_cents: 18_000, is_settled: true }
   expect summary(day) == "c@550 a@770 b1@790 b2@820 b3@850"
-}
-
-test "a model's shots aren't moved to before her confirmed arrival" {
-  var day = new_day(540, 1_080), availability = Map<Text, List<Window>>()
-  availability["ada"] = [Window { from: 540, until: 660 }, Window { from: 780, until: 810 }]
-  day.book(samples.timetable_of([samples.shot(640, "a1", "ada"), samples.shot(790, "a2", "ada")]))
-  is_confirmed = each(true, false)
-  if is_confirmed { day.confirm(Moment.epoch(), shoot.Names {}) }
-  _ = improve_fully(edit day, availability, :models)
-  expect summary(day) == if is_confirmed { "a1@640 a2@790" } else { "a1@550 a2@580" }
 }
 
 type Step = add(Sketch) | plan(Sketch) | remove(Short) | improve(Moving) | confirm

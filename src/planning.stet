@@ -7,7 +7,9 @@ import server/http { Request, Response }
 import server/verbs { Verbs }
 import ./access { Producer }
 import ./bookings
-import ./planner { Improvement, LeftOut, Outcome }
+import ./improving { Improvement }
+import ./placing { LeftOut }
+import ./planner { Outcome }
 import ./shoot { Shoot }
 import ./shoot_views { ShootView }
 import ./state { database, State }
@@ -33,7 +35,7 @@ type Brief { day: Shoot, candidates: List<Look>, availability: Availability }
 // `day` can be saved only in place of the brief's.
 type Plan { brief: Frozen<Brief>, day: Shoot, left_out: List<LeftOut>, improvement: Improvement }
   claim planner.is_fair_plan(@brief.day, @day, @improvement.saved_cents)
-  claim planner.explains(@left_out, @brief.candidates, @day, @brief.availability)
+  claim placing.explains(@left_out, @brief.candidates, @day, @brief.availability)
 
 fn plan(producer: Producer, request: Request, date: Date, form: PlanForm) -> Response {
   // Only a write notices a retry. This one saves nothing, and finds the first reply before the day
@@ -62,7 +64,7 @@ fn save(edit state: State, date: Date, proposed: Plan) -> PlanView {
     (old state).shoots.row(date) is some(before)
       and state.shoots.row(date) is some(after)
       and planner.is_fair_plan(before, after, result.improvement.saved_cents)
-      and planner.explains(result.left_out, brief.candidates, after, brief.availability)
+      and placing.explains(result.left_out, brief.candidates, after, brief.availability)
       and result.shoot == shoot_views.shoot_view(state, date, after)
   }
 

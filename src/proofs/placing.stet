@@ -1,6 +1,6 @@
-// Why an outfit that is left out fits nowhere. The planner works with windows that are already cut
+// Why an outfit that is left out fits nowhere. Placing works with windows that are already cut
 // to the day's hours, so these are `room`'s rules in those terms.
-part of planner
+part of placing
 
 spec fn has_a_window(look: Look, usable: Availability) -> Bool {
   any start: Int { room.is_free(:look(look), start, usable) }
@@ -46,9 +46,4 @@ proof fn cutting_loses_no_room(
   claim if item is :look(look) {
     has_a_window(look, usable) == room.fits_alone(look, day, availability)
   }
-}
-
-proof fn savings_add_up(first: Shoot, second: Shoot, third: Shoot, saved: Int, more: Int) {
-  require is_fair_plan(first, second, saved), is_fair_plan(second, third, more)
-  claim is_fair_plan(first, third, saved + more)
 }
