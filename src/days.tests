@@ -1,7 +1,7 @@
 // Helpers for the tests that plan a day without a server.
 import ./approach { Approach }
 import ./exchanges
-import ./improving { Improvement, Moving, improve }
+import ./improving { Saving, Tactic, improve }
 import ./placing { LeftOut, place }
 import ./shoot { Shoot }
 import ./timetable { Look, Window }
@@ -27,9 +27,9 @@ pub fn place_now(edit day: Shoot, looks: [Look], availability: Availability) -> 
 pub fn improve_fully(
   edit day: Shoot,
   availability: Availability,
-  moving: Moving = :shots,
+  tactic: Tactic = :exchange_repeatedly,
   approach: Approach = :afresh,
-) -> Improvement {
+) -> Saving {
   var effort = exchanges.usual_effort
-  improve(edit day, approach, availability, moving, edit effort)
+  improve(edit day, approach, availability, tactic, edit effort)
 }

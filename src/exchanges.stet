@@ -1,44 +1,49 @@
 // Improves an order of shots by local exchanges. The crew's breaks are exchanged just as shots are.
 import ./timing { Timer, Timing }
 
-// A plan stops searching after timing this many shots, which is more than one whole sweep of the
-// largest day.
+// A plan stops searching after timing this many shots, which is more than it takes to try each
+// exchange once on the largest day.
 pub const usual_effort = 40_000_000
 
 const longest_run = 3
 
-// The cheapest order so far. It's settled if no single exchange would make it cheaper.
-pub data Search { order: List<Size>, timing: Timing, exchanges: Int = 0, is_settled: Bool = false }
+// The cheapest order so far. The search is exhausted if no single exchange would make it cheaper.
+pub data Search {
+  order: List<Size>,
+  timing: Timing,
+  exchanges: Int = 0,
+  is_exhausted: Bool = false,
+}
 
 // Swaps two shots, or moves a short run of them elsewhere, for as long as that lowers the cost.
 // Each shot that's timed is taken from `effort`, and the search stops early if that runs out.
-pub fn search(timer: Timer, take order: List<Size>, edit effort: Int) -> Search {
+pub fn exchange_repeatedly(timer: Timer, take order: List<Size>, edit effort: Int) -> Search {
   timing = timer.time(order) else panic("the order that's being improved can be worked")
   size = order.size
   var best = Search { order, timing }
-  while not best.is_settled {
+  while not best.is_exhausted {
     before = best.exchanges
     for from in 0..size {
       if effort <= 0 { return best }
       best.exchange_from(timer, from, edit effort)
     }
 
-    best.is_settled = best.exchanges == before
+    best.is_exhausted = best.exchanges == before
   }
 
   best
 }
 
 // Tries each exchange once, from times that may be cheaper than the timer's. It never stops early.
-pub fn sweep(timer: Timer, take start: Search, edit effort: Int) -> Search {
+pub fn exchange_once(timer: Timer, take start: Search, edit effort: Int) -> Search {
   var best = start
   for from in 0..best.order.size { best.exchange_from(timer, from, edit effort) }
   best
 }
 
 // Tries each swap and each move of one shot once, and takes those that are cheaper with everything
-// at its earliest. That's much quicker to find out than a sweep's costs. It never stops early.
-pub fn quick_sweep(timer: Timer, take order: List<Size>, edit effort: Int) -> Search {
+// at its earliest. That's much quicker to find out than their full timings. It never stops early.
+pub fn exchange_at_earliest(timer: Timer, take order: List<Size>, edit effort: Int) -> Search {
   timing = timer.time(order) else panic("the order that's being improved can be worked")
   var best = Search { order, timing }
   for from in 0..best.order.size {

@@ -1,6 +1,5 @@
 // Makes a day cheaper with the same outfits and breaks. This only proposes timetables, and the
 // shoot decides whether to adopt them.
-import json { Json }
 import ./approach { Approach }
 import ./calls
 import ./cutting { from_arrivals, usable_windows }
@@ -9,46 +8,46 @@ import ./shoot { Shoot }
 import ./timetable { Timetable }
 import ./timing { Availability, Timer, Timing, in_order }
 
-// It's settled unless the search was cut short, in which case another may save more.
-pub data Improvement is Json { exchanges: Int, saved_cents: Int, is_settled: Bool }
+pub type Tactic =
+  // This starts from the timer's own times, and is the only one that stops if the effort runs out.
+  // If the day holds a model back, those times cost more than the day does, and the search may
+  // stray from the day's order and never beat it.
+  | exchange_repeatedly
+  // This starts from the day's own times, so it finds an exchange that the first strayed from.
+  | exchange_once
+  // Nobody comes earlier than they do now, so a model who is held back stays so.
+  | exchange_after_arrivals
+  | move_models
 
-pub fn Improvement.add(edit self, later: Improvement) {
-  @exchanges += later.exchanges
-  @saved_cents += later.saved_cents
-  @is_settled = later.is_settled
-}
+// `is_exhausted` says that `exchange_repeatedly` ran to its end, and ended at the day's order.
+pub data Saving { exchanges: Int, cents: Int, is_exhausted: Bool }
 
-// A search of `shots` starts from the timer's own times. If the day holds a model back, those cost
-// more than the day does, and the search may stray from its order and never beat it. So only a
-// search that ends at the day's order is settled. The others are one sweep from the day's times.
-// In `after_arrival` nobody comes earlier than they do now, so a model who is held back stays so.
-pub type Moving = shots | shots_once | models | after_arrival
-
+// Searches for a cheaper day, and adopts it if there is one.
 pub fn improve(
   edit day: Shoot,
   approach: Approach,
   availability: Availability,
-  moving: Moving,
+  tactic: Tactic,
   edit effort: Int,
-) -> Improvement {
-  claim result.saved_cents == calls.cost(old day.timetable) - calls.cost(day.timetable)
-  claim result.saved_cents >= 0
-  claim result.saved_cents > 0 or identical(day.timetable, old day.timetable)
-  claim result.exchanges == 0 or result.saved_cents > 0
+) -> Saving {
+  claim result.cents == calls.cost(old day.timetable) - calls.cost(day.timetable)
+  claim result.cents >= 0
+  claim result.cents > 0 or identical(day.timetable, old day.timetable)
+  claim result.exchanges == 0 or result.cents > 0
   claim shoot.differs_only_in_timetable(old day, day)
   claim shoot.has_same_items(old day.timetable, day.timetable)
 
   before_search = day.timetable
   cost_before = calls.cost(before_search)
   var usable = usable_windows(day, availability)
-  if moving is :after_arrival { usable = from_arrivals(before_search, usable) }
+  if tactic is :exchange_after_arrivals { usable = from_arrivals(before_search, usable) }
   timer = Timer(before_search.items(), usable)
   current = Search { order: in_order(timer.items.size), timing: Timing.of(day.timetable) }
-  best = match moving {
-    :shots => exchanges.search(timer, current.order, edit effort)
-    :shots_once => exchanges.sweep(timer, current, edit effort)
-    :after_arrival => exchanges.quick_sweep(timer, current.order, edit effort)
-    :models => exchanges.move_models(timer, current, edit effort)
+  best = match tactic {
+    :exchange_repeatedly => exchanges.exchange_repeatedly(timer, current.order, edit effort)
+    :exchange_once => exchanges.exchange_once(timer, current, edit effort)
+    :exchange_after_arrivals => exchanges.exchange_at_earliest(timer, current.order, edit effort)
+    :move_models => exchanges.move_models(timer, current, edit effort)
   }
 
   timing = exchanges.postpone_shots(timer, best.order, best.timing)
@@ -57,10 +56,10 @@ pub fn improve(
   }
 
   if not is_adopted {
-    return Improvement {
+    return Saving {
       exchanges: 0,
-      saved_cents: 0,
-      is_settled: best.is_settled and best.exchanges == 0,
+      cents: 0,
+      is_exhausted: best.is_exhausted and best.exchanges == 0,
     }
   }
 
@@ -73,10 +72,10 @@ pub fn improve(
   }
 
   order = day.timetable.items()
-  Improvement {
+  Saving {
     exchanges: if order == before_search.items() { 0 } else { max(best.exchanges, 1) },
-    saved_cents: cost_before - calls.cost(day.timetable),
-    is_settled: best.is_settled and order == searched,
+    cents: cost_before - calls.cost(day.timetable),
+    is_exhausted: best.is_exhausted and order == searched,
   }
 }
 

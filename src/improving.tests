@@ -7,7 +7,7 @@ test "with time to spare, models stop waiting for each other" {
   looks = [look("a1", "ada"), look("a2", "ada"), look("b1", "bea"), look("b2", "bea")]
   _ = place_now(edit day, looks, all_day(["ada", "bea"]))
   expect improve_fully(edit day, all_day(["ada", "bea"]))
-    == Improvement { exchanges: 1, saved_cents: 2_000, is_settled: true }
+    == Saving { exchanges: 1, cents: 2_000, is_exhausted: true }
   expect summary(day) == "a2@550 a1@580 b1@600 b2@630"
 }
 
@@ -17,6 +17,6 @@ test "a model's shots aren't moved to before her confirmed arrival" {
   day.book(samples.timetable_of([samples.shot(640, "a1", "ada"), samples.shot(790, "a2", "ada")]))
   is_confirmed = each(true, false)
   if is_confirmed { day.confirm(Moment.epoch(), shoot.Names {}) }
-  _ = improve_fully(edit day, availability, :models)
+  _ = improve_fully(edit day, availability, :move_models)
   expect summary(day) == if is_confirmed { "a1@640 a2@790" } else { "a1@550 a2@580" }
 }

@@ -1,12 +1,16 @@
 // Plans a day, by placing outfits and improving their order in turn.
+import json { Json }
 import ./approach { Approach }
 import ./calls
 import ./exchanges
-import ./improving { Improvement, improve }
-import ./placing { LeftOut, explains, place, place_more }
+import ./improving { Saving, Tactic }
+import ./placing { LeftOut, explains }
 import ./shoot { Shoot }
 import ./timetable { Look }
 import ./timing { Availability }
+
+// The day is settled unless the plan stopped early, in which case another may save more.
+pub data Improvement is Json { exchanges: Int, saved_cents: Int, is_settled: Bool }
 
 pub data Outcome { left_out: List<LeftOut>, improvement: Improvement }
 
@@ -48,83 +52,137 @@ pub fn plan(
     or day.timetable.shots.size > old day.timetable.shots.size
     or calls.cost(day.timetable) < calls.cost(old day.timetable)
 
-  before_plan = day.timetable
-  approach = Approach.of(before_plan)
-  var left_out = place(edit day, candidates, availability, approach)
-  var total = Improvement { exchanges: 0, saved_cents: 0, is_settled: false }
-  var effort_left = effort
+  var progress = Progress.begin(day, candidates, availability, effort), stage = Stage.search
 
   // A new order may have room for more, and a fuller day may have a cheaper order. So the two take
-  // turns until neither changes it. The effort never stops a placing, only the search after it.
+  // turns until neither changes it.
   loop {
-    invariant is_fair_plan(old day, day, total.saved_cents)
-    invariant total.saved_cents > 0 or shoot.keeps_order(before_plan, day.timetable)
-    invariant total.saved_cents >= 0 and (total.exchanges == 0 or total.saved_cents > 0)
+    invariant identical(progress.before_plan, old day)
+    invariant progress.candidates == candidates and identical(progress.availability, availability)
+    invariant progress.explains_left_out()
+    invariant if stage is :stop_early { progress.day.timetable != old day.timetable }
 
-    // A reordering would make the list stale, so each one is followed by a placing.
-    invariant explains(left_out, candidates, day, availability)
-
-    order = day.timetable.items()
-    step = improve(edit day, approach, availability, :shots, edit effort_left)
-    total.add(step)
-    shot_count = day.timetable.shots.size
-    if day.timetable.items() != order {
-      left_out = place_more(edit day, approach, candidates, availability)
-      effort_left -= placing_effort * left_out.size * shot_count
-      if day.timetable.shots.size > shot_count { continue }
+    stage = match stage {
+      :search => progress.search()
+      :check(tactics) => progress.check(tactics)
+      :settled | :stop_early => break
     }
-
-    prove is_fair_plan(old day, day, total.saved_cents)
-    prove explains(left_out, candidates, day, availability)
-
-    // Putting shots back may have made an order that hasn't been searched.
-    if step.saved_cents > 0 and not step.is_settled and effort_left > 0 { continue }
-
-    // If the day is as it was, the next plan would stop at the same place, so this one goes on.
-    if not total.is_settled and effort_left <= 0 and day.timetable != before_plan { break }
-
-    // Whole models are moved last, so that this can't cost an outfit room that exchanges make.
-    spec searched = day
-    swept = sweep(edit day, approach, availability, total.is_settled, edit effort_left)
-    prove is_fair_plan(searched, day, swept.saved_cents)
-    proof savings_add_up(old day, searched, day, total.saved_cents, swept.saved_cents)
-    total.add(swept)
-    total.is_settled = swept.saved_cents == 0
-    prove is_fair_plan(old day, day, total.saved_cents)
-    if total.is_settled { break }
-
-    left_out = place_more(edit day, approach, candidates, availability)
-    effort_left -= placing_effort * left_out.size * shot_count
   }
 
-  Outcome { left_out, improvement: total }
+  day = progress.day
+  improvement = Improvement {
+    exchanges: progress.exchanges,
+    saved_cents: progress.saved_cents,
+    is_settled: stage is :settled,
+  }
+
+  Outcome { left_out: progress.left_out, improvement }
 }
 
-// Tries each of the searches that never stop early, until one of them saves something. A search of
-// the shots that has settled needs no sweep.
-fn sweep(
-  edit day: Shoot,
+// What a plan does next. A day is settled once it has been searched, and no check makes it cheaper.
+type Stage = search | check(List<Tactic>) | settled | stop_early
+
+// Whole models are moved only after the search, so that this can't cost an outfit the room that
+// exchanges make.
+const usual_checks: List<Tactic> = [:move_models, :exchange_after_arrivals]
+
+// A search that wasn't exhausted may have missed a single exchange.
+const full_checks: List<Tactic> = [:move_models, :exchange_once, :exchange_after_arrivals]
+
+// A plan that's under way. Running out of `effort` stops a search, but never a placing or a check.
+type Progress {
+  before_plan: Shoot,
   approach: Approach,
-  availability: Availability,
-  are_shots_settled: Bool,
-  edit effort: Int,
-) -> Improvement {
-  claim is_fair_plan(old day, day, result.saved_cents) and result.saved_cents >= 0
-  claim result.saved_cents > 0
-    or (result.exchanges == 0 and identical(day.timetable, old day.timetable))
-  claim day.timetable.shots.size == old day.timetable.shots.size
+  candidates: [Look],
+  availability: read Availability,
+  day: Shoot,
+  left_out: List<LeftOut>,
+  effort: Int,
+  exchanges: Int = 0,
+  saved_cents: Int = 0,
+}
+  claim is_fair_plan(@before_plan, @day, @saved_cents)
+  claim @saved_cents > 0 or shoot.keeps_order(@before_plan.timetable, @day.timetable)
+  claim @saved_cents >= 0 and (@exchanges == 0 or @saved_cents > 0)
 
-  var swept = improve(edit day, approach, availability, :models, edit effort)
-  if swept.saved_cents > 0 { return swept }
-  if not are_shots_settled {
-    swept = improve(edit day, approach, availability, :shots_once, edit effort)
-    if swept.saved_cents > 0 { return swept }
-  }
-
-  improve(edit day, approach, availability, :after_arrival, edit effort)
+// A new order makes the list stale, until the candidates are placed again.
+spec fn Progress.explains_left_out(self) -> Bool {
+  explains(@left_out, @candidates, @day, @availability)
 }
 
-proof fn savings_add_up(first: Shoot, second: Shoot, third: Shoot, saved: Int, more: Int) {
-  require is_fair_plan(first, second, saved), is_fair_plan(second, third, more)
-  claim is_fair_plan(first, third, saved + more)
+fn Progress.begin(
+  before_plan: Shoot,
+  candidates: [Look],
+  availability: Availability,
+  effort: Int,
+) -> Progress {
+  claim identical(result.before_plan, before_plan) and result.explains_left_out()
+  claim result.candidates == candidates and identical(result.availability, availability)
+
+  approach = Approach.of(before_plan.timetable)
+  var day = copy before_plan
+  left_out = placing.place(edit day, candidates, availability, approach)
+  Progress { before_plan, approach, candidates, availability, day, left_out, effort }
+}
+
+// Exchanges shots for as long as that saves and the effort lasts, and uses any room that it makes.
+fn Progress.search(edit self) -> Stage {
+  claim if (old self).explains_left_out() { @explains_left_out() }
+  claim if result is :stop_early { @day.timetable != @before_plan.timetable }
+
+  (order, shot_count) = (@day.timetable.items(), @day.timetable.shots.size)
+  saving = @improve(:exchange_repeatedly)
+  if @day.timetable.items() != order { @place_more() }
+
+  if @day.timetable.shots.size > shot_count { return :search }
+  if saving.is_exhausted { return :check(usual_checks) }
+
+  if @effort > 0 {
+    // Either putting shots back made an order that hasn't been searched, or the search strayed.
+    if saving.cents > 0 { :search } else { :check(full_checks) }
+  } else {
+    // If the day is as it was, the next plan would stop at the same place, so this one goes on.
+    if @day.timetable != @before_plan.timetable { :stop_early } else { :check(full_checks) }
+  }
+}
+
+// Tries each tactic until one saves something, and then uses any room that it makes.
+fn Progress.check(edit self, tactics: [Tactic]) -> Stage {
+  claim if (old self).explains_left_out() { @explains_left_out() }
+  claim result is :search | :settled
+
+  for tactic in tactics {
+    if @improve(tactic).cents > 0 {
+      @place_more()
+      return :search
+    }
+  }
+
+  :settled
+}
+
+fn Progress.improve(edit self, tactic: Tactic) -> Saving {
+  claim if result.cents > 0 {
+    @saved_cents > 0
+  } else {
+    identical(@day.timetable, old @day.timetable)
+  }
+
+  claim if (old self).explains_left_out() and @day.timetable.items() == old @day.timetable.items() {
+    @explains_left_out()
+  }
+
+  saving = improving.improve(edit @day, @approach, @availability, tactic, edit @effort)
+  @exchanges += saving.exchanges
+  @saved_cents += saving.cents
+  saving
+}
+
+fn Progress.place_more(edit self) {
+  proved require @saved_cents > 0
+  claim @explains_left_out()
+
+  shot_count = @day.timetable.shots.size
+  @left_out = placing.place_more(edit @day, @approach, @candidates, @availability)
+  @effort -= placing_effort * @left_out.size * shot_count
 }

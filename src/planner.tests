@@ -1,7 +1,6 @@
 import random
 import ./break_placing { add_break }
 import ./days { all_day, improve_fully, new_day, place_now, summary }
-import ./improving { Moving }
 import ./samples { Diary, Short, Sketch, look }
 import ./timetable { Break, BreakTerms, Item, Piece, Shot, Slot, Timetable, Window }
 
@@ -20,7 +19,7 @@ test "room is used even if the search stops early, and the saving isn't set agai
 }
 
 // Once "x" is off, the timer puts Ada's first shot before her break. The search then spends its
-// effort, which is more than a sweep, on getting back to what the day costs already.
+// effort, which is more than a try of each exchange, on getting back to what the day costs already.
 test "a day that has lost a shot is settled, though the search finds nothing to save" {
   var day = new_day(540, 1_080), availability = all_day(["xena", "bea"])
   availability["ada"] = [Window { from: 540, until: 570 }, Window { from: 580, until: 1_080 }]
@@ -59,7 +58,7 @@ test "moving a model's shots is one exchange, and the room that it makes is used
   expect summary(day) == "c@550 a@770 b1@790 b2@820 b3@850"
 }
 
-type Step = add(Sketch) | plan(Sketch) | remove(Short) | improve(Moving) | confirm
+type Step = add(Sketch) | plan(Sketch) | remove(Short) | improve(Tactic) | confirm
 
 test "whatever is done to a day, nobody is called earlier than they were told" (
   steps: List<Step>,
@@ -73,7 +72,7 @@ test "whatever is done to a day, nobody is called earlier than they were told" (
         _ = place_now(edit day, [samples.look_from("o{number}", sketch)], availability)
       :plan(sketch) => _ = plan(edit day, [samples.look_from("o{number}", sketch)], availability)
       :remove(outfit) => day.remove("o{outfit}")
-      :improve(moving) => _ = improve_fully(edit day, availability, moving)
+      :improve(tactic) => _ = improve_fully(edit day, availability, tactic)
       :confirm => {
         day.confirm(Moment.epoch(), shoot.Names {})
         told += calls.of(day.timetable)
@@ -257,12 +256,17 @@ test "a plan counts the reorderings that its steps would adopt one at a time" (s
   _ = place_now(edit stepped, candidates, availability)
   loop {
     was = copy stepped
-    _ = place_more(edit stepped, approach, unbooked(stepped, candidates), availability)
+    _ = placing.place_more(edit stepped, approach, unbooked(stepped, candidates), availability)
     placed_cost = calls.cost(stepped.timetable)
-    exchange_count += improve_fully(edit stepped, availability, :shots, approach).exchanges
-    for moving in [Moving.models, :shots_once, :after_arrival] {
+    exchange_count += improve_fully(
+      edit stepped,
+      availability,
+      :exchange_repeatedly,
+      approach,
+    ).exchanges
+    for tactic in [Tactic.move_models, :exchange_once, :exchange_after_arrivals] {
       if stepped == was {
-        exchange_count += improve_fully(edit stepped, availability, moving, approach).exchanges
+        exchange_count += improve_fully(edit stepped, availability, tactic, approach).exchanges
       }
     }
 

@@ -7,9 +7,8 @@ import server/http { Request, Response }
 import server/verbs { Verbs }
 import ./access { Producer }
 import ./bookings
-import ./improving { Improvement }
 import ./placing { LeftOut }
-import ./planner { Outcome }
+import ./planner { Improvement, Outcome }
 import ./shoot { Shoot }
 import ./shoot_views { ShootView }
 import ./state { database, State }
