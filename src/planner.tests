@@ -1,5 +1,5 @@
 // Plans for days that are written out. Those for drawn days are in src/drawn/.
-import ./days { all_day, new_day, place_now, summary }
+import ./days { all_day, improve_fully, new_day, place_now, summary }
 import ./samples { look }
 import ./timetable { Window }
 
@@ -55,6 +55,47 @@ test "moving a model's shots is one exchange, and the room that it makes is used
   expect outcome.left_out == []
   expect outcome.improvement == Improvement { exchanges: 1, saved_cents: 18_000, is_settled: true }
   expect summary(day) == "c@550 a@770 b1@790 b2@820 b3@850"
+}
+
+// Ada's shots move to the afternoon, which makes room for Bea's second. New times for the whole day
+// would then bring Ada's first back to the morning, and postponing it would count as a saving.
+test "a plan that uses the room it has made doesn't undo its saving and count it again" {
+  var day = new_day(540, 1_080), availability = Map<Text, List<Window>>()
+  availability["ada"] = [
+    Window { from: 560, until: 590 },
+    Window { from: 620, until: 660 },
+    Window { from: 780, until: 870 },
+  ]
+  availability["bea"] = [Window { from: 560, until: 620 }]
+  looks = [look("b1", "bea"), look("a1", "ada"), look("b2", "bea"), look("a2", "ada")]
+  var placed = copy day
+  expect place_now(edit placed, looks, availability).map(left => left.outfit) == ["b2"]
+
+  expect plan(edit day, looks, availability).improvement
+    == Improvement { exchanges: 1, saved_cents: 3_000, is_settled: true }
+  expect summary(day) == "b1@570 b2@600 a1@790 a2@820"
+}
+
+// Bea is paid until the afternoon, though her last shot could be her first. Only trying each
+// exchange from the day's own times finds that.
+test "an exchange that the search strays from is made before the day is settled" {
+  var day = new_day(540, 1_080), availability = Map<Text, List<Window>>()
+  availability["ada"] = [Window { from: 600, until: 730 }]
+  availability["bea"] = [Window { from: 560, until: 650 }, Window { from: 750, until: 780 }]
+  day.book(samples.timetable_of([
+    samples.shot(590, "b1", "bea"),
+    samples.shot(620, "b2", "bea", ["COAT"]),
+    samples.shot(640, "a1", "ada"),
+    samples.shot(670, "a2", "ada"),
+    samples.shot(760, "b3", "bea", ["COAT"]),
+  ]))
+  for tactic in [Tactic.exchange_repeatedly] + usual_checks {
+    expect improve_fully(edit day, availability, tactic).cents == 0
+  }
+
+  expect plan(edit day, [], availability).improvement
+    == Improvement { exchanges: 1, saved_cents: 11_000, is_settled: true }
+  expect summary(day) == "b3@570 b1@600 b2@630 a1@650 a2@680"
 }
 
 // Bea needs the set from 10:10 to 10:30, and Ada has five minutes of that.

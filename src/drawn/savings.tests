@@ -9,7 +9,7 @@ import /src/placing
 import /src/planner { Improvement, plan }
 import /src/samples { look }
 import /src/timetable { Look, Window }
-import ./draws { Drawn, draw_roomy, each_booked_draw, each_draw, unbooked }
+import ./draws { Drawn, each_booked_draw, each_draw, unbooked }
 import ./slow_model { undisturbed }
 
 test "a plan counts the reorderings that its steps would adopt one at a time" (seed: u64) {
@@ -51,18 +51,10 @@ test "a plan saves what the undisturbed day would cost more" (seed: u64) {
   expect outcome.improvement.saved_cents == calls.cost(unmoved) - calls.cost(day.timetable)
 }
 
-test "no saving is counted twice, by one plan or by several" (seed: u64) {
-  expect_to_save_once(each_draw(seed))
-}
-
-test "a plan that uses the room it has made doesn't undo its saving and count it again" {
-  expect_to_save_once(draw_roomy(1_608))
-}
-
 // Nora works at night, in nobody's way. Postponing her first shot saves far more than the rest of
 // the day could, so the total shows how often that was counted.
-fn expect_to_save_once(given: Drawn) {
-  Drawn { day: drawn, candidates, availability: by_day } = given
+test "no saving is counted twice, by one plan or by several" (seed: u64) {
+  Drawn { day: drawn, candidates, availability: by_day } = each_draw(seed)
   var day = new_day(0, drawn.hours.until), availability = copy by_day, saved_cents = 0
   availability["nora"] = [Window { from: 0, until: 30 }, Window { from: 180, until: 240 }]
   noras = ["n1", "n2"].map(outfit => Look { ..look(outfit, "nora"), hourly_cents: 600_000_000 })

@@ -5,8 +5,7 @@ import /src/exchanges
 import /src/planner { Improvement, plan }
 import /src/shoot { Shoot }
 import ./draws {
-  Drawn, draw_crowded, draw_roomy, each_booked_draw, each_draw, each_effort, unbooked,
-  with_each_breaks,
+  Drawn, draw_crowded, each_booked_draw, each_draw, each_effort, unbooked, with_each_breaks,
 }
 import ./slow_model { expect_no_cheaper_exchange, expect_no_cheaper_move, worked }
 
@@ -68,12 +67,4 @@ test "no settled day gets cheaper by a swap or a move for which nobody arrives e
 
   day.confirm(Moment.epoch(), shoot.Names {})  // Now nobody can arrive earlier.
   expect_no_cheaper_exchange(day, availability, longest_run: 1)
-}
-
-// Here a model's move makes one exchange pay, and a search from the timer's own times misses it.
-test "an exchange that pays only after a model's move is made" {
-  Drawn { day: before, candidates, availability } = draw_roomy(16_225_224_929_238_495_200)
-  var day = copy before
-  _ = plan(edit day, candidates, availability)
-  expect_no_cheaper_exchange(day, availability)
 }
