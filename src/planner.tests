@@ -17,8 +17,9 @@ test "room is used even if the search stops early, and the saving isn't set agai
     == Improvement { exchanges: 1, saved_cents: 1_000, is_settled: effort > 1 }
 }
 
-// Once "x" is off, the timer puts Ada's first shot before her break. The search then spends its
-// effort, which is more than a try of each exchange, on getting back to what the day costs already.
+// Once "x" is off, the timer puts Ada's first shot before the gap in her day. The search then
+// spends its effort, which is more than a try of each exchange, on getting back to what the day
+// costs already.
 test "a day that has lost a shot is settled, though the search finds nothing to save" {
   var day = new_day(540, 1_080), availability = all_day(["xena", "bea"])
   availability["ada"] = [Window { from: 540, until: 570 }, Window { from: 580, until: 1_080 }]
@@ -33,8 +34,8 @@ test "a day that has lost a shot is settled, though the search finds nothing to 
     == Improvement { exchanges: 0, saved_cents: 0, is_settled: true }
 }
 
-// Bea's first two shots fit before her break, and her third has to follow Ada's.
-fn day_with_a_break() -> (Shoot, Availability) {
+// Bea's first two shots fit before the gap in her day, and her third has to follow Ada's.
+fn day_with_a_gap() -> (Shoot, Availability) {
   var day = new_day(540, 1_080), availability = Map<Text, List<Window>>()
   availability["ada"] = [Window { from: 540, until: 800 }]
   availability["bea"] = [Window { from: 540, until: 600 }, Window { from: 780, until: 1_080 }]
@@ -48,7 +49,7 @@ fn day_with_a_break() -> (Shoot, Availability) {
 }
 
 test "moving a model's shots is one exchange, and the room that it makes is used" {
-  (booked, usual) = day_with_a_break()
+  (booked, usual) = day_with_a_gap()
   var day = copy booked, availability = copy usual
   availability["cleo"] = [Window { from: 540, until: 570 }]
   outcome = plan(edit day, [look("c", "cleo")], availability)

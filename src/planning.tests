@@ -38,7 +38,7 @@ test "the order is improved, and planning again changes nothing" {
   })
 }
 
-test "a model isn't paid through a break if all her shots fit after it" {
+test "a model isn't paid through a gap in her availability if all her shots fit after it" {
   with_house(house => {
     house.open(monday)
     _ = house.set_free(house.ada, monday, [span("09:00", "09:30"), span("14:00", "18:00")])
@@ -298,7 +298,7 @@ test "whatever makes room while a day is planned, the plan doesn't say that ther
 
 // The tests from here on are about days that get cheaper only if all of a model's shots move.
 
-test "all of a model's shots move after her break, and behind another model" {
+test "all of a model's shots move after the gap in her day, and behind another model" {
   with_open_day(house => {
     _ = house.cast("Ada", [span("09:00", "14:00")], outfits: 1)
     _ = house.cast("Bea", [span("09:00", "10:00"), span("13:00", "18:00")], outfits: 3)
@@ -306,7 +306,7 @@ test "all of a model's shots move after her break, and behind another model" {
   })
 }
 
-test "three models, one with a break, get the cheapest day" {
+test "three models, one with a gap, get the cheapest day" {
   with_open_day(house => {
     _ = house.cast("Ada", [span("09:00", "18:00")], outfits: 3)
     _ = house.cast("Bea", [span("09:00", "11:00"), span("13:00", "18:00")], outfits: 5)
@@ -315,7 +315,7 @@ test "three models, one with a break, get the cheapest day" {
   })
 }
 
-test "four models, two with a break and one who comes late, get the cheapest day" {
+test "four models, two with a gap and one who comes late, get the cheapest day" {
   with_open_day(house => {
     _ = house.cast("Ada", [span("09:00", "14:00"), span("17:00", "18:00")], outfits: 6)
     _ = house.cast("Bea", [span("13:00", "18:00")], outfits: 3)
@@ -325,7 +325,7 @@ test "four models, two with a break and one who comes late, get the cheapest day
   })
 }
 
-test "four models, two with a break and two free all day, get the cheapest day" {
+test "four models, two with a gap and two free all day, get the cheapest day" {
   with_open_day(house => {
     _ = house.cast("Ada", [span("09:00", "18:00")], outfits: 4)
     _ = house.cast("Bea", [span("09:00", "18:00")], outfits: 5)

@@ -73,11 +73,11 @@ pub fn items_from(sketches: [Sketch], breaks: [BreakSketch?]) -> List<Item> {
 }
 
 // A model's two windows, which lie between minutes 0 and 170.
-pub data Diary { late: Short, morning: Short, pause: Short, afternoon: Short }
+pub data Diary { late: Short, morning: Short, gap: Short, afternoon: Short }
 
 pub fn windows_from(diary: Diary) -> List<Window> {
   morning = Window { from: 3 * diary.late, until: 3 * diary.late + 49 - 4 * diary.morning }
-  from = morning.until + 1 + diary.pause
+  from = morning.until + 1 + diary.gap
   [morning, Window { from, until: from + 72 - 5 * diary.afternoon }]
 }
 

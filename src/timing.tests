@@ -25,7 +25,7 @@ test "a model isn't called early just to wait for another" {
   expect starts(looks, [("ada", 540, 900), ("bea", 720, 900)]) == [710, 730, 750]
 }
 
-test "nobody dresses during a break" {
+test "a model doesn't dress during a gap in her availability" {
   looks = [look("a", "ada"), look("b", "ada")]
   expect starts(looks, [("ada", 540, 590), ("ada", 660, 700)]) == [570, 670]
 }
