@@ -19,7 +19,7 @@ pub data LeftOut is Json { outfit: Text, reason: Obstacle }
 const batch_size = 100
 
 // No outfit or break is lost, and the day is as it was unless an outfit is added.
-pub spec fn is_as_full(before: Shoot, after: Shoot) -> Bool {
+spec fn is_as_full(before: Shoot, after: Shoot) -> Bool {
   spec (was, now) = (before.timetable, after.timetable)
   shoot.differs_only_in_timetable(before, after)
     and shoot.keeps_outfits(was, now)
