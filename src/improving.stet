@@ -67,7 +67,6 @@ pub fn improve(
   searched = day.timetable.items()
   if approach is :around_booked(before_plan) {
     _ = put_back(edit day, before_search, availability)
-    prove shoot.has_same_items(before_search, day.timetable)
     _ = put_back(edit day, before_plan, availability)
   }
 

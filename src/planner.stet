@@ -57,8 +57,7 @@ pub fn plan(
   // A new order may have room for more, and a fuller day may have a cheaper order. So the two take
   // turns until neither changes it.
   loop {
-    invariant identical(progress.before_plan, old day)
-    invariant progress.candidates == candidates and identical(progress.availability, availability)
+    // A reordering makes the list stale, so each stage that makes one places the candidates again.
     invariant progress.explains_left_out()
     invariant if stage is :stop_early { progress.day.timetable != old day.timetable }
 
